@@ -1,0 +1,61 @@
+// One volunteer's words for one topic, as they were written down.
+import json { Json }
+import time
+import ./merges { Merges }
+import ./recall { Mention }
+import ./spelling
+
+pub table Topic | label: Str | question: Str {
+  money         | "Money"    | "Name every word you know for money."
+  friends       | "Friends"  | "Name every word you know for a friend."
+  buses         | "Buses"    | "Name every word you know for a bus."
+}
+
+pub Topic is Json
+
+pub data Entry { key id: Int, spelling: Text, is_prompted: Bool = false }
+pub Entry is Json
+
+pub data Details { topic: Topic, neighborhood: Text, volunteer: Text = "", day: time.Date }
+pub Details is Json
+
+// The entries are in the order spoken, with every repeat.
+pub data Interview { key number: Int, details: Details, entries: List<Entry> = [] }
+pub Interview is Json
+
+// Blank text adds nothing.
+pub fn Interview.add(edit self, typed: Str, is_prompted: Bool = false) {
+  tidied = spelling.tidy(typed)
+  if tidied.is_empty() { return }
+  id = (@entries.map(entry => entry.id).max() else 0) + 1
+  @entries.push(Entry { id, spelling: tidied, is_prompted })
+}
+
+pub fn Interview.remove(edit self, id: Int) { @entries.retain(entry => entry.id != id) }
+
+pub fn Interview.mark(edit self, id: Int, is_prompted: Bool) {
+  if edit @entries.first_where(entry => entry.id == id) is some(entry) {
+    entry.is_prompted = is_prompted
+  }
+}
+
+// What was said, with each spelling counted as its word. A merge keeps the order and the marks.
+pub fn Interview.mentions(self, merges: Merges) -> List<Mention> {
+  claim result.size == @entries.size
+  claim every at, entry in @entries {
+    result[at].word == merges.word_for(spelling.key(entry.spelling))
+      and result[at].is_prompted == entry.is_prompted
+  }
+
+  @entries.map(entry => Mention {
+    word: merges.word_for(spelling.key(entry.spelling)),
+    is_prompted: entry.is_prompted,
+  })
+}
+
+// The entries on one line, with the prompted ones in brackets.
+pub fn Interview.transcript(self) -> Text {
+  @entries
+    .map(entry => if entry.is_prompted { "[{entry.spelling}]" } else { entry.spelling })
+    .join(", ")
+}

@@ -1,0 +1,104 @@
+// All that's saved: the interviews, and what has been decided about their spellings.
+import json { Json }
+import ./interview { Details, Interview, Topic }
+import ./merges { Merges }
+import ./spelling
+
+// A spelling can mean different things in different topics, so each has its own merges.
+data TopicMerges { money: Merges = Merges(), friends: Merges = Merges(), buses: Merges = Merges() }
+TopicMerges is Json
+
+fn TopicMerges.about(self, topic: Topic) -> edit Merges {
+  match topic {
+    :money => @money
+    :friends => @friends
+    :buses => @buses
+  }
+}
+
+pub type Study {
+  // The finished interviews, oldest first. Only these are scored.
+  pub readonly interviews: List<Interview> = [],
+  // The one on the pad. While a finished one is being corrected, this is a copy of it.
+  pub readonly open: Interview? = none,
+  merges: TopicMerges = TopicMerges {},
+  last_number: Int = 0,
+}
+
+pub Study is Json
+
+pub fn Study.new() -> Study { Study {} }
+
+pub fn Study.find(self, number: Int) -> read Interview? {
+  @interviews.first_where(interview => interview.number == number)
+}
+
+// An interview that's already on the pad is never replaced, by this or by `reopen`.
+pub fn Study.start(edit self, details: Details) {
+  claim if old @open is not none { identical(self, old self) }
+
+  if @open is none { @open = Interview { number: @last_number + 1, details } }
+}
+
+pub fn Study.reopen(edit self, number: Int) {
+  claim if old @open is not none { identical(self, old self) }
+
+  if @open is none { @open = @find(number) }
+}
+
+pub fn Study.change_open(edit self, change: fn(edit Interview)) {
+  if edit @open is some(interview) { change(edit interview) }
+}
+
+// A corrected interview takes its old place, so it's never counted twice.
+pub fn Study.finish(edit self) {
+  finished = @open.take() else return
+  @last_number = max(@last_number, finished.number)
+  match @interviews.find_where(interview => interview.number == finished.number) {
+    some(at) => @interviews[at] = finished
+    none => @interviews.push(finished)
+  }
+}
+
+pub fn Study.discard(edit self) { @open = none }
+
+pub fn Study.delete(edit self, number: Int) {
+  @interviews.retain(interview => interview.number != number)
+  if @open?.number == number { @open = none }
+}
+
+// Each neighborhood once, as it was first written, in alphabetical order.
+pub fn Study.neighborhoods(self) -> List<Text> {
+  var names = Map<Text, Text>()
+  for interview in @interviews {
+    name = interview.details.neighborhood
+    _ = names.get_or_insert(spelling.key(name), name)
+  }
+
+  names.values().sorted_by(name => spelling.key(name))
+}
+
+pub fn Study.merges_for(self, topic: Topic) -> read Merges { @merges.about(topic) }
+
+// Returns false if the merge was refused. No interview is touched, by this or by `unmerge`.
+pub fn Study.merge(edit self, topic: Topic, variant: Str, word: Str) -> ignorable Bool {
+  claim identical(self, Study { ..old self, merges: @merges })
+
+  @merges.about(topic).merge(variant, word)
+}
+
+pub fn Study.unmerge(edit self, topic: Topic, variant: Str) {
+  claim identical(self, Study { ..old self, merges: @merges })
+
+  @merges.about(topic).unmerge(variant)
+}
+
+pub proof fn a_merge_is_undone_exactly(before: Study, topic: Topic, variant: Str, word: Str) {
+  claim identical(merged_and_undone(before, topic, variant, word), before)
+}
+
+spec fn merged_and_undone(before: Study, topic: Topic, variant: Str, word: Str) -> Study {
+  var study = before
+  if study.merge(topic, variant, word) { study.unmerge(topic, variant) }
+  study
+}

@@ -1,0 +1,63 @@
+import json
+import ./helpers { details, record, said }
+
+fn two_interviews() -> Study {
+  var study = Study()
+  record(edit study, "Kibera", "Dooh ganji doh?")
+  record(edit study, "Dandora", "mullah")
+  study
+}
+
+fn transcripts(study: Study) -> List<Text> {
+  study.interviews.map(interview => "{interview.number}: {interview.transcript()}")
+}
+
+test "entries are added, marked and removed, and blank ones are ignored" {
+  var interview = Interview { number: 1, details: details("Kibera") }
+  for typed in [" mtu  wangu", "  ", "beshte", "beshte"] { interview.add(typed) }
+  interview.remove(2)
+  interview.mark(3, true)
+  expect interview.transcript() == "mtu wangu, [beshte]"
+}
+
+test "a correction counts only once it's finished, and then in the old place" {
+  var study = two_interviews()
+  study.reopen(1)
+  study.change_open(open => open.remove(2))
+  expect transcripts(study) == ["1: Dooh, ganji, [doh]", "2: mullah"]
+  study.finish()
+  study.finish()
+  expect transcripts(study) == ["1: Dooh, [doh]", "2: mullah"]
+}
+
+test "a correction that's discarded changes nothing" {
+  var study = two_interviews()
+  study.reopen(1)
+  study.change_open(open => open.add("chapaa"))
+  study.discard()
+  expect study == two_interviews()
+}
+
+test "a deleted interview leaves the pad, and its number isn't used again" {
+  var study = two_interviews()
+  study.reopen(2)
+  study.delete(2)
+  record(edit study, "Kibera", "chapaa")
+  expect transcripts(study) == ["1: Dooh, ganji, [doh]", "3: chapaa"]
+}
+
+test "a neighborhood is the same whatever its capitals" {
+  var study = two_interviews()
+  record(edit study, "KIBERA", "doh")
+  expect study.neighborhoods() == ["Dandora", "Kibera"]
+}
+
+test "a merge applies to one topic, and keeps the spellings" {
+  var study = two_interviews()
+  study.merge(:money, "dooh", "doh")
+  expect study.interviews[0].mentions(study.merges_for(:money)) == said("doh ganji doh?")
+  expect study.interviews[0].mentions(study.merges_for(:buses)) == said("dooh ganji doh?")
+  expect transcripts(study) == transcripts(two_interviews())
+  study.unmerge(:money, "dooh")
+  expect json.encode(study) == json.encode(two_interviews())
+}
