@@ -1,5 +1,6 @@
 import time
 import ./interview { Details, Topic }
+import ./ranking { Listing }
 import ./recall { Mention }
 import ./study { Study }
 
@@ -14,8 +15,10 @@ pub fn said(words: Str) -> List<Mention> {
 // There are few of these, so that a generated list has repeats.
 pub type Slang = doh | dooh | ganji | mullah | chapaa
 
-pub fn generated(list: [(Slang, Bool)]) -> List<Mention> {
-  list.map(((slang, is_prompted)) => Mention { word: slang.name, is_prompted })
+pub fn written(list: [(Slang, Bool)]) -> Text {
+  list
+    .map(((slang, is_prompted)) => if is_prompted { "{slang.name}?" } else { "{slang.name}" })
+    .join(" ")
 }
 
 pub fn details(neighborhood: Str, topic: Topic = :money) -> Details {
@@ -29,4 +32,12 @@ pub fn record(edit study: Study, neighborhood: Str, words: Str, topic: Topic = :
   }
 
   study.finish()
+}
+
+pub fn listed(lists: [Str], neighborhood: Str = "Kibera") -> List<Listing> {
+  List.filled_by(lists.size, at => Listing {
+    number: at + 1,
+    neighborhood,
+    mentions: said(lists[at]),
+  })
 }

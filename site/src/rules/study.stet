@@ -2,6 +2,7 @@
 import json { Json }
 import ./interview { Details, Interview, Topic }
 import ./merges { Merges }
+import ./ranking { Listing }
 import ./spelling
 
 // A spelling can mean different things in different topics, so each has its own merges.
@@ -67,15 +68,32 @@ pub fn Study.delete(edit self, number: Int) {
   if @open?.number == number { @open = none }
 }
 
-// Each neighborhood once, as it was first written, in alphabetical order.
-pub fn Study.neighborhoods(self) -> List<Text> {
+// Each neighborhood as it was first written, by its spelling's key.
+fn Study.neighborhood_names(self) -> Map<Text, Text> {
   var names = Map<Text, Text>()
   for interview in @interviews {
     name = interview.details.neighborhood
     _ = names.get_or_insert(spelling.key(name), name)
   }
 
-  names.values().sorted_by(name => spelling.key(name))
+  names
+}
+
+pub fn Study.neighborhoods(self) -> List<Text> {
+  @neighborhood_names().values().sorted_by(name => spelling.key(name))
+}
+
+pub fn Study.interviews_about(self, topic: Topic) -> List<Interview> {
+  @interviews.filter(interview => interview.details.topic == topic)
+}
+
+pub fn Study.listings(self, topic: Topic) -> List<Listing> {
+  names = @neighborhood_names()
+  @interviews_about(topic).map(interview => Listing {
+    number: interview.number,
+    neighborhood: names[spelling.key(interview.details.neighborhood)],
+    mentions: interview.mentions(@merges_for(topic)),
+  })
 }
 
 pub fn Study.merges_for(self, topic: Topic) -> read Merges { @merges.about(topic) }

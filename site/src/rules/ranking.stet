@@ -1,0 +1,71 @@
+// Scores words across many interviews.
+import ./recall { Mention, full_points, is_heard, is_volunteered, salience }
+
+// An interview as the analysis sees it.
+pub data Listing { key number: Int, neighborhood: Text, mentions: List<Mention> }
+
+// Each count is of interviews, out of the `asked` that were scored.
+pub data Standing {
+  key word: Text,
+  asked: Int,
+  named: Int = 0,
+  named_first: Int = 0,
+  prompted: Int = 0,
+  points: Int = 0,
+  position_total: Int = 0,
+}
+
+pub fn Standing.score(self) -> F64 { recall.average_score(@points, @asked) }
+
+pub fn Standing.share_named(self) -> F64 {
+  if @asked == 0 { 0.0 } else { F64(@named) / F64(@asked) }
+}
+
+pub fn Standing.average_position(self) -> F64? {
+  if @named == 0 { none } else { F64(@position_total) / F64(@named) }
+}
+
+pub fn standing_of(listings: [Listing], word: Str) -> Standing {
+  claim result.word == word and result.asked == listings.size
+  claim result.points == listings.sum(listing => salience(listing.mentions, word))
+  claim result.named == listings.count(listing => is_volunteered(listing.mentions, word))
+
+  // However often it was said or suggested, an interview counts once and gives one score at most.
+  claim result.named + result.prompted
+    == listings.count(listing => is_heard(listing.mentions, word))
+  claim 0 <= result.points <= result.named * full_points
+
+  var standing = Standing { word, asked: listings.size }
+  for at, listing in listings {
+    invariant standing.points == listings[..at].sum(done => salience(done.mentions, word))
+    invariant standing.named == listings[..at].count(done => is_volunteered(done.mentions, word))
+    invariant standing.named + standing.prompted
+      == listings[..at].count(done => is_heard(done.mentions, word))
+    invariant 0 <= standing.points <= standing.named * full_points
+
+    if recall.recall_of(listing.mentions, word) is some(found) {
+      standing.named += 1
+      standing.points += found.points
+      standing.position_total += found.position
+      if found.position == 1 { standing.named_first += 1 }
+    } else if recall.has_word(listing.mentions, word) {
+      standing.prompted += 1
+    }
+  }
+
+  standing
+}
+
+// Every word that came up, once each, in the order that they were first heard.
+pub fn vocabulary(listings: [Listing]) -> List<Text> {
+  Set.of(listings.flat_map(listing => listing.mentions.map(mention => mention.word))).keys()
+}
+
+// Puts the highest score first. Of two that tie, the word that more people named goes first.
+pub fn rank(listings: [Listing]) -> List<Standing> {
+  claim is_permutation(result, vocabulary(listings).map(word => standing_of(listings, word)))
+  claim every at in 1..result.size { result[at - 1].points >= result[at].points }
+
+  standings = vocabulary(listings).map(word => standing_of(listings, word))
+  standings.sorted_by(standing => (-standing.points, -standing.named, standing.word[..]))
+}
