@@ -59,3 +59,24 @@ pub fn Interview.transcript(self) -> Text {
     .map(entry => if entry.is_prompted { "[{entry.spelling}]" } else { entry.spelling })
     .join(", ")
 }
+
+// An entry as the pad shows it. A repeat has the position of its word's earliest mention.
+pub data Line { entry: Entry, word: Text, position: Int, is_repeat: Bool }
+
+pub fn Line.is_merged(self) -> Bool { @word != spelling.key(@entry.spelling) }
+
+pub fn Interview.lines(self, merges: Merges) -> List<Line> {
+  var positions = Map<Text, Int>(), lines = List<Line>()
+  for at, mention in @mentions(merges) {
+    is_repeat = positions.has(mention.word)
+    if not is_repeat { positions[mention.word] = positions.size + 1 }
+    lines.push(Line {
+      entry: @entries[at],
+      word: mention.word,
+      position: positions[mention.word],
+      is_repeat,
+    })
+  }
+
+  lines
+}

@@ -1,0 +1,63 @@
+// Who is being asked about what, and where.
+import text_search
+import time
+import widgets/combobox
+import ../notebook
+import ../parts/topic_picker { TopicPicker }
+import ../rules/interview { Details }
+import ../rules/spelling
+
+// `children` has the form's buttons.
+pub view DetailsForm(initial: Details, on.save: Details, children: view()) {
+  var topic = initial.topic
+  var neighborhood = initial.neighborhood
+  var volunteer = initial.volunteer
+  var day: time.Date? = initial.day
+  var problem = ""
+
+  live known = notebook.current.neighborhoods()
+    .filter(name => text_search.contains(name, @neighborhood.trim()))
+
+  fn submit() {
+    place = spelling.tidy(@neighborhood)
+    if place.is_empty() {
+      @problem = "Say which neighborhood this volunteer is from."
+    } else if @day is some(day) {
+      on.save(Details {
+        topic: @topic,
+        neighborhood: place,
+        volunteer: spelling.tidy(@volunteer),
+        day,
+      })
+    } else {
+      @problem = "Give the date of the interview."
+    }
+  }
+
+  <form on.submit={submit()} on.input={@problem = ""}>
+    <TopicPicker chosen={@topic} on.pick={@topic = value}/>
+    <div class="stack field">
+      <label for="neighborhood">"Neighborhood"</label>
+      <combobox.Combobox
+        id="neighborhood"
+        placeholder="Such as Kibera"
+        text={@neighborhood}
+        options={@known}
+        no_options=""
+        on.input={@neighborhood = value}
+        on.pick={@neighborhood = value}
+      >
+        view row(name) { {name} }
+      </combobox.Combobox>
+    </div>
+    <div class="columns pair">
+      <label>
+        "Volunteer"
+        <input autocomplete="off" placeholder="A code, if you like" value={edit @volunteer}/>
+      </label>
+      <label>"Date" <input type="date" value={edit @day}/></label>
+    </div>
+    if not @problem.is_empty() { <p class="alert danger" role="alert">{@problem}</p> }
+    <footer>children()</footer>
+  </form>
+}

@@ -1,0 +1,120 @@
+// The screen that's used during an interview, and between one and the next.
+import icons { Icon }
+import locale
+import widgets/dialog
+import widgets/toasts
+import ../notebook
+import ../pad/details_form { DetailsForm }
+import ../pad/spoken_list { SpokenList }
+import ../pad/word_entry { WordEntry }
+import ../rules/interview { Details, Interview }
+
+pub view PadScreen() {
+  if notebook.current.open is some(open) {
+    <OpenInterview key={open.number} open={open}/>
+  } else {
+    <NextInterview/>
+  }
+}
+
+view NextInterview() {
+  var suggested = suggested_details()
+
+  <div class="next-interview">
+    <div class="card stack">
+      <h1>"Who’s next?"</h1>
+      <DetailsForm initial={@suggested} on.save={notebook.start(value)}>
+        <button class="primary">"Start interview" <Icon name={icons.arrow_right}/></button>
+      </DetailsForm>
+    </div>
+    <ol class="method">
+      <li>
+        <strong>"Ask, then wait."</strong>
+        " Have the volunteer name every Sheng word they know for the topic."
+      </li>
+      <li>
+        <strong>"Keep their order."</strong>
+        " Tap or type each word as it comes. Spell it as you hear it, and merge the variants later."
+      </li>
+      <li>
+        <strong>"Own up to hints."</strong>
+        " Mark any word that you had to suggest. It’s recorded, and never scores."
+      </li>
+    </ol>
+  </div>
+}
+
+// An interviewer usually stays in one neighborhood for several interviews.
+fn suggested_details() -> Details {
+  Details {
+    topic: notebook.topic,
+    neighborhood: notebook.current.interviews.last()?.details.neighborhood else "",
+    day: locale.local_date(Clock.now()) else panic("the clock has no date"),
+  }
+}
+
+view OpenInterview(open: Interview) {
+  live is_correction = notebook.current.find(open.number) is not none
+
+  <header>
+    <hgroup>
+      <p class="eyebrow">{caption(open)}</p>
+      <h1>"“{open.details.topic.question}”"</h1>
+    </hgroup>
+  </header>
+  <div class="pad">
+    <WordEntry/>
+    <div class="sheet-of-paper card stack">
+      <SpokenList open={open}/>
+      <footer class="row">
+        <button class="ghost" on.click={discard(open)}>
+          if @is_correction { "Discard changes" } else { "Discard" }
+        </button>
+        <button class="primary end" on.click={finish(open)}>
+          <Icon name={icons.check}/>
+          if @is_correction { "Save changes" } else { "Finish interview" }
+        </button>
+      </footer>
+    </div>
+  </div>
+}
+
+fn caption(open: Interview) -> Text {
+  parts: List<Text> = ["Interview {open.number}", open.details.neighborhood, open.details.volunteer]
+  parts.filter(part => not part.is_empty()).join(" · ")
+}
+
+action finish(open: Interview) {
+  skip if running
+
+  if open.entries.is_empty() {
+    detail = "It will count as a volunteer who could think of none, which lowers every score."
+    if not await dialog.confirm("Save an interview with no words?", detail, accept: "Save it") {
+      return
+    }
+  }
+
+  if is_on_pad(open) {
+    notebook.finish()
+    toasts.show("Interview {open.number} is saved.", kind: :success)
+  }
+}
+
+action discard(open: Interview) {
+  skip if running
+
+  if not open.entries.is_empty() {
+    if not await dialog.confirm(
+      "Discard what’s on the pad?",
+      accept: "Discard it",
+      is_destructive: true,
+    ) {
+      return
+    }
+  }
+
+  if is_on_pad(open) { notebook.discard() }
+}
+
+// Another tab may have moved on to the next interview while a question was waiting for its answer.
+fn is_on_pad(open: Interview) -> Bool { notebook.current.open == open }

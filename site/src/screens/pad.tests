@@ -1,0 +1,87 @@
+import test_tabs { css, open_tab, role }
+import ../steps { open_empty_study, spoken, start, type_words }
+
+with test_tabs
+
+test "an interview needs a neighborhood and a date" {
+  tab = open_empty_study()
+  start(tab, "  ")
+  expect tab.is_visible("Say which neighborhood this volunteer is from.")
+  tab.type("Date", "")
+  start(tab, "Kibera")
+  expect tab.is_visible("Give the date of the interview.")
+}
+
+test "words are listed in the order spoken, with repeats and prompts set apart" {
+  tab = open_empty_study()
+  start(tab, "Kibera")
+  type_words(tab, "doh ganji Doh")
+  tab.click("I suggested it")
+  type_words(tab, "mullah")
+  tab.click("They said it")
+  type_words(tab, "mullah chapaa")
+  tab.press("enter")
+  expect spoken(tab) == ["doh", "ganji", "Doh", "mullah", "mullah", "chapaa"]
+  expect tab.texts(css(".position")) == ["1", "2", "–", "3", "–", "4"]
+  expect tab.texts(css(".repeat small")) == ["repeats no. 1", "repeats no. 3"]
+  expect tab.texts(css(".tally")) == ["3 named, 1 prompted"]
+}
+
+test "a word can be marked, unmarked or removed afterward, and the pad outlasts a reload" {
+  tab = open_empty_study()
+  start(tab, "Kibera")
+  type_words(tab, "doh ganji mullah")
+  for button in ["I suggested doh", "I suggested mullah", "I suggested doh", "Remove ganji"] {
+    tab.click(button)
+  }
+
+  tab.reload()
+  expect spoken(tab) == ["doh", "mullah"]
+  expect tab.texts(css(".spoken.prompted .word")) == ["mullah"]
+}
+
+test "the next interview keeps the place and the topic, and nothing else" {
+  tab = open_empty_study()
+  tab.click("Buses")
+  tab.type("Volunteer", "V7")
+  start(tab, "Kibera")
+  expect tab.is_visible("Interview 1 · Kibera · V7")
+  tab.click("I suggested it")
+  type_words(tab, "nganya")
+  tab.click("Finish interview")
+  tab.click("Start interview")
+  expect tab.is_visible("Interview 2 · Kibera")
+  expect tab.is_visible("“Name every word you know for a bus.”")
+  type_words(tab, "mathree")
+  expect tab.texts(css(".tally")) == ["1 named, 0 prompted"]
+}
+
+test "it asks before saving an empty interview, or discarding a full one" {
+  tab = open_empty_study()
+  start(tab, "Kibera")
+  tab.click("Finish interview")
+  tab.click("Cancel")
+  type_words(tab, "doh")
+  tab.click("Discard")
+  tab.click("Cancel")
+  expect spoken(tab) == ["doh"]
+  tab.click("Discard")
+  tab.click("Discard it")
+  start(tab, "Dandora")
+  expect tab.is_visible("Interview 1 · Dandora") and spoken(tab).is_empty()
+}
+
+test "two tabs share the pad, and a late answer in one can't discard the other's next interview" {
+  first = open_empty_study()
+  start(first, "Kibera")
+  second = open_tab("/")
+  type_words(first, "doh")
+  type_words(second, "ganji")
+  expect spoken(first) == ["doh", "ganji"]
+  first.click("Discard")
+  second.click("Finish interview")
+  start(second, "Dandora")
+  type_words(second, "mullah")
+  first.click("Discard it")
+  expect spoken(second) == ["mullah"]
+}
