@@ -1,5 +1,6 @@
 // The study that's saved in this browser, and the topic that's being looked at.
 import storage
+import extra/sortable
 import ./rules/interview { Details, Topic }
 import ./rules/study { Study }
 
@@ -30,6 +31,15 @@ pub fn remove_word(id: Int) { change(study => study.change_open(open => open.rem
 
 pub fn mark_word(id: Int, is_prompted: Bool) {
   change(study => study.change_open(open => open.mark(id, is_prompted)))
+}
+
+pub fn move_word(move: sortable.Move<Int>) {
+  change(study => study.change_open(open => move.apply(edit open.entries, entry => entry.id)))
+}
+
+pub fn set_details(details: Details) {
+  @topic = details.topic
+  change(study => study.change_open(open => open.details = details))
 }
 
 pub fn finish() { change(study => study.finish()) }

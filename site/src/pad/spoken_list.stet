@@ -1,5 +1,6 @@
 // The open interview's words in the order spoken, and how each one counts.
 import icons { Icon }
+import extra/sortable { Sortable }
 import ../notebook
 import ../rules/interview { Interview, Line }
 
@@ -15,9 +16,15 @@ pub view SpokenList(open: Interview) {
   if @lines.is_empty() {
     <p class="empty">"The first word that comes to mind goes here."</p>
   } else {
-    <ul>
-      for line in @lines key line.entry.id { <li><SpokenWord line={line}/></li> }
-    </ul>
+    <Sortable
+      items={@lines}
+      id={line => line.entry.id}
+      name={line => line.entry.spelling}
+      label="Words in the order spoken"
+      on.move={notebook.move_word(value)}
+    >
+      view row(line) { <SpokenWord line={line}/> }
+    </Sortable>
   }
 }
 

@@ -1,25 +1,86 @@
-// Where words are put in as they're spoken.
+// Where words are tapped or typed as they're spoken.
 import icons { Icon }
+import widgets/combobox
 import ../notebook
+import ../rules/familiar
+import ../rules/interview { Interview, Line }
 
-pub view WordEntry() {
-  var typed = ""
+pub view WordEntry(open: Interview, edit typed: Text) {
   var is_prompting = false
 
-  fn add_typed() { notebook.add_word(replace(edit @typed, ""), @is_prompting) }
+  live merges = notebook.current.merges_for(open.details.topic)
+  live counts = familiar.spelling_counts(notebook.current.interviews_about(open.details.topic))
+  live lines = open.lines(@merges)
+
+  fn add_typed(text: Str) {
+    asked = text.trim().strip_suffix("?")
+    notebook.add_word(asked else text, @is_prompting or asked is not none)
+    @typed = ""
+    Window.focus("word")
+  }
 
   <div class="entry stack" class.prompting={@is_prompting}>
-    <div class="segmented" role="group" aria-label="Who is naming the words">
-      <button aria-pressed={not @is_prompting} on.click={@is_prompting = false}>
-        <Icon name={icons.speech}/>"They said it"
-      </button>
-      <button aria-pressed={@is_prompting} on.click={@is_prompting = true}>
-        <Icon name={icons.lightbulb}/>"I suggested it"
-      </button>
+    <div class="row">
+      <SpeakerSwitch is_prompting={edit @is_prompting}/>
+      <small class="muted">
+        if @is_prompting {
+          "Words are marked as prompted until you switch back."
+        } else {
+          "Or end a typed word with ? if you suggested it."
+        }
+      </small>
     </div>
-    <form on.submit={add_typed()}>
-      <input aria-label="Word" value={edit @typed}/>
+    <form class="typing" on.submit={add_typed(copy @typed)}>
+      <combobox.Combobox
+        id="word"
+        aria-label="Word"
+        placeholder="Type a word, then Enter"
+        no_options=""
+        autocapitalize="none"
+        autocorrect="off"
+        spellcheck="false"
+        enterkeyhint="enter"
+        text={@typed}
+        options={familiar.completions(@typed, @counts)}
+        on.input={@typed = value}
+        on.pick={add_typed(value)}
+      >
+        view row(known) { <span class="word">{known}</span> }
+      </combobox.Combobox>
       <button disabled={@typed.is_blank()}>"Add"</button>
     </form>
+    <div class="tiles" role="group" aria-label="Familiar words">
+      for word in familiar.tiles(open.details.topic, @counts, @merges) {
+        <Tile
+          word={word}
+          earliest={@lines.first_where(line => line.word == word)}
+          on.tap={notebook.add_word(word, @is_prompting)}
+        />
+      }
+    </div>
   </div>
+}
+
+view SpeakerSwitch(edit is_prompting: Bool) {
+  <div class="segmented" role="group" aria-label="Who is naming the words">
+    <button aria-pressed={not @is_prompting} on.click={@is_prompting = false}>
+      <Icon name={icons.speech}/>"They said it"
+    </button>
+    <button aria-pressed={@is_prompting} on.click={@is_prompting = true}>
+      <Icon name={icons.lightbulb}/>"I suggested it"
+    </button>
+  </div>
+}
+
+view Tile(word: Str, earliest: Line?, on.tap) {
+  <button
+    class="tile plain"
+    aria-label="Add {word}"
+    class.heard={earliest is not none}
+    class.prompted={earliest?.entry.is_prompted else false}
+    on.click={on.tap()}
+  >
+    <span class="word">{word}</span>
+    if earliest is some(line) { <span class="order">"{line.position}"</span> }
+  </button>
 }

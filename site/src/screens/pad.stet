@@ -8,6 +8,7 @@ import ../pad/details_form { DetailsForm }
 import ../pad/spoken_list { SpokenList }
 import ../pad/word_entry { WordEntry }
 import ../rules/interview { Details, Interview }
+import ../rules/spelling
 
 pub view PadScreen() {
   if notebook.current.open is some(open) {
@@ -54,23 +55,37 @@ fn suggested_details() -> Details {
 }
 
 view OpenInterview(open: Interview) {
+  var typed = ""
+  var is_editing_details = false
+
   live is_correction = notebook.current.find(open.number) is not none
+
+  // On a touch screen, the keyboard would cover the tiles.
+  task get_ready_to_type {
+    if not Window.matches_media("(pointer: coarse)") { Window.focus("word") }
+  }
 
   <header>
     <hgroup>
       <p class="eyebrow">{caption(open)}</p>
       <h1>"“{open.details.topic.question}”"</h1>
     </hgroup>
+    <button class="ghost" on.click={@is_editing_details = true}>
+      <Icon name={icons.pencil}/>"Edit details"
+    </button>
   </header>
+  if @is_editing_details {
+    <DetailsDialog details={open.details} on.close={@is_editing_details = false}/>
+  }
   <div class="pad">
-    <WordEntry/>
+    <WordEntry open={open} typed={edit @typed}/>
     <div class="sheet-of-paper card stack">
       <SpokenList open={open}/>
       <footer class="row">
         <button class="ghost" on.click={discard(open)}>
           if @is_correction { "Discard changes" } else { "Discard" }
         </button>
-        <button class="primary end" on.click={finish(open)}>
+        <button class="primary end" on.click={finish(open, spelling.tidy(@typed))}>
           <Icon name={icons.check}/>
           if @is_correction { "Save changes" } else { "Finish interview" }
         </button>
@@ -79,13 +94,39 @@ view OpenInterview(open: Interview) {
   </div>
 }
 
+view DetailsDialog(details: Details, on.close) {
+  <dialog.Dialog aria-label="Interview details" on.close={on.close()}>
+    <h2>"Interview details"</h2>
+    <DetailsForm
+      initial={details}
+      on.save={
+        notebook.set_details(value)
+        on.close()
+      }
+    >
+      <button type="button" on.click={on.close()}>"Cancel"</button>
+      <button class="primary">"Save details"</button>
+    </DetailsForm>
+  </dialog.Dialog>
+}
+
 fn caption(open: Interview) -> Text {
   parts: List<Text> = ["Interview {open.number}", open.details.neighborhood, open.details.volunteer]
   parts.filter(part => not part.is_empty()).join(" · ")
 }
 
-action finish(open: Interview) {
+action finish(open: Interview, unadded: Text) {
   skip if running
+
+  if not unadded.is_empty() {
+    if not await dialog.confirm(
+      "“{unadded}” is typed, but not added",
+      accept: "Finish without it",
+      decline: "Go back",
+    ) {
+      return
+    }
+  }
 
   if open.entries.is_empty() {
     detail = "It will count as a volunteer who could think of none, which lowers every score."

@@ -85,3 +85,57 @@ test "two tabs share the pad, and a late answer in one can't discard the other's
   first.click("Discard it")
   expect spoken(second) == ["mullah"]
 }
+
+test "a half-typed word isn't dropped without asking" {
+  tab = open_empty_study()
+  start(tab, "Kibera")
+  expect tab.is_focused("Word")
+  type_words(tab, "doh")
+  tab.type("Word", "gan")
+  tab.click("Finish interview")
+  tab.click("Go back")
+  expect tab.value("Word") == "gan"
+  tab.click("Finish interview")
+  tab.click("Finish without it")
+  expect tab.is_visible("Interview 1 is saved.")
+}
+
+test "a typed word becomes a tile and a completion in the next interview" {
+  tab = open_empty_study()
+  start(tab, "Kibera")
+  type_words(tab, "Ankara")
+  tab.click("Finish interview")
+  tab.click("Start interview")
+  expect tab.texts(css(".tile .word")) == ["ankara", "chapaa", "doh", "ganji", "mkwanja", "mullah"]
+  tab.click("Add ganji")
+  tab.type("Word", "ank")
+  tab.click(role(:option, "ankara"))
+  type_words(tab, "ank mullah?")
+  tab.click("I suggested it")
+  tab.click("Add doh")
+  expect spoken(tab) == ["ganji", "ankara", "ank", "mullah", "doh"]
+  expect tab.texts(css(".tile .order")) == ["2", "5", "1", "4"]
+  expect tab.texts(css(".tile.prompted .word")) == ["doh", "mullah"]
+}
+
+test "a word that was caught late can be moved to its place" {
+  tab = open_empty_study()
+  start(tab, "Kibera")
+  type_words(tab, "doh ganji mullah")
+  tab.press_in("Move mullah", "space")
+  for key in ["up", "up", "space"] { tab.press(key) }
+  tab.reload()
+  expect spoken(tab) == ["mullah", "doh", "ganji"]
+}
+
+test "an interview that was begun under the wrong topic keeps its words" {
+  tab = open_empty_study()
+  start(tab, "Kibra")
+  type_words(tab, "beshte")
+  tab.click("Edit details")
+  tab.click("Friends")
+  tab.type("Neighborhood", "Kibera")
+  tab.click("Save details")
+  expect tab.is_visible("Interview 1 · Kibera") and spoken(tab) == ["beshte"]
+  expect tab.texts(css(".tile.heard .word")) == ["beshte"]
+}
