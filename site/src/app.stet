@@ -5,6 +5,8 @@ import site
 import widgets/dialog
 import widgets/toasts
 import widgets/tooltips
+import ./notebook
+import ./parts/sample_banner { SampleBanner }
 import ./screens/pad { PadScreen }
 
 const config = site.Config { base: "./" }
@@ -30,7 +32,8 @@ view Page() {
         }
       </nav>
     </header>
-    <main class="flow">
+    <main class="flow" key={notebook.is_sample}>
+      if notebook.is_sample { <SampleBanner/> }
       match @screen {
         :pad => <PadScreen/>
       }

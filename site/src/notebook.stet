@@ -2,12 +2,18 @@
 import storage
 import extra/sortable
 import ./rules/interview { Details, Topic }
+import ./rules/sample { sample_study }
 import ./rules/study { Study }
 
 // Fieldwork can't be done again, so it's kept in the area that outlasts a crash.
-live saved = storage.slot("study", Study(), area: :unsent)
+live own = storage.slot("study", Study(), area: :unsent)
 
-pub live current = @saved.value
+// The sample has a slot to itself, so that made-up interviews never mix with real ones.
+live sample = storage.slot("sample", sample_study(), area: :unsent)
+live shows_sample = storage.slot("shows-sample", true, area: :unsent)
+
+pub live is_sample = @shows_sample.value
+pub live current = if @is_sample { @sample.value } else { @own.value }
 
 pub var topic = Topic.money
 
@@ -16,7 +22,11 @@ pub live listings = @current.listings(@topic)
 
 pub fn show_topic(chosen: Topic) { @topic = chosen }
 
-fn change(make_change: pure fn(edit Study)) { @saved.change(study => make_change(edit study)) }
+pub fn show_sample(is_wanted: Bool) { @shows_sample.set(is_wanted) }
+
+fn change(make_change: pure fn(edit Study)) {
+  if @is_sample { @sample.change(make_change) } else { @own.change(make_change) }
+}
 
 pub fn start(details: Details) {
   @topic = details.topic

@@ -1,7 +1,11 @@
 // Steps that the page tests share.
 import test_tabs { BrowserTab, css, open_tab }
 
-pub fn open_empty_study() -> BrowserTab { open_tab("/") }
+pub fn open_empty_study() -> BrowserTab {
+  tab = open_tab("/")
+  tab.click("Go to my own study")
+  tab
+}
 
 pub fn start(tab: BrowserTab, neighborhood: Str) {
   tab.type("Neighborhood", neighborhood)

@@ -65,15 +65,20 @@ view OpenInterview(open: Interview) {
     if not Window.matches_media("(pointer: coarse)") { Window.focus("word") }
   }
 
-  <header>
-    <hgroup>
-      <p class="eyebrow">{caption(open)}</p>
-      <h1>"“{open.details.topic.question}”"</h1>
-    </hgroup>
-    <button class="ghost" on.click={@is_editing_details = true}>
-      <Icon name={icons.pencil}/>"Edit details"
-    </button>
-  </header>
+  <hgroup>
+    <p class="eyebrow row">
+      <span>{caption(open)}</span>
+      <button
+        class="ghost icon small"
+        aria-label="Edit details"
+        data-tip="Edit details"
+        on.click={@is_editing_details = true}
+      >
+        <Icon name={icons.pencil}/>
+      </button>
+    </p>
+    <h1>"“{open.details.topic.question}”"</h1>
+  </hgroup>
   if @is_editing_details {
     <DetailsDialog details={open.details} on.close={@is_editing_details = false}/>
   }
