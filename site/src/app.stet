@@ -7,6 +7,7 @@ import widgets/toasts
 import widgets/tooltips
 import ./notebook
 import ./parts/sample_banner { SampleBanner }
+import ./parts/undo_buttons
 import ./screens/pad { PadScreen }
 
 const config = site.Config { base: "./" }
@@ -20,7 +21,7 @@ live screen = Screen.from_name(router.fragment()) else :pad
 
 view Page() {
   <title>"{@screen.label} · Slang Listing Interviews"</title>
-  <div class="shell">
+  <div class="shell" on.keydown={undo_buttons.press(event)}>
     <header>
       <a class="brand" href="#pad"><Icon name={icons.speech}/>"Slang Listing"</a>
       <nav>
@@ -31,6 +32,7 @@ view Page() {
           </a>
         }
       </nav>
+      <undo_buttons.UndoButtons/>
     </header>
     <main class="flow" key={notebook.is_sample}>
       if notebook.is_sample { <SampleBanner/> }

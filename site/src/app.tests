@@ -1,5 +1,5 @@
 import test_tabs { css, open_tab }
-import ./steps { spoken, start }
+import ./steps { open_empty_study, spoken, start, type_words }
 
 with test_tabs
 
@@ -13,4 +13,38 @@ test "a first visit shows the sample, and none of it follows into one's own stud
   expect not tab.is_visible("A made-up sample.")
   start(tab, "Kibera")
   expect tab.is_visible("Interview 1 · Kibera") and tab.count(css(".tile")) == 5
+}
+
+test "Undo and Redo step through the changes, and say what they did" {
+  tab = open_empty_study()
+  start(tab, "Kibera")
+  for button in ["Add doh", "Add ganji", "Remove doh", "Undo"] { tab.click(button) }
+  expect tab.is_visible("Undid removing doh.") and spoken(tab) == ["doh", "ganji"]
+  tab.press("ctrl+z")
+  expect tab.is_visible("Undid adding ganji.") and spoken(tab) == ["doh"]
+  tab.click("Redo")
+  expect tab.is_visible("Redid adding ganji.") and spoken(tab) == ["doh", "ganji"]
+}
+
+test "Undo can't carry the sample into one's own study, or erase another tab's work" {
+  tab = open_tab("/")
+  tab.click("Add mbesha")
+  tab.click("Go to my own study")
+  expect tab.is_disabled("Undo")
+  start(tab, "Kibera")
+  expect tab.is_enabled("Undo")
+  type_words(open_tab("/"), "doh")
+  expect tab.is_disabled("Undo")
+}
+
+test "Undo leaves alone a change that this tab hasn't heard about yet" {
+  tab = open_empty_study()
+  start(tab, "Kibera")
+  tab.click("Add doh")
+  saved = tab.stored(:unsent, "study") else panic("it was saved")
+  tab.store(:unsent, "study", saved.replace("doh", "mullah"), is_heard: false)
+  if each(false, true) { tab.click("Add ganji") }
+  tab.press("ctrl+z")
+  tab.reload()
+  expect spoken(tab).has("mullah")
 }

@@ -1,16 +1,20 @@
 // The study that's saved in this browser, and the topic that's being looked at.
 import storage
 import extra/sortable
-import ./rules/interview { Details, Topic }
+import extra/undo
+import ./rules/interview { Details, Entry, Interview, Topic }
 import ./rules/sample { sample_study }
 import ./rules/study { Study }
 
 // Fieldwork can't be done again, so it's kept in the area that outlasts a crash.
-live own = storage.slot("study", Study(), area: :unsent)
+live own = storage.slot("study", Study(), area: :unsent, on.outside_change: forget_steps())
 
 // The sample has a slot to itself, so that made-up interviews never mix with real ones.
-live sample = storage.slot("sample", sample_study(), area: :unsent)
-live shows_sample = storage.slot("shows-sample", true, area: :unsent)
+live sample =
+  storage.slot("sample", sample_study(), area: :unsent, on.outside_change: forget_steps())
+
+live shows_sample =
+  storage.slot("shows-sample", true, area: :unsent, on.outside_change: forget_steps())
 
 pub live is_sample = @shows_sample.value
 pub live current = if @is_sample { @sample.value } else { @own.value }
@@ -20,38 +24,94 @@ pub var topic = Topic.money
 pub live merges = @current.merges_for(@topic)
 pub live listings = @current.listings(@topic)
 
+// The study as one change left it. `label` names that change, as in "adding doh".
+data Step { study: Study, label: Text }
+
+var history = undo.History<Step>.new(max_steps: 50)
+var latest_label = ""
+
+pub live can_undo = @history.can_undo()
+pub live can_redo = @history.can_redo()
+
 pub fn show_topic(chosen: Topic) { @topic = chosen }
 
-pub fn show_sample(is_wanted: Bool) { @shows_sample.set(is_wanted) }
+pub fn show_sample(is_wanted: Bool) {
+  @shows_sample.set(is_wanted)
+  forget_steps()
+}
 
-fn change(make_change: pure fn(edit Study)) {
+// A step is a whole study, so going back to one would erase another tab's work, or the other study.
+fn forget_steps() { @history.clear() }
+
+fn save(make_change: pure fn(edit Study)) {
   if @is_sample { @sample.change(make_change) } else { @own.change(make_change) }
+}
+
+// A tab that was asleep may not have heard of another's save yet.
+fn latest_step() -> Step {
+  if @is_sample { @sample.read_again() } else { @own.read_again() }
+  Step { study: @current, label: @latest_label }
+}
+
+fn change(label: Str, make_change: pure fn(edit Study)) {
+  before = latest_step()
+  save(make_change)
+  if @current != before.study {
+    @history.record(before)
+    @latest_label = label
+  }
+}
+
+fn change_open(label: Str, make_change: pure fn(edit Interview)) {
+  change(label, study => study.change_open(make_change))
+}
+
+// Returns the label of the change that was undone.
+pub fn step_back() -> Text? {
+  var step = latest_step()
+  if not @history.undo(edit step) { return none }
+  save(study => study = copy step.study)
+  replace(edit @latest_label, step.label)
+}
+
+// Returns the label of the change that was made again.
+pub fn step_forward() -> Text? {
+  var step = latest_step()
+  if not @history.redo(edit step) { return none }
+  save(study => study = copy step.study)
+  @latest_label = step.label
+  step.label
 }
 
 pub fn start(details: Details) {
   @topic = details.topic
-  change(study => study.start(details))
+  change("starting the interview", study => study.start(details))
 }
 
 pub fn add_word(typed: Str, is_prompted: Bool) {
-  change(study => study.change_open(open => open.add(typed, is_prompted)))
+  change_open("adding {typed}", open => open.add(typed, is_prompted))
 }
 
-pub fn remove_word(id: Int) { change(study => study.change_open(open => open.remove(id))) }
+pub fn remove_word(entry: Entry) {
+  change_open("removing {entry.spelling}", open => open.remove(entry.id))
+}
 
-pub fn mark_word(id: Int, is_prompted: Bool) {
-  change(study => study.change_open(open => open.mark(id, is_prompted)))
+pub fn toggle_prompted(entry: Entry) {
+  change_open(
+    "changing the mark on {entry.spelling}",
+    open => open.mark(entry.id, not entry.is_prompted),
+  )
 }
 
 pub fn move_word(move: sortable.Move<Int>) {
-  change(study => study.change_open(open => move.apply(edit open.entries, entry => entry.id)))
+  change_open("moving a word", open => move.apply(edit open.entries, entry => entry.id))
 }
 
 pub fn set_details(details: Details) {
   @topic = details.topic
-  change(study => study.change_open(open => open.details = details))
+  change_open("changing the details", open => open.details = details)
 }
 
-pub fn finish() { change(study => study.finish()) }
+pub fn finish() { change("saving the interview", study => study.finish()) }
 
-pub fn discard() { change(study => study.discard()) }
+pub fn discard() { change("clearing the pad", study => study.discard()) }

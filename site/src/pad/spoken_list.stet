@@ -44,14 +44,14 @@ view SpokenWord(line: Line) {
       aria-label="I suggested {@entry.spelling}"
       data-tip="I suggested this"
       aria-pressed={@entry.is_prompted}
-      on.click={notebook.mark_word(@entry.id, not @entry.is_prompted)}
+      on.click={notebook.toggle_prompted(line.entry)}
     >
       <Icon name={icons.lightbulb}/>
     </button>
     <button
       class="ghost icon"
       aria-label="Remove {@entry.spelling}"
-      on.click={notebook.remove_word(@entry.id)}
+      on.click={notebook.remove_word(line.entry)}
     >
       <Icon name={icons.x}/>
     </button>
