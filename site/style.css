@@ -27,3 +27,6 @@
 
 /* A Sheng word is set like a dictionary's headword, wherever it appears. */
 .word { font-family: var(--font-heading); font-weight: 700; overflow-wrap: anywhere }
+
+.score-cell { width: 32% }
+td .word { overflow-wrap: normal }

@@ -9,12 +9,14 @@ import ./notebook
 import ./parts/sample_banner { SampleBanner }
 import ./parts/undo_buttons
 import ./screens/pad { PadScreen }
+import ./screens/words { WordsScreen }
 
 const config = site.Config { base: "./" }
 
 // A screen's name is the address's fragment, so the page needs nothing from its host.
 table Screen | label: Str | icon: icons.Drawing {
   pad        | "Pad"      | icons.notebook_pen
+  words      | "Words"    | icons.list_ordered
 }
 
 live screen = Screen.from_name(router.fragment()) else :pad
@@ -38,6 +40,7 @@ view Page() {
       if notebook.is_sample { <SampleBanner/> }
       match @screen {
         :pad => <PadScreen/>
+        :words => <WordsScreen/>
       }
     </main>
     <dialog.ConfirmDialog/>

@@ -22,6 +22,7 @@ pub live current = if @is_sample { @sample.value } else { @own.value }
 pub var topic = Topic.money
 
 pub live merges = @current.merges_for(@topic)
+pub live interviews = @current.interviews_about(@topic)
 pub live listings = @current.listings(@topic)
 
 // The study as one change left it. `label` names that change, as in "adding doh".

@@ -1,5 +1,7 @@
 // Steps that the page tests share.
+import json
 import test_tabs { BrowserTab, css, open_tab }
+import ./rules/study { Study }
 
 pub fn open_empty_study() -> BrowserTab {
   tab = open_tab("/")
@@ -20,3 +22,16 @@ pub fn type_words(tab: BrowserTab, words: Str) {
 }
 
 pub fn spoken(tab: BrowserTab) -> List<Text> { tab.texts(css(".spoken .word")) }
+
+pub fn open_study(study: Study, screen: Str) -> BrowserTab {
+  tab = open_empty_study()
+  tab.store(:unsent, "study", json.encode(study))
+  tab.click(screen)
+  tab
+}
+
+// Each row of the screen's table, with its cells joined by " | ".
+pub fn table_rows(tab: BrowserTab) -> List<Text> {
+  cells = tab.texts(css("tbody :is(th, td)"))
+  cells.chunks(tab.count(css("thead th"))).list().map(row => row.join(" | "))
+}

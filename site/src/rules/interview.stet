@@ -53,12 +53,12 @@ pub fn Interview.mentions(self, merges: Merges) -> List<Mention> {
   })
 }
 
-// The entries on one line, with the prompted ones in brackets.
-pub fn Interview.transcript(self) -> Text {
-  @entries
-    .map(entry => if entry.is_prompted { "[{entry.spelling}]" } else { entry.spelling })
-    .join(", ")
+// A prompted word goes in brackets.
+pub fn Entry.written(self) -> Text {
+  if @is_prompted { "[{@spelling}]" } else { @spelling }
 }
+
+pub fn Interview.transcript(self) -> Text { @entries.map(entry => entry.written()).join(", ") }
 
 // An entry as the pad shows it. A repeat has the position of its word's earliest mention.
 pub data Line { entry: Entry, word: Text, position: Int, is_repeat: Bool }

@@ -1,5 +1,6 @@
 // Scores words across many interviews.
 import ./recall { Mention, full_points, is_heard, is_volunteered, salience }
+import ./spelling
 
 // An interview as the analysis sees it.
 pub data Listing { key number: Int, neighborhood: Text, mentions: List<Mention> }
@@ -68,4 +69,14 @@ pub fn rank(listings: [Listing]) -> List<Standing> {
 
   standings = vocabulary(listings).map(word => standing_of(listings, word))
   standings.sorted_by(standing => (-standing.points, -standing.named, standing.word[..]))
+}
+
+pub data Place { key name: Text, listings: List<Listing> }
+
+// The places are in alphabetical order, and each one's interviews stay in theirs.
+pub fn by_neighborhood(listings: [Listing]) -> List<Place> {
+  places = listings
+    .group_by(listing => listing.neighborhood)
+    .map((name, held) => Place { name, listings: held })
+  places.sorted_by(place => spelling.key(place.name))
 }

@@ -1,0 +1,34 @@
+// The frame that the screens of results share.
+import icons { Icon }
+import ../notebook
+import ./topic_picker { TopicPicker }
+
+// `children` is drawn only once the topic has an interview.
+pub view Analysis(title: Str, children: view()) {
+  <header>
+    <hgroup>
+      <p class="eyebrow">
+        "{notebook.topic.label} · {notebook.listings.size.with_noun("interview", "interviews")}"
+      </p>
+      <h1>{title}</h1>
+    </hgroup>
+    <TopicPicker chosen={notebook.topic} on.pick={notebook.show_topic(value)}/>
+  </header>
+  if notebook.listings.is_empty() {
+    <div class="empty">
+      <Icon name={icons.speech}/>
+      <p>"No interview about {notebook.topic.name} has been finished yet."</p>
+      <a class="button primary" href="#pad">"Go to the pad"</a>
+    </div>
+  } else {
+    <div class="results" key={notebook.topic}>children()</div>
+  }
+}
+
+// One part of a screen, with a line that says how to read it.
+pub view Part(title: Str, hint: Str, children: view(), ...div) {
+  <div class="part" ...>
+    <hgroup><h2>{title}</h2><p>{hint}</p></hgroup>
+    children()
+  </div>
+}

@@ -1,0 +1,56 @@
+import test_tabs { css, role }
+import ../rules/helpers { record }
+import ../rules/study { Study }
+import ../steps { open_empty_study, open_study, start, table_rows, type_words }
+
+with test_tabs
+
+fn small_study() -> Study {
+  var study = Study()
+  record(edit study, "Kibera", "Dooh ganji doh mullah chapaa")
+  record(edit study, "Kibera", "ganji doh mullah?")
+  record(edit study, "Dandora", "ganji doh? doh soo?")
+  record(edit study, "Dandora", "nganya", topic: :buses)
+  study.merge(:money, "dooh", "doh")
+  study
+}
+
+test "an interview is scored once it's finished, and not before" {
+  tab = open_empty_study()
+  start(tab, "Kibera")
+  type_words(tab, "doh ganji")
+  tab.click("Words")
+  expect tab.is_visible("No interview about money has been finished yet.")
+  tab.click("Go to the pad")
+  tab.click("Finish interview")
+  tab.back()
+  expect table_rows(tab)
+    == ["doh | 1.00 | 1 of 1 | 1 | 1.0 | 0", "ganji | 0.50 | 1 of 1 | 0 | 2.0 | 0"]
+}
+
+test "the table has each word's figures, for the chosen neighborhood and topic" {
+  tab = open_study(small_study(), "Words")
+  expect tab.is_visible("Money · 3 interviews")
+  expect table_rows(tab) == [
+    "ganji | 0.92 | 3 of 3 | 2 | 1.3 | 0",
+    "doh | 0.50 | 2 of 3 | 1 | 1.5 | 1",
+    "mullah | 0.17 | 1 of 3 | 0 | 3.0 | 1",
+    "chapaa | 0.08 | 1 of 3 | 0 | 4.0 | 0",
+    "soo | 0.00 | 0 of 3 | 0 | – | 1",
+  ]
+  tab.type("Neighborhood", "Dandora")
+  expect table_rows(tab)[..2]
+    == ["ganji | 1.00 | 1 of 1 | 1 | 1.0 | 0", "doh | 0.00 | 0 of 1 | 0 | – | 1"]
+  tab.click("Buses")
+  expect table_rows(tab) == ["nganya | 1.00 | 1 of 1 | 1 | 1.0 | 0"]
+}
+
+test "a word's sheet shows what each interview gave it, in the original spellings" {
+  tab = open_study(small_study(), "Words")
+  tab.click(role(:button, "doh"))
+  expect tab.is_visible("Written as doh, dooh")
+  expect tab.texts(css("dialog .score")) == ["0.50"]
+  expect tab.texts(css(".transcript"))[0] == "Dooh, ganji, doh, mullah, chapaa"
+  expect tab.texts(css("mark")) == ["Dooh", "doh", "[doh]"]
+  expect tab.texts(css(".earned")) == ["1.00", "0.50", "prompted"]
+}
