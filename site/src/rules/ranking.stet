@@ -71,6 +71,17 @@ pub fn rank(listings: [Listing]) -> List<Standing> {
   standings.sorted_by(standing => (-standing.points, -standing.named, standing.word[..]))
 }
 
+// How many volunteers named the word first, second and so on. The last count takes in all the rest.
+pub fn position_counts(listings: [Listing], word: Str, positions: Size) -> List<Int> {
+  var counts = List.filled(positions, 0)
+  for listing in listings {
+    found = recall.recall_of(listing.mentions, word) else continue
+    counts[min(found.position, positions) - 1] += 1
+  }
+
+  counts
+}
+
 pub data Place { key name: Text, listings: List<Listing> }
 
 // The places are in alphabetical order, and each one's interviews stay in theirs.

@@ -2,6 +2,7 @@
 import ../notebook
 import ../parts/analysis { Analysis, Part }
 import ../rules/ranking
+import ../words/leaders { Leaders }
 import ../words/ranking_table { RankingTable }
 import ../words/word_sheet { WordSheet }
 
@@ -29,6 +30,7 @@ view Ranking() {
       <option value={choice.name}>"{choice.name} ({choice.listings.size})"</option>
     }
   </select>
+  <Leaders standings={@standings} listings={@listings} on.open={@opened = value}/>
   <Part
     title="Every word"
     hint="A score of 1 means that everyone said the word first. It falls as the word comes later or less often, and a prompt adds nothing. Pick a word to see its interviews."

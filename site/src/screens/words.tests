@@ -54,3 +54,14 @@ test "a word's sheet shows what each interview gave it, in the original spelling
   expect tab.texts(css("mark")) == ["Dooh", "doh", "[doh]"]
   expect tab.texts(css(".earned")) == ["1.00", "0.50", "prompted"]
 }
+
+test "the bubbles and the chart have the words that volunteers named, and no prompted ones" {
+  var study = small_study()
+  record(edit study, "Kibera", "a? b? c? d? e? f? doh")
+  tab = open_study(study, "Words")
+  expect tab.texts(css(".bubble .word")) == ["ganji", "doh", "mullah"]
+  expect tab.texts(css(".bubble .figures"))[1] == "Score 0.41 · named by 3 of 4"
+  expect tab.texts(css(".spread .word")) == ["ganji", "doh", "mullah", "chapaa"]
+  expect tab.texts(css(".spread .cell")).chunks(6).list().map(row => row.join(","))
+    == ["2,1,,,,", "1,1,,,,1", ",,1,,,", ",,,1,,"]
+}
