@@ -4,6 +4,7 @@ import ./interview { Details, Interview, Topic }
 import ./merges { Merges }
 import ./ranking { Listing }
 import ./spelling
+import ./variants { Proposal }
 
 // A spelling can mean different things in different topics, so each has its own merges.
 data TopicMerges { money: Merges = Merges(), friends: Merges = Merges(), buses: Merges = Merges() }
@@ -17,12 +18,25 @@ fn TopicMerges.about(self, topic: Topic) -> edit Merges {
   }
 }
 
+// Two words that look alike, which the researcher has ruled are different.
+pub data KeptApart { topic: Topic, first: Text, second: Text }
+pub KeptApart is Json
+
+pub fn KeptApart.new(topic: Topic, a: Str, b: Str) -> KeptApart {
+  if a < b {
+    KeptApart { topic, first: a, second: b }
+  } else {
+    KeptApart { topic, first: b, second: a }
+  }
+}
+
 pub type Study {
   // The finished interviews, oldest first. Only these are scored.
   pub readonly interviews: List<Interview> = [],
   // The one on the pad. While a finished one is being corrected, this is a copy of it.
   pub readonly open: Interview? = none,
   merges: TopicMerges = TopicMerges {},
+  pub kept_apart: List<KeptApart> = [],
   last_number: Int = 0,
 }
 
@@ -97,6 +111,18 @@ pub fn Study.listings(self, topic: Topic) -> List<Listing> {
 }
 
 pub fn Study.merges_for(self, topic: Topic) -> read Merges { @merges.about(topic) }
+
+pub fn Study.proposals(self, topic: Topic) -> List<Proposal> {
+  // A ruling still stands after either of its words has been merged into another spelling.
+  made = @merges_for(topic)
+  ruled = Set.of(
+    @kept_apart.map(
+      pair => KeptApart(pair.topic, made.word_for(pair.first), made.word_for(pair.second))
+    )
+  )
+  variants.propose(@listings(topic))
+    .filter(it => not ruled.has(KeptApart(topic, it.usual.word, it.other.word)))
+}
 
 // Returns false if the merge was refused. No interview is touched, by this or by `unmerge`.
 pub fn Study.merge(edit self, topic: Topic, variant: Str, word: Str) -> ignorable Bool {

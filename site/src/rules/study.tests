@@ -61,3 +61,12 @@ test "a merge applies to one topic, and keeps the spellings" {
   study.unmerge(:money, "dooh")
   expect json.encode(study) == json.encode(two_interviews())
 }
+
+test "words that were kept apart aren't proposed again, even under a new spelling" {
+  var study = Study()
+  for topic in [Topic.money, :buses] { record(edit study, "Kibera", "chapaa chapa chapua", topic) }
+  study.kept_apart.push(KeptApart(:money, "chapua", "chapa"))
+  study.merge(:money, "chapa", "chapaa")
+  expect study.proposals(:money).is_empty()
+  expect study.proposals(:buses).size == 3
+}
