@@ -9,14 +9,16 @@ import ./notebook
 import ./parts/sample_banner { SampleBanner }
 import ./parts/undo_buttons
 import ./screens/pad { PadScreen }
+import ./screens/spellings { SpellingsScreen }
 import ./screens/words { WordsScreen }
 
 const config = site.Config { base: "./" }
 
 // A screen's name is the address's fragment, so the page needs nothing from its host.
-table Screen | label: Str | icon: icons.Drawing {
-  pad        | "Pad"      | icons.notebook_pen
-  words      | "Words"    | icons.list_ordered
+table Screen | label: Str  | icon: icons.Drawing {
+  pad        | "Pad"       | icons.notebook_pen
+  words      | "Words"     | icons.list_ordered
+  spellings  | "Spellings" | icons.merge
 }
 
 live screen = Screen.from_name(router.fragment()) else :pad
@@ -41,6 +43,7 @@ view Page() {
       match @screen {
         :pad => <PadScreen/>
         :words => <WordsScreen/>
+        :spellings => <SpellingsScreen/>
       }
     </main>
     <dialog.ConfirmDialog/>

@@ -4,7 +4,7 @@ import extra/sortable
 import extra/undo
 import ./rules/interview { Details, Entry, Interview, Topic }
 import ./rules/sample { sample_study }
-import ./rules/study { Study }
+import ./rules/study { KeptApart, Study }
 
 // Fieldwork can't be done again, so it's kept in the area that outlasts a crash.
 live own = storage.slot("study", Study(), area: :unsent, on.outside_change: forget_steps())
@@ -116,3 +116,27 @@ pub fn set_details(details: Details) {
 pub fn finish() { change("saving the interview", study => study.finish()) }
 
 pub fn discard() { change("clearing the pad", study => study.discard()) }
+
+pub fn merge(variant: Str, word: Str) {
+  about = @topic
+  change("merging {variant} into {word}", study => { study.merge(about, variant, word) })
+}
+
+pub fn unmerge(variant: Str) {
+  about = @topic
+  change("unmerging {variant}", study => study.unmerge(about, variant))
+}
+
+pub fn keep_apart(pair: KeptApart) {
+  change(
+    "keeping {pair.first} and {pair.second} apart",
+    study => study.kept_apart.push_unique(pair),
+  )
+}
+
+pub fn reconsider(pair: KeptApart) {
+  change(
+    "reconsidering {pair.first} and {pair.second}",
+    study => study.kept_apart.retain(other => other != pair),
+  )
+}

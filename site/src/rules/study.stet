@@ -124,6 +124,14 @@ pub fn Study.proposals(self, topic: Topic) -> List<Proposal> {
     .filter(it => not ruled.has(KeptApart(topic, it.usual.word, it.other.word)))
 }
 
+// The pairs that were kept apart, less any that have been merged by hand since.
+pub fn Study.still_apart(self, topic: Topic) -> List<KeptApart> {
+  made = @merges_for(topic)
+  @kept_apart.filter(
+    pair => pair.topic == topic and made.word_for(pair.first) != made.word_for(pair.second)
+  )
+}
+
 // Returns false if the merge was refused. No interview is touched, by this or by `unmerge`.
 pub fn Study.merge(edit self, topic: Topic, variant: Str, word: Str) -> ignorable Bool {
   claim identical(self, Study { ..old self, merges: @merges })

@@ -1,0 +1,88 @@
+// Where spellings are merged into words, and taken apart again.
+import icons { Icon }
+import ../notebook
+import ../parts/analysis { Analysis, Part }
+import ../spellings/merge_form { MergeForm }
+import ../spellings/proposal_card { ProposalCard }
+
+pub view SpellingsScreen() {
+  <Analysis title="One word, or two?">
+    <div class="desk">
+      <Part
+        title="Possible variants"
+        hint="Merged spellings count once in an interview, at the earlier one’s position."
+      >
+        <Proposals/>
+      </Part>
+      <div class="decisions">
+        <Part title="Merged" hint="Interviews keep what you wrote, so any merge can be undone.">
+          <MergesMade/>
+        </Part>
+        <Part title="Merge by hand" hint="For a pair that wasn’t proposed."><MergeForm/></Part>
+        <PairsKeptApart/>
+      </div>
+    </div>
+  </Analysis>
+}
+
+view Proposals() {
+  live proposals = notebook.current.proposals(notebook.topic)
+
+  if @proposals.is_empty() {
+    <p class="empty">"No look-alike spellings are waiting for you."</p>
+  }
+  <ul class="proposals" tabindex="-1">
+    for proposal in @proposals key (proposal.usual.word, proposal.other.word) {
+      <ProposalCard proposal={proposal}/>
+    }
+  </ul>
+}
+
+view MergesMade() {
+  <ul class="list merged" tabindex="-1">
+    if notebook.merges.made.is_empty() { <li class="muted">"Nothing is merged."</li> }
+    for merge in notebook.merges.made {
+      <li>
+        <div>
+          <span class="pair">
+            <span class="word">{merge.variant}</span> " → " <span class="word">{merge.word}</span>
+          </span>
+        </div>
+        <button
+          class="ghost small"
+          aria-label="Unmerge {merge.variant}"
+          on.click={notebook.unmerge(merge.variant)}
+        >
+          <Icon name={icons.split}/>"Unmerge"
+        </button>
+      </li>
+    }
+  </ul>
+}
+
+view PairsKeptApart() {
+  live pairs = notebook.current.still_apart(notebook.topic)
+
+  if not @pairs.is_empty() {
+    <Part title="Kept apart" hint="These won’t be proposed again.">
+      <ul class="list apart" tabindex="-1">
+        for pair in @pairs key (pair.first, pair.second) {
+          <li>
+            <div>
+              <span class="pair">
+                <span class="word">{pair.first}</span> " ≠ " <span class="word">{pair.second}</span>
+              </span>
+            </div>
+            <button
+              class="ghost small"
+              aria-label="Reconsider {pair.first} and {pair.second}"
+              on.click={notebook.reconsider(pair)}
+            >
+              "Reconsider"
+            </button>
+          </li>
+        }
+      </ul>
+    </Part>
+  }
+}

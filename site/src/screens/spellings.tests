@@ -1,0 +1,71 @@
+import test_tabs { css }
+import ../rules/helpers { record }
+import ../rules/study { Study }
+import ../steps { open_study, table_rows }
+
+with test_tabs
+
+fn study_with_variants() -> Study {
+  var study = Study()
+  for words in ["Mula ganji mullah", "ganji mullah", "moolla?"] {
+    record(edit study, "Kibera", words)
+  }
+
+  study
+}
+
+test "a merge counts a word once, and undoing it after a reload restores everything" {
+  tab = open_study(study_with_variants(), "Words")
+  (rows, saved) = (table_rows(tab), tab.stored(:unsent, "study"))
+  tab.click("Spellings")
+  expect tab.texts(css(".spelling > *")) == ["mullah", "in 2 interviews", "mula", "in 1 interview"]
+  expect tab.texts(css(".reason"))
+    == ["They sound the same. But 1 interview has both, so they may be different words."]
+  tab.click("Merge mula into mullah")
+  expect tab.is_visible("No look-alike spellings are waiting for you.")
+  tab.click("Words")
+  expect table_rows(tab) == [
+    "ganji | 0.50 | 2 of 3 | 1 | 1.5 | 0",
+    "mullah | 0.50 | 2 of 3 | 1 | 1.5 | 0",
+    "moolla | 0.00 | 0 of 3 | 0 | – | 1",
+  ]
+  tab.reload()
+  for button in ["Spellings", "Unmerge mula", "Words"] { tab.click(button) }
+  expect table_rows(tab) == rows and tab.stored(:unsent, "study") == saved
+}
+
+test "either spelling can be the one that's kept" {
+  tab = open_study(study_with_variants(), "Spellings")
+  tab.click("Merge mullah into mula")
+  expect tab.texts(css(".merged .pair")) == ["mullah → mula"]
+}
+
+test "a pair that's kept apart isn't proposed until it's reconsidered" {
+  tab = open_study(study_with_variants(), "Spellings")
+  tab.click("Keep apart mullah and mula")
+  expect tab.count(css(".proposal")) == 0 and tab.texts(css(".apart .pair")) == ["mula ≠ mullah"]
+  tab.click("Reconsider mula and mullah")
+  expect tab.count(css(".proposal")) == 1 and tab.count(css(".apart .pair")) == 0
+}
+
+test "a merge by hand needs two different words that are still there" {
+  tab = open_study(study_with_variants(), "Spellings")
+  tab.type("Count this", "moolla")
+  tab.type("As this", "moolla")
+  expect tab.is_disabled("Merge")
+  tab.type("As this", "mula")
+  tab.click("Merge mula into mullah")
+  expect tab.is_disabled("Merge")
+  tab.type("As this", "mullah")
+  tab.click("Merge")
+  expect tab.texts(css(".merged .pair")) == ["mula → mullah", "moolla → mullah"]
+}
+
+test "a pair that's merged by hand is no longer listed as kept apart" {
+  tab = open_study(study_with_variants(), "Spellings")
+  tab.click("Keep apart mullah and mula")
+  tab.type("Count this", "mula")
+  tab.type("As this", "mullah")
+  tab.click("Merge")
+  expect tab.texts(css(".pair")) == ["mula → mullah"]
+}
