@@ -9,6 +9,7 @@ import ./notebook
 import ./parts/sample_banner { SampleBanner }
 import ./parts/undo_buttons
 import ./screens/pad { PadScreen }
+import ./screens/places { PlacesScreen }
 import ./screens/spellings { SpellingsScreen }
 import ./screens/words { WordsScreen }
 
@@ -19,6 +20,7 @@ table Screen | label: Str  | icon: icons.Drawing {
   pad        | "Pad"       | icons.notebook_pen
   words      | "Words"     | icons.list_ordered
   spellings  | "Spellings" | icons.merge
+  places     | "Places"    | icons.map_pin
 }
 
 live screen = Screen.from_name(router.fragment()) else :pad
@@ -44,6 +46,7 @@ view Page() {
         :pad => <PadScreen/>
         :words => <WordsScreen/>
         :spellings => <SpellingsScreen/>
+        :places => <PlacesScreen/>
       }
     </main>
     <dialog.ConfirmDialog/>

@@ -1,0 +1,52 @@
+// Where neighborhoods differ.
+import ../notebook
+import ../parts/analysis { Analysis, Part }
+import ../places/side_by_side { SideBySide }
+import ../places/score_grid { ScoreGrid }
+import ../rules/contrast
+import ../rules/ranking { Place }
+
+pub view PlacesScreen() {
+  live places = ranking.by_neighborhood(notebook.listings)
+
+  <Analysis title="Where do neighborhoods differ?">
+    if @places is [only] {
+      <p class="empty">
+        "So far there’s only {only.name}. Interview someone from another neighborhood to compare."
+      </p>
+    } else {
+      <Part
+        title="Signature words"
+        hint="Named by two or more people here, and scoring at least {contrast.least_signature_gap} more than everywhere else."
+      >
+        <div class="signatures">
+          for place in @places { <Signature place={place}/> }
+        </div>
+      </Part>
+      <SideBySide places={@places}/>
+      <Part title="Every word, everywhere" hint="Each word’s score in each neighborhood.">
+        <ScoreGrid places={@places}/>
+      </Part>
+    }
+  </Analysis>
+}
+
+view Signature(place: Place) {
+  live words = contrast.signature(place.listings, contrast.elsewhere(notebook.listings, place.name))
+
+  <div class="signature card">
+    <div class="route-board">
+      <h3>{place.name}</h3>
+      <small>{place.listings.size.with_noun("interview", "interviews")}</small>
+    </div>
+    for found in @words {
+      <div class="marker">
+        <span class="word">{found.word}</span>
+        <small class="muted">
+          "{found.left.named} of {found.left.asked} here, {found.right.named} of {found.right.asked} elsewhere"
+        </small>
+      </div>
+    }
+    if @words.is_empty() { <div class="marker muted">"No word stands out yet."</div> }
+  </div>
+}
