@@ -8,6 +8,7 @@ import widgets/tooltips
 import ./notebook
 import ./parts/sample_banner { SampleBanner }
 import ./parts/undo_buttons
+import ./screens/growth { GrowthScreen }
 import ./screens/pad { PadScreen }
 import ./screens/places { PlacesScreen }
 import ./screens/spellings { SpellingsScreen }
@@ -21,6 +22,7 @@ table Screen | label: Str  | icon: icons.Drawing {
   words      | "Words"     | icons.list_ordered
   spellings  | "Spellings" | icons.merge
   places     | "Places"    | icons.map_pin
+  growth     | "Growth"    | icons.trending_up
 }
 
 live screen = Screen.from_name(router.fragment()) else :pad
@@ -47,6 +49,7 @@ view Page() {
         :words => <WordsScreen/>
         :spellings => <SpellingsScreen/>
         :places => <PlacesScreen/>
+        :growth => <GrowthScreen/>
       }
     </main>
     <dialog.ConfirmDialog/>

@@ -1,0 +1,48 @@
+import test_tabs { css }
+import ../rules/helpers { record }
+import ../rules/study { Study }
+import ../steps { open_study }
+
+with test_tabs
+
+fn six_interviews() -> Study {
+  var study = Study()
+  for words in ["doh ganji", "doh soo?", "doh", "doh dooh"] { record(edit study, "Dandora", words) }
+  for words in ["ganji mullah", "mbao"] { record(edit study, "Kibera", words) }
+  study
+}
+
+test "the curve, the figures and the lists show what each interview added" {
+  tab = open_study(six_interviews(), "Growth")
+  expect tab.texts(css(".summary h2")) == ["Slowing down"]
+
+  // The estimate is ten terms, from 3/6, that each are 15/17 of the one before.
+  expect tab.texts(css(".summary dd")) == ["5", "3", "3", "≈ 3"]
+  expect (tab.attribute(css("polyline.forecast"), "points") else "").ends_with(" 16,8.03")
+  expect tab.attribute(css("polyline.known"), "points") == "0,0 1,2 2,2 3,2 4,3 5,4 6,5"
+  expect tab.attribute(css(".plot rect:first-of-type"), "height") == "2"
+  expect tab.texts(css(".level span")) == ["0", "2", "4", "6", "8", "10"]
+  expect tab.attribute(css(".plot svg"), "viewBox") == "0 0 16 10"
+  expect tab.texts(css(".arrivals .word")) == ["mbao", "mullah", "dooh", "doh, ganji"]
+  expect tab.texts(css(".prospects :is(strong, small)")) == [
+    "Kibera",
+    "3 words from 2 interviews, and about 1.5 new in the next",
+    "Dandora",
+    "3 words from 4 interviews, and about 0.5 new in the next",
+  ]
+}
+
+test "a merged spelling is no longer a new word" {
+  tab = open_study(six_interviews(), "Spellings")
+  tab.click("Merge dooh into doh")
+  tab.click("Growth")
+  expect tab.attribute(css("polyline.known"), "points") == "0,0 1,2 2,2 3,2 4,2 5,3 6,4"
+}
+
+test "one interview gets no forecast" {
+  var study = Study()
+  record(edit study, "Kibera", each("", "doh"))
+  tab = open_study(study, "Growth")
+  expect tab.texts(css(".summary h2")) == ["Too early to say"]
+  expect tab.count(css(".forecast")) == 0 and tab.count(css(".summary dd")) == 3
+}
