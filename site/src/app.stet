@@ -11,6 +11,7 @@ import ./parts/undo_buttons
 import ./screens/growth { GrowthScreen }
 import ./screens/pad { PadScreen }
 import ./screens/places { PlacesScreen }
+import ./screens/records { RecordsScreen }
 import ./screens/spellings { SpellingsScreen }
 import ./screens/words { WordsScreen }
 
@@ -23,6 +24,7 @@ table Screen | label: Str  | icon: icons.Drawing {
   spellings  | "Spellings" | icons.merge
   places     | "Places"    | icons.map_pin
   growth     | "Growth"    | icons.trending_up
+  records    | "Records"   | icons.archive
 }
 
 live screen = Screen.from_name(router.fragment()) else :pad
@@ -50,6 +52,7 @@ view Page() {
         :spellings => <SpellingsScreen/>
         :places => <PlacesScreen/>
         :growth => <GrowthScreen/>
+        :records => <RecordsScreen/>
       }
     </main>
     <dialog.ConfirmDialog/>

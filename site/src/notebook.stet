@@ -117,6 +117,14 @@ pub fn finish() { change("saving the interview", study => study.finish()) }
 
 pub fn discard() { change("clearing the pad", study => study.discard()) }
 
+pub fn reopen(number: Int) {
+  change("reopening interview {number}", study => study.reopen(number))
+}
+
+pub fn delete(number: Int) {
+  change("deleting interview {number}", study => study.delete(number))
+}
+
 pub fn merge(variant: Str, word: Str) {
   about = @topic
   change("merging {variant} into {word}", study => { study.merge(about, variant, word) })

@@ -1,0 +1,102 @@
+import fields
+import icons { Icon }
+import locale
+import router
+import time
+import extra/data_table { DataTable }
+import widgets/dialog
+import widgets/toasts
+import ../notebook
+import ../rules/interview { Interview }
+
+pub data InterviewRow {
+  number: Int,
+  day: time.Date,
+  topic: Text,
+  neighborhood: Text,
+  volunteer: Text,
+  words: Text,
+}
+
+pub InterviewRow is fields.Fields
+
+fn row_for(interview: Interview) -> InterviewRow {
+  details = interview.details
+  InterviewRow {
+    number: interview.number,
+    day: details.day,
+    topic: details.topic.label,
+    neighborhood: details.neighborhood,
+    volunteer: details.volunteer,
+    words: interview.transcript(),
+  }
+}
+
+pub view InterviewTable() {
+  live columns = [
+    data_table.column("number", "No."),
+    data_table.column("day", "Date"),
+    data_table.column("topic", "Topic", filter: true),
+    data_table.column("neighborhood", "Neighborhood", filter: true),
+    data_table.column("volunteer", "Volunteer"),
+    data_table.column("words", "Words [prompted]", sortable: false, cell_class: "wrap"),
+    data_table.actions_column("Actions", width: 96),
+  ]
+  live rows = notebook.current.interviews.map(row_for)
+  live table = data_table.table(@rows, row => "{row.number}", @columns, default_sort: "-number")
+
+  <DataTable table={@table} label="Interviews" empty="Finished interviews will be listed here.">
+    view cell(row, field) {
+      match field {
+        "actions" => <Actions number={row.number}/>
+        "day" => "{locale.date(row.day)}"
+        else => "{@table.cell_text(row, field)}"
+      }
+    }
+  </DataTable>
+}
+
+view Actions(number: Int) {
+  <button
+    class="ghost icon small"
+    aria-label="Correct interview {number}"
+    data-tip="Correct"
+    on.click={correct(number)}
+  >
+    <Icon name={icons.pencil}/>
+  </button>
+  <button
+    class="ghost icon small"
+    aria-label="Delete interview {number}"
+    data-tip="Delete"
+    on.click={delete(number)}
+  >
+    <Icon name={icons.trash_2}/>
+  </button>
+}
+
+fn correct(number: Int) {
+  notebook.reopen(number)
+  if notebook.current.open is some(open) and open.number != number {
+    toasts.show(
+      "Interview {open.number} is on the pad. Finish or discard it first.",
+      kind: :warning,
+    )
+  } else {
+    router.push("#pad")
+  }
+}
+
+action delete(number: Int) {
+  skip if running
+
+  // Another tab could switch to the other study, which has the same numbers, during the question.
+  asked_about = copy (notebook.current.find(number) else return)
+  is_sure = await dialog.confirm(
+    "Delete interview {number}?",
+    asked_about.transcript(),
+    accept: "Delete",
+    is_destructive: true,
+  )
+  if is_sure and notebook.current.find(number) == asked_about { notebook.delete(number) }
+}
