@@ -46,6 +46,11 @@ view Page() {
     </header>
     <main class="flow" key={notebook.is_sample}>
       if notebook.is_sample { <SampleBanner/> }
+      if notebook.is_own_unreadable {
+        <p class="alert danger" role="alert">
+          "Your saved study can’t be read. Restore a backup from Records before you go on."
+        </p>
+      }
       match @screen {
         :pad => <PadScreen/>
         :words => <WordsScreen/>

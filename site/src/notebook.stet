@@ -18,6 +18,8 @@ live shows_sample =
 
 pub live is_sample = @shows_sample.value
 pub live current = if @is_sample { @sample.value } else { @own.value }
+pub live has_own_work = @own.value != Study()
+pub live is_own_unreadable = @own.is_unreadable
 
 pub var topic = Topic.money
 
@@ -123,6 +125,12 @@ pub fn reopen(number: Int) {
 
 pub fn delete(number: Int) {
   change("deleting interview {number}", study => study.delete(number))
+}
+
+// A backup always goes into one's own study, even if the sample is showing.
+pub fn restore(backup: Study) {
+  if @is_sample { show_sample(false) }
+  change("restoring the backup", study => study = copy backup)
 }
 
 pub fn merge(variant: Str, word: Str) {

@@ -23,6 +23,10 @@ pub Details is Json
 pub data Interview { key number: Int, details: Details, entries: List<Entry> = [] }
 pub Interview is Json
 
+pub fn Interview.has_distinct_ids(self) -> Bool {
+  Set.of(@entries.map(entry => entry.id)).size == @entries.size
+}
+
 // Blank text adds nothing.
 pub fn Interview.add(edit self, typed: Str, is_prompted: Bool = false) {
   tidied = spelling.tidy(typed)

@@ -48,6 +48,15 @@ pub fn Study.find(self, number: Int) -> read Interview? {
   @interviews.first_where(interview => interview.number == number)
 }
 
+// Whether every interview and entry can be told apart, which a file that was edited may not keep.
+pub fn Study.is_well_numbered(self) -> Bool {
+  Set.of(@interviews.map(interview => interview.number)).size == @interviews.size
+    and @interviews.all(
+      interview => interview.number <= @last_number and interview.has_distinct_ids()
+    )
+    and (@open?.has_distinct_ids() else true)
+}
+
 // An interview that's already on the pad is never replaced, by this or by `reopen`.
 pub fn Study.start(edit self, details: Details) {
   claim if old @open is not none { identical(self, old self) }

@@ -1,5 +1,6 @@
 // The finished interviews, as they were written down.
 import ../notebook
+import ../records/file_buttons { FileButtons }
 import ../records/interview_table { InterviewTable }
 
 pub view RecordsScreen() {
@@ -10,6 +11,17 @@ pub view RecordsScreen() {
       </p>
       <h1>"Just as you wrote it"</h1>
     </hgroup>
+    <FileButtons/>
   </header>
   <InterviewTable/>
+  if not notebook.is_sample {
+    <div class="row">
+      <span class="muted">
+        "Your study is kept only in this browser, so back it up after each day’s work."
+      </span>
+      <button class="link end" on.click={notebook.show_sample(true)}>
+        "Look at the sample study"
+      </button>
+    </div>
+  }
 }

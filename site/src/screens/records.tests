@@ -1,4 +1,4 @@
-import test_tabs { css }
+import test_tabs { css, open_tab, role }
 import ../rules/helpers { record }
 import ../rules/study { Study }
 import ../steps { open_study, spoken, start, table_rows, type_words }
@@ -49,4 +49,41 @@ test "a deletion is asked about, and can be undone" {
   expect tab.texts(css("tbody .wrap")) == ["nganya"]
   tab.click("Undo")
   expect tab.is_visible("All topics · 2 interviews")
+}
+
+test "a backup carries a study and its merges to another device" {
+  laptop = open_study(two_interviews(), "Records")
+  laptop.click("Back up")
+  phone = open_tab("/#records", browser: "phone")
+  phone.add_file("backup.json", "application/json", laptop.downloads()[0].body)
+  phone.type(css("input[type=file]"), "backup.json")
+  expect phone.is_visible("Restored 2 interviews.")
+  expect phone.stored(:unsent, "study") == laptop.stored(:unsent, "study")
+  phone.click("Look at the sample study")
+  expect phone.is_visible("All topics · 68 interviews")
+}
+
+test "a study is replaced only by a real backup, after asking" {
+  tab = open_study(two_interviews(), "Records")
+  tab.add_file("other.json", "application/json", `{"name": "something else"}`)
+  tab.type(css("input[type=file]"), "other.json")
+  expect tab.is_visible("That file isn’t a backup from this page, or it’s damaged.")
+  tab.add_file("empty.json", "application/json", `{"slang_listing_study": {}}`)
+  tab.type(css("input[type=file]"), "empty.json")
+  tab.click("Cancel")
+  expect tab.is_visible("All topics · 2 interviews")
+}
+
+test "each export downloads its own sheet" {
+  tab = open_study(two_interviews(), "Records")
+  for button in ["Export", "Interviews, as CSV", "Export", "Scores, as CSV"] { tab.click(button) }
+  expect tab.downloads().map(file => "{file.name} {file.text().lines().size}")
+    == ["sheng-interviews.csv 6", "sheng-scores.csv 5"]
+}
+
+test "a saved study that can't be read isn't passed off as an empty one" {
+  tab = open_study(two_interviews(), "Records")
+  tab.store(:unsent, "study", "damaged")
+  tab.reload()
+  expect tab.has_text(role(:alert), "Your saved study can’t be read.")
 }

@@ -1,0 +1,68 @@
+import browser
+import icons { Icon }
+import uploads
+import widgets/dialog
+import widgets/menus
+import widgets/toasts
+import ../notebook
+import ../rules/study_files
+
+pub view FileButtons() {
+  <div class="row">
+    <menus.Menu>
+      view label() { <Icon name={icons.sheet}/>"Export" }
+      <menus.MenuItem
+        on.click={download(study_files.interviews_csv(notebook.current), "interviews.csv")}
+      >
+        "Interviews, as CSV"
+      </menus.MenuItem>
+      <menus.MenuItem on.click={download(study_files.scores_csv(notebook.current), "scores.csv")}>
+        "Scores, as CSV"
+      </menus.MenuItem>
+    </menus.Menu>
+    <uploads.FileButton
+      accept=".json"
+      multiple={false}
+      on.files={for file in value { restore(file) }}
+    >
+      <Icon name={icons.upload}/>"Restore"
+    </uploads.FileButton>
+    <button
+      class="primary"
+      on.click={download(study_files.backup(notebook.current), "backup.json")}
+    >
+      <Icon name={icons.download}/>"Back up"
+    </button>
+  </div>
+}
+
+fn download(text: Str, name: Str) {
+  prefix = if notebook.is_sample { "made-up-sample" } else { "sheng" }
+  Files.download(File([text], "{prefix}-{name}"))
+}
+
+action restore(file: File) {
+  queue if running
+
+  text = await Files.read_text(file)
+  study = study_files.read_backup(text else "") else {
+    toasts.show("That file isn’t a backup from this page, or it’s damaged.", kind: :error)
+    return
+  }
+
+  size = study.interviews.size.with_noun("interview", "interviews")
+  if notebook.has_own_work {
+    detail = "The backup has {size}. Anything that isn’t in it will be removed."
+    if not await dialog.confirm(
+      "Replace your own study?",
+      detail,
+      accept: "Replace it",
+      is_destructive: true,
+    ) {
+      return
+    }
+  }
+
+  notebook.restore(study)
+  toasts.show("Restored {size}.", kind: :success)
+}

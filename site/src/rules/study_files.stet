@@ -1,0 +1,77 @@
+// The files that a study can be saved to and read from.
+import csv
+import json { Json }
+import ./interview { Interview, Line, Topic }
+import ./ranking
+import ./study { Study }
+
+// Every field of a Study has a default, so without this wrapper any JSON would read as an empty
+// one.
+data Backup { slang_listing_study: Study }
+Backup is Json { is_saved = true }
+
+pub fn backup(study: Study) -> Text { json.encode(Backup { slang_listing_study: study }) }
+
+pub fn read_backup(text: Str) -> Study? {
+  study = (try json.try_decode<Backup>(text)).slang_listing_study
+  if study.is_well_numbered() { study } else { none }
+}
+
+// Excel needs this at the start of a file to read it as UTF-8.
+const byte_order_mark = "\u{feff}"
+
+// A row for everything that was said, and one with no word for an interview that had none.
+pub fn interviews_csv(study: Study) -> Text {
+  var sheet = csv.Writer.for_people(',')
+  sheet.write_row([
+    "interview", "date", "topic", "neighborhood", "volunteer", "spelling", "word", "position",
+    "prompted", "repeat",
+  ])
+  for interview in study.interviews {
+    lines = interview.lines(study.merges_for(interview.details.topic))
+    if lines.is_empty() {
+      sheet.write_row(interview_cells(interview) + ["", "", "", "", ""])
+    }
+
+    for line in lines {
+      sheet.write_row(interview_cells(interview) + line_cells(line))
+    }
+  }
+
+  byte_order_mark + sheet.take_text()
+}
+
+fn interview_cells(interview: Interview) -> List<Text> {
+  about = interview.details
+  ["{interview.number}", "{about.day}", about.topic.name, about.neighborhood, about.volunteer]
+}
+
+fn line_cells(line: Line) -> List<Text> {
+  [
+    line.entry.spelling,
+    line.word,
+    "{line.position}",
+    "{line.entry.is_prompted}",
+    "{line.is_repeat}",
+  ]
+}
+
+pub fn scores_csv(study: Study) -> Text {
+  var sheet = csv.Writer.for_people(',')
+  sheet.write_row(["topic", "word", "score", "named", "said_first", "prompted", "interviews"])
+  for topic in Topic.all {
+    for standing in ranking.rank(study.listings(topic)) {
+      sheet.write_row([
+        topic.name,
+        standing.word,
+        standing.score().to_fixed(4),
+        "{standing.named}",
+        "{standing.named_first}",
+        "{standing.prompted}",
+        "{standing.asked}",
+      ])
+    }
+  }
+
+  byte_order_mark + sheet.take_text()
+}

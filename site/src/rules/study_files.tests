@@ -1,0 +1,30 @@
+import ./helpers { record }
+import ./sample { sample_study }
+
+test "a backup reads back as the same study" {
+  expect read_backup(backup(sample_study())) == sample_study()
+}
+
+test "other files, and damaged backups, are refused" {
+  text = backup(sample_study())
+  expect read_backup("\{}") is none
+  expect read_backup(text[..500]) is none
+  expect read_backup(text.replace(`"number":2,`, `"number":1,`)) is none
+  expect read_backup(text.replace(`"id":2,`, `"id":1,`)) is none
+  expect read_backup(text.replace(`"last_number":68`, `"last_number":5`)) is none
+}
+
+test "the spreadsheets have every spelling, and every score" {
+  var study = Study()
+  record(edit study, "Kibera", "Dooh doh soo?")
+  record(edit study, "Ngara", "")
+  study.merge(:money, "dooh", "doh")
+  expect interviews_csv(study).replace(`"`, "").lines()[1..] == [
+    "1,2027-01-08,money,Kibera,,Dooh,doh,1,false,false",
+    "1,2027-01-08,money,Kibera,,doh,doh,1,false,true",
+    "1,2027-01-08,money,Kibera,,soo,soo,2,true,false",
+    "2,2027-01-08,money,Ngara,,,,,,",
+  ]
+  expect scores_csv(study).replace(`"`, "").lines()[1..]
+    == ["money,doh,0.5000,1,1,0,2", "money,soo,0.0000,0,0,1,2"]
+}
