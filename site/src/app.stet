@@ -31,7 +31,9 @@ live screen = Screen.from_name(router.fragment()) else :pad
 
 view Page() {
   <title>"{@screen.label} · Slang Listing Interviews"</title>
-  <div class="shell" on.keydown={undo_buttons.press(event)}>
+
+  // The id matches the fragment, which makes a link to a screen scroll to its top.
+  <div id={@screen.name} class="shell" on.keydown={undo_buttons.press(event)}>
     <header>
       <a class="brand" href="#pad"><Icon name={icons.speech}/>"Slang Listing"</a>
       <nav>

@@ -48,3 +48,15 @@ test "Undo leaves alone a change that this tab hasn't heard about yet" {
   tab.reload()
   expect spoken(tab).has("mullah")
 }
+
+test "every screen fits a phone, and opens at its top" {
+  set_time_limit(120s)
+  tab = open_tab("/")
+  tab.resize(360, 700)
+  for screen in Screen.all {
+    tab.scroll_by(css("h1"), 0.0, 400.0)
+    tab.click(screen.label)
+    expect not tab.overflows_horizontally(css("html"))
+    expect tab.bounding_box(css("h1")).y > 50.0
+  }
+}

@@ -1,12 +1,12 @@
 .sides { display: grid; grid-template-columns: minmax(0, 1fr) clamp(6rem, 16%, 10rem) minmax(0, 1fr); gap: 0.4rem; align-items: center }
-.sides > :nth-child(1) { text-align: end }
+.overlap > :nth-child(1) { text-align: end }
 .sides > :nth-child(2) { text-align: center }
 .overlap { font-size: 0.85rem }
 
 .left { --side: var(--chart-1) }
 .right { --side: light-dark(#c2410c, #fb923c) }
 
-.sides > select { width: min(100%, 13rem); border: 2px solid var(--side); font-weight: 700; text-align: start }
+.sides > select { width: min(100%, 13rem); border: 2px solid var(--side); font-weight: 700 }
 select.left { justify-self: end }
 
 .gap { min-height: 2rem }
@@ -23,4 +23,5 @@ select.left { justify-self: end }
 
 @media (width < 40rem) {
   .wing { --room: 2.1rem }
+  .sides:has(select) { grid-template-columns: minmax(0, 1fr) auto minmax(0, 1fr) }
 }

@@ -1,4 +1,5 @@
 .overview { display: grid; grid-template-columns: 19rem minmax(0, 1fr); gap: 1.25rem }
+.prospects small { white-space: normal }
 .columns { --gap: 2rem 3.5rem }
 
 .summary {

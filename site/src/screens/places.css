@@ -3,7 +3,7 @@
 
 /* It's painted like the route board in a matatu's windscreen. */
 .route-board { padding: 0.6rem 1rem; background: var(--stripe); color: var(--on-stripe) }
-.route-board h3 { font: 800 1.05rem var(--font-sans); letter-spacing: 0.08em; text-transform: uppercase; overflow-wrap: anywhere }
+.route-board h3 { margin: 0; font: 800 1.05rem var(--font-sans); letter-spacing: 0.08em; text-transform: uppercase; overflow-wrap: anywhere }
 .route-board small { color: inherit }
 
 .marker { display: grid; padding: 0.7rem 1rem 0 }

@@ -7,3 +7,7 @@
 .choices { justify-content: center }
 .choices button { max-width: 100%; height: auto; white-space: normal; overflow-wrap: anywhere }
 .likely { background: var(--selected); color: var(--primary-text); font-weight: 600 }
+
+@media (width < 30rem) {
+  .likely { flex-basis: 100% }
+}

@@ -3,6 +3,7 @@
 
 .bubble {
   display: grid;
+  justify-content: start;
   width: auto;
   min-width: 70%;
   padding: 1rem 1.6rem 1.2rem;
