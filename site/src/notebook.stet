@@ -26,6 +26,7 @@ pub var topic = Topic.money
 pub live merges = @current.merges_for(@topic)
 pub live interviews = @current.interviews_about(@topic)
 pub live listings = @current.listings(@topic)
+pub live proposals = @current.proposals(@topic)
 
 // The study as one change left it. `label` names that change, as in "adding doh".
 data Step { study: Study, label: Text }

@@ -4,13 +4,14 @@ import ../notebook
 import ./topic_picker { TopicPicker }
 
 // `children` is drawn only once the topic has an interview.
-pub view Analysis(title: Str, children: view()) {
+pub view Analysis(title: Str, warns_of_variants: Bool = true, children: view()) {
   <header>
     <hgroup>
       <p class="eyebrow">
         "{notebook.topic.label} · {notebook.listings.size.with_noun("interview", "interviews")}"
       </p>
       <h1>{title}</h1>
+      if warns_of_variants { <VariantsWarning/> }
     </hgroup>
     <TopicPicker chosen={notebook.topic} on.pick={notebook.show_topic(value)}/>
   </header>
@@ -22,6 +23,19 @@ pub view Analysis(title: Str, children: view()) {
     </div>
   } else {
     <div class="results" key={notebook.topic}>children()</div>
+  }
+}
+
+// A spelling that isn't merged splits a score, and passes for a new word or a local one.
+view VariantsWarning() {
+  if not notebook.proposals.is_empty() {
+    <p>
+      "These results may change once you "
+      <a href="#spellings">
+        "review {notebook.proposals.size.with_noun("possible variant", "possible variants")}"
+      </a>
+      "."
+    </p>
   }
 }
 

@@ -33,9 +33,11 @@ test "the curve, the figures and the lists show what each interview added" {
 }
 
 test "a merged spelling is no longer a new word" {
-  tab = open_study(six_interviews(), "Spellings")
+  tab = open_study(six_interviews(), "Growth")
+  tab.click("review 1 possible variant")
   tab.click("Merge dooh into doh")
   tab.click("Growth")
+  expect not tab.has_text(css("main"), "possible variant")
   expect tab.attribute(css("polyline.known"), "points") == "0,0 1,2 2,2 3,2 4,2 5,3 6,4"
 }
 

@@ -6,7 +6,7 @@ import ../spellings/merge_form { MergeForm }
 import ../spellings/proposal_card { ProposalCard }
 
 pub view SpellingsScreen() {
-  <Analysis title="One word, or two?">
+  <Analysis title="One word, or two?" warns_of_variants={false}>
     <div class="desk">
       <Part
         title="Possible variants"
@@ -26,13 +26,11 @@ pub view SpellingsScreen() {
 }
 
 view Proposals() {
-  live proposals = notebook.current.proposals(notebook.topic)
-
-  if @proposals.is_empty() {
+  if notebook.proposals.is_empty() {
     <p class="empty">"No look-alike spellings are waiting for you."</p>
   }
   <ul class="proposals" tabindex="-1">
-    for proposal in @proposals key (proposal.usual.word, proposal.other.word) {
+    for proposal in notebook.proposals key (proposal.usual.word, proposal.other.word) {
       <ProposalCard proposal={proposal}/>
     }
   </ul>
