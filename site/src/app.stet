@@ -53,8 +53,12 @@ view Page() {
           "Your saved study can’t be read. Restore a backup from Records before you go on."
         </p>
       }
+      // An open interview is only hidden, so it keeps a half-typed word and who is speaking.
+      if @screen == :pad or notebook.current.open is not none {
+        <div class="stack" hidden={@screen != :pad}><PadScreen/></div>
+      }
       match @screen {
-        :pad => <PadScreen/>
+        :pad => {}
         :words => <WordsScreen/>
         :spellings => <SpellingsScreen/>
         :places => <PlacesScreen/>

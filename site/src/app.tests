@@ -60,3 +60,9 @@ test "every screen fits a phone, and opens at its top" {
     expect tab.bounding_box(css("h1")).y > 50.0
   }
 }
+
+test "random use of any screen never panics" {
+  set_time_limit(180s)
+  tab = open_tab("/#{Screen.all[each(0..Screen.all.size)].name}")
+  tab.run_random_steps(40)
+}

@@ -21,7 +21,7 @@ pub live current = if @is_sample { @sample.value } else { @own.value }
 pub live has_own_work = @own.value != Study()
 pub live is_own_unreadable = @own.is_unreadable
 
-pub var topic = Topic.money
+pub var topic = @current.latest_topic()
 
 pub live merges = @current.merges_for(@topic)
 pub live interviews = @current.interviews_about(@topic)
@@ -116,7 +116,10 @@ pub fn set_details(details: Details) {
   change_open("changing the details", open => open.details = details)
 }
 
-pub fn finish() { change("saving the interview", study => study.finish()) }
+pub fn finish() {
+  @topic = @current.latest_topic()
+  change("saving the interview", study => study.finish())
+}
 
 pub fn discard() { change("clearing the pad", study => study.discard()) }
 

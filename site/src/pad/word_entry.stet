@@ -72,13 +72,14 @@ view SpeakerSwitch(edit is_prompting: Bool) {
   </div>
 }
 
+// A double tap is a slip of the finger, and not a word said twice.
 view Tile(word: Str, earliest: Line?, on.tap) {
   <button
     class="tile plain"
     aria-label="Add {word}"
     class.heard={earliest is not none}
     class.prompted={earliest?.entry.is_prompted else false}
-    on.click={on.tap()}
+    on.click={if event.click_count <= 1 { on.tap() }}
   >
     <span class="word">{word}</span>
     if earliest is some(line) { <span class="order">"{line.position}"</span> }

@@ -48,6 +48,11 @@ pub fn Study.find(self, number: Int) -> read Interview? {
   @interviews.first_where(interview => interview.number == number)
 }
 
+// The topic that the interviewer was last working on.
+pub fn Study.latest_topic(self) -> Topic {
+  @open?.details.topic else @interviews.last()?.details.topic else :money
+}
+
 // Whether every interview and entry can be told apart, which a file that was edited may not keep.
 pub fn Study.is_well_numbered(self) -> Bool {
   Set.of(@interviews.map(interview => interview.number)).size == @interviews.size

@@ -139,3 +139,31 @@ test "an interview that was begun under the wrong topic keeps its words" {
   expect tab.is_visible("Interview 1 · Kibera") and spoken(tab) == ["beshte"]
   expect tab.texts(css(".tile.heard .word")) == ["beshte"]
 }
+
+test "a look at another screen doesn't disturb the pad" {
+  tab = open_empty_study()
+  start(tab, "Kibera")
+  tab.click("I suggested it")
+  tab.type("Word", "mbao")
+  tab.click("Words")
+  expect not tab.is_visible("Finish interview")
+  for button in ["Pad", "Add"] { tab.click(button) }
+  expect tab.texts(css(".spoken.prompted .word")) == ["mbao"]
+}
+
+test "a double click adds or removes just one word" {
+  tab = open_empty_study()
+  start(tab, "Kibera")
+  for tile in ["Add doh", "Add ganji"] { tab.double_click(tile) }
+  tab.double_click("Remove doh")
+  expect spoken(tab) == ["ganji"]
+}
+
+test "the page reopens on the topic of the last interview" {
+  tab = open_empty_study()
+  tab.click("Buses")
+  start(tab, "Kibera")
+  for button in ["Add mat", "Finish interview"] { tab.click(button) }
+  tab.reload()
+  expect tab.attribute("Buses", "aria-pressed") == "true"
+}
