@@ -10,9 +10,9 @@ pub view SideBySide(places: [Place]) {
   var left_name = ""
   var right_name = places.get(1)?.name else ""
 
-  left = (places.first_where(place => place.name == @left_name) else places.first()) else return
+  left = places.get(places.find_where(place => place.name == @left_name) else 0) else return
   others = places.filter(place => place.name != left.name)
-  right = others.first_where(place => place.name == @right_name)
+  right: read Place? = others.first_where(place => place.name == @right_name)
 
   <Part
     title="Side by side"

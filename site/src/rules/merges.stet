@@ -59,6 +59,11 @@ pub fn Merges.merge(edit self, variant: Str, word: Str) -> Bool {
     identical(self, old self)
   }
 
+  claim every spelling: Text {
+    spec was = followed(old @made, spelling)
+    followed(@made, spelling) == (if result and was == variant { word } else { was })
+  }
+
   if variant == word or @is_variant(variant) or @is_variant(word) { return false }
   @made.push(Merge { variant, word })
   true

@@ -18,10 +18,6 @@ pub data Standing {
 
 pub fn Standing.score(self) -> F64 { recall.average_score(@points, @asked) }
 
-pub fn Standing.share_named(self) -> F64 {
-  if @asked == 0 { 0.0 } else { F64(@named) / F64(@asked) }
-}
-
 pub fn Standing.average_position(self) -> F64? {
   if @named == 0 { none } else { F64(@position_total) / F64(@named) }
 }

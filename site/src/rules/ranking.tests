@@ -22,7 +22,7 @@ test "words are ranked by how often and how early they come" {
 
 test "no interviews give no words, and no division by zero" {
   expect rank([]).is_empty()
-  expect standing_of([], "doh").score() == 0.0 and standing_of([], "doh").share_named() == 0.0
+  expect standing_of([], "doh").score() == 0.0
 }
 
 test "merged spellings count once, at the earlier one's position" {

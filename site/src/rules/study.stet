@@ -1,7 +1,7 @@
 // All that's saved: the interviews, and what has been decided about their spellings.
 import json { Json }
 import ./interview { Details, Interview, Topic }
-import ./merges { Merges }
+import ./merges { Merge, Merges }
 import ./ranking { Listing }
 import ./spelling
 import ./variants { Proposal }
@@ -115,7 +115,14 @@ pub fn Study.interviews_about(self, topic: Topic) -> List<Interview> {
   @interviews.filter(interview => interview.details.topic == topic)
 }
 
+// What's scored for a topic: each of its finished interviews once, with that topic's merges.
 pub fn Study.listings(self, topic: Topic) -> List<Listing> {
+  spec scored = @interviews.filter(interview => interview.details.topic == topic)
+  claim result.size == scored.size
+  claim every at, interview in scored {
+    result[at].mentions == interview.mentions(@merges_for(topic))
+  }
+
   names = @neighborhood_names()
   @interviews_about(topic).map(interview => Listing {
     number: interview.number,
@@ -149,12 +156,25 @@ pub fn Study.still_apart(self, topic: Topic) -> List<KeptApart> {
 // Returns false if the merge was refused. No interview is touched, by this or by `unmerge`.
 pub fn Study.merge(edit self, topic: Topic, variant: Str, word: Str) -> ignorable Bool {
   claim identical(self, Study { ..old self, merges: @merges })
+  spec made = old @merges_for(topic)
+  claim result == (variant != word and not made.is_variant(variant) and not made.is_variant(word))
+  claim if result {
+    @merges_for(topic).made == made.made + [Merge { variant, word }]
+  }
 
   @merges.about(topic).merge(variant, word)
 }
 
 pub fn Study.unmerge(edit self, topic: Topic, variant: Str) {
   claim identical(self, Study { ..old self, merges: @merges })
+  spec made = old @merges_for(topic).made
+  claim every at, merge in made {
+    if merge.variant == variant { @merges_for(topic).made == made.without(at) }
+  }
+
+  claim every other: Topic {
+    other == topic or @merges_for(other) == old @merges_for(other)
+  }
 
   @merges.about(topic).unmerge(variant)
 }
