@@ -15,7 +15,8 @@ import ./screens/records { RecordsScreen }
 import ./screens/spellings { SpellingsScreen }
 import ./screens/words { WordsScreen }
 
-const config = site.Config { base: "./" }
+// Interviews happen where the signal is poor, so the page opens without a network.
+const config = site.Config { base: "./", offline: site.Offline { files: ["icon.svg"] } }
 
 // A screen's name is the address's fragment, so the page needs nothing from its host.
 table Screen | label: Str  | icon: icons.Drawing {
