@@ -13,7 +13,11 @@ const rounding = 1e-9
 
 // Each word that either side named, from the one that leans furthest left.
 pub fn compare(left: [Listing], right: [Listing]) -> List<Contrast> {
-  contrasts = ranking.vocabulary(left + right).map(word => Contrast {
+  compare_words(ranking.vocabulary(left + right), left, right)
+}
+
+fn compare_words(words: [Text], left: [Listing], right: [Listing]) -> List<Contrast> {
+  contrasts = words.map(word => Contrast {
     word,
     left: ranking.standing_of(left, word),
     right: ranking.standing_of(right, word),
@@ -35,10 +39,11 @@ pub const least_signature_gap = 0.1
 
 // Up to three words that mark a place out. One volunteer's habit isn't a neighborhood's.
 pub fn signature(here: [Listing], others: [Listing]) -> List<Contrast> {
-  compare(here, others)
-    .filter(it => it.left.named >= 2 and it.gap() >= least_signature_gap - rounding)
-    .first_items(3)
-    .list()
+  // Scoring a word everywhere else is the slow part, so it's done only for those that could pass.
+  least = least_signature_gap - rounding
+  strong = ranking.rank(here).filter(it => it.named >= 2 and it.score() >= least)
+  contrasts = compare_words(strong.map(it => it.word), here, others)
+  contrasts.filter(it => it.gap() >= least).first_items(3).list()
 }
 
 // Fisher's exact test, two-sided: the chance of a split that's no likelier than the one seen.
