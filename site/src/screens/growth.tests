@@ -20,7 +20,11 @@ test "the curve, the figures and the lists show what each interview added" {
   expect tab.texts(css(".summary dd")) == ["5", "3", "3", "≈ 3"]
   expect (tab.attribute(css("polyline.forecast"), "points") else "").ends_with(" 16,8.03")
   expect tab.attribute(css("polyline.known"), "points") == "0,0 1,2 2,2 3,2 4,3 5,4 6,5"
-  expect tab.attribute(css(".plot rect:first-of-type"), "height") == "2"
+  for at, added in [2, 0, 0, 1, 1, 1] {
+    expect tab.attribute(css(".plot rect:nth-of-type({at + 1})"), "height") == "{added}"
+  }
+
+  expect tab.attribute(css(".tips :nth-child(5)"), "data-tip") == "Kibera: mullah"
   expect tab.texts(css(".level span")) == ["0", "2", "4", "6", "8", "10"]
   expect tab.attribute(css(".plot svg"), "viewBox") == "0 0 16 10"
   expect tab.texts(css(".arrivals .word")) == ["mbao", "mullah", "dooh", "doh, ganji"]

@@ -1,5 +1,6 @@
 import test_tabs { css, open_tab, role }
-import ../steps { open_empty_study, spoken, start, type_words }
+import ../rules/study { Study }
+import ../steps { open_empty_study, open_study, spoken, start, type_words }
 
 with test_tabs
 
@@ -166,4 +167,14 @@ test "the page reopens on the topic of the last interview" {
   for button in ["Add mat", "Finish interview"] { tab.click(button) }
   tab.reload()
   expect tab.attribute("Buses", "aria-pressed") == "true"
+}
+
+test "the pad counts a merged spelling as its word, and shows it as it was typed" {
+  var study = Study()
+  study.merge(:money, "dooh", "doh")
+  tab = open_study(study, "Pad")
+  start(tab, "Kibera")
+  type_words(tab, "Dooh doh")
+  expect spoken(tab) == ["Dooh", "doh"]
+  expect tab.texts(css(".said small")) == ["counts as doh", "repeats no. 1"]
 }

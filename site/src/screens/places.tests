@@ -45,6 +45,7 @@ test "two neighborhoods are drawn side by side, with a star on the clear differe
   expect tab.texts(css(".left .figure")) == ["0.80 (5 of 5)", "0.40 (2 of 5)", "0.00 (0 of 5)"]
   expect tab.texts(css(".right .figure")) == ["0.00 (0 of 4)", "0.50 (4 of 4)", "1.00 (4 of 4)"]
   expect (tab.attribute(css(".gap:first-child .left .bar"), "style") else "").contains("80%")
+  expect tab.texts(css(".behind .figure")) == ["0.00 (0 of 4)", "0.40 (2 of 5)", "0.00 (0 of 5)"]
 }
 
 test "a neighborhood is compared with everywhere else, and never with itself" {

@@ -65,3 +65,12 @@ test "the bubbles and the chart have the words that volunteers named, and no pro
   expect tab.texts(css(".spread .cell")).chunks(6).list().map(row => row.join(","))
     == ["2,1,,,,", "1,1,,,,1", ",,1,,,", ",,,1,,"]
 }
+
+test "the chart and a word's sheet follow the chosen neighborhood" {
+  tab = open_study(small_study(), "Words")
+  tab.type("Neighborhood", "Kibera")
+  expect tab.is_visible(role(:img, "ganji: 1 1st, 1 2nd, 0 3rd, 0 4th, 0 5th, 0 later"))
+  tab.click(css(".bubble:nth-child(2)"))
+  expect tab.texts(css(".headword, .earned")) == ["doh", "1.00", "0.50"]
+  expect (tab.attribute(css("dialog .fill"), "style") else "").contains("75%")
+}
