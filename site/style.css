@@ -16,6 +16,11 @@
 .shell > header { border-bottom: 4px dashed var(--stripe); background: var(--card) }
 .brand { font: 700 1.1rem var(--font-heading) }
 
+/* On a tablet, the top bar has no room for the screens' icons. */
+@media (48rem <= width < 60rem) {
+  .shell > header nav svg { display: none }
+}
+
 .eyebrow {
   color: var(--primary-text);
   font-size: 0.8rem;

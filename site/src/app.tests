@@ -49,10 +49,10 @@ test "Undo leaves alone a change that this tab hasn't heard about yet" {
   expect spoken(tab).has("mullah")
 }
 
-test "every screen fits a phone, and opens at its top" {
+test "every screen fits a phone and a tablet, and opens at its top" {
   set_time_limit(120s)
   tab = open_tab("/")
-  tab.resize(360, 700)
+  tab.resize(each(360, 780), 700)
   for screen in Screen.all {
     tab.scroll_by(css("h1"), 0.0, 400.0)
     tab.click(screen.label)

@@ -4,11 +4,14 @@
 .prompting { background: var(--warning-soft); box-shadow: 0 0 0 0.5rem var(--warning-soft), 0 0 0 0.65rem var(--stripe) }
 .prompting [aria-pressed="true"] { background: var(--stripe); color: var(--on-stripe) }
 
+/* Both hints take the same room, so that the tiles don't move when the switch is pressed. */
+small { flex: 1 1 21rem }
+
 .typing { display: grid; grid-template-columns: minmax(0, 1fr) auto; gap: 0.5rem; max-width: none }
 .typing :global(input) { width: 100%; height: 3.1rem; background: var(--card); font: 1.25rem var(--font-heading) }
 .typing button { height: 3.1rem; padding-inline: 1.4rem }
 
-.tiles { display: grid; grid-template-columns: repeat(auto-fill, minmax(min(8rem, 30%), 1fr)); gap: 0.6rem }
+.tiles { display: grid; grid-template-columns: repeat(auto-fill, minmax(min(7rem, 30%), 1fr)); gap: 0.6rem }
 
 .tile {
   position: relative;

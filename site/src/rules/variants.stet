@@ -4,7 +4,7 @@ import ./recall
 
 pub table Likeness | reason: Str {
   same_sound       | "They sound the same."
-  one_letter       | "They’re one letter apart."
+  one_letter       | "They sound almost the same."
 }
 
 // `heard` counts the interviews that have the word, whether or not it was prompted.
