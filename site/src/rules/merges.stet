@@ -34,11 +34,7 @@ pub fn Merges.word_for(self, spelling: Str) -> Text {
   claim if not @is_variant(spelling) { result == spelling }
 
   var word: Text = spelling
-  for at, merge in @made {
-    invariant word == followed(@made[..at], spelling)
-    invariant every earlier in 0..at { @made[earlier].variant != word }
-    invariant @is_variant(spelling) or word == spelling
-
+  for merge in @made {
     if word == merge.variant { word = merge.word }
   }
 

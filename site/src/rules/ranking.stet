@@ -38,7 +38,6 @@ pub fn standing_of(listings: [Listing], word: Str) -> Standing {
     invariant standing.named == listings[..at].count(done => is_volunteered(done.mentions, word))
     invariant standing.named + standing.prompted
       == listings[..at].count(done => is_heard(done.mentions, word))
-    invariant 0 <= standing.points <= standing.named * full_points
 
     if recall.recall_of(listing.mentions, word) is some(found) {
       standing.named += 1

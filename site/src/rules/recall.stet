@@ -74,6 +74,7 @@ pub fn recall_of(mentions: [Mention], word: Str) -> Recall? {
 
   var before = 0, after = 0, is_found = false, is_prompted = false
   for at, mention in mentions {
+    // Each variable holds its definition above, for the mentions that have been read.
     invariant before == words_before(mentions[..at], word)
     invariant after == words_after(mentions[..at], word)
     invariant is_found == is_heard(mentions[..at], word)
