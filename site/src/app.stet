@@ -54,6 +54,12 @@ view Page() {
           "Your saved study can’t be read. Restore a backup from Records before you go on."
         </p>
       }
+      // Stet's own notice can be dismissed, and doesn't come back while saves go on failing.
+      if notebook.is_unsaved {
+        <p class="alert danger" role="alert">
+          "Your latest changes aren’t saved. Back up from Records before you leave the page."
+        </p>
+      }
       // An open interview is only hidden, so it keeps a half-typed word and who is speaking.
       if @screen == :pad or notebook.current.open is not none {
         <div class="stack" hidden={@screen != :pad}><PadScreen/></div>

@@ -21,6 +21,9 @@ pub live current = if @is_sample { @sample.value } else { @own.value }
 pub live has_own_work = @own.value != Study()
 pub live is_own_unreadable = @own.is_unreadable
 
+// Whether the study that's showing has changes that the browser refused to save.
+pub live is_unsaved = if @is_sample { @sample.has_failed } else { @own.has_failed }
+
 pub var topic = @current.latest_topic()
 
 pub live merges = @current.merges_for(@topic)

@@ -64,5 +64,9 @@ action restore(file: File) {
   }
 
   notebook.restore(study)
-  toasts.show("Restored {size}.", kind: :success)
+  if notebook.is_unsaved {
+    toasts.show("The backup is open, but couldn’t be saved here. Keep its file.", kind: :error)
+  } else {
+    toasts.show("Restored {size}.", kind: :success)
+  }
 }

@@ -140,8 +140,11 @@ action finish(open: Interview, unadded: Text) {
     }
   }
 
-  if is_on_pad(open) {
-    notebook.finish()
+  if not is_on_pad(open) { return }
+  notebook.finish()
+  if notebook.is_unsaved {
+    toasts.show("Interview {open.number} is finished, but couldn’t be saved.", kind: :error)
+  } else {
     toasts.show("Interview {open.number} is saved.", kind: :success)
   }
 }

@@ -1,0 +1,85 @@
+// What happens when the browser won't save.
+import test_tabs { BrowserTab, css, open_tab }
+import ./rules/helpers { record }
+import ./rules/study { Study }
+import ./rules/study_files
+import ./steps { open_empty_study, spoken, start, type_words }
+
+with test_tabs
+
+const warning = "Your latest changes aren’t saved. Back up from Records before you leave the page."
+
+// The pad has doh, which was saved, and ganji, which wasn't.
+fn open_with_unsaved_word() -> BrowserTab {
+  tab = open_empty_study()
+  start(tab, "Kibera")
+  type_words(tab, "doh")
+  tab.set_storage_full(true)
+  type_words(tab, "ganji")
+  tab
+}
+
+test "a warning stays for as long as saves fail, and what was saved is left whole" {
+  tab = open_with_unsaved_word()
+  expect tab.is_visible("Your changes couldn't be saved on this device.")
+  tab.click("Dismiss")
+  type_words(tab, "mullah")
+  expect tab.is_visible(warning) and spoken(tab) == ["doh", "ganji", "mullah"]
+  tab.reload()
+  expect spoken(tab) == ["doh"]
+}
+
+test "once there's room, the next save has the words that missed theirs" {
+  tab = open_with_unsaved_word()
+  tab.set_storage_full(false)
+  tab.click("Finish interview")
+  expect tab.is_visible("Interview 1 is saved.") and not tab.is_visible(warning)
+  tab.reload()
+  tab.click("Records")
+  expect tab.texts(css("tbody .wrap")) == ["doh, ganji"]
+}
+
+test "an interview that can't be saved isn't called saved, and a backup still has it" {
+  tab = open_with_unsaved_word()
+  tab.click("Finish interview")
+  expect not tab.is_visible("Interview 1 is saved.")
+  expect tab.is_visible("Interview 1 is finished, but couldn’t be saved.")
+  for button in ["Records", "Back up"] { tab.click(button) }
+  backup = study_files.read_backup(tab.downloads()[0].text()) else panic("it's a backup")
+  expect backup.interviews.map(interview => interview.transcript()) == ["doh, ganji"]
+}
+
+test "Undo takes back just one of the changes that weren't saved" {
+  tab = open_with_unsaved_word()
+  type_words(tab, "mullah")
+  tab.click("Undo")
+  expect spoken(tab) == ["doh", "ganji"]
+  tab.set_storage_full(false)
+  tab.click("Redo")
+  tab.reload()
+  expect spoken(tab) == ["doh", "ganji", "mullah"]
+}
+
+test "a tab with unsaved words neither drops them nor erases what another tab has saved" {
+  tab = open_with_unsaved_word()
+  tab.set_storage_full(false)
+  other = open_tab("/")
+  type_words(other, "chapaa")
+  type_words(tab, "mullah")
+  expect spoken(tab) == ["doh", "ganji", "mullah"] and tab.is_visible(warning)
+  other.reload()
+  expect spoken(other) == ["doh", "chapaa"]
+}
+
+test "a backup that can't be saved isn't called restored" {
+  var study = Study()
+  record(edit study, "Kibera", "doh")
+  is_full = each(false, true)
+  tab = open_tab("/#records")
+  tab.set_storage_full(is_full)
+  tab.add_file("backup.json", "application/json", study_files.backup(study))
+  tab.type(css("input[type=file]"), "backup.json")
+  expect tab.is_visible("Restored 1 interview.") == not is_full
+  expect tab.is_visible("The backup is open, but couldn’t be saved here. Keep its file.") == is_full
+  expect tab.texts(css("tbody .wrap")) == ["doh"]
+}
