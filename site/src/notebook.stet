@@ -110,9 +110,7 @@ pub fn toggle_prompted(entry: Entry) {
   )
 }
 
-pub fn move_word(move: sortable.Move<Int>) {
-  change_open("moving a word", open => move.apply(edit open.entries, entry => entry.id))
-}
+pub fn move_word(move: sortable.Move<Int>) { change_open("moving a word", open => open.move(move)) }
 
 pub fn set_details(details: Details) {
   @topic = details.topic

@@ -1,6 +1,7 @@
 // One volunteer's words for one topic, as they were written down.
 import json { Json }
 import time
+import extra/sortable/moves { Move }
 import ./merges { Merges }
 import ./recall { Mention }
 import ./spelling
@@ -19,28 +20,80 @@ pub Entry is Json
 pub data Details { topic: Topic, neighborhood: Text, volunteer: Text = "", day: time.Date }
 pub Details is Json
 
-// The entries are in the order spoken, with every repeat.
-pub data Interview { key number: Int, details: Details, entries: List<Entry> = [] }
+// The entries are in the order spoken, with every repeat. Only this file can change them.
+pub type Interview {
+  pub readonly key number: Int,
+  pub details: Details,
+  pub readonly entries: List<Entry> = [],
+}
+  // No two entries have one id, so a change to one can't reach another.
+  // allow(slow-guard): A volunteer names a few dozen words at most.
+  claim every later in 0..@entries.size {
+    every earlier in 0..later { @entries[earlier].id != @entries[later].id }
+  }
+
+  // No method renumbers an interview or respells an entry, even one that's added later.
+  claim every method {
+    @number == old @number and every was in old @entries {
+      every now in @entries { now.id != was.id or now.spelling == was.spelling }
+    }
+  }
+
 pub Interview is Json
 
-pub fn Interview.has_distinct_ids(self) -> Bool {
-  Set.of(@entries.map(entry => entry.id)).size == @entries.size
-}
+pub fn Interview.new(number: Int, details: Details) -> Interview { Interview { number, details } }
 
 // Blank text adds nothing.
 pub fn Interview.add(edit self, typed: Str, is_prompted: Bool = false) {
+  claim @details == old @details
+  claim if spelling.tidy(typed).is_empty() {
+    @entries == old @entries
+  } else {
+    @entries.last() is some(added)
+      and @entries == old @entries + [added]
+      and added.spelling == spelling.tidy(typed)
+      and added.is_prompted == is_prompted
+  }
+
   tidied = spelling.tidy(typed)
   if tidied.is_empty() { return }
   id = (@entries.map(entry => entry.id).max() else 0) + 1
   @entries.push(Entry { id, spelling: tidied, is_prompted })
 }
 
-pub fn Interview.remove(edit self, id: Int) { @entries.retain(entry => entry.id != id) }
+pub fn Interview.remove(edit self, id: Int) {
+  claim @details == old @details
+  claim if not old @has_entry(id) { @entries == old @entries }
+  claim every at, entry in old @entries {
+    if entry.id == id { @entries == (old @entries).without(at) }
+  }
+
+  if @entries.find_where(entry => entry.id == id) is some(at) { @entries.remove(at) }
+}
 
 pub fn Interview.mark(edit self, id: Int, is_prompted: Bool) {
+  claim @details == old @details
+  claim @entries.size == old @entries.size
+  claim every at, entry in old @entries {
+    @entries[at] == (if entry.id == id { Entry { ..entry, is_prompted } } else { entry })
+  }
+
   if edit @entries.first_where(entry => entry.id == id) is some(entry) {
     entry.is_prompted = is_prompted
   }
+}
+
+pub fn Interview.move(edit self, move: Move<Int>) {
+  claim @details == old @details
+  claim is_permutation(@entries, old @entries)
+  claim @entries.filter(entry => entry.id != move.id)
+    == (old @entries).filter(entry => entry.id != move.id)
+
+  move.apply(edit @entries, entry => entry.id)
+}
+
+pub spec fn Interview.has_entry(self, id: Int) -> Bool {
+  any entry in @entries { entry.id == id }
 }
 
 // What was said, with each spelling counted as its word. A merge keeps the order and the marks.

@@ -53,20 +53,17 @@ pub fn Study.latest_topic(self) -> Topic {
   @open?.details.topic else @interviews.last()?.details.topic else :money
 }
 
-// Whether every interview and entry can be told apart, which a file that was edited may not keep.
+// Whether every interview can be told apart, which a file that was edited may not keep.
 pub fn Study.is_well_numbered(self) -> Bool {
   Set.of(@interviews.map(interview => interview.number)).size == @interviews.size
-    and @interviews.all(
-      interview => interview.number <= @last_number and interview.has_distinct_ids()
-    )
-    and (@open?.has_distinct_ids() else true)
+    and @interviews.all(interview => interview.number <= @last_number)
 }
 
 // An interview that's already on the pad is never replaced, by this or by `reopen`.
 pub fn Study.start(edit self, details: Details) {
   claim if old @open is not none { identical(self, old self) }
 
-  if @open is none { @open = Interview { number: @last_number + 1, details } }
+  if @open is none { @open = Interview(@last_number + 1, details) }
 }
 
 pub fn Study.reopen(edit self, number: Int) {

@@ -13,7 +13,7 @@ fn transcripts(study: Study) -> List<Text> {
 }
 
 test "entries are added, marked and removed, and blank ones are ignored" {
-  var interview = Interview { number: 1, details: details("Kibera") }
+  var interview = Interview(1, details("Kibera"))
   for typed in [" mtu  wangu", "  ", "beshte", "beshte"] { interview.add(typed) }
   interview.remove(2)
   interview.mark(3, true)
