@@ -39,6 +39,15 @@ pub type Study {
   pub kept_apart: List<KeptApart> = [],
   last_number: Int = 0,
 }
+  // No two interviews have one number, so correcting or deleting one can't reach another.
+  // allow(slow-guard): A browser has room for a few thousand interviews at most.
+  claim every later in 0..@interviews.size {
+    every earlier in 0..later { @interviews[earlier].number != @interviews[later].number }
+  }
+
+  // No number is given out again, even after its interview has been deleted.
+  claim every interview in @interviews { interview.number <= @last_number }
+  claim every method { @last_number >= old @last_number }
 
 pub Study is Json
 
@@ -53,31 +62,60 @@ pub fn Study.latest_topic(self) -> Topic {
   @open?.details.topic else @interviews.last()?.details.topic else :money
 }
 
-// Whether every interview can be told apart, which a file that was edited may not keep.
-pub fn Study.is_well_numbered(self) -> Bool {
-  Set.of(@interviews.map(interview => interview.number)).size == @interviews.size
-    and @interviews.all(interview => interview.number <= @last_number)
+pub spec fn Study.has_interview(self, number: Int) -> Bool {
+  any interview in @interviews { interview.number == number }
 }
 
 // An interview that's already on the pad is never replaced, by this or by `reopen`.
 pub fn Study.start(edit self, details: Details) {
+  claim identical(self, Study { ..old self, open: @open })
   claim if old @open is not none { identical(self, old self) }
+
+  // Its number is a new one, so finishing it will replace no other interview.
+  claim if old @open is none {
+    @open is some(started)
+      and started.number > @last_number
+      and not @has_interview(started.number)
+      and started.details == details
+      and started.entries.is_empty()
+  }
 
   if @open is none { @open = Interview(@last_number + 1, details) }
 }
 
 pub fn Study.reopen(edit self, number: Int) {
-  claim if old @open is not none { identical(self, old self) }
+  claim identical(self, Study { ..old self, open: @open })
+  claim if old @open is not none or not @has_interview(number) { identical(self, old self) }
+  claim every interview in @interviews {
+    if old @open is none and interview.number == number { @open == interview }
+  }
 
   if @open is none { @open = @find(number) }
 }
 
 pub fn Study.change_open(edit self, change: fn(edit Interview)) {
+  claim identical(self, Study { ..old self, open: @open })
+  claim @open?.number == old @open?.number
+
   if edit @open is some(interview) { change(edit interview) }
 }
 
 // A corrected interview takes its old place, so it's never counted twice.
 pub fn Study.finish(edit self) {
+  claim @open is none and @has_same_decisions(old self)
+  claim match old @open {
+    none => identical(self, old self)
+    some(finished) => if old @has_interview(finished.number) {
+      every at, was in old @interviews {
+        if was.number == finished.number {
+          @interviews == (old @interviews).with_item_at(at, finished)
+        }
+      }
+    } else {
+      @interviews == old @interviews + [finished]
+    }
+  }
+
   finished = @open.take() else return
   @last_number = max(@last_number, finished.number)
   match @interviews.find_where(interview => interview.number == finished.number) {
@@ -86,11 +124,29 @@ pub fn Study.finish(edit self) {
   }
 }
 
-pub fn Study.discard(edit self) { @open = none }
+pub fn Study.discard(edit self) {
+  claim identical(self, Study { ..old self, open: none })
+
+  @open = none
+}
 
 pub fn Study.delete(edit self, number: Int) {
-  @interviews.retain(interview => interview.number != number)
+  claim @has_same_decisions(old self)
+  claim @open == (if old @open?.number == number { none } else { old @open })
+  claim if not old @has_interview(number) { @interviews == old @interviews }
+  claim every at, interview in old @interviews {
+    if interview.number == number { @interviews == (old @interviews).without(at) }
+  }
+
+  if @interviews.find_where(interview => interview.number == number) is some(at) {
+    @interviews.remove(at)
+  }
+
   if @open?.number == number { @open = none }
+}
+
+pub spec fn Study.has_same_decisions(self, other: Study) -> Bool {
+  identical(@merges, other.merges) and @kept_apart == other.kept_apart
 }
 
 // Each neighborhood as it was first written, by its spelling's key.
@@ -157,6 +213,12 @@ pub fn Study.merge(edit self, topic: Topic, variant: Str, word: Str) -> ignorabl
   claim result == (variant != word and not made.is_variant(variant) and not made.is_variant(word))
   claim if result {
     @merges_for(topic).made == made.made + [Merge { variant, word }]
+  } else {
+    identical(self, old self)
+  }
+
+  claim every other: Topic {
+    other == topic or @merges_for(other) == old @merges_for(other)
   }
 
   @merges.about(topic).merge(variant, word)
@@ -164,6 +226,7 @@ pub fn Study.merge(edit self, topic: Topic, variant: Str, word: Str) -> ignorabl
 
 pub fn Study.unmerge(edit self, topic: Topic, variant: Str) {
   claim identical(self, Study { ..old self, merges: @merges })
+  claim if not old @merges_for(topic).is_variant(variant) { identical(self, old self) }
   spec made = old @merges_for(topic).made
   claim every at, merge in made {
     if merge.variant == variant { @merges_for(topic).made == made.without(at) }

@@ -12,10 +12,8 @@ Backup is Json { is_saved = true }
 
 pub fn backup(study: Study) -> Text { json.encode(Backup { slang_listing_study: study }) }
 
-pub fn read_backup(text: Str) -> Study? {
-  study = (try json.try_decode<Backup>(text)).slang_listing_study
-  if study.is_well_numbered() { study } else { none }
-}
+// A file that breaks a claim of Study, Interview or Merges isn't read.
+pub fn read_backup(text: Str) -> Study? { (try json.try_decode<Backup>(text)).slang_listing_study }
 
 // Excel needs this at the start of a file to read it as UTF-8.
 const byte_order_mark = "\u{feff}"

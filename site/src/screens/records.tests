@@ -83,7 +83,15 @@ test "each export downloads its own sheet" {
 
 test "a saved study that can't be read isn't passed off as an empty one" {
   tab = open_study(two_interviews(), "Records")
-  tab.store(:unsent, "study", "damaged")
+  expect not tab.has_text(css("main"), "Your saved study can’t be read.")
+  saved = tab.stored(:unsent, "study") else panic("it was saved")
+  damaged: List<Text> = [
+    "damaged",
+    saved.replace(`"number":2,`, `"number":1,`),
+    saved.replace(`"id":2,`, `"id":1,`),
+    saved.replace(`"last_number":2`, `"last_number":1`),
+  ]
+  tab.store(:unsent, "study", damaged[each(0..damaged.size)])
   tab.reload()
   expect tab.has_text(role(:alert), "Your saved study can’t be read.")
 }
