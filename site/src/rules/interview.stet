@@ -3,7 +3,7 @@ import json { Json }
 import time
 import extra/sortable/moves { Move }
 import ./merges { Merges }
-import ./recall { Mention }
+import ./recall { Mention, is_heard, is_volunteered, words_before }
 import ./spelling
 
 pub table Topic | label: Str | question: Str {
@@ -123,8 +123,46 @@ pub data Line { entry: Entry, word: Text, position: Int, is_repeat: Bool }
 pub fn Line.is_merged(self) -> Bool { @word != spelling.key(@entry.spelling) }
 
 pub fn Interview.lines(self, merges: Merges) -> List<Line> {
+  spec said = @mentions(merges)
+  claim result.size == @entries.size
+  claim every at, line in result {
+    line.entry == @entries[at]
+      and line.word == said[at].word
+      and line.is_repeat == is_heard(said[..at], line.word)
+      and line.position == words_before(said, line.word) + 1
+  }
+
+  // The pad and the CSV agree with the score. A word counts just if its earliest line is the
+  // volunteer's own, and then at that line's position.
+  claim every line in result {
+    if not line.is_repeat {
+      recall.recall_of(said, line.word)?.position
+        == (if line.entry.is_prompted { none } else { some(line.position) })
+    }
+  }
+
+  mentions = @mentions(merges)
   var positions = Map<Text, Int>(), lines = List<Line>()
-  for at, mention in @mentions(merges) {
+  for at, mention in mentions {
+    // A word that has been heard has its position, and any other would take the next one.
+    invariant every word: Text {
+      positions.has(word) == is_heard(mentions[..at], word)
+        and (positions.get(word) else (positions.size + 1))
+          == words_before(mentions[..at], word) + 1
+    }
+
+    invariant lines.size == at
+    invariant every done, line in lines {
+      line.entry == @entries[done]
+        and line.word == mentions[done].word
+        and line.is_repeat == is_heard(mentions[..done], line.word)
+    }
+
+    invariant every line in lines { positions.get(line.word) == line.position }
+    invariant every line in lines {
+      line.is_repeat or is_volunteered(mentions[..at], line.word) == not line.entry.is_prompted
+    }
+
     is_repeat = positions.has(mention.word)
     if not is_repeat { positions[mention.word] = positions.size + 1 }
     lines.push(Line {
