@@ -1,5 +1,5 @@
 // Scores words across many interviews.
-import ./recall { Mention, full_points, is_heard, is_volunteered, salience }
+import ./recall { Mention, full_points, is_heard, is_volunteered, named_at, salience }
 import ./spelling
 
 // An interview as the analysis sees it.
@@ -26,6 +26,8 @@ pub fn standing_of(listings: [Listing], word: Str) -> Standing {
   claim result.word == word and result.asked == listings.size
   claim result.points == listings.sum(listing => salience(listing.mentions, word))
   claim result.named == listings.count(listing => is_volunteered(listing.mentions, word))
+  claim result.named_first == listings.count(listing => named_at(listing.mentions, word) == 1)
+  claim result.position_total == listings.sum(listing => named_at(listing.mentions, word))
 
   // However often it was said or suggested, an interview counts once and gives one score at most.
   claim result.named + result.prompted
@@ -36,6 +38,9 @@ pub fn standing_of(listings: [Listing], word: Str) -> Standing {
   for at, listing in listings {
     invariant standing.points == listings[..at].sum(done => salience(done.mentions, word))
     invariant standing.named == listings[..at].count(done => is_volunteered(done.mentions, word))
+    invariant standing.named_first
+      == listings[..at].count(done => named_at(done.mentions, word) == 1)
+    invariant standing.position_total == listings[..at].sum(done => named_at(done.mentions, word))
     invariant standing.named + standing.prompted
       == listings[..at].count(done => is_heard(done.mentions, word))
 
@@ -52,8 +57,15 @@ pub fn standing_of(listings: [Listing], word: Str) -> Standing {
   standing
 }
 
+pub spec fn came_up(listings: [Listing], word: Str) -> Bool {
+  any listing in listings { is_heard(listing.mentions, word) }
+}
+
 // Every word that came up, once each, in the order that they were first heard.
 pub fn vocabulary(listings: [Listing]) -> List<Text> {
+  claim result.all_distinct(word => word)
+  claim every word: Text { result.has(word) == came_up(listings, word) }
+
   Set.of(listings.flat_map(listing => listing.mentions.map(mention => mention.word))).keys()
 }
 
@@ -62,14 +74,38 @@ pub fn rank(listings: [Listing]) -> List<Standing> {
   claim is_permutation(result, vocabulary(listings).map(word => standing_of(listings, word)))
   claim every at in 1..result.size { result[at - 1].points >= result[at].points }
 
+  // Each word that came up has just one row, with its own figures, and no other word has any.
+  claim result.all_distinct(row => row.word)
+  claim every word: Text {
+    result.any(row => row.word == word) == came_up(listings, word)
+  }
+
+  claim every row in result { row == standing_of(listings, row.word) }
+
   standings = vocabulary(listings).map(word => standing_of(listings, word))
   standings.sorted_by(standing => (-standing.points, -standing.named, standing.word[..]))
 }
 
 // How many volunteers named the word first, second and so on. The last count takes in all the rest.
 pub fn position_counts(listings: [Listing], word: Str, positions: Size) -> List<Int> {
+  require positions > 0
+  claim result.size == positions
+  claim every at, count in result {
+    count == listings.count(listing => min(named_at(listing.mentions, word), positions) == at + 1)
+  }
+
+  // Each volunteer who thought of the word is counted once, and nobody else is.
+  claim result.sum() == listings.count(listing => is_volunteered(listing.mentions, word))
+
   var counts = List.filled(positions, 0)
-  for listing in listings {
+  for next, listing in listings {
+    invariant every at, count in counts {
+      count
+        == listings[..next].count(done => min(named_at(done.mentions, word), positions) == at + 1)
+    }
+
+    invariant counts.sum() == listings[..next].count(done => is_volunteered(done.mentions, word))
+
     found = recall.recall_of(listing.mentions, word) else continue
     counts[min(found.position, positions) - 1] += 1
   }

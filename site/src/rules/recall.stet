@@ -59,6 +59,11 @@ pub spec fn salience(mentions: [Mention], word: Str) -> Int {
   share(words_before(mentions, word), words_after(mentions, word))
 }
 
+// The word's position, counting from 1, or 0 if the volunteer didn't think of it.
+pub spec fn named_at(mentions: [Mention], word: Str) -> Int {
+  if is_volunteered(mentions, word) { words_before(mentions, word) + 1 } else { 0 }
+}
+
 // Where a word came in one interview, counting from 1, and what it earned there.
 pub data Recall { position: Int, points: Int }
 

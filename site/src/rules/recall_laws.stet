@@ -1,6 +1,7 @@
 // The study's rules about one interview, proved for every list of mentions.
 import ./recall {
-  Mention, full_points, is_heard, is_volunteered, salience, share, words_after, words_before,
+  Mention, full_points, is_heard, is_volunteered, named_at, salience, share, words_after,
+  words_before,
 }
 
 // Wherever a prompt is put, no word scores more than it would have without it.
@@ -49,6 +50,17 @@ pub proof fn a_repeat_changes_nothing(
 
   if end.size > 0 {
     a_repeat_changes_nothing(start, repeat, end[..end.size - 1], word)
+  }
+}
+
+// A word is "said first" just if the interview opens with the volunteer saying it.
+pub proof fn only_the_opening_word_is_first(mentions: [Mention], word: Str) {
+  claim (words_before(mentions, word) == 0) == (mentions.is_empty() or mentions[0].word == word)
+  claim (named_at(mentions, word) == 1)
+    == (mentions.size > 0 and mentions[0].word == word and not mentions[0].is_prompted)
+
+  if mentions.size > 0 {
+    only_the_opening_word_is_first(mentions[..mentions.size - 1], word)
   }
 }
 
