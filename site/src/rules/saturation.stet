@@ -1,6 +1,6 @@
 // Whether further interviews still bring new words. A prompted word is never a new one.
 import ./ranking { Listing }
-import ./recall
+import ./recall { is_volunteered }
 
 pub const recent_interviews = 5
 const fewest_to_judge = 6
@@ -19,16 +19,53 @@ pub data Step { key number: Int, neighborhood: Text, new_words: List<Text>, tota
 pub data Growth { steps: List<Step>, named_once: Int, named_twice: Int }
 
 fn volunteered(listing: Listing) -> List<Text> {
+  claim result.all_distinct(word => word)
+  claim every word: Text { result.has(word) == is_volunteered(listing.mentions, word) }
+
   words = Set.of(listing.mentions.map(mention => mention.word)).keys()
   words.filter(word => recall.recall_of(listing.mentions, word) is not none)
 }
 
+pub spec fn volunteers_of(listings: [Listing], word: Str) -> Int {
+  listings.count(listing => is_volunteered(listing.mentions, word))
+}
+
 pub fn growth_of(listings: [Listing]) -> Growth {
+  claim result.steps.size == listings.size
+  claim every at, step in result.steps { is_step_for(step, listings, at) }
+  claim every at, step in result.steps {
+    step.total == result.steps[..at + 1].sum(it => it.new_words.size)
+  }
+
+  spec known = result.steps.flat_map(step => step.new_words)
+  claim result.named_once == known.count(word => volunteers_of(listings, word) == 1)
+  claim result.named_twice == known.count(word => volunteers_of(listings, word) == 2)
+
   var counts = Map<Text, Int>(), steps = List<Step>()
-  for listing in listings {
+  for next, listing in listings {
+    invariant steps.size == next
+    invariant every at, step in steps { is_step_for(step, listings, at) }
+    invariant every at, step in steps { step.total == steps[..at + 1].sum(it => it.new_words.size) }
+    invariant counts.keys() == steps.flat_map(step => step.new_words)
+    invariant counts.size == steps.sum(it => it.new_words.size)
+    invariant every word: Text {
+      (counts.get(word) else 0) == volunteers_of(listings[..next], word)
+        and counts.has(word) == (volunteers_of(listings[..next], word) > 0)
+    }
+
     words = volunteered(listing)
     new_words = words.filter(word => not counts.has(word))
-    for word in words { counts.increment(word) }
+    spec before = counts
+    for done, counted in words {
+      invariant counts.keys() == before.keys() + words[..done].filter(word => not before.has(word))
+      invariant every word: Text {
+        (counts.get(word) else 0) == (before.get(word) else 0) + Int(words[..done].has(word))
+          and counts.has(word) == (before.has(word) or words[..done].has(word))
+      }
+
+      counts.increment(counted)
+    }
+
     steps.push(Step {
       number: listing.number,
       neighborhood: listing.neighborhood,
@@ -42,6 +79,20 @@ pub fn growth_of(listings: [Listing]) -> Growth {
     named_once: counts.count((_, count) => count == 1),
     named_twice: counts.count((_, count) => count == 2),
   }
+}
+
+// A word is new just once, in the first interview where a volunteer thought of it.
+pub spec fn is_step_for(step: Step, listings: [Listing], at: Int) -> Bool {
+  require 0 <= at < listings.size
+
+  step.number == listings[at].number
+    and step.neighborhood == listings[at].neighborhood
+    and step.new_words.all_distinct(word => word)
+    and every word: Text {
+      step.new_words.has(word)
+        == (is_volunteered(listings[at].mentions, word)
+          and volunteers_of(listings[..at], word) == 0)
+    }
 }
 
 pub fn Growth.total(self) -> Int { @steps.last()?.total else 0 }
