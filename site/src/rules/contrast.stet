@@ -32,6 +32,13 @@ pub fn widest(contrasts: [Contrast], count: Size) -> List<Contrast> {
 }
 
 pub fn elsewhere(listings: [Listing], neighborhood: Str) -> List<Listing> {
+  // Each interview is on just one side when a place is compared with everywhere else.
+  claim every listing in listings {
+    result.has(listing) == (listing.neighborhood != neighborhood)
+  }
+
+  claim result.size + listings.count(it => it.neighborhood == neighborhood) == listings.size
+
   listings.filter(listing => listing.neighborhood != neighborhood)
 }
 

@@ -117,8 +117,25 @@ pub data Place { key name: Text, listings: List<Listing> }
 
 // The places are in alphabetical order, and each one's interviews stay in theirs.
 pub fn by_neighborhood(listings: [Listing]) -> List<Place> {
-  places = listings
-    .group_by(listing => listing.neighborhood)
-    .map((name, held) => Place { name, listings: held })
+  claim result.all_distinct(place => place.name)
+  claim every place in result {
+    place.listings == listings.filter(listing => listing.neighborhood == place.name)
+      and not place.listings.is_empty()
+  }
+
+  // No interview is left out of the comparison, or counted in two places.
+  claim every listing in listings { result.any(place => place.listings.has(listing)) }
+  claim every at, place in result {
+    every listing in place.listings { result[..at].all(other => not other.listings.has(listing)) }
+  }
+
+  claim result.sum(place => place.listings.size) == listings.size
+
+  groups = listings.group_by(listing => listing.neighborhood)
+  places = groups.map((name, held) => Place { name, listings: held })
+  prove places.sum(place => place.listings.size) == listings.size by {
+    sum_by_groups(listings, listing => listing.neighborhood, groups, _ => 1)
+  }
+
   places.sorted_by(place => spelling.key(place.name))
 }

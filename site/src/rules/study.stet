@@ -149,10 +149,18 @@ pub spec fn Study.has_same_decisions(self, other: Study) -> Bool {
   identical(@merges, other.merges) and @kept_apart == other.kept_apart
 }
 
+pub spec fn first_written(interviews: [Interview], key: Str) -> Text? {
+  interviews.first_where(it => spelling.key(it.details.neighborhood) == key)?.details.neighborhood
+}
+
 // Each neighborhood as it was first written, by its spelling's key.
 fn Study.neighborhood_names(self) -> Map<Text, Text> {
+  claim every key: Text { result.get(key) == first_written(@interviews, key) }
+
   var names = Map<Text, Text>()
-  for interview in @interviews {
+  for at, interview in @interviews {
+    invariant every key: Text { names.get(key) == first_written(@interviews[..at], key) }
+
     name = interview.details.neighborhood
     _ = names.get_or_insert(spelling.key(name), name)
   }
@@ -174,6 +182,21 @@ pub fn Study.listings(self, topic: Topic) -> List<Listing> {
   claim result.size == scored.size
   claim every at, interview in scored {
     result[at].mentions == interview.mentions(@merges_for(topic))
+  }
+
+  claim every at, interview in scored {
+    result[at].number == interview.number
+      and result[at].neighborhood
+        == first_written(@interviews, spelling.key(interview.details.neighborhood))
+  }
+
+  // A neighborhood is never split by how it was typed, or joined with another.
+  claim every a in 0..scored.size {
+    every b in 0..scored.size {
+      (result[a].neighborhood == result[b].neighborhood)
+        == (spelling.key(scored[a].details.neighborhood)
+          == spelling.key(scored[b].details.neighborhood))
+    }
   }
 
   names = @neighborhood_names()
