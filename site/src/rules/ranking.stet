@@ -69,10 +69,17 @@ pub fn vocabulary(listings: [Listing]) -> List<Text> {
   Set.of(listings.flat_map(listing => listing.mentions.map(mention => mention.word))).keys()
 }
 
-// Puts the highest score first. Of two that tie, the word that more people named goes first.
+// Of two words with one score, the one that more people named goes first.
+pub spec fn goes_above(a: Standing, b: Standing) -> Bool {
+  if a.points != b.points { return a.points > b.points }
+  if a.named != b.named { a.named > b.named } else { a.word < b.word }
+}
+
+// Puts the highest score first.
 pub fn rank(listings: [Listing]) -> List<Standing> {
   claim is_permutation(result, vocabulary(listings).map(word => standing_of(listings, word)))
   claim every at in 1..result.size { result[at - 1].points >= result[at].points }
+  claim result.strictly_sorted(goes_above)
 
   // Each word that came up has just one row, with its own figures, and no other word has any.
   claim result.all_distinct(row => row.word)
@@ -138,4 +145,10 @@ pub fn by_neighborhood(listings: [Listing]) -> List<Place> {
   }
 
   places.sorted_by(place => spelling.key(place.name))
+}
+
+// The interviews from the chosen neighborhood, or all of them if none is from there.
+pub fn narrowed_to(listings: [Listing], neighborhood: Str) -> List<Listing> {
+  local = listings.filter(listing => listing.neighborhood == neighborhood)
+  if local.is_empty() { listings } else { local }
 }

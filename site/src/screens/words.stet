@@ -16,7 +16,7 @@ view Ranking() {
 
   live places = ranking.by_neighborhood(notebook.listings)
   live place = @places.first_where(place => place.name == @neighborhood)
-  live listings = @place?.listings else notebook.listings
+  live listings = ranking.narrowed_to(notebook.listings, @neighborhood)
   live standings = ranking.rank(@listings)
 
   <select
