@@ -28,13 +28,15 @@ pub spec fn counts_the_same(now: [Mention], was: [Mention]) -> Bool {
   }
 }
 
-// No word has more points, out of as many interviews. One that's new to the ranking has none.
+// No word has a higher score, and one that's new to the ranking has none.
 pub spec fn ranks_no_higher(changed: [Standing], plain: [Standing]) -> Bool {
-  every row in changed {
-    match plain.first_where(it => it.word == row.word) {
-      some(was) => row.points <= was.points and row.asked == was.asked
-      none => row.points == 0
-    }
+  every row in changed { is_no_higher(row, plain) }
+}
+
+pub spec fn is_no_higher(row: Standing, plain: [Standing]) -> Bool {
+  match plain.first_where(it => it.word == row.word) {
+    some(was) => row.points <= was.points and row.score() <= was.score()
+    none => row.points == 0 and row.score() == 0.0
   }
 }
 
@@ -46,6 +48,33 @@ pub proof fn no_row_rises(changed: [Listing], plain: [Listing], now: [Mention], 
     changed.sum(it => salience(it.mentions, word)) <= plain.sum(it => salience(it.mentions, word))
       and (came_up(plain, word) or plain.sum(it => salience(it.mentions, word)) == 0)
   }
+
+  points_decide(rank(changed), rank(plain), plain.size)
+}
+
+proof fn points_decide(changed: [Standing], plain: [Standing], asked: Size) {
+  require every row in changed { row.asked == asked and row.points >= 0 }
+  require every was in plain { was.asked == asked }
+  require every row in changed { row.points == 0 or plain.any(was => was.word == row.word) }
+  require every row in changed {
+    every was in plain { was.word != row.word or row.points <= was.points }
+  }
+
+  claim ranks_no_higher(changed, plain)
+
+  prove every row in changed { is_no_higher(row, plain) } by {
+    rounding_keeps_the_order(
+      row.points,
+      plain.first_where(it => it.word == row.word)?.points else 0,
+      asked,
+    )
+  }
+}
+
+proof fn rounding_keeps_the_order(fewer: Int, points: Int, asked: Size) {
+  require 0 <= fewer <= points
+  claim recall.average_score(fewer, asked) <= recall.average_score(points, asked)
+  claim recall.average_score(0, asked) == 0.0
 }
 
 pub proof fn no_row_changes(changed: [Listing], plain: [Listing], now: [Mention], was: [Mention]) {
@@ -109,5 +138,13 @@ pub proof fn a_place_differs_no_more(
 
   if plain.size > 0 {
     a_place_differs_no_more(changed[..changed.size - 1], plain[..plain.size - 1], now, was, name)
+  }
+}
+
+pub proof fn an_unnamed_word_has_nothing(listings: [Listing], word: Str) {
+  claim if every listing in listings { not is_volunteered(listing.mentions, word) } {
+    listings.sum(it => salience(it.mentions, word)) == 0
+      and listings.count(it => is_volunteered(it.mentions, word)) == 0
+      and listings.count(it => named_at(it.mentions, word) == 1) == 0
   }
 }

@@ -15,6 +15,9 @@ pub spec fn is_heard(mentions: [Mention], word: Str) -> Bool {
 // Whether the word's earliest mention was the volunteer's own.
 pub spec fn is_volunteered(mentions: [Mention], word: Str) -> Bool {
   claim if result { is_heard(mentions, word) }
+  claim if result {
+    any mention in mentions { mention.word == word and not mention.is_prompted }
+  }
 
   last = mentions.last() else return false
   rest = mentions[..mentions.size - 1]

@@ -4,7 +4,7 @@ import ./interview { Entry, Interview, Topic }
 import ./merges { followed }
 import ./ranking { Listing, Standing, narrowed_to, rank }
 import ./ranking_laws { counts_the_same, differ_only_by, ranks_no_higher, scores_no_more }
-import ./recall { Mention, is_heard, named_at, salience }
+import ./recall { Mention, is_heard, is_volunteered, named_at, salience }
 import ./recall_laws
 import ./spelling
 import ./study { Study, first_written }
@@ -68,6 +68,59 @@ pub fn removing(study: Study, at: Size, topic: Topic, place: Str) -> Rankings {
   proof one_more_mention(was, now, at)
   reversed = rank_both(study, changed, topic, place)
   Rankings { changed: reversed.plain, plain: reversed.changed }
+}
+
+// So the laws above hold for a correction too, since their `plain` is then the ranking as it
+// stands.
+pub fn reopening_and_finishing(study: Study, number: Int) -> Study {
+  require study.open is none
+  claim identical(result, study)
+
+  var changed = copy study
+  changed.reopen(number)
+  changed.finish()
+  changed
+}
+
+// The interviewer can't plant a word in the results. Any that has a score, or is said to have been
+// named, was written down with no mark in a finished interview on the topic.
+pub fn shown(study: Study, topic: Topic, place: Str) -> List<Standing> {
+  claim every row in result {
+    if row.points != 0 or row.named != 0 or row.named_first != 0 {
+      was_said_unprompted(study, topic, row.word)
+    }
+  }
+
+  all = study.listings(topic)
+  here = narrowed_to(all, place)
+  prove every word: Text {
+    was_said_unprompted(study, topic, word)
+      or every listing in all { not is_volunteered(listing.mentions, word) }
+  }
+
+  prove every word: Text {
+    was_said_unprompted(study, topic, word)
+      or every listing in here { not is_volunteered(listing.mentions, word) }
+  }
+
+  rows = rank(here)
+  prove every row in rows {
+    was_said_unprompted(study, topic, row.word)
+      or (row.points == 0 and row.named == 0 and row.named_first == 0)
+  } by {
+    ranking_laws.an_unnamed_word_has_nothing(here, row.word)
+  }
+
+  rows
+}
+
+pub spec fn was_said_unprompted(study: Study, topic: Topic, word: Str) -> Bool {
+  made = study.merges_for(topic).made
+  any interview in study.interviews {
+    interview.details.topic == topic and any entry in interview.entries {
+      not entry.is_prompted and followed(made, spelling.key(entry.spelling)) == word
+    }
+  }
 }
 
 pub fn on_pad(study: Study) -> List<Entry> { copy (study.open?.entries else []) }
