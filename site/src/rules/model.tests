@@ -1,0 +1,158 @@
+// Compares a study with a plain version that's written from README.md, and shares no code with it.
+// That checks the definitions which the proofs start from, and the files, which they don't reach.
+import extra/sortable/moves
+import ./helpers { Slang, details }
+import ./interview { Topic }
+import ./ranking
+import ./study { Study }
+import ./study_files
+
+data Said { slang: Slang, is_capital: Bool, is_prompted: Bool }
+data Sheet { number: Int, topic: Topic, list: List<Said> }
+data Joined { topic: Topic, variant: Slang, word: Slang }
+data Model { sheets: List<Sheet> = [], joined: List<Joined> = [], started: Int = 0 }
+
+// Each u8 picks one of the entries or interviews that there are.
+type Edit = add(Said) | remove(u8) | mark(u8, Bool) | move(from: u8, to: u8)
+
+type Action =
+  | record(Topic, List<Said>)
+  | correct(u8, List<Edit>)
+  | delete(u8)
+  | merge(Joined)
+  | unmerge(Topic, Slang)
+
+fn Said.typed(self) -> Text {
+  if @is_capital { @slang.name.upper_ascii() } else { "{@slang.name}" }
+}
+
+fn Model.word(self, topic: Topic, slang: Slang) -> Slang {
+  link = @joined.first_where(it => it.topic == topic and it.variant == slang) else return slang
+  @word(topic, link.word)
+}
+
+// Each word's earliest mention, and whether that was prompted.
+fn Model.earliest(self, sheet: Sheet) -> List<(Slang, Bool)> {
+  var found = List<(Slang, Bool)>()
+  for said in sheet.list {
+    word = @word(sheet.topic, said.slang)
+    if not found.any(it => it.0 == word) { found.push((word, said.is_prompted)) }
+  }
+
+  found
+}
+
+// The position and the length, for each volunteer who thought of the word.
+fn Model.placings(self, topic: Topic, word: Slang) -> List<(Int, Int)> {
+  @sheets.filter(sheet => sheet.topic == topic).filter_map(sheet => {
+    list = @earliest(sheet)
+    position = (try list.find((word, false))) + 1
+    some((position, position + list[position..].count(it => not it.1)))
+  })
+}
+
+fn Model.spreadsheet(self) -> List<Text> {
+  var rows = List<Text>()
+  for sheet in @sheets {
+    start = "{sheet.number},2027-01-08,{sheet.topic.name},Kibera,"
+    if sheet.list.is_empty() { rows.push("{start},,,,,") }
+    for at, said in sheet.list {
+      word = @word(sheet.topic, said.slang)
+      place = @earliest(sheet).find_where(it => it.0 == word) else panic("it was said")
+      is_repeat = sheet.list[..at].any(it => @word(sheet.topic, it.slang) == word)
+      rows.push("{start},{said.typed()},{word.name},{place + 1},{said.is_prompted},{is_repeat}")
+    }
+  }
+
+  rows
+}
+
+fn make_edit(edit study: Study, edit list: List<Said>, change: Edit) {
+  if list.is_empty() and change is not :add(_) { return }
+  ids = (study.open?.entries else []).map(entry => entry.id)
+  match change {
+    :add(said) => {
+      study.change_open(open => open.add(said.typed(), said.is_prompted))
+      list.push(said)
+    }
+    :remove(pick) => {
+      study.change_open(open => open.remove(ids[pick % ids.size]))
+      list.remove(pick % ids.size)
+    }
+    :mark(pick, is_prompted) => {
+      study.change_open(open => open.mark(ids[pick % ids.size], is_prompted))
+      list[pick % ids.size].is_prompted = is_prompted
+    }
+    :move(from, to) => {
+      gap = moves.Place { list: 0, index: to % ids.size }
+      move = moves.plan([ids], ids[from % ids.size], gap) else panic("the entry is there")
+      study.change_open(open => open.move(move))
+      moved = list.remove(from % ids.size)
+      list.insert(gap.index, moved)
+    }
+  }
+}
+
+fn act(edit study: Study, edit model: Model, action: Action) {
+  match action {
+    :record(topic, spoken) => {
+      model.started += 1
+      var sheet = Sheet { number: model.started, topic, list: [] }
+      study.start(details("Kibera", topic))
+      for said in spoken { make_edit(edit study, edit sheet.list, :add(said)) }
+      study.finish()
+      model.sheets.push(sheet)
+    }
+    :correct(pick, changes) => if not model.sheets.is_empty() {
+      edit sheet = model.sheets[pick % model.sheets.size]
+      study.reopen(sheet.number)
+      for change in changes { make_edit(edit study, edit sheet.list, change) }
+      study.finish()
+    }
+    :delete(pick) => if not model.sheets.is_empty() {
+      study.delete(model.sheets.remove(pick % model.sheets.size).number)
+    }
+    :merge(asked) => {
+      is_allowed = asked.variant != asked.word
+        and [asked.variant, asked.word].all(slang => model.word(asked.topic, slang) == slang)
+      expect study.merge(asked.topic, asked.variant.name, asked.word.name) == is_allowed
+      if is_allowed { model.joined.push(asked) }
+    }
+    :unmerge(topic, variant) => {
+      study.unmerge(topic, variant.name)
+      model.joined.retain(it => it.topic != topic or it.variant != variant)
+    }
+  }
+}
+
+fn expect_same_scores(study: Study, model: Model, topic: Topic) {
+  sheets = model.sheets.filter(sheet => sheet.topic == topic)
+  rows = ranking.rank(study.listings(topic))
+  for word in Slang.all {
+    placings = model.placings(topic, word)
+    prompted = sheets.count(sheet => model.earliest(sheet).has((word, true)))
+    row = rows.first_where(it => it.word == word.name) else {
+      expect placings.is_empty() and prompted == 0
+      continue
+    }
+
+    var total = 0.0
+    for (position, length) in placings { total += F64(length - position + 1) / F64(length) }
+    expect (row.score() - total / F64(sheets.size)).abs() < 1e-12
+    expect (row.named, row.prompted) == (placings.size, prompted)
+    expect row.named_first == placings.count(it => it.0 == 1)
+    expect row.position_total == placings.sum(it => it.0)
+  }
+}
+
+test "a study agrees with the plain version after every step" (actions: List<Action>) {
+  var study = Study(), model = Model {}
+  for action in actions {
+    act(edit study, edit model, action)
+    for topic in Topic.all { expect_same_scores(study, model, topic) }
+    exported = study_files.interviews_csv(study).replace(`"`, "")
+    expect exported.lines()[1..].join("\n") == model.spreadsheet().join("\n")
+  }
+
+  expect study_files.read_backup(study_files.backup(study)) == study
+}
