@@ -55,8 +55,23 @@ fn save(make_change: pure fn(edit Study)) {
 }
 
 // A tab that was asleep may not have heard of another's save yet.
-fn latest_step() -> Step {
+fn catch_up() {
   if @is_sample { @sample.read_again() } else { @own.read_again() }
+}
+
+// Another tab may have moved on since an interview was drawn, or asked about.
+pub fn is_on_pad(seen: Interview) -> Bool {
+  catch_up()
+  @current.open == seen
+}
+
+pub fn is_on_record(seen: Interview) -> Bool {
+  catch_up()
+  @current.find(seen.number) == seen
+}
+
+fn latest_step() -> Step {
+  catch_up()
   Step { study: @current, label: @latest_label }
 }
 
@@ -71,6 +86,12 @@ fn change(label: Str, make_change: pure fn(edit Study)) {
 
 fn change_open(label: Str, make_change: pure fn(edit Interview)) {
   change(label, study => study.change_open(make_change))
+}
+
+// An entry's id could be another word's on any pad but the one that was drawn.
+fn change_entry(label: Str, make_change: pure fn(edit Interview)) {
+  seen = copy (@current.open else return)
+  if is_on_pad(seen) { change_open(label, make_change) }
 }
 
 // Returns the label of the change that was undone.
@@ -100,17 +121,19 @@ pub fn add_word(typed: Str, is_prompted: Bool) {
 }
 
 pub fn remove_word(entry: Entry) {
-  change_open("removing {entry.spelling}", open => open.remove(entry.id))
+  change_entry("removing {entry.spelling}", open => open.remove(entry.id))
 }
 
 pub fn toggle_prompted(entry: Entry) {
-  change_open(
+  change_entry(
     "changing the mark on {entry.spelling}",
     open => open.mark(entry.id, not entry.is_prompted),
   )
 }
 
-pub fn move_word(move: sortable.Move<Int>) { change_open("moving a word", open => open.move(move)) }
+pub fn move_word(move: sortable.Move<Int>) {
+  change_entry("moving a word", open => open.move(move))
+}
 
 pub fn set_details(details: Details) {
   @topic = details.topic

@@ -98,5 +98,5 @@ action delete(number: Int) {
     accept: "Delete",
     is_destructive: true,
   )
-  if is_sure and notebook.current.find(number) == asked_about { notebook.delete(number) }
+  if is_sure and notebook.is_on_record(asked_about) { notebook.delete(number) }
 }

@@ -140,7 +140,7 @@ action finish(open: Interview, unadded: Text) {
     }
   }
 
-  if not is_on_pad(open) { return }
+  if not notebook.is_on_pad(open) { return }
   notebook.finish()
   if notebook.is_unsaved {
     toasts.show("Interview {open.number} is finished, but couldn’t be saved.", kind: :error)
@@ -162,8 +162,5 @@ action discard(open: Interview) {
     }
   }
 
-  if is_on_pad(open) { notebook.discard() }
+  if notebook.is_on_pad(open) { notebook.discard() }
 }
-
-// Another tab may have moved on to the next interview while a question was waiting for its answer.
-fn is_on_pad(open: Interview) -> Bool { notebook.current.open == open }

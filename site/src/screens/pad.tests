@@ -1,4 +1,6 @@
+import json
 import test_tabs { css, open_tab, role }
+import ../rules/helpers
 import ../rules/study { Study }
 import ../steps { open_empty_study, open_study, spoken, start, type_words }
 
@@ -177,4 +179,34 @@ test "the pad counts a merged spelling as its word, and shows it as it was typed
   type_words(tab, "Dooh doh")
   expect spoken(tab) == ["Dooh", "doh"]
   expect tab.texts(css(".said small")) == ["counts as doh", "repeats no. 1"]
+}
+
+test "the pad keeps to its own topic's merges while another topic is being looked at" {
+  var study = Study()
+  study.merge(:money, "dooh", "doh")
+  study.merge(:buses, "ganji", "doh")
+  tab = open_study(study, "Pad")
+  start(tab, "Kibera")
+  type_words(tab, "dooh ganji doh")
+  for button in ["Words", "Buses", "Pad"] { tab.click(button) }
+  expect tab.texts(css(".position")) == ["1", "2", "–"]
+  expect tab.texts(css(".tile.heard > *")) == ["doh", "1", "ganji", "2"]
+}
+
+test "a tab that still shows the last interview can't change the next one's words" {
+  tab = open_empty_study()
+  start(tab, "Kibera")
+  type_words(tab, "doh")
+
+  // Its first entry has the same id as doh.
+  var moved_on = Study()
+  helpers.record(edit moved_on, "Kibera", "doh")
+  moved_on.start(helpers.details("Dandora"))
+  moved_on.change_open(open => open.add("mullah"))
+  tab.store(:unsent, "study", json.encode(moved_on), is_heard: false)
+
+  buttons = each("Remove doh", "I suggested doh", "Discard,Discard it", "Finish interview")
+  for button in buttons.split(',') { tab.click(button) }
+  expect tab.stored(:unsent, "study") == json.encode(moved_on)
+  expect spoken(tab) == ["mullah"]
 }

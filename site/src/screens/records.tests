@@ -51,6 +51,14 @@ test "a deletion is asked about, and can be undone" {
   expect tab.is_visible("All topics · 2 interviews")
 }
 
+test "an interview that another tab has changed unheard isn't deleted" {
+  tab = open_study(two_interviews(), "Records")
+  saved = tab.stored(:unsent, "study") else panic("it was saved")
+  tab.store(:unsent, "study", saved.replace("nganya", "mathree"), is_heard: false)
+  for button in ["Delete interview 2", "Delete"] { tab.click(button) }
+  expect tab.texts(css("tbody .wrap")) == ["mathree", "Dooh, ganji, doh, [soo]"]
+}
+
 test "a backup carries a study and its merges to another device" {
   laptop = open_study(two_interviews(), "Records")
   laptop.click("Back up")
