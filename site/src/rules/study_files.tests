@@ -28,3 +28,17 @@ test "the spreadsheets have every spelling, and every score" {
   expect scores_csv(study).replace(`"`, "").lines()[1..]
     == ["money,doh,0.5000,1,1,0,2", "money,soo,0.0000,0,0,1,2"]
 }
+
+test "each figure has its own column in the sheet of scores" {
+  var study = Study()
+  for words in ["mat", "buu mat", "buu mat", "mat?", "mat? mat", ""] {
+    record(edit study, "Kibera", words, topic: :buses)
+  }
+
+  expect scores_csv(study).starts_with("\u{feff}")
+  expect scores_csv(study).replace(`"`, "").lines() == [
+    "topic,word,score,named,said_first,prompted,interviews",
+    "buses,mat,0.3333,3,1,2,6",
+    "buses,buu,0.3333,2,2,0,6",
+  ]
+}

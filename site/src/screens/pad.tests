@@ -210,3 +210,18 @@ test "a tab that still shows the last interview can't change the next one's word
   expect tab.stored(:unsent, "study") == json.encode(moved_on)
   expect spoken(tab) == ["mullah"]
 }
+
+test "a suggested completion is a prompt, and stays one on the tile when it's said back" {
+  var study = Study()
+  helpers.record(edit study, "Kibera", "ankara")
+  tab = open_study(study, "Pad")
+  start(tab, "Kibera")
+  tab.click("I suggested it")
+  tab.type("Word", "ank")
+  tab.click(role(:option, "ankara"))
+  tab.click("They said it")
+  type_words(tab, "Ankara? ANKARA")
+  expect tab.texts(css(".spoken.prompted .word")) == ["ankara", "Ankara"]
+  expect tab.texts(css(".tally")) == ["0 named, 1 prompted"]
+  expect tab.texts(css(".tile.prompted > *")) == ["ankara", "1"]
+}

@@ -69,3 +69,15 @@ test "a pair that's merged by hand is no longer listed as kept apart" {
   tab.click("Merge")
   expect tab.texts(css(".pair")) == ["mula → mullah"]
 }
+
+test "merges are made, listed and undone in the topic that's showing" {
+  var study = study_with_variants()
+  study.merge(:money, "moolla", "mullah")
+  record(edit study, "Kibera", "mathree ma3", topic: :buses)
+  tab = open_study(study, "Spellings")
+  saved = tab.stored(:unsent, "study")
+  for button in ["Buses", "Merge ma3 into mathree"] { tab.click(button) }
+  expect tab.texts(css(".merged .pair")) == ["ma3 → mathree"]
+  tab.click("Unmerge ma3")
+  expect tab.stored(:unsent, "study") == saved
+}
