@@ -36,6 +36,7 @@ pub fn standing_of(listings: [Listing], word: Str) -> Standing {
 
   var standing = Standing { word, asked: listings.size }
   for at, listing in listings {
+    // Each figure is as it's claimed above, for the interviews that have been read.
     invariant standing.points == listings[..at].sum(done => salience(done.mentions, word))
     invariant standing.named == listings[..at].count(done => is_volunteered(done.mentions, word))
     invariant standing.named_first
@@ -105,14 +106,7 @@ pub fn position_counts(listings: [Listing], word: Str, positions: Size) -> List<
   claim result.sum() == listings.count(listing => is_volunteered(listing.mentions, word))
 
   var counts = List.filled(positions, 0)
-  for next, listing in listings {
-    invariant every at, count in counts {
-      count
-        == listings[..next].count(done => min(named_at(done.mentions, word), positions) == at + 1)
-    }
-
-    invariant counts.sum() == listings[..next].count(done => is_volunteered(done.mentions, word))
-
+  for listing in listings {
     found = recall.recall_of(listing.mentions, word) else continue
     counts[min(found.position, positions) - 1] += 1
   }

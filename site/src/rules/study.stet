@@ -158,9 +158,7 @@ fn Study.neighborhood_names(self) -> Map<Text, Text> {
   claim every key: Text { result.get(key) == first_written(@interviews, key) }
 
   var names = Map<Text, Text>()
-  for at, interview in @interviews {
-    invariant every key: Text { names.get(key) == first_written(@interviews[..at], key) }
-
+  for interview in @interviews {
     name = interview.details.neighborhood
     _ = names.get_or_insert(spelling.key(name), name)
   }

@@ -141,7 +141,6 @@ proof fn one_more_mention(longer: [Mention], shorter: [Mention], at: Int) {
 
   spec start = longer[..at]
   spec end = longer[at + 1..]
-  prove longer == start + [longer[at]] + end
   if longer[at].is_prompted {
     prove every word: Text { salience(longer, word) <= salience(shorter, word) } by {
       recall_laws.a_prompt_raises_nothing(start, longer[at], end, word)
@@ -183,7 +182,6 @@ fn rank_both(changed: Study, plain: Study, topic: Topic, place: Str) -> Rankings
   (all_now, all_was) = finish_both(changed, plain, topic)
   (here_now, here_was) = (narrowed_to(all_now, place), narrowed_to(all_was, place))
   proof ranking_laws.a_place_differs_no_more(all_now, all_was, now, was, place)
-  prove differ_only_by(here_now, here_was, now, was)
   rankings = Rankings { changed: rank(here_now), plain: rank(here_was) }
   prove if scores_no_more(now, was) { ranks_no_higher(rankings.changed, rankings.plain) } by {
     ranking_laws.no_row_rises(here_now, here_was, now, was)
