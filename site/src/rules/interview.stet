@@ -89,6 +89,16 @@ pub fn Interview.move(edit self, move: Move<Int>) {
   claim @entries.filter(entry => entry.id != move.id)
     == (old @entries).filter(entry => entry.id != move.id)
 
+  // It lands just before the entry that was named, or else last.
+  claim if old @has_entry(move.id) {
+    match move.before {
+      none => @entries.last()?.id == move.id
+      some(next) => if next != move.id and old @has_entry(next) {
+        any at in 1..@entries.size { @entries[at - 1].id == move.id and @entries[at].id == next }
+      }
+    }
+  }
+
   move.apply(edit @entries, entry => entry.id)
 }
 

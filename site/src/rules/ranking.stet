@@ -143,6 +143,12 @@ pub fn by_neighborhood(listings: [Listing]) -> List<Place> {
 
 // The interviews from the chosen neighborhood, or all of them if none is from there.
 pub fn narrowed_to(listings: [Listing], neighborhood: Str) -> List<Listing> {
+  claim if listings.any(listing => listing.neighborhood == neighborhood) {
+    result == listings.filter(listing => listing.neighborhood == neighborhood)
+  } else {
+    result == listings
+  }
+
   local = listings.filter(listing => listing.neighborhood == neighborhood)
   if local.is_empty() { listings } else { local }
 }

@@ -49,6 +49,9 @@ pub type Study {
   claim every interview in @interviews { interview.number <= @last_number }
   claim every method { @last_number >= old @last_number }
 
+  // Nothing else touches a finished interview, even a method that's added later.
+  claim every method except [finish, delete] { @interviews == old @interviews }
+
 pub Study is Json
 
 pub fn Study.new() -> Study { Study {} }

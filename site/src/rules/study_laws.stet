@@ -1,5 +1,8 @@
 // The rules about prompts and repeats, from an edit on the pad to the ranking that's shown. They
 // hold in any study, whatever its merges, for every topic and every choice of neighborhood.
+//
+// A claim can't make an edit, so each law is a function that makes the page's own calls, and claims
+// something of the outcome. The page never runs these.
 import ./interview { Entry, Interview, Topic }
 import ./merges { followed }
 import ./ranking { Listing, Standing, narrowed_to, rank }
