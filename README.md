@@ -19,6 +19,8 @@ It opens on a sample study, whose interviews are invented. **Go to my own study*
 
 Undo takes back the last 50 changes, until the page is reloaded or another tab saves. A study is kept only in its browser, which has room for about 5 MB, so back it up.
 
+If the browser won't save, a warning stays until it will. Meanwhile the changes are on the page and in any backup that you make, but a reload loses them.
+
 ## The score
 
 A word's score is Smith's salience, averaged over a topic's finished interviews. In a list of `length` different words, the one at `position` earns `(length − position + 1) / length`. A word that's missing or prompted earns nothing.
@@ -27,13 +29,28 @@ A prompt that came *before* a word holds a position, since what follows a hint w
 
 ## The rules, and what's proved
 
-**Prompted words never raise a score.** It's proved that adding a prompt anywhere in an interview, or marking any of its words as prompted, raises no word's score there. A word that the interviewer brought up scores nothing, even if the volunteer says it back.
+**Prompted words never raise a score.** It's proved, in any study with any merges, that adding a prompt or marking an entry as prompted raises no score in the ranking, for any topic or neighborhood. Wherever a prompt is in its list, no word scores more than it would without it. A word that the interviewer brought up scores nothing in that interview, even if the volunteer says it back. Nor does it count there as named or said first, or in the average position, the chart of positions or the growth curve. A prompt can lower a score, so another word may move up the table.
 
-**A word counts once per interview, at its earliest position, even after variants merge.** It's proved that merges are applied before scoring and keep the order and the marks, and that a later mention of a word changes no score or position. A word's points are the sum of its interviews', each finished interview is scored once, and the ranking is in order of points.
+**A word counts once per interview, at its earliest position, even after variants merge.** It's proved that merges are applied before scoring and keep the order and the marks, and that adding or removing a repeat, in any of its merged spellings, leaves the whole ranking the same. The positions and repeats that are worked out for the pad and the CSV are the ones that are scored. Each finished interview is scored once, a word's points are the sum of its interviews', and the ranking has each word once, in order of points. On the growth curve a word is new just once, in the first interview where a volunteer thought of it.
 
-**Any merge can be undone exactly.** It's proved that merging and unmerging touch no interview, that a merge and then its unmerge give back the identical study, and that undoing an older merge keeps all the others. Merges can't go round in a circle.
+**Any merge can be undone exactly.** It's proved that merging and unmerging touch no interview and no other topic, that a merge and then its unmerge give back the identical study, and that undoing an older merge keeps all the others. Merges can't go round in a circle.
 
-**Only tested:** that the formula agrees with Smith's, that the ranking has every word, the division that turns points into a score, and which typed texts are one spelling. So are the proposals, the comparisons, the growth estimate, saving, files, Undo, and all that the screens do and show, including the positions on the pad. Opening offline, and speed with 600 interviews, were only tried by hand.
+**Original spellings are kept.** It's proved that adding, marking, removing or moving an entry leaves the others as they were and in order, and respells none. Finishing or deleting an interview leaves every other as it was, and no other edit touches a finished one. Undo and a restore aren't covered, since they replace the whole study. No two finished interviews have one number, and no two entries in an interview have one id.
+
+**Each interview is in exactly one place.** That's proved, and so is that two interviews share a place just if their neighborhoods are the same spelling.
+
+**Where the proofs stop.** They're about the functions in rules/, and calls that return. They don't rule out a panic, as when a number that was edited by hand overflows. No claim says which functions a screen calls, what it passes them, or what it draws.
+
+**Checked at run time:** a backup or a saved study is refused as it's read, if it repeats a number or an id, has a finished interview numbered past its counter, or has merges that go round in a circle.
+
+**Only tested:**
+- That the formula agrees with Smith's, and that a score is the average. Generated studies are compared with a plain version in rules/model.tests.
+- How typed text is tidied, and which texts are one spelling.
+- The proposals, signature words, gaps and stars, and the growth estimate and its verdict.
+- Saving, saves that fail, two tabs at once, files and Undo.
+- All that the screens do and show.
+
+Opening offline, and speed in a large study, were only tried by hand.
 
 ## Choices where the brief is silent
 
@@ -43,6 +60,7 @@ A prompt that came *before* a word holds a position, since what follows a hint w
 - Variants are proposed if they sound alike by a few rough rules, or are one slip apart in a word of five sounds or more. Nothing merges by itself.
 - A ★ is Fisher's exact test at 5%, on how many named the word. It isn't corrected for the number of words.
 - Growth counts only words that volunteers thought of. The next interview's new words are estimated from those that just one person named (Good–Turing). From six interviews on, it's *still growing* at 1 or more, and has *leveled off* below 0.25 if the last five brought one new word at most.
+- If another tab has changed an interview and this one hasn't shown that yet, then removing, marking or moving an entry, or finishing, discarding or deleting the interview, only brings this tab up to date. A new word goes to whichever interview is on the pad by then, if any is.
 - Restoring a backup replaces your study. Two studies can't be combined.
 
 ## Working on it
@@ -52,6 +70,6 @@ A prompt that came *before* a word holds a position, since what follows a hint w
     stet prove
     stet release        # writes the site to site/dist, which works in any folder
 
-In site/src, rules/ has the rules and their claims, with no state or views. Start at recall.stet and recall_laws.stet. notebook.stet has the state, screens/ has a file for each screen, and the other folders have their parts.
+In site/src, rules/ has the rules and their claims, with no state or views. Start at recall.stet, which defines the score. recall_laws.stet has its laws for one interview, and study_laws.stet carries them to a whole study. notebook.stet has the state, screens/ has a file for each screen, and the other folders have their parts.
 
 The tables, reordering, undo, comboboxes, dialogs, menus, toasts, tooltips, shortcuts and file button are Stet's own. Two parts that might have fit were left. The screens are links and not tabs, so that Back works. The spoken list isn't a MultiSelect, since it has to keep repeats and be reordered. Stet has no part for charts, so those are drawn here.
