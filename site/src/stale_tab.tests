@@ -1,0 +1,80 @@
+// What a tab does when it has slept through another tab's saves.
+import json
+import test_tabs { BrowserTab, css }
+import ./rules/helpers { details }
+import ./rules/study { Study }
+import ./steps { open_study, spoken, start, type_words }
+
+with test_tabs
+
+fn one_on_the_pad() -> Study {
+  var study = Study()
+  study.start(details("Kibera"))
+  study.change_open(open => open.add("doh"))
+  study
+}
+
+// The first interview has been finished, and the next volunteer is being asked about buses.
+fn moved_on() -> Study {
+  var study = one_on_the_pad()
+  study.finish()
+  study.start(details("Dandora", :buses))
+  study.change_open(open => open.add("mat"))
+  study
+}
+
+fn sleep_through(tab: BrowserTab, study: Study) {
+  tab.store(:unsent, "study", json.encode(study), is_heard: false)
+}
+
+fn says_it_caught_up(tab: BrowserTab, instead_of: Str) -> Bool {
+  tab.is_visible(
+    "Another tab had changed the study, so this one caught up instead of {instead_of}."
+  )
+}
+
+test "a word never goes to another volunteer, or gets dropped unannounced" {
+  tab = open_study(one_on_the_pad(), "Pad")
+  var latest = moved_on()
+  if each(false, true) { latest.finish() }
+  sleep_through(tab, latest)
+  if each(false, true) { type_words(tab, "ganji") } else { tab.click("Add ganji") }
+  expect tab.stored(:unsent, "study") == json.encode(latest)
+  expect says_it_caught_up(tab, "adding ganji")
+}
+
+test "one interview's details aren't written over another's" {
+  tab = open_study(one_on_the_pad(), "Pad")
+  sleep_through(tab, moved_on())
+  tab.click("Edit details")
+  tab.type("Volunteer", "V1")
+  tab.click("Save details")
+  expect tab.stored(:unsent, "study") == json.encode(moved_on())
+  expect says_it_caught_up(tab, "changing the details")
+}
+
+test "another volunteer's interview isn't passed off as the one that was just started" {
+  tab = open_study(Study(), "Pad")
+  sleep_through(tab, one_on_the_pad())
+  start(tab, "Ngara")
+  expect says_it_caught_up(tab, "starting the interview") and spoken(tab) == ["doh"]
+}
+
+test "a restore asks before replacing work that this tab hadn't seen" {
+  tab = open_study(Study(), "Records")
+  sleep_through(tab, moved_on())
+  tab.add_file("empty.json", "application/json", `{"slang_listing_study": {}}`)
+  tab.type(css("input[type=file]"), "empty.json")
+  expect tab.is_visible("Replace your own study?")
+  expect tab.stored(:unsent, "study") == json.encode(moved_on())
+}
+
+test "a backup or an export has the work that this tab hadn't seen" {
+  tab = open_study(Study(), "Records")
+  sleep_through(tab, moved_on())
+  for button in each("Back up", "Export;Interviews, as CSV", "Export;Scores, as CSV").split(';') {
+    tab.click(button)
+  }
+
+  expect tab.downloads()[0].text().contains("doh")
+}
