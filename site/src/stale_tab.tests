@@ -1,8 +1,9 @@
 // What a tab does when it has slept through another tab's saves.
 import json
 import test_tabs { BrowserTab, css }
-import ./rules/helpers { details }
-import ./rules/study { Study }
+import ./rules/helpers { details, record }
+import ./rules/study { KeptApart, Study }
+import ./rules/study_files
 import ./steps { open_study, spoken, start, type_words }
 
 with test_tabs
@@ -77,4 +78,79 @@ test "a backup or an export has the work that this tab hadn't seen" {
   }
 
   expect tab.downloads()[0].text().contains("doh")
+}
+
+// It has something for every control to act on.
+fn busy_study() -> Study {
+  var study = Study()
+  record(edit study, "Kibera", "doh dooh mullah mula chapaa chapa")
+  study.merge(:money, "dooh", "doh")
+  study.kept_apart.push(KeptApart(:money, "chapa", "chapaa"))
+  study.start(details("Kibera"))
+  for word in ["doh", "ganji"] { study.change_open(open => open.add(word)) }
+  study
+}
+
+// Every way to change a study: the steps that lead up to it, and then those that make it.
+const changes = [
+  ("Pad", "Add mullah"),
+  ("Pad", "Remove doh"),
+  ("Pad", "I suggested doh"),
+  ("Pad", "move"),
+  ("Pad", "Edit details;Buses;Save details"),
+  ("Pad", "Finish interview"),
+  ("Pad", "Discard;Discard it"),
+  ("Finish interview", "Start interview"),
+  ("Spellings", "Merge mula into mullah"),
+  ("Spellings", "Unmerge dooh"),
+  ("Spellings", "Keep apart mullah and mula"),
+  ("Spellings", "Reconsider chapa and chapaa"),
+  ("Finish interview;Records", "Correct interview 1"),
+  ("Records", "Delete interview 1;Delete"),
+  ("Records;restore", "Replace it"),
+  ("Add mullah", "Undo"),
+  ("Add mullah;Undo", "Redo"),
+]
+
+fn take_steps(tab: BrowserTab, steps: Str) {
+  for step in steps.split(';') {
+    match step {
+      "move" => for key in ["space", "up", "space"] { tab.press_in("Move ganji", key) }
+      "restore" => {
+        tab.add_file("backup.json", "application/json", study_files.backup(Study()))
+        tab.type(css("input[type=file]"), "backup.json")
+      }
+      else => tab.click(step)
+    }
+  }
+}
+
+type Missed = nothing | a_word | the_next_interview | a_merge
+
+test "any change is made if the tab was up to date, and otherwise none is, and the tab says so" {
+  set_time_limit(120s)
+  (lead_up, steps) = changes[each(0..changes.size)]
+  missed = Missed.all[each(0..Missed.all.size)]
+  tab = open_study(busy_study(), "Pad")
+  take_steps(tab, lead_up)
+
+  var latest = json.decode<Study>(tab.stored(:unsent, "study") else panic("it was saved"))
+  match missed {
+    :nothing => {}
+    :a_word => {
+      latest.start(details("Dandora"))
+      latest.change_open(open => open.add("soo"))
+    }
+    :the_next_interview => {
+      latest.finish()
+      latest.start(details("Dandora"))
+    }
+    :a_merge => latest.merge(:money, "soo", "mula")
+  }
+
+  sleep_through(tab, latest)
+  take_steps(tab, steps)
+  was_refused = tab.stored(:unsent, "study") == json.encode(latest)
+  expect was_refused == (missed != :nothing)
+  expect tab.screen().contains("Another tab had changed the study") == was_refused
 }
