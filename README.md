@@ -60,7 +60,7 @@ Opening offline, and speed in a large study, were only tried by hand.
 - Variants are proposed if they sound alike by a few rough rules, or are one slip apart in a word of five sounds or more. Nothing merges by itself.
 - A ★ is Fisher's exact test at 5%, on how many named the word. It isn't corrected for the number of words.
 - Growth counts only words that volunteers thought of. The next interview's new words are estimated from those that just one person named (Good–Turing). From six interviews on, it's *still growing* at 1 or more, and has *leveled off* below 0.25 if the last five brought one new word at most.
-- If another tab has changed an interview and this one hasn't shown that yet, then removing, marking or moving an entry, or finishing, discarding or deleting the interview, only brings this tab up to date. A new word goes to whichever interview is on the pad by then, if any is.
+- A tab that slept through another's save makes no change, not even a new word. It catches up, and says what it left undone. A backup or an export catches up first.
 - Restoring a backup replaces your study. Two studies can't be combined.
 
 ## Working on it

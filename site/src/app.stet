@@ -18,6 +18,9 @@ import ./screens/words { WordsScreen }
 // Interviews happen where the signal is poor, so the page opens without a network.
 const config = site.Config { base: "./", offline: site.Offline { files: ["icon.svg"] } }
 
+// Only these three save a study, and each first makes sure that its tab is up to date.
+claim never uses notebook.save except [notebook.change, notebook.step_back, notebook.step_forward]
+
 // A screen's name is the address's fragment, so the page needs nothing from its host.
 table Screen | label: Str  | icon: icons.Drawing {
   pad        | "Pad"       | icons.notebook_pen

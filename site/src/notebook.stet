@@ -2,6 +2,7 @@
 import storage
 import extra/sortable
 import extra/undo
+import widgets/toasts
 import ./rules/interview { Details, Entry, Interview, Topic }
 import ./rules/sample { sample_study }
 import ./rules/study { KeptApart, Study }
@@ -18,7 +19,6 @@ live shows_sample =
 
 pub live is_sample = @shows_sample.value
 pub live current = if @is_sample { @sample.value } else { @own.value }
-pub live has_own_work = @own.value != Study()
 pub live is_own_unreadable = @own.is_unreadable
 
 // Whether the study that's showing has changes that the browser refused to save.
@@ -54,48 +54,58 @@ fn save(make_change: pure fn(edit Study)) {
   if @is_sample { @sample.change(make_change) } else { @own.change(make_change) }
 }
 
-// A tab that was asleep may not have heard of another's save yet.
-fn catch_up() {
+// A tab that was asleep may not have heard of another's save yet, so this reads the study again.
+pub fn latest() -> Study {
   if @is_sample { @sample.read_again() } else { @own.read_again() }
+  @current
 }
 
-// Another tab may have moved on since an interview was drawn, or asked about.
-pub fn is_on_pad(seen: Interview) -> Bool {
-  catch_up()
-  @current.open == seen
+pub fn has_own_work() -> Bool {
+  @own.read_again()
+  @own.value != Study()
 }
 
-pub fn is_on_record(seen: Interview) -> Bool {
-  catch_up()
-  @current.find(seen.number) == seen
+// What was asked of the study on the screen could damage any other, whose pad may have another
+// volunteer's words. So if this tab was behind, it catches up and says what it left undone.
+fn is_up_to_date(label: Str) -> Bool {
+  shown = copy @current
+  is_as_seen(latest() == shown, label)
 }
 
-fn latest_step() -> Step {
-  catch_up()
-  Step { study: @current, label: @latest_label }
+fn is_as_seen(is_same: Bool, label: Str) -> Bool {
+  if not is_same {
+    toasts.show(
+      "Another tab had changed the study, so this one caught up instead of {label}.",
+      kind: :warning,
+      duration: 10s,
+    )
+  }
+
+  is_same
 }
 
-fn change(label: Str, make_change: pure fn(edit Study)) {
+fn latest_step() -> Step { Step { study: @current, label: @latest_label } }
+
+// Returns false if the change wasn't made, because this tab was behind.
+fn change(label: Str, make_change: pure fn(edit Study)) -> ignorable Bool {
+  if not is_up_to_date(label) { return false }
   before = latest_step()
   save(make_change)
   if @current != before.study {
     @history.record(before)
     @latest_label = label
   }
+
+  true
 }
 
-fn change_open(label: Str, make_change: pure fn(edit Interview)) {
+fn change_open(label: Str, make_change: pure fn(edit Interview)) -> ignorable Bool {
   change(label, study => study.change_open(make_change))
-}
-
-// An entry's id could be another word's on any pad but the one that was drawn.
-fn change_entry(label: Str, make_change: pure fn(edit Interview)) {
-  seen = copy (@current.open else return)
-  if is_on_pad(seen) { change_open(label, make_change) }
 }
 
 // Returns the label of the change that was undone.
 pub fn step_back() -> Text? {
+  if not is_up_to_date("undoing") { return none }
   var step = latest_step()
   if not @history.undo(edit step) { return none }
   save(study => study = copy step.study)
@@ -104,6 +114,7 @@ pub fn step_back() -> Text? {
 
 // Returns the label of the change that was made again.
 pub fn step_forward() -> Text? {
+  if not is_up_to_date("redoing") { return none }
   var step = latest_step()
   if not @history.redo(edit step) { return none }
   save(study => study = copy step.study)
@@ -112,51 +123,56 @@ pub fn step_forward() -> Text? {
 }
 
 pub fn start(details: Details) {
-  @topic = details.topic
-  change("starting the interview", study => study.start(details))
+  if change("starting the interview", study => study.start(details)) { @topic = details.topic }
 }
 
-pub fn add_word(typed: Str, is_prompted: Bool) {
+pub fn add_word(typed: Str, is_prompted: Bool) -> ignorable Bool {
   change_open("adding {typed}", open => open.add(typed, is_prompted))
 }
 
 pub fn remove_word(entry: Entry) {
-  change_entry("removing {entry.spelling}", open => open.remove(entry.id))
+  change_open("removing {entry.spelling}", open => open.remove(entry.id))
 }
 
 pub fn toggle_prompted(entry: Entry) {
-  change_entry(
+  change_open(
     "changing the mark on {entry.spelling}",
     open => open.mark(entry.id, not entry.is_prompted),
   )
 }
 
-pub fn move_word(move: sortable.Move<Int>) {
-  change_entry("moving a word", open => open.move(move))
-}
+pub fn move_word(move: sortable.Move<Int>) { change_open("moving a word", open => open.move(move)) }
 
 pub fn set_details(details: Details) {
-  @topic = details.topic
-  change_open("changing the details", open => open.details = details)
+  if change_open("changing the details", open => open.details = details) { @topic = details.topic }
 }
 
-pub fn finish() {
-  @topic = @current.latest_topic()
-  change("saving the interview", study => study.finish())
+// This and the next two take the interview that was asked about, since another tab may have moved
+// on, or switched to the other study, while the question was open.
+pub fn finish(seen: Interview) -> Bool {
+  label = "saving the interview"
+  @topic = seen.details.topic
+  is_as_seen(@current.open == seen, label) and change(label, study => study.finish())
 }
 
-pub fn discard() { change("clearing the pad", study => study.discard()) }
+pub fn discard(seen: Interview) {
+  label = "clearing the pad"
+  if is_as_seen(@current.open == seen, label) { change(label, study => study.discard()) }
+}
 
-pub fn reopen(number: Int) {
+pub fn delete(seen: Interview) {
+  label = "deleting interview {seen.number}"
+  if is_as_seen(@current.find(seen.number) == seen, label) {
+    change(label, study => study.delete(seen.number))
+  }
+}
+
+pub fn reopen(number: Int) -> Bool {
   change("reopening interview {number}", study => study.reopen(number))
 }
 
-pub fn delete(number: Int) {
-  change("deleting interview {number}", study => study.delete(number))
-}
-
 // A backup always goes into one's own study, even if the sample is showing.
-pub fn restore(backup: Study) {
+pub fn restore(backup: Study) -> Bool {
   if @is_sample { show_sample(false) }
   change("restoring the backup", study => study = copy backup)
 }

@@ -154,3 +154,13 @@ test "any change is made if the tab was up to date, and otherwise none is, and t
   expect was_refused == (missed != :nothing)
   expect tab.screen().contains("Another tab had changed the study") == was_refused
 }
+
+test "a typed word that was refused stays in its field, if the interview is still there" {
+  tab = open_study(one_on_the_pad(), "Pad")
+  var latest = one_on_the_pad()
+  latest.change_open(open => open.add("soo"))
+  sleep_through(tab, latest)
+  type_words(tab, "ganji")
+  tab.press("enter")
+  expect spoken(tab) == ["doh", "soo", "ganji"]
+}

@@ -14,7 +14,7 @@ pub view WordEntry(open: Interview, edit typed: Text) {
 
   fn add_typed(text: Str) {
     asked = text.trim().strip_suffix("?")
-    notebook.add_word(asked else text, @is_prompting or asked is not none)
+    if not notebook.add_word(asked else text, @is_prompting or asked is not none) { return }
     @typed = ""
     Window.focus("word")
   }

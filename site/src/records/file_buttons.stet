@@ -12,11 +12,11 @@ pub view FileButtons() {
     <menus.Menu>
       view label() { <Icon name={icons.sheet}/>"Export" }
       <menus.MenuItem
-        on.click={download(study_files.interviews_csv(notebook.current), "interviews.csv")}
+        on.click={download(study_files.interviews_csv(notebook.latest()), "interviews.csv")}
       >
         "Interviews, as CSV"
       </menus.MenuItem>
-      <menus.MenuItem on.click={download(study_files.scores_csv(notebook.current), "scores.csv")}>
+      <menus.MenuItem on.click={download(study_files.scores_csv(notebook.latest()), "scores.csv")}>
         "Scores, as CSV"
       </menus.MenuItem>
     </menus.Menu>
@@ -29,7 +29,7 @@ pub view FileButtons() {
     </uploads.FileButton>
     <button
       class="primary"
-      on.click={download(study_files.backup(notebook.current), "backup.json")}
+      on.click={download(study_files.backup(notebook.latest()), "backup.json")}
     >
       <Icon name={icons.download}/>"Back up"
     </button>
@@ -51,7 +51,7 @@ action restore(file: File) {
   }
 
   size = study.interviews.size.with_noun("interview", "interviews")
-  if notebook.has_own_work {
+  if notebook.has_own_work() {
     detail = "The backup has {size}. Anything that isn’t in it will be removed."
     if not await dialog.confirm(
       "Replace your own study?",
@@ -63,7 +63,7 @@ action restore(file: File) {
     }
   }
 
-  notebook.restore(study)
+  if not notebook.restore(study) { return }
   if notebook.is_unsaved {
     toasts.show("The backup is open, but couldn’t be saved here. Keep its file.", kind: :error)
   } else {

@@ -76,7 +76,7 @@ view Actions(number: Int) {
 }
 
 fn correct(number: Int) {
-  notebook.reopen(number)
+  if not notebook.reopen(number) { return }
   if notebook.current.open is some(open) and open.number != number {
     toasts.show(
       "Interview {open.number} is on the pad. Finish or discard it first.",
@@ -90,7 +90,6 @@ fn correct(number: Int) {
 action delete(number: Int) {
   skip if running
 
-  // Another tab could switch to the other study, which has the same numbers, during the question.
   asked_about = copy (notebook.current.find(number) else return)
   is_sure = await dialog.confirm(
     "Delete interview {number}?",
@@ -98,5 +97,5 @@ action delete(number: Int) {
     accept: "Delete",
     is_destructive: true,
   )
-  if is_sure and notebook.is_on_record(asked_about) { notebook.delete(number) }
+  if is_sure { notebook.delete(asked_about) }
 }

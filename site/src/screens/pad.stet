@@ -140,8 +140,7 @@ action finish(open: Interview, unadded: Text) {
     }
   }
 
-  if not notebook.is_on_pad(open) { return }
-  notebook.finish()
+  if not notebook.finish(open) { return }
   if notebook.is_unsaved {
     toasts.show("Interview {open.number} is finished, but couldn’t be saved.", kind: :error)
   } else {
@@ -162,5 +161,5 @@ action discard(open: Interview) {
     }
   }
 
-  if notebook.is_on_pad(open) { notebook.discard() }
+  notebook.discard(open)
 }
