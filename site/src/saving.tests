@@ -9,6 +9,9 @@ with test_tabs
 
 const warning = "Your latest changes aren’t saved. Back up from Records before you leave the page."
 
+const warning_in_sample =
+  "Your own study has changes that aren’t saved. Go to it and back it up before you leave the page."
+
 // The pad has doh, which was saved, and ganji, which wasn't.
 fn open_with_unsaved_word() -> BrowserTab {
   tab = open_empty_study()
@@ -82,4 +85,16 @@ test "a backup that can't be saved isn't called restored" {
   expect tab.is_visible("Restored 1 interview.") == not is_full
   expect tab.is_visible("The backup is open, but couldn’t be saved here. Keep its file.") == is_full
   expect tab.texts(css("tbody .wrap")) == ["doh"]
+}
+
+test "the warning stays while the sample is showing" {
+  tab = open_with_unsaved_word()
+  for button in ["Dismiss", "Records", "Look at the sample study"] { tab.click(button) }
+  expect tab.is_visible(warning_in_sample)
+}
+
+test "a reload asks before it loses unsaved words" {
+  tab = open_with_unsaved_word()
+  tab.reload()
+  expect tab.browser_messages() == ["Leave site?"]
 }
