@@ -1,4 +1,6 @@
 // What happens when the browser won't save.
+import json
+import random
 import test_tabs { BrowserTab, css, open_tab }
 import ./rules/helpers { record }
 import ./rules/study { Study }
@@ -97,4 +99,43 @@ test "a reload asks before it loses unsaved words" {
   tab = open_with_unsaved_word()
   tab.reload()
   expect tab.browser_messages() == ["Leave site?"]
+}
+
+type Happening = word | storage_fills | storage_frees | switch_study
+
+test "whatever happens, the page warns and asks before leaving just if a real word is unsaved" {
+  set_time_limit(120s)
+  tab = open_empty_study()
+  start(tab, "Kibera")
+
+  // A page is slow to test, so this draws a few long runs, and not hundreds of short ones.
+  var rng = random.new(each(0..8))
+  var is_in_sample = false, said = 0, is_unsaved = false
+  for _ in 0..12 {
+    match Happening.all[rng.below(Happening.all.size)] {
+      :word => {
+        tab.click("Add doh")
+        if not is_in_sample { said += 1 }
+      }
+      :storage_fills => tab.set_storage_full(true)
+      :storage_frees => tab.set_storage_full(false)
+      :switch_study => {
+        steps = if is_in_sample {
+          "Go to my own study"
+        } else {
+          "Records;Look at the sample study;Pad"
+        }
+
+        for button in steps.split(';') { tab.click(button) }
+        is_in_sample = not is_in_sample
+      }
+    }
+
+    saved = json.decode<Study>(tab.stored(:unsent, "study") else panic("it was saved"))
+    is_unsaved = saved.open?.entries.size != said
+    expect tab.is_visible(if is_in_sample { warning_in_sample } else { warning }) == is_unsaved
+  }
+
+  tab.reload()
+  expect tab.browser_messages().has("Leave site?") == is_unsaved
 }
