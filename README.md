@@ -19,7 +19,7 @@ It opens on a sample study, whose interviews are invented. **Go to my own study*
 
 Undo takes back the last 50 changes, until the page is reloaded or another tab saves. A study is kept only in its browser, which has room for about 5 MB, so back it up.
 
-If the browser won't save, a warning stays until it will. Meanwhile the changes are on the page and in any backup that you make, but a reload loses them.
+If the browser won't save, a warning stays until it will. Meanwhile the changes are on the page and in any backup that you make, but a reload loses them, so the browser asks first.
 
 ## The score
 

@@ -58,7 +58,11 @@ view Page() {
         </p>
       }
       // Stet's own notice can be dismissed, and doesn't come back while saves go on failing.
-      if notebook.is_unsaved {
+      if notebook.is_sample and notebook.is_own_unsaved {
+        <p class="alert danger" role="alert">
+          "Your own study has changes that aren’t saved. Go to it and back it up before you leave the page."
+        </p>
+      } else if notebook.is_unsaved {
         <p class="alert danger" role="alert">
           "Your latest changes aren’t saved. Back up from Records before you leave the page."
         </p>

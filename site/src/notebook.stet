@@ -1,4 +1,5 @@
 // The study that's saved in this browser, and the topic that's being looked at.
+import router
 import storage
 import extra/sortable
 import extra/undo
@@ -23,6 +24,13 @@ pub live is_own_unreadable = @own.is_unreadable
 
 // Whether the study that's showing has changes that the browser refused to save.
 pub live is_unsaved = if @is_sample { @sample.has_failed } else { @own.has_failed }
+pub live is_own_unsaved = @own.has_failed
+
+task guard_unsaved_work {
+  run while @is_own_unsaved
+
+  await router.ask_before_leaving("Leave, and lose the changes that aren’t saved?")
+}
 
 pub var topic = @current.latest_topic()
 
