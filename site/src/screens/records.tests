@@ -103,3 +103,13 @@ test "a saved study that can't be read isn't passed off as an empty one" {
   tab.reload()
   expect tab.has_text(role(:alert), "Your saved study can’t be read.")
 }
+
+test "trying Back up and Restore in the sample puts nothing made up in one's own study" {
+  tab = open_tab("/#records")
+  tab.click("Back up")
+  tab.add_file("backup.json", "application/json", tab.downloads()[0].body)
+  tab.type(css("input[type=file]"), "backup.json")
+  expect tab.is_visible("A made-up sample.")
+  tab.click("Go to my own study")
+  expect tab.is_visible("All topics · 0 interviews")
+}
