@@ -113,3 +113,29 @@ test "trying Back up and Restore in the sample puts nothing made up in one's own
   tab.click("Go to my own study")
   expect tab.is_visible("All topics · 0 interviews")
 }
+
+test "a backup goes back into the study that it came from, and leaves the other alone" {
+  is_of_sample = each(false, true)
+  is_restored_in_sample = each(false, true)
+  tab = open_study(two_interviews(), "Records")
+  (source, other) = if is_of_sample { ("sample", "study") } else { ("study", "sample") }
+  if is_of_sample { tab.click("Look at the sample study") }
+  tab.click("Back up")
+  tab.add_file("renamed.json", "application/json", tab.downloads()[0].body)
+  rows = table_rows(tab)
+
+  // The newest goes, so that the restore has something to bring back.
+  for button in ["Delete interview {if is_of_sample { 68 } else { 2 }}", "Delete"] {
+    tab.click(button)
+  }
+
+  if is_restored_in_sample != is_of_sample {
+    tab.click(if is_of_sample { "Go to my own study" } else { "Look at the sample study" })
+  }
+
+  (shortened, untouched) = (tab.stored(:unsent, source), tab.stored(:unsent, other))
+  tab.type(css("input[type=file]"), "renamed.json")
+  if tab.is_visible("Replace your own study?") { tab.click("Replace it") }
+  expect tab.stored(:unsent, other) == untouched and tab.stored(:unsent, source) != shortened
+  expect table_rows(tab) == rows and tab.is_visible("A made-up sample.") == is_of_sample
+}
