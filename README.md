@@ -61,7 +61,7 @@ Opening offline, and speed in a large study, were only tried by hand.
 - A ★ is Fisher's exact test at 5%, on how many named the word. It isn't corrected for the number of words.
 - Growth counts only words that volunteers thought of. The next interview's new words are estimated from those that just one person named (Good–Turing). From six interviews on, it's *still growing* at 1 or more, and has *leveled off* below 0.25 if the last five brought one new word at most.
 - A tab that slept through another's save makes no change, not even a new word. It catches up, and says what it left undone. A backup or an export catches up first.
-- Restoring a backup replaces your study. Two studies can't be combined.
+- Restoring a backup replaces your study, unless it's a backup of the sample, which replaces only the sample. Two studies can't be combined.
 
 ## Working on it
 

@@ -7,6 +7,7 @@ import widgets/toasts
 import ./rules/interview { Details, Entry, Interview, Topic }
 import ./rules/sample { sample_study }
 import ./rules/study { KeptApart, Study }
+import ./rules/study_files { Backup }
 
 // Fieldwork can't be done again, so it's kept in the area that outlasts a crash.
 live own = storage.slot("study", Study(), area: :unsent, on.outside_change: forget_steps())
@@ -179,10 +180,10 @@ pub fn reopen(number: Int) -> Bool {
   change("reopening interview {number}", study => study.reopen(number))
 }
 
-// A backup always goes into one's own study, even if the sample is showing.
-pub fn restore(backup: Study) -> Bool {
-  if @is_sample { show_sample(false) }
-  change("restoring the backup", study => study = copy backup)
+// A backup goes into the study that it was made from, whichever is showing.
+pub fn restore(backup: Backup) -> Bool {
+  if @is_sample != backup.is_sample { show_sample(backup.is_sample) }
+  change("restoring the backup", study => study = copy backup.study)
 }
 
 pub fn merge(variant: Str, word: Str) {

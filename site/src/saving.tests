@@ -51,7 +51,7 @@ test "an interview that can't be saved isn't called saved, and a backup still ha
   expect tab.is_visible("Interview 1 is finished, but couldn’t be saved.")
   for button in ["Records", "Back up"] { tab.click(button) }
   backup = study_files.read_backup(tab.downloads()[0].text()) else panic("it's a backup")
-  expect backup.interviews.map(interview => interview.transcript()) == ["doh, ganji"]
+  expect backup.study.interviews.map(interview => interview.transcript()) == ["doh, ganji"]
 }
 
 test "Undo takes back just one of the changes that weren't saved" {

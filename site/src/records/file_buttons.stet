@@ -29,7 +29,7 @@ pub view FileButtons() {
     </uploads.FileButton>
     <button
       class="primary"
-      on.click={download(study_files.backup(notebook.latest()), "backup.json")}
+      on.click={download(study_files.backup(notebook.latest(), notebook.is_sample), "backup.json")}
     >
       <Icon name={icons.download}/>"Back up"
     </button>
@@ -45,13 +45,13 @@ action restore(file: File) {
   queue if running
 
   text = await Files.read_text(file)
-  study = study_files.read_backup(text else "") else {
+  backup = study_files.read_backup(text else "") else {
     toasts.show("That file isn’t a backup from this page, or it’s damaged.", kind: :error)
     return
   }
 
-  size = study.interviews.size.with_noun("interview", "interviews")
-  if notebook.has_own_work() {
+  size = backup.study.interviews.size.with_noun("interview", "interviews")
+  if not backup.is_sample and notebook.has_own_work() {
     detail = "The backup has {size}. Anything that isn’t in it will be removed."
     if not await dialog.confirm(
       "Replace your own study?",
@@ -63,7 +63,7 @@ action restore(file: File) {
     }
   }
 
-  if not notebook.restore(study) { return }
+  if not notebook.restore(backup) { return }
   if notebook.is_unsaved {
     toasts.show("The backup is open, but couldn’t be saved here. Keep its file.", kind: :error)
   } else {

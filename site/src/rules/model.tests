@@ -154,5 +154,5 @@ test "a study agrees with the plain version after every step" (actions: List<Act
     expect exported.lines()[1..].join("\n") == model.spreadsheet().join("\n")
   }
 
-  expect study_files.read_backup(study_files.backup(study)) == study
+  expect study_files.read_backup(study_files.backup(study))?.study == study
 }

@@ -6,14 +6,20 @@ import ./ranking
 import ./study { Study }
 
 // Every field of a Study has a default, so without this wrapper any JSON would read as an empty
-// one.
-data Backup { slang_listing_study: Study }
-Backup is Json { is_saved = true }
+// one. The sample's says so, to keep its invented interviews from being restored as real ones.
+pub data Backup { study: Study, is_sample: Bool = false }
 
-pub fn backup(study: Study) -> Text { json.encode(Backup { slang_listing_study: study }) }
+pub Backup is Json {
+  is_saved = true
+  study as "slang_listing_study"
+}
+
+pub fn backup(study: Study, is_sample: Bool = false) -> Text {
+  json.encode(Backup { study, is_sample })
+}
 
 // A file that breaks a claim of Study, Interview or Merges isn't read.
-pub fn read_backup(text: Str) -> Study? { (try json.try_decode<Backup>(text)).slang_listing_study }
+pub fn read_backup(text: Str) -> Backup? { json.try_decode<Backup>(text) }
 
 // Excel needs this at the start of a file to read it as UTF-8.
 const byte_order_mark = "\u{feff}"

@@ -2,7 +2,7 @@ import ./helpers { record }
 import ./sample { sample_study }
 
 test "a backup reads back as the same study" {
-  expect read_backup(backup(sample_study())) == sample_study()
+  expect read_backup(backup(sample_study()))?.study == sample_study()
 }
 
 test "other files, and damaged backups, are refused" {
