@@ -1,5 +1,5 @@
 import json
-import test_tabs { css, open_tab, role }
+import test_tabs { css, open_tab, role, wait }
 import ../rules/helpers
 import ../rules/study { Study }
 import ../steps { open_empty_study, open_study, spoken, start, type_words }
@@ -224,4 +224,13 @@ test "a suggested completion is a prompt, and stays one on the tile when it's sa
   expect tab.texts(css(".spoken.prompted .word")) == ["ankara", "Ankara"]
   expect tab.texts(css(".tally")) == ["0 named, 1 prompted"]
   expect tab.texts(css(".tile.prompted > *")) == ["ankara", "1"]
+}
+
+test "the first interview of the morning isn't dated yesterday" {
+  tab = open_empty_study()
+  expect tab.value("Date") == "2027-03-01"
+  wait(24h)
+  start(tab, "Kibera")
+  for button in ["Add doh", "Finish interview", "Records"] { tab.click(button) }
+  expect tab.is_visible("Mar 2, 2027")
 }
