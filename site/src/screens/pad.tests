@@ -1,5 +1,5 @@
 import json
-import test_tabs { css, open_tab, role, wait }
+import test_tabs { css, open_blank_tab, open_tab, role, wait }
 import ../rules/helpers
 import ../rules/study { Study }
 import ../steps { open_empty_study, open_study, spoken, start, type_words }
@@ -233,4 +233,28 @@ test "the first interview of the morning isn't dated yesterday" {
   start(tab, "Kibera")
   for button in ["Add doh", "Finish interview", "Records"] { tab.click(button) }
   expect tab.is_visible("Mar 2, 2027")
+}
+
+test "an interview is dated as the form shows, which is the local day unless another was chosen" {
+  set_time_limit(120s)
+  tab = open_blank_tab()
+  tab.set_time_zone("Africa/Nairobi")
+  tab.visit("/")
+  tab.click("Go to my own study")
+  is_chosen = each(false, true)
+  if is_chosen { tab.type("Date", "2027-02-14") }
+
+  // It's noon in Nairobi, where the day ends three hours before it does in UTC.
+  (pause, today) = each((11h + 59m, "2027-03-01"), (12h + 2s, "2027-03-02"), (37h, "2027-03-03"))
+  wait(pause)
+  day = if is_chosen { "2027-02-14" } else { today }
+  expect tab.value("Date") == day
+  start(tab, "Kibera")
+
+  // Once it has begun, no midnight changes it.
+  tab.click("Edit details")
+  wait(24h)
+  tab.click("Save details")
+  saved = json.decode<Study>(tab.stored(:unsent, "study") else panic("it was saved"))
+  expect saved.open.map(open => "{open.details.day}") == day
 }
