@@ -55,6 +55,7 @@ Opening offline, and speed in a large study, were only tried by hand.
 ## Choices where the brief is silent
 
 - An interview is one volunteer on one topic, and counts once it's finished. One with no words counts too, after a question.
+- A new interview is dated today, unless you choose another day.
 - Capitals, extra spaces and curly apostrophes don't make a different spelling or neighborhood.
 - Merges belong to one topic. A tapped tile records the spelling that's on the tile.
 - Variants are proposed if they sound alike by a few rough rules, or are one slip apart in a word of five sounds or more. Nothing merges by itself.

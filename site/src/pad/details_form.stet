@@ -13,10 +13,18 @@ pub view DetailsForm(initial: Details, on.save: Details, children: view()) {
   var neighborhood = initial.neighborhood
   var volunteer = initial.volunteer
   var day: time.Date? = initial.day
+  var is_day_chosen = false
   var problem = ""
 
   live known = notebook.current.neighborhoods()
     .filter(name => text_search.contains(name, @neighborhood.trim()))
+
+  task follow_the_day {
+    run while not @is_day_chosen
+    restart on initial.day
+
+    @day = initial.day
+  }
 
   fn submit() {
     place = spelling.tidy(@neighborhood)
@@ -55,7 +63,10 @@ pub view DetailsForm(initial: Details, on.save: Details, children: view()) {
         "Volunteer"
         <input autocomplete="off" placeholder="A code, if you like" value={edit @volunteer}/>
       </label>
-      <label>"Date" <input type="date" value={edit @day}/></label>
+      <label>
+        "Date"
+        <input type="date" value={edit @day} on.input={@is_day_chosen = true}/>
+      </label>
     </div>
     if not @problem.is_empty() { <p class="alert danger" role="alert">{@problem}</p> }
     <footer>children()</footer>

@@ -1,6 +1,7 @@
 // The screen that's used during an interview, and between one and the next.
 import icons { Icon }
 import locale
+import time
 import widgets/dialog
 import widgets/toasts
 import ../notebook
@@ -20,6 +21,22 @@ pub view PadScreen() {
 
 view NextInterview() {
   var suggested = suggested_details()
+
+  // This may be left open overnight, and a day begins on the minute.
+  task look_at_the_date_each_minute {
+    loop {
+      await sleep(1m - Duration.from_ms(Clock.now().ms() % 1m.ms()))
+      @suggested.day = today()
+    }
+  }
+
+  // A sleeping phone stops its timers.
+  task look_at_the_date_on_waking {
+    loop {
+      await Window.wait_for(["visibilitychange"])
+      @suggested.day = today()
+    }
+  }
 
   <div class="next-interview">
     <div class="card stack">
@@ -50,8 +67,12 @@ fn suggested_details() -> Details {
   Details {
     topic: notebook.topic,
     neighborhood: notebook.current.interviews.last()?.details.neighborhood else "",
-    day: locale.local_date(Clock.now()) else panic("the clock has no date"),
+    day: today(),
   }
+}
+
+fn today() -> time.Date {
+  locale.local_date(Clock.now()) else panic("the clock has no date")
 }
 
 view OpenInterview(open: Interview) {
