@@ -258,3 +258,12 @@ test "an interview is dated as the form shows, which is the local day unless ano
   saved = json.decode<Study>(tab.stored(:unsent, "study") else panic("it was saved"))
   expect saved.open.map(open => "{open.details.day}") == day
 }
+
+test "a prompt with a slip in its question mark doesn't score when it's said back" {
+  tab = open_empty_study()
+  start(tab, "Kibera")
+  tab.type("Word", each("doh??", "doh?\u{a0}"))
+  tab.press("enter")
+  tab.click("Add doh")
+  expect tab.texts(css(".tally")) == ["0 named, 1 prompted"]
+}
