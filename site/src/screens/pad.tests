@@ -267,3 +267,23 @@ test "a prompt with a slip in its question mark doesn't score when it's said bac
   tab.click("Add doh")
   expect tab.texts(css(".tally")) == ["0 named, 1 prompted"]
 }
+
+test "any run of question marks and spaces after a word only says whether it was prompted" {
+  set_time_limit(120s)
+  tab = open_empty_study()
+  start(tab, "Kibera")
+  pieces = ["", "?", " ", "\u{a0}"]
+  first = pieces[each(0..pieces.size)]
+  var expected = List<Text>()
+  for second in pieces {
+    for third in pieces {
+      ending = "{first}{second}{third}"
+      tab.type("Word", "mtu wangu{ending}")
+      tab.press("enter")
+      expected.push(if ending.has('?') { "[mtu wangu]" } else { "mtu wangu" })
+    }
+  }
+
+  for button in ["Finish interview", "Records"] { tab.click(button) }
+  expect tab.texts(css("tbody .wrap")) == [expected.join(", ")]
+}
