@@ -4,6 +4,7 @@ import widgets/combobox
 import ../notebook
 import ../rules/familiar
 import ../rules/interview { Interview, Line }
+import ../rules/spelling
 
 pub view WordEntry(open: Interview, edit typed: Text) {
   var is_prompting = false
@@ -13,8 +14,8 @@ pub view WordEntry(open: Interview, edit typed: Text) {
   live lines = open.lines(@merges)
 
   fn add_typed(text: Str) {
-    asked = text.trim().strip_suffix("?")
-    if not notebook.add_word(asked else text, @is_prompting or asked is not none) { return }
+    (word, is_asked) = spelling.without_question_marks(text)
+    if not notebook.add_word(word, @is_prompting or is_asked) { return }
     @typed = ""
     Window.focus("word")
   }
