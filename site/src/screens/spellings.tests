@@ -81,3 +81,14 @@ test "merges are made, listed and undone in the topic that's showing" {
   tab.click("Unmerge ma3")
   expect tab.stored(:unsent, "study") == saved
 }
+
+test "a merge doesn't make a proposal vanish before it has been decided" {
+  var study = Study()
+  for words in ["beshte", "beshte", "beste", "besti"] { record(edit study, "Kibera", words) }
+  tab = open_study(study, "Spellings")
+  expect tab.texts(css(".spelling .word")) == ["beshte", "beste", "beste", "besti"]
+  tab.click("Merge beste into beshte")
+  expect tab.texts(css(".spelling .word")) == ["beshte", "besti"]
+  expect tab.texts(css(".reason"))
+    == ["They sound almost the same. That’s going by beste and besti."]
+}
