@@ -70,3 +70,24 @@ test "words that were kept apart aren't proposed again, even under a new spellin
   expect study.proposals(:money).is_empty()
   expect study.proposals(:buses).size == 3
 }
+
+// Each of the first four is one slip from the next, and from no other.
+type Spelled = beshte | beste | besti | bestia | morio | morioh
+
+test "look-alike spellings stay proposed, through any merges, until they're one word" (
+  asked: List<(Spelled, Spelled)>,
+) {
+  var study = Study()
+  for spelled in Spelled.all { record(edit study, "Kibera", spelled.name) }
+  alike = study.proposals(:money).map(it => (it.usual.word, it.other.word))
+  expect alike.size == 4
+
+  for (variant, word) in asked { study.merge(:money, variant.name, word.name) }
+  made = study.merges_for(:money)
+  waiting = alike
+    .map(((a, b)) => KeptApart(:money, made.word_for(a), made.word_for(b)))
+    .filter(pair => pair.first != pair.second)
+  proposed = study.proposals(:money).map(it => KeptApart(:money, it.usual.word, it.other.word))
+  expect waiting.all(pair => proposed.count(it => it == pair) == 1)
+  expect proposed.all(pair => waiting.has(pair))
+}
