@@ -58,7 +58,7 @@ Opening offline, and speed in a large study, were only tried by hand.
 - A new interview is dated today, unless you choose another day.
 - Capitals, extra spaces and curly apostrophes don't make a different spelling or neighborhood.
 - Merges belong to one topic. A tapped tile records the spelling that's on the tile.
-- Variants are proposed if they sound alike by a few rough rules, or are one slip apart in a word of five sounds or more. Nothing merges by itself.
+- Variants are proposed if they sound alike by a few rough rules, or are one slip apart in a word of five sounds or more. That goes by every spelling that's been merged into a word too. Nothing merges by itself.
 - A ★ is Fisher's exact test at 5%, on how many named the word. It isn't corrected for the number of words.
 - Growth counts only words that volunteers thought of. The next interview's new words are estimated from those that just one person named (Good–Turing). From six interviews on, it's *still growing* at 1 or more, and has *leveled off* below 0.25 if the last five brought one new word at most.
 - A tab that slept through another's save makes no change, not even a new word. It catches up, and says what it left undone. A backup or an export catches up first.

@@ -218,7 +218,7 @@ pub fn Study.proposals(self, topic: Topic) -> List<Proposal> {
       pair => KeptApart(pair.topic, made.word_for(pair.first), made.word_for(pair.second))
     )
   )
-  variants.propose(@listings(topic))
+  variants.propose(@listings(topic), made)
     .filter(it => not ruled.has(KeptApart(topic, it.usual.word, it.other.word)))
 }
 

@@ -1,4 +1,5 @@
 // Proposes words that may be one word spelled two ways. Only the researcher merges them.
+import ./merges { Merges }
 import ./ranking { Listing }
 import ./recall
 
@@ -11,7 +12,14 @@ pub table Likeness | reason: Str {
 pub data Candidate { word: Text, heard: Int }
 
 // The `usual` spelling is the commoner one. `together` counts the interviews that have both.
-pub data Proposal { usual: Candidate, other: Candidate, likeness: Likeness, together: Int }
+// `alike` has the spelling of each that looks like the other, which may be one that was merged in.
+pub data Proposal {
+  usual: Candidate,
+  other: Candidate,
+  likeness: Likeness,
+  alike: (Text, Text),
+  together: Int,
+}
 
 // Short words that differ by a letter, such as soo and doo or mbao and thao, are mostly different.
 const shortest_with_a_slip = 5
@@ -51,6 +59,32 @@ fn likeness_of(a: [Char], b: [Char]) -> Likeness? {
   none
 }
 
+data Spelled { text: Text, sound: List<Char> }
+
+// Each word's own spelling, and then any that have been merged into it.
+fn spellings_of(words: [Candidate], merges: Merges) -> List<List<Spelled>> {
+  merged = merges.made.group_by(merge => merges.word_for(merge.variant))
+  words.map(candidate => {
+    var texts: List<Text> = [candidate.word]
+    for merge in merged.get(candidate.word) else [] { texts.push(merge.variant) }
+    texts.map(text => Spelled { text, sound: sound_of(text) })
+  })
+}
+
+// The first of the pairs that are most alike.
+fn closest(left: [Spelled], right: [Spelled]) -> (Likeness, (Text, Text))? {
+  var found: (Likeness, (Text, Text))? = none
+  for a in left {
+    for b in right {
+      likeness = likeness_of(a.sound, b.sound) else continue
+      if likeness == :same_sound { return (likeness, (a.text, b.text)) }
+      if found is none { found = (likeness, (a.text, b.text)) }
+    }
+  }
+
+  found
+}
+
 // The commonest come first.
 pub fn candidates(listings: [Listing]) -> List<Candidate> {
   var counts = Map<Text, Int>()
@@ -62,18 +96,18 @@ pub fn candidates(listings: [Listing]) -> List<Candidate> {
 }
 
 // The likeliest come first.
-pub fn propose(listings: [Listing]) -> List<Proposal> {
+pub fn propose(listings: [Listing], merges: Merges) -> List<Proposal> {
   words = candidates(listings)
-  sounds = words.map(candidate => sound_of(candidate.word))
+  spellings = spellings_of(words, merges)
   var proposals = List<Proposal>()
   for first, usual in words {
     for second in first + 1..words.size {
-      likeness = likeness_of(sounds[first], sounds[second]) else continue
+      (likeness, alike) = closest(spellings[first], spellings[second]) else continue
       other = words[second]
       together = listings.count(
         it => recall.has_word(it.mentions, usual.word) and recall.has_word(it.mentions, other.word)
       )
-      proposals.push(Proposal { usual, other, likeness, together })
+      proposals.push(Proposal { usual, other, likeness, alike, together })
     }
   }
 

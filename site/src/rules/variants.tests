@@ -31,7 +31,8 @@ test "the order of two words doesn't matter" (a: Text, b: Text) {
 }
 
 test "a proposal leads with the commoner spelling, and counts who said both" {
-  proposals = propose(listed(["arif arifu mula mula mula", "arifu mullah", "arifu mullah?"]))
+  proposals =
+    propose(listed(["arif arifu mula mula mula", "arifu mullah", "arifu mullah?"]), Merges())
   expect proposals.map(
     it => "{it.usual.word} {it.usual.heard}, {it.other.word} {it.other.heard}, both {it.together}"
   ) == ["mullah 2, mula 1, both 0", "arifu 3, arif 1, both 1"]

@@ -14,6 +14,9 @@ pub view ProposalCard(proposal: Proposal) {
     </div>
     <p class="reason muted">
       {proposal.likeness.reason}
+      if proposal.alike.0 != usual or proposal.alike.1 != other {
+        " That’s going by {proposal.alike.0} and {proposal.alike.1}."
+      }
       if proposal.together > 0 {
         <span class="warning">
           " But {proposal.together.with_noun("interview has", "interviews have")} both, so they may be different words."
