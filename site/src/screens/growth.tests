@@ -52,3 +52,12 @@ test "one interview gets no forecast" {
   expect tab.texts(css(".summary h2")) == ["Too early to say"]
   expect tab.count(css(".forecast")) == 0 and tab.count(css(".summary dd")) == 3
 }
+
+test "a keyboard can find out which words an early interview brought" {
+  var study = Study()
+  for word in ["doh", "ganji", "mullah", "mbao", "soo"] { record(edit study, "Kibera", word) }
+  tab = open_study(study, "Growth")
+  expect tab.is_visible("Earlier arrivals") and not tab.is_visible("doh")
+  tab.press_in("Earlier arrivals", "enter")
+  expect tab.is_visible("doh") and tab.is_visible("Interview 1 · Kibera")
+}
