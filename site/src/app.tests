@@ -66,3 +66,10 @@ test "random use of any screen never panics" {
   tab = open_tab("/#{Screen.all[each(0..Screen.all.size)].name}")
   tab.run_random_steps(40)
 }
+
+// The growth curve's tooltips are the exception, and growth.tests finds what they say elsewhere.
+test "no screen has a tooltip that a keyboard can't reach" {
+  tab = open_tab("/#{Screen.all[each(0..Screen.all.size)].name}")
+  expect tab.count(css("[data-tip]")) > 0
+  expect tab.count(css("[data-tip]:not(button, a, [tabindex], .tips span)")) == 0
+}

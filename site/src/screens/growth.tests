@@ -61,3 +61,22 @@ test "a keyboard can find out which words an early interview brought" {
   tab.press_in("Earlier arrivals", "enter")
   expect tab.is_visible("doh") and tab.is_visible("Interview 1 · Kibera")
 }
+
+test "all that the curve's tooltips say of new words is in the lists too" {
+  size = each(0, 1, 4, 5, 9)
+  var study = Study()
+  record(edit study, "Ngara", "soo?")
+  for at in 0..size {
+    for words in ["a{at} b{at}", "a0"] { record(edit study, "Place {at}", words) }
+  }
+
+  tab = open_study(study, "Growth")
+  for summary in tab.texts(css("summary")) { tab.press_in(summary, "enter") }
+  tips = List.filled_by(study.interviews.size, at => {
+    tab.attribute(css(".tips :nth-child({at + 1})"), "data-tip") else panic("it has a tip")
+  })
+
+  (words, sources) = (tab.texts(css(".arrivals .word")), tab.texts(css(".arrivals small")))
+  listed = List.filled_by(words.size, at => "{sources[at].cut_text(" · ").1 else ""}: {words[at]}")
+  expect listed.reversed() == tips.filter(tip => not tip.ends_with("nothing new"))
+}
