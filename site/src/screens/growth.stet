@@ -3,7 +3,7 @@ import ../growth/curve { Curve, interviews_ahead }
 import ../notebook
 import ../parts/analysis { Analysis, Part }
 import ../rules/ranking
-import ../rules/saturation { Growth, Verdict, recent_interviews }
+import ../rules/saturation { Growth, Step, Verdict, recent_interviews }
 
 table tone(verdict: Verdict) -> Literal {
   :too_early => "muted"
@@ -78,19 +78,30 @@ view Prospects() {
   </ul>
 }
 
+const latest_shown = 4
+
 view Arrivals(growth: Growth) {
+  live steps = growth.steps.filter(step => not step.new_words.is_empty()).reversed()
+
   <ul class="list arrivals">
-    if growth.total() == 0 { <li class="muted">"Nobody has named a word yet."</li> }
-    for step in growth.steps
-        .filter(step => not step.new_words.is_empty())
-        .last_items(4)
-        .reversed() {
-      <li>
-        <div>
-          <span class="word">{step.new_words.join(", ")}</span>
-          <small>"Interview {step.number} · {step.neighborhood}"</small>
-        </div>
-      </li>
-    }
+    if @steps.is_empty() { <li class="muted">"Nobody has named a word yet."</li> }
+    for step in @steps.first_items(latest_shown) { <Arrival step={step}/> }
   </ul>
+  if @steps.size > latest_shown {
+    <details>
+      <summary>"Earlier arrivals"</summary>
+      <ul class="list arrivals">
+        for step in @steps[latest_shown..] { <Arrival step={step}/> }
+      </ul>
+    </details>
+  }
+}
+
+view Arrival(step: Step) {
+  <li>
+    <div>
+      <span class="word">{step.new_words.join(", ")}</span>
+      <small>"Interview {step.number} · {step.neighborhood}"</small>
+    </div>
+  </li>
 }
