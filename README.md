@@ -4,6 +4,14 @@ An interviewer's pad for the Sheng words that people name aloud for money, frien
 
 It runs in the browser with no server, and opens offline after the first visit. It's written in Stet, whose pages are experimental, and has been tried only in Chromium.
 
+## Open questions for the owner
+
+- **Should ‘ and ʼ count as apostrophes?** Only ’ and ' do, so ng‘anya is a spelling of its own, and Ng‘ando a neighborhood. Changing that would undo saved merges of such spellings, unless they were converted.
+- **Should each tab choose the sample for itself?** All tabs switch together. One that's mid-interview then shows the sample's pad, under its banner, and loses a half-typed word.
+- **Should a saved study that can't be read be offered as a file?** Now Back up gives an empty study, and the next change clears the warning. The old text stays in the browser's storage, as "study.unread", where the page doesn't show it.
+- **Should the CSV give each neighborhood one name?** It has what was typed, so Kibera and kibera are one place on the page and two in a statistics program.
+- **Should numbers be compared by sound?** 50 and 500 are proposed as variants, since a doubled character counts once.
+
 ## Using it
 
 It opens on a sample study, whose interviews are invented. **Go to my own study** leaves that behind.
@@ -19,7 +27,7 @@ It opens on a sample study, whose interviews are invented. **Go to my own study*
 
 Undo takes back the last 50 changes, until the page is reloaded or another tab saves. A study is kept only in its browser, which has room for about 5 MB, so back it up.
 
-If the browser won't save, a warning stays until it will. Meanwhile the changes are on the page and in any backup that you make, but a reload loses them, so the browser asks first.
+If the browser won't save, a warning stays until it will. Meanwhile the changes are on the page and in any backup that you make, but a reload loses them, so the browser asks first. If another tab saves meanwhile, they can't be saved over its work, and only a backup keeps them.
 
 ## The score
 
@@ -39,24 +47,24 @@ A prompt that came *before* a word holds a position, since what follows a hint w
 
 **Each interview is in exactly one place.** That's proved, and so is that two interviews share a place just if their neighborhoods are the same spelling.
 
-**Where the proofs stop.** They're about the functions in rules/, and calls that return. They don't rule out a panic, as when a number that was edited by hand overflows. No claim says which functions a screen calls, what it passes them, or what it draws.
+**Where the proofs stop.** They're about the functions in rules/, and calls that return. They don't rule out a panic, as when a number that was edited by hand overflows. They say what an edit may do, and that it reaches the interview on the pad is only tested. No claim says which functions a screen calls, what it passes them, or what it draws.
 
 **Checked at run time:** a backup or a saved study is refused as it's read, if it repeats a number or an id, has a finished interview numbered past its counter, or has merges that go round in a circle.
 
 **Only tested:**
 - That the formula agrees with Smith's, and that a score is the average. Generated studies are compared with a plain version in rules/model.tests.
-- How typed text is tidied, and which texts are one spelling.
+- How typed text is tidied, when its `?` makes it a prompt, and which texts are one spelling.
 - The proposals, signature words, gaps and stars, and the growth estimate and its verdict.
-- Saving, saves that fail, two tabs at once, files and Undo.
+- Saving, saves that fail, two tabs at once, files, Undo, and keeping the sample apart.
 - All that the screens do and show.
 
-Opening offline, and speed in a large study, were only tried by hand.
+Opening offline, speed in a large study, and looking at the date when a phone wakes were only tried by hand.
 
 ## Choices where the brief is silent
 
 - An interview is one volunteer on one topic, and counts once it's finished. One with no words counts too, after a question.
 - A new interview is dated today, unless you choose another day.
-- Capitals, extra spaces and curly apostrophes don't make a different spelling or neighborhood.
+- Capitals, extra spaces and a curly apostrophe (’) don't make a different spelling or neighborhood.
 - Merges belong to one topic. A tapped tile records the spelling that's on the tile.
 - Variants are proposed if they sound alike by a few rough rules, or are one slip apart in a word of five sounds or more. That goes by every spelling that's been merged into a word too. Nothing merges by itself.
 - A ★ is Fisher's exact test at 5%, on how many named the word. It isn't corrected for the number of words.
