@@ -81,6 +81,7 @@ fn is_up_to_date(label: Str) -> Bool {
   is_as_seen(latest() == shown, label)
 }
 
+// Returns `is_same`, and if that's false, tells the interviewer why nothing was done.
 fn is_as_seen(is_same: Bool, label: Str) -> Bool {
   if not is_same {
     toasts.show(
@@ -93,12 +94,12 @@ fn is_as_seen(is_same: Bool, label: Str) -> Bool {
   is_same
 }
 
-fn latest_step() -> Step { Step { study: @current, label: @latest_label } }
+fn current_step() -> Step { Step { study: @current, label: @latest_label } }
 
 // Returns false if the change wasn't made, because this tab was behind.
 fn change(label: Str, make_change: pure fn(edit Study)) -> ignorable Bool {
   if not is_up_to_date(label) { return false }
-  before = latest_step()
+  before = current_step()
   save(make_change)
   if @current != before.study {
     @history.record(before)
@@ -115,7 +116,7 @@ fn change_open(label: Str, make_change: pure fn(edit Interview)) -> ignorable Bo
 // Returns the label of the change that was undone.
 pub fn step_back() -> Text? {
   if not is_up_to_date("undoing") { return none }
-  var step = latest_step()
+  var step = current_step()
   if not @history.undo(edit step) { return none }
   save(study => study = copy step.study)
   replace(edit @latest_label, step.label)
@@ -124,7 +125,7 @@ pub fn step_back() -> Text? {
 // Returns the label of the change that was made again.
 pub fn step_forward() -> Text? {
   if not is_up_to_date("redoing") { return none }
-  var step = latest_step()
+  var step = current_step()
   if not @history.redo(edit step) { return none }
   save(study => study = copy step.study)
   @latest_label = step.label
