@@ -1,4 +1,4 @@
-import test_tabs { css }
+import test_tabs { css, open_tab }
 import ../rules/helpers { record }
 import ../rules/study { Study }
 import ../steps { open_study, table_rows }
@@ -55,4 +55,27 @@ test "a neighborhood is compared with everywhere else, and never with itself" {
   expect tab.texts(css(".overlap span")) == ["1 only here", "1 word shared", "2 only here"]
   expect tab.texts(css(".right .figure"))
     == ["0.00 (0 of 6)", "0.33 (2 of 6)", "0.08 (1 of 6)", "0.83 (6 of 6)"]
+}
+
+test "the sample's signature words each belong to one place, and say if they could be chance" {
+  tab = open_tab("/#places")
+  expect tab.texts(css(".signature :is(h3, .word, .badge)")).join(", ")
+    == [
+      "Buruburu, cheddar, mullah, Could be chance, thao, Could be chance",
+      "Dandora, keroma, mbesha",
+      "Eastleigh, ankara, pesa, doo, Could be chance",
+      "Kibera, mavumba, chapa, Could be chance, munde, Could be chance",
+    ].join(", ")
+}
+
+test "a word that four of four name could be chance, and one that five of five name is firm" {
+  (people, label) = each((4, ", Could be chance"), (5, ""))
+  var study = Study()
+  for _ in 0..people {
+    record(edit study, "Kibera", "doh")
+    record(edit study, "Dandora", "ganji")
+  }
+
+  expect open_study(study, "Places").texts(css(".signature :is(h3, .word, .badge)")).join(", ")
+    == "Dandora, ganji{label}, Kibera, doh{label}"
 }
