@@ -53,6 +53,21 @@ pub fn signature(here: [Listing], others: [Listing]) -> List<Contrast> {
   contrasts.filter(it => it.gap() >= least).first_items(3).list()
 }
 
+// No word is a signature word of two neighborhoods. This makes the Places screen's calls for two of
+// them, since a claim can't. The page never runs it.
+pub fn signatures_of_two(listings: [Listing], a: Size, b: Size) -> (List<Contrast>, List<Contrast>) {
+  claim every one in result.0 {
+    every other in result.1 { one.word != other.word }
+  }
+
+  places = ranking.by_neighborhood(listings)
+  if a == b or max(a, b) >= places.size { return ([], []) }
+  (
+    signature(places[a].listings, elsewhere(listings, places[a].name)),
+    signature(places[b].listings, elsewhere(listings, places[b].name)),
+  )
+}
+
 // Fisher's exact test, two-sided: the chance of a split that's no likelier than the one seen.
 fn chance_of_split(left: Standing, right: Standing) -> F64 {
   named = left.named + right.named
