@@ -35,6 +35,12 @@ A word's score is Smith's salience, averaged over a topic's finished interviews.
 
 A prompt that came *before* a word holds a position, since what follows a hint wasn't first to mind. A prompt that came *after* it isn't part of its length, which would make it look earlier than it was. So if the prompts are all at the end, the scores are the textbook ones for the volunteer's own list.
 
+## Signature words
+
+A neighborhood's signature word was named by two or more people there, and scores at least 0.1 more than in all other places together. It also scores higher there than in each other neighborhood where two or more people named it, so a tie gives it to neither.
+
+It's *firm* if a larger share named it there than in all other places together, and Fisher's exact test gives that split a chance below 1%. The rest are labelled "Could be chance". Three at most are shown: firm ones first, and within each kind the widest gap first.
+
 ## The rules, and what's proved
 
 **Prompted words never raise a score.** It's proved, in any study with any merges, that adding a prompt or marking an entry as prompted raises no score in the ranking, for any topic or neighborhood. Wherever a prompt is in its list, no word scores more than it would without it. A word that the interviewer brought up scores nothing in that interview, even if the volunteer says it back. Nor does it count there as named or said first, or in the average position, the chart of positions or the growth curve. A prompt can lower a score, so another word may move up the table.
@@ -47,6 +53,8 @@ A prompt that came *before* a word holds a position, since what follows a hint w
 
 **Each interview is in exactly one place.** That's proved, and so is that two interviews share a place just if their neighborhoods are the same spelling.
 
+**No word is a signature word of two neighborhoods in one topic.** That's proved. Which words a place gets, their order and their labels are only tested.
+
 **Where the proofs stop.** They're about the functions in rules/, and calls that return. They don't rule out a panic, as when a number that was edited by hand overflows. They say what an edit may do, and that it reaches the interview on the pad is only tested. No claim says which functions a screen calls, what it passes them, or what it draws.
 
 **Checked at run time:** a backup or a saved study is refused as it's read, if it repeats a number or an id, has a finished interview numbered past its counter, or has merges that go round in a circle.
@@ -54,7 +62,8 @@ A prompt that came *before* a word holds a position, since what follows a hint w
 **Only tested:**
 - That the formula agrees with Smith's, and that a score is the average. Generated studies are compared with a plain version in rules/model.tests.
 - How typed text is tidied, when its `?` makes it a prompt, and which texts are one spelling.
-- The proposals, signature words, gaps and stars, and the growth estimate and its verdict.
+- The signature words' rule. Drawn studies are compared with a plain version in rules/signature.tests.
+- The proposals, gaps and stars, and the growth estimate and its verdict.
 - Saving, saves that fail, two tabs at once, files, Undo, and keeping the sample apart.
 - All that the screens do and show.
 

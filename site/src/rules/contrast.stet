@@ -1,5 +1,7 @@
 // Where two groups of interviews differ.
-import ./ranking { Listing, Standing }
+import ./ranking { Listing, Place, Standing }
+import ./recall { salience }
+import ./saturation { volunteers_of }
 
 pub data Contrast { key word: Text, left: Standing, right: Standing }
 
@@ -8,6 +10,13 @@ pub fn Contrast.gap(self) -> F64 { @left.score() - @right.score() }
 
 // Whether chance alone would split those who named the word this unevenly less than 1 time in 20.
 pub fn Contrast.is_clear(self) -> Bool { chance_of_split(@left, @right) < 0.05 - rounding }
+
+// Whether a larger share named the word on the left, by a split that chance would give less than 1
+// time in 100.
+pub fn Contrast.is_firm(self) -> Bool {
+  @left.named * @right.asked > @right.named * @left.asked
+    and chance_of_split(@left, @right) < 0.01 - rounding
+}
 
 const rounding = 1e-9
 
@@ -44,28 +53,45 @@ pub fn elsewhere(listings: [Listing], neighborhood: Str) -> List<Listing> {
 
 pub const least_signature_gap = 0.1
 
-// Up to three words that mark a place out. One volunteer's habit isn't a neighborhood's.
+// Up to three words that mark a place out, with the firm ones first. One volunteer's habit isn't a
+// neighborhood's, here or in a place that scores the word higher.
 pub fn signature(here: [Listing], others: [Listing]) -> List<Contrast> {
+  claim every found in result { volunteers_of(here, found.word) >= 2 }
+  claim every found in result {
+    every other in others {
+      is_ahead(here, others.filter(it => it.neighborhood == other.neighborhood), found.word)
+    }
+  }
+
   // Scoring a word everywhere else is the slow part, so it's done only for those that could pass.
   least = least_signature_gap - rounding
   strong = ranking.rank(here).filter(it => it.named >= 2 and it.score() >= least)
   contrasts = compare_words(strong.map(it => it.word), here, others)
-  contrasts.filter(it => it.gap() >= least).first_items(3).list()
+  rivals = ranking.by_neighborhood(others)
+  contrasts
+    .filter(it => it.gap() >= least and leads(it.left, rivals))
+    .sorted_by(it => not it.is_firm())
+    .first_items(3)
+    .list()
 }
 
-// No word is a signature word of two neighborhoods. This makes the Places screen's calls for two of
-// them, since a claim can't. The page never runs it.
-pub fn signatures_of_two(listings: [Listing], a: Size, b: Size) -> (List<Contrast>, List<Contrast>) {
-  claim every one in result.0 {
-    every other in result.1 { one.word != other.word }
-  }
+// The word scores higher here than there, or else fewer than two people named it there.
+pub spec fn is_ahead(here: [Listing], there: [Listing], word: Str) -> Bool {
+  volunteers_of(there, word) < 2
+    or here.sum(it => salience(it.mentions, word)) * there.size
+      > there.sum(it => salience(it.mentions, word)) * here.size
+}
 
-  places = ranking.by_neighborhood(listings)
-  if a == b or max(a, b) >= places.size { return ([], []) }
-  (
-    signature(places[a].listings, elsewhere(listings, places[a].name)),
-    signature(places[b].listings, elsewhere(listings, places[b].name)),
-  )
+fn leads(here: Standing, rivals: [Place]) -> Bool {
+  rivals.all(rival => {
+    there = ranking.standing_of(rival.listings, here.word)
+    there.named < 2 or outscores(here, there)
+  })
+}
+
+// A very long list's points are rounded down, by less than one, which mustn't break a tie.
+fn outscores(a: Standing, b: Standing) -> Bool {
+  a.points * b.asked > (b.points + b.named) * a.asked
 }
 
 // Fisher's exact test, two-sided: the chance of a split that's no likelier than the one seen.

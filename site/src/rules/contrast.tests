@@ -31,3 +31,29 @@ test "a signature word needs two volunteers, and has to be rarer elsewhere" {
   found = signature(listed(["munde doh ganji", "doh ganji munde?"]), listed(["doh"]))
   expect found.map(it => it.word) == ["ganji"]
 }
+
+// A list of 23 in which doh has this many words before it. The others are never named twice.
+fn long_list(before: Int, tag: Str) -> Text {
+  List.filled_by(23, at => if at == before { "doh" } else { "{tag}{at}" }).join(" ")
+}
+
+test "a word that two places score alike marks neither, even if one's points were rounded" {
+  kibera = listed(["doh", "doh", ""])
+  dandora = listed(["doh", long_list(1, "a"), long_list(22, "b")], "Dandora")
+  ngara = listed(["", "", "", ""], "Ngara")
+  expect signature(kibera, ngara).size == 1 and signature(dandora, ngara).size == 1
+  expect signature(kibera, dandora + ngara).is_empty()
+  expect signature(dandora, kibera + ngara).is_empty()
+}
+
+test "a word isn't firm if the clear split is against it" {
+  late = List.filled(12, "a b c d e f g h i doh")
+  found =
+    signature(listed(["doh", "doh", "doh", "doh", "", "", "", "", "", ""]), listed(late, "Ngara"))
+  expect found.map(it => (it.word, it.is_clear(), it.is_firm())) == [("doh", true, false)]
+}
+
+test "a chance of exactly 1 in 100 isn't firm" {
+  expect not compare(listed(["doh", "doh"]), listed(["doh"] + List.filled(22, "")))[0].is_firm()
+  expect compare(listed(["doh", "doh"]), listed(["doh"] + List.filled(23, "")))[0].is_firm()
+}

@@ -75,7 +75,7 @@ test "a place's signature words are the best three that meet the rule" (seed: u3
     allowed = markers(listings, place.name)
     found = contrast.signature(place.listings, contrast.elsewhere(listings, place.name))
     shown = found.filter_map(it => allowed.first_where(marker => marker.word == it.word))
-    expect shown.map(it => it.word) == found.map(it => it.word)
+    expect shown.map(it => (it.word, it.is_firm)) == found.map(it => (it.word, it.is_firm()))
 
     // The rule doesn't say which of two equal gaps comes first.
     best = allowed.map(it => (it.is_firm, it.lead)).sorted().reversed()

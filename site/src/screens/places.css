@@ -8,3 +8,4 @@
 
 .marker { display: grid; padding: 0.7rem 1rem 0 }
 .marker .word { font-size: 1.3rem; line-height: 1.25 }
+.marker .badge { justify-self: start; margin-top: 0.2rem }

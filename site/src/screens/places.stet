@@ -17,7 +17,7 @@ pub view PlacesScreen() {
     } else {
       <Part
         title="Signature words"
-        hint="Named by two or more people here, and scoring at least {contrast.least_signature_gap} more than everywhere else."
+        hint="Named by two or more people here, scoring at least {contrast.least_signature_gap} more than all other places together, and higher than in each other neighborhood where two or more named it. A word is firm if a larger share named it here than elsewhere, and the exact test behind the stars gives that split a chance below 1%. The rest could be chance. Three at most are shown: firm ones first, and then by the widest gap."
       >
         <div class="signatures">
           for place in @places { <Signature place={place}/> }
@@ -45,6 +45,7 @@ view Signature(place: Place) {
         <small class="muted">
           "{found.left.named} of {found.left.asked} here, {found.right.named} of {found.right.asked} elsewhere"
         </small>
+        if not found.is_firm() { <span class="badge">"Could be chance"</span> }
       </div>
     }
     if @words.is_empty() { <div class="marker muted">"No word stands out yet."</div> }

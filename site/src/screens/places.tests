@@ -26,8 +26,9 @@ test "one neighborhood has nothing to be compared with, however it's capitalized
 test "each neighborhood has its signature words and its column of scores" {
   tab = open_study(three_places(), "Places")
   expect tab.texts(css(".signature h3, .marker > *, .marker.muted")) == [
-    "Dandora", "ganji", "5 of 5 here, 1 of 5 elsewhere",
-    "Kibera", "chapaa", "4 of 4 here, 0 of 6 elsewhere", "doh", "4 of 4 here, 2 of 6 elsewhere",
+    "Dandora", "ganji", "5 of 5 here, 1 of 5 elsewhere", "Could be chance",
+    "Kibera", "chapaa", "4 of 4 here, 0 of 6 elsewhere",
+    "doh", "4 of 4 here, 2 of 6 elsewhere", "Could be chance",
     "Ngara", "No word stands out yet.",
   ]
   expect tab.texts(css("thead th")) == ["Word", "Overall", "Dandora", "Kibera", "Ngara"]
