@@ -73,3 +73,19 @@ test "no screen has a tooltip that a keyboard can't reach" {
   expect tab.count(css("[data-tip]")) > 0
   expect tab.count(css("[data-tip]:not(button, a, [tabindex], .tips span)")) == 0
 }
+
+test "looking at the sample in one tab leaves another's interview alone" {
+  mine = open_empty_study()
+  start(mine, "Kibera")
+  type_words(mine, "doh")
+  mine.type("Word", "gan")
+  other = open_tab("/#records")
+  other.click("Look at the sample study")
+  expect mine.value("Word") == "gan"
+  type_words(mine, "ganji")
+  for tab in [mine, other] { tab.reload() }
+  expect mine.is_visible("Interview 1 · Kibera") and spoken(mine) == ["doh", "ganji"]
+  other.click("Pad")
+  expect other.is_visible("A made-up sample.") and not mine.is_visible("A made-up sample.")
+  expect spoken(other) == ["chapaa", "dooh", "mavumba", "doh", "ganji"]
+}
