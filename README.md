@@ -7,14 +7,13 @@ It runs in the browser with no server, and opens offline after the first visit. 
 ## Open questions for the owner
 
 - **Should ‘ and ʼ count as apostrophes?** Only ’ and ' do, so ng‘anya is a spelling of its own, and Ng‘ando a neighborhood. Changing that would undo saved merges of such spellings, unless they were converted.
-- **Should each tab choose the sample for itself?** All tabs switch together. One that's mid-interview then shows the sample's pad, under its banner, and loses a half-typed word.
 - **Should a saved study that can't be read be offered as a file?** Now Back up gives an empty study, and the next change clears the warning. The old text stays in the browser's storage, as "study.unread", where the page doesn't show it.
 - **Should the CSV give each neighborhood one name?** It has what was typed, so Kibera and kibera are one place on the page and two in a statistics program.
 - **Should numbers be compared by sound?** 50 and 500 are proposed as variants, since a doubled character counts once.
 
 ## Using it
 
-It opens on a sample study, whose interviews are invented. **Go to my own study** leaves that behind.
+It opens on a sample study, whose interviews are invented. **Go to my own study** leaves that behind. Each tab chooses for itself, and keeps its choice through a reload. A new tab opens on the latest choice made in any tab. Nothing that you do in one tab changes which study another records into.
 
 | Screen | What it's for |
 |-|-|
@@ -25,7 +24,7 @@ It opens on a sample study, whose interviews are invented. **Go to my own study*
 | Growth | The new words from each interview, an estimate for ten more, and where to go next. |
 | Records | Correct or delete an interview, export CSV, and back up or restore the study. |
 
-Undo takes back the last 50 changes, until the page is reloaded or another tab saves. A study is kept only in its browser, which has room for about 5 MB, so back it up.
+Undo takes back the last 50 changes, until the page is reloaded, you switch studies, or another tab saves the same study. A study is kept only in its browser, which has room for about 5 MB, so back it up.
 
 If the browser won't save, a warning stays until it will. Meanwhile the changes are on the page and in any backup that you make, but a reload loses them, so the browser asks first. If another tab saves meanwhile, they can't be saved over its work, and only a backup keeps them.
 
@@ -64,7 +63,7 @@ It's *firm* if a larger share named it there than in all other places together, 
 - How typed text is tidied, when its `?` makes it a prompt, and which texts are one spelling.
 - The signature words' rule. Drawn studies are compared with a plain version in rules/signature.tests.
 - The proposals, gaps and stars, and the growth estimate and its verdict.
-- Saving, saves that fail, two tabs at once, files, Undo, and keeping the sample apart.
+- Saving, saves that fail, two tabs at once and which study each is on, files, Undo, and keeping the sample apart.
 - All that the screens do and show.
 
 Opening offline, speed in a large study, and looking at the date when a phone wakes were only tried by hand.
@@ -79,7 +78,7 @@ Opening offline, speed in a large study, and looking at the date when a phone wa
 - A ★ is Fisher's exact test at 5%, on how many named the word. It isn't corrected for the number of words.
 - Growth counts only words that volunteers thought of. The next interview's new words are estimated from those that just one person named (Good–Turing). From six interviews on, it's *still growing* at 1 or more, and has *leveled off* below 0.25 if the last five brought one new word at most.
 - A tab that slept through another's save makes no change, not even a new word. It catches up, and says what it left undone. A backup or an export catches up first.
-- Restoring a backup replaces your study, unless it's a backup of the sample, which replaces only the sample. Two studies can't be combined.
+- Restoring a backup replaces your study, unless it's a backup of the sample, which replaces only the sample. The tab then shows the restored study, and such a switch counts as a choice. Two studies can't be combined.
 
 ## Working on it
 

@@ -10,16 +10,21 @@ import ./rules/study { KeptApart, Study }
 import ./rules/study_files { Backup }
 
 // Fieldwork can't be done again, so it's kept in the area that outlasts a crash.
-live own = storage.slot("study", Study(), area: :unsent, on.outside_change: forget_steps())
+live own = storage.slot("study", Study(), area: :unsent, on.outside_change: if not @is_sample { forget_steps() })
 
 // The sample has a slot to itself, so that made-up interviews never mix with real ones.
 live sample =
-  storage.slot("sample", sample_study(), area: :unsent, on.outside_change: forget_steps())
+  storage.slot("sample", sample_study(), area: :unsent, on.outside_change: if @is_sample { forget_steps() })
 
-live shows_sample =
-  storage.slot("shows-sample", true, area: :unsent, on.outside_change: forget_steps())
+// Whether the sample was chosen last, in any tab and in this one. They're read only as a tab opens.
+live latest_choice = storage.slot("shows-sample", true, area: :unsent)
+live tab_choice = storage.slot("tab-shows-sample", true, area: :tab, shows_notice: false)
 
-pub live is_sample = @shows_sample.value
+pub var is_sample = @tab_choice.found else @latest_choice.value
+
+// A tab that hasn't chosen keeps the study that it opened on, through a reload too.
+task keep_opening_choice { @tab_choice.set(@is_sample) }
+
 pub live current = if @is_sample { @sample.value } else { @own.value }
 pub live is_own_unreadable = @own.is_unreadable
 
@@ -52,7 +57,9 @@ pub live can_redo = @history.can_redo()
 pub fn show_topic(chosen: Topic) { @topic = chosen }
 
 pub fn show_sample(is_wanted: Bool) {
-  @shows_sample.set(is_wanted)
+  @is_sample = is_wanted
+  @tab_choice.set(is_wanted)
+  @latest_choice.set(is_wanted)
   forget_steps()
 }
 
@@ -158,7 +165,7 @@ pub fn set_details(details: Details) {
 }
 
 // This and the next two take the interview that was asked about, since another tab may have moved
-// on, or switched to the other study, while the question was open.
+// on while the question was open.
 pub fn finish(seen: Interview) -> Bool {
   label = "saving the interview"
   @topic = seen.details.topic

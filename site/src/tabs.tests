@@ -79,3 +79,19 @@ test "a tab that never chose keeps what it opened on, and a new tab takes the la
   expect idle.is_visible("A made-up sample.")
   expect open_tab("/").is_visible("Who’s next?")
 }
+
+test "a choice is the latest even if its tab slept through another's" {
+  tab = open_study(on_the_pad(), "Pad")
+  tab.store(:unsent, "shows-sample", "true")
+  tab.store(:unsent, "shows-sample", "false", is_heard: false)
+  switch_study(tab, to_sample: true)
+  expect open_tab("/").is_visible("A made-up sample.")
+}
+
+test "another tab's work on the other study leaves Undo alone" {
+  tabs = [open_study(on_the_pad(), "Pad"), open_tab("/")]
+  switch_study(tabs[1], to_sample: true)
+  for tab in tabs { tab.click("Add doh") }
+  for tab in tabs { tab.click("Undo") }
+  expect spoken(tabs[0]).is_empty() and spoken(tabs[1]).size == 5
+}
