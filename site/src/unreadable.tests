@@ -1,5 +1,8 @@
 // What becomes of a saved study that can't be read.
+import random
 import test_tabs { BrowserTab, css }
+import ./rules/study { Study }
+import ./rules/study_files
 import ./steps { open_empty_study, start, type_words }
 
 with test_tabs
@@ -41,4 +44,75 @@ test "Back up says that its file doesn't have the unreadable study" {
   tab = if is_unreadable { open_unreadable(cut_off) } else { open_empty_study() }
   for button in ["Records", "Back up"] { tab.click(button) }
   expect tab.downloads().size == 1 and tab.is_visible(left_out) == is_unreadable
+}
+
+// Downloads each text that's on offer, in the order shown.
+fn offered(tab: BrowserTab) -> List<Text> {
+  already = tab.downloads().size
+  for at in 0..tab.count(css(".unreadable")) {
+    tab.click(css(".unreadable:nth-child({at + 1}) .download"))
+  }
+
+  tab.downloads()[already..].map(file => file.text())
+}
+
+fn discard(tab: BrowserTab, at: Int, answer: Str) {
+  tab.click(css(".unreadable:nth-child({at + 1}) .discard"))
+  tab.click(answer)
+}
+
+fn restore_empty(tab: BrowserTab) {
+  tab.add_file("backup.json", "application/json", study_files.backup(Study()))
+  tab.click("Records")
+  tab.type(css("input[type=file]"), "backup.json")
+  if tab.is_visible("Replace your own study?") { tab.click("Replace it") }
+  tab.click("Pad")
+}
+
+const damaged = [cut_off, "", " \u{feff}ng’anya\r\n\u{0}", `{"interviews":7}`]
+
+type Happening =
+  | damage
+  | change
+  | restore
+  | reload
+  | storage_fills
+  | storage_frees
+  | cancel
+  | confirm
+
+test "whatever happens, each unreadable text is on offer until it's discarded, and no longer" {
+  set_time_limit(180s)
+  tab = open_unreadable(cut_off)
+  var kept: List<Text> = [cut_off], shown = offered(tab)
+  var rng = random.new(each(0..8))
+  for _ in 0..12 {
+    match Happening.all[rng.below(Happening.all.size)] {
+      :damage => {
+        // One that nothing has been saved over yet would be erased by the test, and not the page.
+        if kept.has(tab.stored(:unsent, "study") else "none") { continue }
+        tab.reload()
+        text = damaged[rng.below(damaged.size)]
+        tab.store(:unsent, "study", text)
+        kept.push_unique(text)
+      }
+      :change => if tab.is_visible("Add doh") { tab.click("Add doh") } else { start(tab, "Kibera") }
+      :restore => restore_empty(tab)
+      :reload => tab.reload()
+      :storage_fills => tab.set_storage_full(true)
+      :storage_frees => tab.set_storage_full(false)
+      :cancel => if not shown.is_empty() { discard(tab, rng.below(shown.size), "Cancel") }
+      :confirm => if not shown.is_empty() {
+        at = rng.below(shown.size)
+        discard(tab, at, "Discard it for good")
+        kept.retain(text => text != shown[at])
+      }
+    }
+
+    shown = offered(tab)
+    expect shown.sorted() == kept.sorted() and is_warned(tab) == not kept.is_empty()
+  }
+
+  tab.reload()
+  expect offered(tab).sorted() == kept.sorted()
 }
