@@ -7,7 +7,6 @@ It runs in the browser with no server, and opens offline after the first visit. 
 ## Open questions for the owner
 
 - **Should ‘ and ʼ count as apostrophes?** Only ’ and ' do, so ng‘anya is a spelling of its own, and Ng‘ando a neighborhood. Changing that would undo saved merges of such spellings, unless they were converted.
-- **Should a saved study that can't be read be offered as a file?** Now Back up gives an empty study, and the next change clears the warning. The old text stays in the browser's storage, as "study.unread", where the page doesn't show it.
 - **Should the CSV give each neighborhood one name?** It has what was typed, so Kibera and kibera are one place on the page and two in a statistics program.
 - **Should numbers be compared by sound?** 50 and 500 are proposed as variants, since a doubled character counts once.
 
@@ -27,6 +26,8 @@ It opens on a sample study, whose interviews are invented. **Go to my own study*
 Undo takes back the last 50 changes, until the page is reloaded, you switch studies, or another tab saves the same study. A study is kept only in its browser, which has room for about 5 MB, so back it up.
 
 If the browser won't save, a warning stays until it will. Meanwhile the changes are on the page and in any backup that you make, but a reload loses them, so the browser asks first. If another tab saves meanwhile, they can't be saved over its work, and only a backup keeps them.
+
+If a saved study can't be read, a warning offers its text as a file, exactly as it was stored. The warning stays through changes, restores and reloads, until you discard that text and confirm. Each such text has a warning of its own. You can go on interviewing meanwhile, and Back up says that its file doesn't have the unreadable study. Nothing is saved over the text unless there's room to keep a copy, so one that fills half the storage has to be downloaded and discarded before new work can be saved.
 
 ## The score
 
@@ -54,7 +55,9 @@ It's *firm* if a larger share named it there than in all other places together, 
 
 **No word is a signature word of two neighborhoods in one topic.** That's proved. Which words a place gets, their order and their labels are only tested.
 
-**Where the proofs stop.** They're about the functions in rules/, and calls that return. They don't rule out a panic, as when a number that was edited by hand overflows. They say what an edit may do, and that it reaches the interview on the pad is only tested. No claim says which functions a screen calls, what it passes them, or what it draws.
+**Saved fieldwork is never lost without your agreeing, even if the page can't read it.** It's proved that the function which discards an unreadable text is called only after a question was answered with yes. The rest is only tested.
+
+**Where the proofs stop.** Apart from that one, they're about the functions in rules/, and calls that return. They don't rule out a panic, as when a number that was edited by hand overflows. They say what an edit may do, and that it reaches the interview on the pad is only tested. No claim says which functions a screen calls, what it passes them, or what it draws.
 
 **Checked at run time:** a backup or a saved study is refused as it's read, if it repeats a number or an id, has a finished interview numbered past its counter, or has merges that go round in a circle.
 
@@ -63,7 +66,7 @@ It's *firm* if a larger share named it there than in all other places together, 
 - How typed text is tidied, when its `?` makes it a prompt, and which texts are one spelling.
 - The signature words' rule. Drawn studies are compared with a plain version in rules/signature.tests.
 - The proposals, gaps and stars, and the growth estimate and its verdict.
-- Saving, saves that fail, two tabs at once and which study each is on, files, Undo, and keeping the sample apart.
+- Saving, saves that fail, keeping and offering an unreadable study, two tabs at once and which study each is on, files, Undo, and keeping the sample apart.
 - All that the screens do and show.
 
 Opening offline, speed in a large study, and looking at the date when a phone wakes were only tried by hand.

@@ -8,6 +8,7 @@ import widgets/tooltips
 import ./notebook
 import ./parts/sample_banner { SampleBanner }
 import ./parts/undo_buttons
+import ./parts/unreadable_warnings { UnreadableWarnings }
 import ./screens/growth { GrowthScreen }
 import ./screens/pad { PadScreen }
 import ./screens/places { PlacesScreen }
@@ -20,6 +21,9 @@ const config = site.Config { base: "./", offline: site.Offline { files: ["icon.s
 
 // Only these three save a study, and each first makes sure that its tab is up to date.
 claim never uses notebook.save except [notebook.change, notebook.step_back, notebook.step_forward]
+
+// An unreadable study is discarded only after a question that was answered with yes.
+claim before notebook.discard_unreadable(_) { dialog.confirm returned true }
 
 // A screen's name is the address's fragment, so the page needs nothing from its host.
 table Screen | label: Str  | icon: icons.Drawing {
@@ -52,11 +56,7 @@ view Page() {
     </header>
     <main class="flow" key={notebook.is_sample}>
       if notebook.is_sample { <SampleBanner/> }
-      if notebook.is_own_unreadable {
-        <p class="alert danger" role="alert">
-          "Your saved study can’t be read. Restore a backup from Records before you go on."
-        </p>
-      }
+      if not notebook.unreadable.is_empty() { <UnreadableWarnings/> }
       // Stet's own notice can be dismissed, and doesn't come back while saves go on failing.
       if notebook.is_sample and notebook.is_own_unsaved {
         <p class="alert danger" role="alert">

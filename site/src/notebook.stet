@@ -1,4 +1,5 @@
 // The study that's saved in this browser, and the topic that's being looked at.
+import json
 import router
 import storage
 import extra/sortable
@@ -26,7 +27,6 @@ pub var is_sample = @tab_choice.found else @latest_choice.value
 task keep_opening_choice { @tab_choice.set(@is_sample) }
 
 pub live current = if @is_sample { @sample.value } else { @own.value }
-pub live is_own_unreadable = @own.is_unreadable
 
 // Whether the study that's showing has changes that the browser refused to save.
 pub live is_unsaved = if @is_sample { @sample.has_failed } else { @own.has_failed }
@@ -36,6 +36,43 @@ task guard_unsaved_work {
   run while @is_own_unsaved
 
   await router.ask_before_leaving("Leave, and lose the changes that aren’t saved?")
+}
+
+// The text of each saved study that can't be read.
+pub var unreadable = unreadable_texts()
+
+live other_tabs = storage.watch("study", on.outside_change: read_own_again())
+
+// The slot saves over such a text only once it has copied it to "study.unread", "study.unread.2" or
+// the like. Until then, it's under the slot's own key.
+fn unreadable_keys() -> List<Text> {
+  Storage.keys(:unsent).filter(key => {
+    if key != "study" { return key.starts_with("study.unread") }
+    @own.is_unreadable and Storage.get(:unsent, key) is some(text)
+      and json.try_decode<Study>(text) is none
+  })
+}
+
+fn unreadable_texts() -> List<Text> {
+  Set.of(unreadable_keys().filter_map(key => Storage.get(:unsent, key))).keys().sorted()
+}
+
+fn read_own_again() {
+  @own.read_again()
+  @unreadable = unreadable_texts()
+}
+
+// This goes by the text that was asked about, since another tab may have saved meanwhile.
+pub fn discard_unreadable(text: Str) {
+  for key in unreadable_keys().filter(key => Storage.get(:unsent, key) == text) {
+    on_the_page = copy @own.value
+    _ = Storage.set(:unsent, key, none)
+
+    // The page may have interviews that there was no room to save beside the text.
+    if key == "study" and on_the_page != Study() { @own.set(on_the_page) }
+  }
+
+  read_own_again()
 }
 
 pub var topic = @current.latest_topic()
@@ -72,12 +109,13 @@ fn save(make_change: pure fn(edit Study)) {
 
 // A tab that was asleep may not have heard of another's save yet, so this reads the study again.
 pub fn latest() -> Study {
-  if @is_sample { @sample.read_again() } else { @own.read_again() }
+  if @is_sample { @sample.read_again() }
+  read_own_again()
   @current
 }
 
 pub fn has_own_work() -> Bool {
-  @own.read_again()
+  read_own_again()
   @own.value != Study()
 }
 

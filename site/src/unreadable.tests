@@ -1,9 +1,11 @@
 // What becomes of a saved study that can't be read.
+import json
 import random
-import test_tabs { BrowserTab, css }
+import test_tabs { BrowserTab, css, open_tab, wait }
+import ./rules/helpers { record }
 import ./rules/study { Study }
 import ./rules/study_files
-import ./steps { open_empty_study, start, type_words }
+import ./steps { open_empty_study, spoken, start, type_words }
 
 with test_tabs
 
@@ -48,6 +50,7 @@ test "Back up says that its file doesn't have the unreadable study" {
 
 // Downloads each text that's on offer, in the order shown.
 fn offered(tab: BrowserTab) -> List<Text> {
+  wait(2s)  // A browser lets only ten downloads begin in 1.2 s.
   already = tab.downloads().size
   for at in 0..tab.count(css(".unreadable")) {
     tab.click(css(".unreadable:nth-child({at + 1}) .download"))
@@ -115,4 +118,59 @@ test "whatever happens, each unreadable text is on offer until it's discarded, a
 
   tab.reload()
   expect offered(tab).sorted() == kept.sorted()
+}
+
+test "a text that was set aside before it could be offered is offered now" {
+  tab = open_empty_study()
+  tab.store(:unsent, "study.unread", cut_off)
+  tab.reload()
+  expect offered(tab) == [cut_off]
+}
+
+test "discarding a text keeps the words that there was no room to save beside it" {
+  tab = open_unreadable(cut_off)
+  tab.set_storage_full(true)
+  start(tab, "Kibera")
+  type_words(tab, "doh")
+  is_still_full = each(false, true)
+  tab.set_storage_full(is_still_full)
+  discard(tab, 0, "Discard it for good")
+  expect spoken(tab) == ["doh"] and not is_warned(tab)
+  expect tab.screen().contains("Your latest changes aren’t saved.") == is_still_full
+  tab.set_storage_full(false)
+  type_words(tab, "ganji")
+  tab.reload()
+  expect spoken(tab) == ["doh", "ganji"] and not is_warned(tab)
+}
+
+test "a discard takes only the text that was asked about, whatever is saved meanwhile" {
+  var study = Study()
+  record(edit study, "Kibera", "doh")
+  (saved, is_readable) = each((json.encode(study), true), ("more damage", false))
+  tab = open_unreadable(cut_off)
+  tab.click("Discard the unreadable text")
+  tab.store(:unsent, "study.unread", cut_off, is_heard: false)
+  tab.store(:unsent, "study", saved, is_heard: each(false, true))
+  tab.click("Discard it for good")
+  expect tab.stored(:unsent, "study") == saved
+  expect offered(tab) == (if is_readable { [] } else { [saved] })
+}
+
+test "every tab warns, in the sample too, until one of them discards the text" {
+  tab = open_unreadable(cut_off)
+  other = open_tab("/#records")
+  other.click("Look at the sample study")
+  has_saved = each(false, true)
+  if has_saved { start(tab, "Kibera") }
+  expect offered(tab) == [cut_off] and offered(other) == [cut_off]
+  discard(other, 0, "Discard it for good")
+  expect not is_warned(tab) and not is_warned(other)
+  expect tab.is_visible("Interview 1 · Kibera") == has_saved
+}
+
+test "a tab that slept through the damage warns as soon as it makes a change" {
+  tab = open_empty_study()
+  tab.store(:unsent, "study", cut_off, is_heard: false)
+  start(tab, "Kibera")
+  expect offered(tab) == [cut_off]
 }

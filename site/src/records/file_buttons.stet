@@ -27,13 +27,19 @@ pub view FileButtons() {
     >
       <Icon name={icons.upload}/>"Restore"
     </uploads.FileButton>
-    <button
-      class="primary"
-      on.click={download(study_files.backup(notebook.latest(), notebook.is_sample), "backup.json")}
-    >
-      <Icon name={icons.download}/>"Back up"
-    </button>
+    <button class="primary" on.click={back_up()}><Icon name={icons.download}/>"Back up"</button>
   </div>
+}
+
+fn back_up() {
+  download(study_files.backup(notebook.latest(), notebook.is_sample), "backup.json")
+  if not notebook.unreadable.is_empty() {
+    toasts.show(
+      "This backup doesn’t have the unreadable study. Download that from its warning.",
+      kind: :warning,
+      duration: 10s,
+    )
+  }
 }
 
 fn download(text: Str, name: Str) {
