@@ -42,3 +42,14 @@ test "each figure has its own column in the sheet of scores" {
     "buses,buu,0.3333,2,2,0,6",
   ]
 }
+
+test "a neighborhood has one name in the sheet of interviews, and what was typed comes last" {
+  var study = Study()
+  record(edit study, "Kibera", "doh")
+  record(edit study, "kibera", "")
+  expect interviews_csv(study).replace(`"`, "").lines() == [
+    "interview,date,topic,neighborhood,volunteer,spelling,word,position,prompted,repeat,neighborhood_as_typed",
+    "1,2027-01-08,money,Kibera,,doh,doh,1,false,false,Kibera",
+    "2,2027-01-08,money,Kibera,,,,,,,kibera",
+  ]
+}
