@@ -7,8 +7,16 @@ import ./ranking
 import ./study { Study }
 import ./study_files
 
+// What's typed as the neighborhood, and which one that is.
+table Typed     | text: Str | means: Int {
+  kibera        | "Kibera"  | 1
+  small_kibera  | "kibera"  | 1
+  ngando        | "Ng'ando" | 2
+  curled_ngando | "NG’ANDO" | 2
+}
+
 data Said { slang: Slang, is_capital: Bool, is_prompted: Bool }
-data Sheet { number: Int, topic: Topic, list: List<Said> }
+data Sheet { number: Int, topic: Topic, place: Typed, list: List<Said> }
 data Joined { topic: Topic, variant: Slang, word: Slang }
 data Model { sheets: List<Sheet> = [], joined: List<Joined> = [], started: Int = 0 }
 
@@ -16,7 +24,7 @@ data Model { sheets: List<Sheet> = [], joined: List<Joined> = [], started: Int =
 type Edit = add(Said) | remove(u8) | mark(u8, Bool) | move(from: u8, to: u8)
 
 type Action =
-  | record(Topic, List<Said>)
+  | record(Topic, Typed, List<Said>)
   | correct(u8, List<Edit>)
   | delete(u8)
   | merge(Joined)
@@ -51,16 +59,24 @@ fn Model.placings(self, topic: Topic, word: Slang) -> List<(Int, Int)> {
   })
 }
 
+// A place has the name from its first interview, on any topic.
+fn Model.place_name(self, sheet: Sheet) -> Str {
+  @sheets.first_where(it => it.place.means == sheet.place.means)?.place.text
+    else panic("it's there")
+}
+
 fn Model.spreadsheet(self) -> List<Text> {
   var rows = List<Text>()
   for sheet in @sheets {
-    start = "{sheet.number},2027-01-08,{sheet.topic.name},Kibera,"
-    if sheet.list.is_empty() { rows.push("{start},,,,,") }
+    start = "{sheet.number},2027-01-08,{sheet.topic.name},{@place_name(sheet)},"
+    if sheet.list.is_empty() { rows.push("{start},,,,,,{sheet.place.text}") }
     for at, said in sheet.list {
       word = @word(sheet.topic, said.slang)
       place = @earliest(sheet).find_where(it => it.0 == word) else panic("it was said")
       is_repeat = sheet.list[..at].any(it => @word(sheet.topic, it.slang) == word)
-      rows.push("{start},{said.typed()},{word.name},{place + 1},{said.is_prompted},{is_repeat}")
+      rows.push(
+        "{start},{said.typed()},{word.name},{place + 1},{said.is_prompted},{is_repeat},{sheet.place.text}"
+      )
     }
   }
 
@@ -95,10 +111,10 @@ fn make_edit(edit study: Study, edit list: List<Said>, change: Edit) {
 
 fn act(edit study: Study, edit model: Model, action: Action) {
   match action {
-    :record(topic, spoken) => {
+    :record(topic, place, spoken) => {
       model.started += 1
-      var sheet = Sheet { number: model.started, topic, list: [] }
-      study.start(details("Kibera", topic))
+      var sheet = Sheet { number: model.started, topic, place, list: [] }
+      study.start(details(place.text, topic))
       for said in spoken { make_edit(edit study, edit sheet.list, :add(said)) }
       study.finish()
       model.sheets.push(sheet)
@@ -127,6 +143,8 @@ fn act(edit study: Study, edit model: Model, action: Action) {
 
 fn expect_same_scores(study: Study, model: Model, topic: Topic) {
   sheets = model.sheets.filter(sheet => sheet.topic == topic)
+  expect study.listings(topic).map(it => it.neighborhood)
+    == sheets.map(it => "{model.place_name(it)}")
   rows = ranking.rank(study.listings(topic))
   for word in Slang.all {
     placings = model.placings(topic, word)
