@@ -7,7 +7,6 @@ It runs in the browser with no server, and opens offline after the first visit. 
 ## Open questions for the owner
 
 - **Should ‘ and ʼ count as apostrophes?** Only ’ and ' do, so ng‘anya is a spelling of its own, and Ng‘ando a neighborhood. Changing that would undo saved merges of such spellings, unless they were converted.
-- **Should the CSV give each neighborhood one name?** It has what was typed, so Kibera and kibera are one place on the page and two in a statistics program.
 - **Should numbers be compared by sound?** 50 and 500 are proposed as variants, since a doubled character counts once.
 
 ## Using it
@@ -76,6 +75,7 @@ Opening offline, speed in a large study, and looking at the date when a phone wa
 - An interview is one volunteer on one topic, and counts once it's finished. One with no words counts too, after a question.
 - A new interview is dated today, unless you choose another day.
 - Capitals, extra spaces and a curly apostrophe (’) don't make a different spelling or neighborhood.
+- A neighborhood goes by the name in its first interview, on Places and in the interviews CSV. That sheet's last column, neighborhood_as_typed, has what was typed.
 - Merges belong to one topic. A tapped tile records the spelling that's on the tile.
 - Variants are proposed if they sound alike by a few rough rules, or are one slip apart in a word of five sounds or more. That goes by every spelling that's been merged into a word too. Nothing merges by itself.
 - A ★ is Fisher's exact test at 5%, on how many named the word. It isn't corrected for the number of words.

@@ -157,7 +157,7 @@ pub spec fn first_written(interviews: [Interview], key: Str) -> Text? {
 }
 
 // Each neighborhood as it was first written, by its spelling's key.
-fn Study.neighborhood_names(self) -> Map<Text, Text> {
+pub fn Study.neighborhood_names(self) -> Map<Text, Text> {
   claim every key: Text { result.get(key) == first_written(@interviews, key) }
 
   var names = Map<Text, Text>()

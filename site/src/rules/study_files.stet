@@ -3,6 +3,7 @@ import csv
 import json { Json }
 import ./interview { Interview, Line, Topic }
 import ./ranking
+import ./spelling
 import ./study { Study }
 
 // Every field of a Study has a default, so without this wrapper any JSON would read as an empty
@@ -29,25 +30,24 @@ pub fn interviews_csv(study: Study) -> Text {
   var sheet = csv.Writer.for_people(',')
   sheet.write_row([
     "interview", "date", "topic", "neighborhood", "volunteer", "spelling", "word", "position",
-    "prompted", "repeat",
+    "prompted", "repeat", "neighborhood_as_typed",
   ])
+  names = study.neighborhood_names()
   for interview in study.interviews {
+    typed = interview.details.neighborhood
+    about = interview_cells(interview, names[spelling.key(typed)])
     lines = interview.lines(study.merges_for(interview.details.topic))
-    if lines.is_empty() {
-      sheet.write_row(interview_cells(interview) + ["", "", "", "", ""])
-    }
+    if lines.is_empty() { sheet.write_row(about + ["", "", "", "", "", typed]) }
 
-    for line in lines {
-      sheet.write_row(interview_cells(interview) + line_cells(line))
-    }
+    for line in lines { sheet.write_row(about + line_cells(line) + [typed]) }
   }
 
   byte_order_mark + sheet.take_text()
 }
 
-fn interview_cells(interview: Interview) -> List<Text> {
+fn interview_cells(interview: Interview, place: Str) -> List<Text> {
   about = interview.details
-  ["{interview.number}", "{about.day}", about.topic.name, about.neighborhood, about.volunteer]
+  ["{interview.number}", "{about.day}", about.topic.name, place, about.volunteer]
 }
 
 fn line_cells(line: Line) -> List<Text> {

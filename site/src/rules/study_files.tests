@@ -20,10 +20,10 @@ test "the spreadsheets have every spelling, and every score" {
   record(edit study, "Ngara", "")
   study.merge(:money, "dooh", "doh")
   expect interviews_csv(study).replace(`"`, "").lines()[1..] == [
-    "1,2027-01-08,money,Kibera,,Dooh,doh,1,false,false",
-    "1,2027-01-08,money,Kibera,,doh,doh,1,false,true",
-    "1,2027-01-08,money,Kibera,,soo,soo,2,true,false",
-    "2,2027-01-08,money,Ngara,,,,,,",
+    "1,2027-01-08,money,Kibera,,Dooh,doh,1,false,false,Kibera",
+    "1,2027-01-08,money,Kibera,,doh,doh,1,false,true,Kibera",
+    "1,2027-01-08,money,Kibera,,soo,soo,2,true,false,Kibera",
+    "2,2027-01-08,money,Ngara,,,,,,,Ngara",
   ]
   expect scores_csv(study).replace(`"`, "").lines()[1..]
     == ["money,doh,0.5000,1,1,0,2", "money,soo,0.0000,0,0,1,2"]
