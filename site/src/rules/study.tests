@@ -91,3 +91,16 @@ test "look-alike spellings stay proposed, through any merges, until they're one 
   expect waiting.all(pair => proposed.count(it => it == pair) == 1)
   expect proposed.all(pair => waiting.has(pair))
 }
+
+test "different amounts aren't proposed as variants, but can be merged by hand" {
+  var study = Study()
+  study.start(details("Kibera"))
+  for typed in ["50", "500", "10 bob", "20 bob", "20bob", "ma3", "mathree"] {
+    study.change_open(open => open.add(typed))
+  }
+
+  study.finish()
+  expect study.proposals(:money).map(it => "{it.usual.word}, {it.other.word}")
+    == ["20 bob, 20bob", "ma3, mathree"]
+  expect study.merge(:money, "50", "500")
+}
