@@ -37,3 +37,25 @@ test "a proposal leads with the commoner spelling, and counts who said both" {
     it => "{it.usual.word} {it.usual.heard}, {it.other.word} {it.other.heard}, both {it.together}"
   ) == ["mullah 2, mula 1, both 0", "arifu 3, arif 1, both 1"]
 }
+
+// Each amount, and its digits. The last two are in Arabic's.
+const amounts = [
+  ("", ""), ("three", ""), ("3", "3"), ("33", "33"), ("05", "05"), ("50", "50"), ("5-0", "50"),
+  ("20", "20"), ("500", "500"), ("٥٠", "50"), ("٥٠٠", "500"),
+]
+
+test "two spellings that sound alike are proposed, unless both have digits and those differ" {
+  ending = each("bob", "-bobo")
+  is_merged = each(false, true)
+  for (a, a_digits) in amounts {
+    for (b, b_digits) in amounts {
+      if a == b { continue }
+      (first, second) = ("{a}{ending}", "{b}{ending}")
+      var merges = Merges()
+      if is_merged { expect merges.merge(first, "chwani") }
+      proposals = propose(listed([if is_merged { "chwani" } else { first }, second]), merges)
+      may_match = a_digits.is_empty() or b_digits.is_empty() or a_digits == b_digits
+      expect proposals.size == Int(may_match and likeness(first, second) is not none)
+    }
+  }
+}
