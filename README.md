@@ -7,7 +7,6 @@ It runs in the browser with no server, and opens offline after the first visit. 
 ## Open questions for the owner
 
 - **Should ‘ and ʼ count as apostrophes?** Only ’ and ' do, so ng‘anya is a spelling of its own, and Ng‘ando a neighborhood. Changing that would undo saved merges of such spellings, unless they were converted.
-- **Should numbers be compared by sound?** 50 and 500 are proposed as variants, since a doubled character counts once.
 
 ## Using it
 
@@ -77,7 +76,7 @@ Opening offline, speed in a large study, and looking at the date when a phone wa
 - Capitals, extra spaces and a curly apostrophe (’) don't make a different spelling or neighborhood.
 - A neighborhood goes by the name in its first interview, on Places and in the interviews CSV. That sheet's last column, neighborhood_as_typed, has what was typed.
 - Merges belong to one topic. A tapped tile records the spelling that's on the tile.
-- Variants are proposed if they sound alike by a few rough rules, or are one slip apart in a word of five sounds or more. That goes by every spelling that's been merged into a word too. Nothing merges by itself.
+- Variants are proposed if they sound alike by a few rough rules, or are one slip apart in a word of five sounds or more. Two spellings that both have digits look alike only if they have the same digits in the same order. That goes by every spelling that's been merged into a word too. Nothing merges by itself, and any two words can be merged by hand.
 - A ★ is Fisher's exact test at 5%, on how many named the word. It isn't corrected for the number of words.
 - Growth counts only words that volunteers thought of. The next interview's new words are estimated from those that just one person named (Good–Turing). From six interviews on, it's *still growing* at 1 or more, and has *leveled off* below 0.25 if the last five brought one new word at most.
 - A tab that slept through another's save makes no change, not even a new word. It catches up, and says what it left undone. A backup or an export catches up first.

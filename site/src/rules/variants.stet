@@ -1,4 +1,5 @@
 // Proposes words that may be one word spelled two ways. Only the researcher merges them.
+import unicode
 import ./merges { Merges }
 import ./ranking { Listing }
 import ./recall
@@ -59,7 +60,21 @@ fn likeness_of(a: [Char], b: [Char]) -> Likeness? {
   none
 }
 
-data Spelled { text: Text, sound: List<Char> }
+fn digits_of(word: Str) -> List<Int> {
+  var digits = List<Int>()
+  for letter in word.chars {
+    if unicode.digit_value(letter) is some(digit) { digits.push(digit) }
+  }
+
+  digits
+}
+
+data Spelled { text: Text, sound: List<Char>, digits: List<Int> }
+
+// A digit that's doubled or changed makes another amount, where a letter would only be a slip.
+fn are_different_amounts(a: Spelled, b: Spelled) -> Bool {
+  not a.digits.is_empty() and not b.digits.is_empty() and a.digits != b.digits
+}
 
 // Each word's own spelling, and then any that have been merged into it.
 fn spellings_of(words: [Candidate], merges: Merges) -> List<List<Spelled>> {
@@ -67,7 +82,7 @@ fn spellings_of(words: [Candidate], merges: Merges) -> List<List<Spelled>> {
   words.map(candidate => {
     var texts: List<Text> = [candidate.word]
     for merge in merged.get(candidate.word) else [] { texts.push(merge.variant) }
-    texts.map(text => Spelled { text, sound: sound_of(text) })
+    texts.map(text => Spelled { text, sound: sound_of(text), digits: digits_of(text) })
   })
 }
 
@@ -77,6 +92,7 @@ fn closest(left: [Spelled], right: [Spelled]) -> (Likeness, (Text, Text))? {
   for a in left {
     for b in right {
       likeness = likeness_of(a.sound, b.sound) else continue
+      if are_different_amounts(a, b) { continue }
       if likeness == :same_sound { return (likeness, (a.text, b.text)) }
       if found is none { found = (likeness, (a.text, b.text)) }
     }
