@@ -13,6 +13,8 @@ test "a key is its own key, around accents, odd capitals and unseen characters" 
     "ŉ",
     "Σ",
     "’",
+    "‘",
+    "ʼ",
     " ",
     "\u{301}",
     "\u{345}",
@@ -28,4 +30,8 @@ test "a key is its own key, around accents, odd capitals and unseen characters" 
       }
     }
   }
+}
+
+test "it makes no difference which apostrophe is typed" (parts: List<Text>) {
+  expect key(parts.join(each("’", "‘", "ʼ"))) == key(parts.join("'"))
 }
