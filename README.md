@@ -4,10 +4,6 @@ An interviewer's pad for the Sheng words that people name aloud for money, frien
 
 It runs in the browser with no server, and opens offline after the first visit. It's written in Stet, whose pages are experimental, and has been tried only in Chromium.
 
-## Open questions for the owner
-
-- **Should ‘ and ʼ count as apostrophes?** Only ’ and ' do, so ng‘anya is a spelling of its own, and Ng‘ando a neighborhood. Changing that would undo saved merges of such spellings, unless they were converted.
-
 ## Using it
 
 It opens on a sample study, whose interviews are invented. **Go to my own study** leaves that behind. Each tab chooses for itself, and keeps its choice through a reload. A new tab opens on the latest choice made in any tab. Nothing that you do in one tab changes which study another records into.
@@ -49,6 +45,8 @@ It's *firm* if a larger share named it there than in all other places together, 
 
 **Original spellings are kept.** It's proved that adding, marking, removing or moving an entry leaves the others as they were and in order, and respells none. Finishing or deleting an interview leaves every other as it was, and no other edit touches a finished one. Undo and a restore aren't covered, since they replace the whole study. No two finished interviews have one number, and no two entries in an interview have one id.
 
+**An older study keeps its words.** It's proved that straightening the apostrophes in its merges touches no interview, and leaves together any two spellings that counted as one word. That it joins no others, keeps pairs apart, and is done whenever a study is read is only tested.
+
 **Each interview is in exactly one place.** That's proved, and so is that two interviews share a place just if their neighborhoods are the same spelling.
 
 **No word is a signature word of two neighborhoods in one topic.** That's proved. Which words a place gets, their order and their labels are only tested.
@@ -73,7 +71,8 @@ Opening offline, speed in a large study, and looking at the date when a phone wa
 
 - An interview is one volunteer on one topic, and counts once it's finished. One with no words counts too, after a question.
 - A new interview is dated today, unless you choose another day.
-- Capitals, extra spaces and a curly apostrophe (’) don't make a different spelling or neighborhood.
+- Capitals, extra spaces and the kind of apostrophe (', ’, ‘ or ʼ) don't make a different spelling or neighborhood.
+- An older study may have merges of spellings with ‘ or ʼ. As it's read, its merges are made again in order. Each joins the words that its two spellings count as by then, so a word may take another of its spellings as its name, and a merge that would join a word to itself is dropped. Pairs kept apart stay apart, unless they're now one word.
 - A neighborhood goes by the name in its first interview, on Places and in the interviews CSV. That sheet's last column, neighborhood_as_typed, has what was typed.
 - Merges belong to one topic. A tapped tile records the spelling that's on the tile.
 - Variants are proposed if they sound alike by a few rough rules, or are one slip apart in a word of five sounds or more. Two spellings that both have digits look alike only if they have the same digits in the same order. That goes by every spelling that's been merged into a word too. Nothing merges by itself, and any two words can be merged by hand.

@@ -60,3 +60,13 @@ test "an older study opens with its entries as typed, though its merges would no
   tab.click("Spellings")
   expect tab.texts(css(".merged .pair")) == ["ng'anya → nganya"]
 }
+
+test "an older study can be changed and saved, and its merge undone" {
+  tab = open_empty_study()
+  tab.store(:unsent, "study", old_study)
+  tab.reload()
+  for button in ["Spellings", "Unmerge ng'anya"] { tab.click(button) }
+  tab.reload()
+  tab.click("Words")
+  expect tab.texts(css("tbody .word")) == ["ng'anya", "nganya", "mat"]
+}

@@ -1,5 +1,4 @@
 // The study that's saved in this browser, and the topic that's being looked at.
-import json
 import router
 import storage
 import extra/sortable
@@ -8,14 +7,25 @@ import widgets/toasts
 import ./rules/interview { Details, Entry, Interview, Topic }
 import ./rules/sample { sample_study }
 import ./rules/study { KeptApart, Study }
-import ./rules/study_files { Backup }
+import ./rules/study_files { Backup, read_study }
 
 // Fieldwork can't be done again, so it's kept in the area that outlasts a crash.
-live own = storage.slot("study", Study(), area: :unsent, on.outside_change: if not @is_sample { forget_steps() })
+live own = storage.slot(
+  "study",
+  Study(),
+  from_text: read_study,
+  area: :unsent,
+  on.outside_change: if not @is_sample { forget_steps() },
+)
 
 // The sample has a slot to itself, so that made-up interviews never mix with real ones.
-live sample =
-  storage.slot("sample", sample_study(), area: :unsent, on.outside_change: if @is_sample { forget_steps() })
+live sample = storage.slot(
+  "sample",
+  sample_study(),
+  from_text: read_study,
+  area: :unsent,
+  on.outside_change: if @is_sample { forget_steps() },
+)
 
 // Whether the sample was chosen last, in any tab and in this one. They're read only as a tab opens.
 live latest_choice = storage.slot("shows-sample", true, area: :unsent)
@@ -48,8 +58,7 @@ live other_tabs = storage.watch("study", on.outside_change: read_own_again())
 fn unreadable_keys() -> List<Text> {
   Storage.keys(:unsent).filter(key => {
     if key != "study" { return key.starts_with("study.unread") }
-    @own.is_unreadable and Storage.get(:unsent, key) is some(text)
-      and json.try_decode<Study>(text) is none
+    @own.is_unreadable and Storage.get(:unsent, key) is some(text) and read_study(text) is none
   })
 }
 

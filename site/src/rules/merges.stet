@@ -1,6 +1,7 @@
 // Which spellings count as one word. A merge never rewrites an interview. It's applied each time
 // that one is read, so taking it out of the list undoes it exactly.
 import json { Json }
+import ./spelling { straightened }
 
 pub data Merge { key variant: Text, word: Text }
 pub Merge is Json
@@ -74,4 +75,31 @@ pub fn Merges.unmerge(edit self, variant: Str) {
   }
 
   if @made.find_where(merge => merge.variant == variant) is some(at) { @made.remove(at) }
+}
+
+// Makes the same merges again, in order, with straight apostrophes. Each joins the words that its
+// spellings count as by then, and is dropped if those are one word already.
+pub fn Merges.with_straight_apostrophes(self) -> Merges {
+  // Spellings that counted as one word still do.
+  claim every a: Text {
+    every b: Text {
+      if followed(@made, a) == followed(@made, b) {
+        followed(result.made, straightened(a)) == followed(result.made, straightened(b))
+      }
+    }
+  }
+
+  var again = Merges()
+  for at, merge in @made {
+    invariant every text: Text {
+      followed(again.made, straightened(text))
+        == followed(again.made, straightened(followed(@made[..at], text)))
+    }
+
+    variant = again.word_for(straightened(merge.variant))
+    word = again.word_for(straightened(merge.word))
+    _ = again.merge(variant, word)
+  }
+
+  again
 }

@@ -5,7 +5,12 @@ import unicode
 pub fn tidy(typed: Str) -> Text { unicode.words(unicode.trim(typed)).list().join(" ") }
 
 // Phones add capitals and curl apostrophes by themselves, so neither makes a different spelling.
-pub fn key(typed: Str) -> Text { unicode.name_key(tidy(typed)).replace("’", "'") }
+pub fn key(typed: Str) -> Text { straightened(unicode.name_key(tidy(typed))) }
+
+// The apostrophes are U+2019, U+2018 and U+02BC.
+pub fn straightened(text: Str) -> Text {
+  text.replace("’", "'").replace("‘", "'").replace("ʼ", "'")
+}
 
 // A word that the interviewer suggested is typed with a question mark after it, or in haste with
 // several. Returns the word by itself, and whether it had any.

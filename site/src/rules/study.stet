@@ -1,9 +1,9 @@
 // All that's saved: the interviews, and what has been decided about their spellings.
 import json { Json }
 import ./interview { Details, Interview, Topic }
-import ./merges { Merge, Merges }
+import ./merges { Merge, Merges, followed }
 import ./ranking { Listing }
-import ./spelling
+import ./spelling { straightened }
 import ./variants { Proposal }
 
 // A spelling can mean different things in different topics, so each has its own merges.
@@ -261,6 +261,32 @@ pub fn Study.unmerge(edit self, topic: Topic, variant: Str) {
   }
 
   @merges.about(topic).unmerge(variant)
+}
+
+// A study that was saved when ‘ and ʼ weren't apostrophes may have them in its merges and rulings,
+// which go by spellings' keys. So this is done to every study as it's read.
+pub fn Study.straighten_decisions(edit self) {
+  claim identical(self, Study { ..old self, merges: @merges, kept_apart: @kept_apart })
+  claim every topic: Topic {
+    every a: Text {
+      every b: Text {
+        if followed(old @merges_for(topic).made, a) == followed(old @merges_for(topic).made, b) {
+          followed(@merges_for(topic).made, straightened(a))
+            == followed(@merges_for(topic).made, straightened(b))
+        }
+      }
+    }
+  }
+
+  @merges = TopicMerges {
+    money: @merges.money.with_straight_apostrophes(),
+    friends: @merges.friends.with_straight_apostrophes(),
+    buses: @merges.buses.with_straight_apostrophes(),
+  }
+
+  pairs =
+    @kept_apart.map(it => KeptApart(it.topic, straightened(it.first), straightened(it.second)))
+  @kept_apart = Set.of(pairs.filter(pair => pair.first != pair.second)).keys()
 }
 
 pub proof fn a_merge_is_undone_exactly(before: Study, topic: Topic, variant: Str, word: Str) {
