@@ -1,4 +1,5 @@
 // The four apostrophes on the page, and studies that were saved when ‘ and ʼ weren't among them.
+import json
 import test_tabs { css, open_tab }
 import ./rules/helpers { record }
 import ./rules/study { Study }
@@ -61,12 +62,13 @@ test "an older study opens with its entries as typed, though its merges would no
   expect tab.texts(css(".merged .pair")) == ["ng'anya → nganya"]
 }
 
-test "an older study can be changed and saved, and its merge undone" {
+test "an older study can be changed and saved, with no second copy to fill the storage" {
   tab = open_empty_study()
-  tab.store(:unsent, "study", old_study)
+  tab.store(:unsent, "study", json.encode(json.decode<Study>(old_study)))
   tab.reload()
   for button in ["Spellings", "Unmerge ng'anya"] { tab.click(button) }
   tab.reload()
   tab.click("Words")
   expect tab.texts(css("tbody .word")) == ["ng'anya", "nganya", "mat"]
+  expect tab.stored_keys(:unsent) == ["shows-sample", "study"]
 }
