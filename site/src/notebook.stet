@@ -1,4 +1,5 @@
 // The study that's saved in this browser, and the topic that's being looked at.
+import json
 import router
 import storage
 import extra/sortable
@@ -7,13 +8,12 @@ import widgets/toasts
 import ./rules/interview { Details, Entry, Interview, Topic }
 import ./rules/sample { sample_study }
 import ./rules/study { KeptApart, Study }
-import ./rules/study_files { Backup, read_study }
+import ./rules/study_files { Backup }
 
 // Fieldwork can't be done again, so it's kept in the area that outlasts a crash.
 live own = storage.slot(
   "study",
   Study(),
-  from_text: read_study,
   area: :unsent,
   on.outside_change: if not @is_sample { forget_steps() },
 )
@@ -22,7 +22,6 @@ live own = storage.slot(
 live sample = storage.slot(
   "sample",
   sample_study(),
-  from_text: read_study,
   area: :unsent,
   on.outside_change: if @is_sample { forget_steps() },
 )
@@ -36,7 +35,9 @@ pub var is_sample = @tab_choice.found else @latest_choice.value
 // A tab that hasn't chosen keeps the study that it opened on, through a reload too.
 task keep_opening_choice { @tab_choice.set(@is_sample) }
 
-pub live current = if @is_sample { @sample.value } else { @own.value }
+// An older study is converted here and in `change`. If a slot's reader did it, the slot would keep the
+// old text too, which takes twice the room.
+pub live current = (if @is_sample { @sample.value } else { @own.value }).with_straight_decisions()
 
 // Whether the study that's showing has changes that the browser refused to save.
 pub live is_unsaved = if @is_sample { @sample.has_failed } else { @own.has_failed }
@@ -58,7 +59,7 @@ live other_tabs = storage.watch("study", on.outside_change: read_own_again())
 fn unreadable_keys() -> List<Text> {
   Storage.keys(:unsent).filter(key => {
     if key != "study" { return key.starts_with("study.unread") }
-    @own.is_unreadable and Storage.get(:unsent, key) is some(text) and read_study(text) is none
+    @own.is_unreadable and Storage.get(:unsent, key) is some(text) and json.try_decode<Study>(text) is none
   })
 }
 
@@ -154,7 +155,10 @@ fn current_step() -> Step { Step { study: @current, label: @latest_label } }
 fn change(label: Str, make_change: pure fn(edit Study)) -> ignorable Bool {
   if not is_up_to_date(label) { return false }
   before = current_step()
-  save(make_change)
+  save(study => {
+    study = study.with_straight_decisions()
+    make_change(edit study)
+  })
   if @current != before.study {
     @history.record(before)
     @latest_label = label

@@ -265,28 +265,30 @@ pub fn Study.unmerge(edit self, topic: Topic, variant: Str) {
 
 // A study that was saved when ‘ and ʼ weren't apostrophes may have them in its merges and rulings,
 // which go by spellings' keys. So this is done to every study as it's read.
-pub fn Study.straighten_decisions(edit self) {
-  claim identical(self, Study { ..old self, merges: @merges, kept_apart: @kept_apart })
+pub fn Study.with_straight_decisions(self) -> Study {
+  claim identical(result, Study { ..self, merges: result.merges, kept_apart: result.kept_apart })
   claim every topic: Topic {
+    spec was = @merges_for(topic).made
+    spec now = result.merges_for(topic).made
     every a: Text {
       every b: Text {
-        if followed(old @merges_for(topic).made, a) == followed(old @merges_for(topic).made, b) {
-          followed(@merges_for(topic).made, straightened(a))
-            == followed(@merges_for(topic).made, straightened(b))
+        if followed(was, a) == followed(was, b) {
+          followed(now, straightened(a)) == followed(now, straightened(b))
         }
       }
     }
   }
 
-  @merges = TopicMerges {
-    money: @merges.money.with_straight_apostrophes(),
-    friends: @merges.friends.with_straight_apostrophes(),
-    buses: @merges.buses.with_straight_apostrophes(),
+  pairs = @kept_apart.map(it => KeptApart(it.topic, straightened(it.first), straightened(it.second)))
+  Study {
+    ..self,
+    merges: TopicMerges {
+      money: @merges.money.with_straight_apostrophes(),
+      friends: @merges.friends.with_straight_apostrophes(),
+      buses: @merges.buses.with_straight_apostrophes(),
+    },
+    kept_apart: Set.of(pairs.filter(pair => pair.first != pair.second)).keys(),
   }
-
-  pairs =
-    @kept_apart.map(it => KeptApart(it.topic, straightened(it.first), straightened(it.second)))
-  @kept_apart = Set.of(pairs.filter(pair => pair.first != pair.second)).keys()
 }
 
 pub proof fn a_merge_is_undone_exactly(before: Study, topic: Topic, variant: Str, word: Str) {

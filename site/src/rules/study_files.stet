@@ -21,16 +21,8 @@ pub fn backup(study: Study, is_sample: Bool = false) -> Text {
 
 // A file that breaks a claim of Study, Interview or Merges isn't read.
 pub fn read_backup(text: Str) -> Backup? {
-  var found = try json.try_decode<Backup>(text)
-  found.study.straighten_decisions()
-  found
-}
-
-// Reads a study as the browser keeps it.
-pub fn read_study(text: Str) -> Study? {
-  var found = try json.try_decode<Study>(text)
-  found.straighten_decisions()
-  found
+  found = try json.try_decode<Backup>(text)
+  Backup { ..found, study: found.study.with_straight_decisions() }
 }
 
 // Excel needs this at the start of a file to read it as UTF-8.
