@@ -21,7 +21,7 @@ Undo takes back the last 50 changes, until the page is reloaded, you switch stud
 
 If the browser won't save, a warning stays until it will. Meanwhile the changes are on the page and in any backup that you make, but a reload loses them, so the browser asks first. If another tab saves meanwhile, they can't be saved over its work, and only a backup keeps them.
 
-If a saved study can't be read, a warning offers its text as a file, exactly as it was stored. The warning stays through changes, restores and reloads, until you discard that text and confirm. Each such text has a warning of its own. You can go on interviewing meanwhile, and Back up says that its file doesn't have the unreadable study. Nothing is saved over the text unless there's room to keep a copy, so one that fills half the storage has to be downloaded and discarded before new work can be saved.
+If a saved study can't be read, a warning offers its text as a file, exactly as it was stored. The warning stays through changes, restores and reloads, until you discard that text and confirm. Each such text has a warning of its own. You can go on interviewing meanwhile, and Back up says that its file doesn't have the unreadable study. Nothing is saved over the text unless there's room to keep a copy, so one that fills half the storage has to be downloaded and discarded before new work can be saved. A text that's still a valid study, as when only a field's name is damaged, opens without the fields that the page doesn't know, and gets no warning.
 
 ## The score
 
@@ -65,7 +65,7 @@ It's *firm* if a larger share named it there than in all other places together, 
 - Saving, saves that fail, keeping and offering an unreadable study, two tabs at once and which study each is on, files, Undo, and keeping the sample apart.
 - All that the screens do and show.
 
-Opening offline, speed in a large study, and looking at the date when a phone wakes were only tried by hand.
+Opening offline, speed in a large study, an unreadable text of 3 MB, and looking at the date when a phone wakes were only tried by hand.
 
 ## Choices where the brief is silent
 
@@ -88,6 +88,6 @@ Opening offline, speed in a large study, and looking at the date when a phone wa
     stet prove
     stet release        # writes the site to site/dist, which works in any folder
 
-In site/src, rules/ has the rules and their claims, with no state or views. Start at recall.stet, which defines the score. recall_laws.stet has its laws for one interview, and study_laws.stet carries them to a whole study. notebook.stet has the state, screens/ has a file for each screen, and the other folders have their parts.
+In site/src, rules/ has the rules and their claims, with no state or views. Start at recall.stet, which defines the score. recall_laws.stet has its laws for one interview, and study_laws.stet carries them to a whole study. contrast_laws.stet has the one for signature words. notebook.stet has the state, screens/ has a file for each screen, and the other folders have their parts.
 
 The tables, reordering, undo, comboboxes, dialogs, menus, toasts, tooltips, shortcuts and file button are Stet's own. Two parts that might have fit were left. The screens are links and not tabs, so that Back works. The spoken list isn't a MultiSelect, since it has to keep repeats and be reordered. Stet has no part for charts, so those are drawn here.

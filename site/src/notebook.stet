@@ -35,8 +35,8 @@ pub var is_sample = @tab_choice.found else @latest_choice.value
 // A tab that hasn't chosen keeps the study that it opened on, through a reload too.
 task keep_opening_choice { @tab_choice.set(@is_sample) }
 
-// An older study is converted here and in `change`. If a slot's reader did it, the slot would keep the
-// old text too, which takes twice the room.
+// An older study is converted here and in `change`. If a slot's reader did it, the slot would keep
+// the old text too, which takes twice the room.
 pub live current = (if @is_sample { @sample.value } else { @own.value }).with_straight_decisions()
 
 // Whether the study that's showing has changes that the browser refused to save.
@@ -59,7 +59,9 @@ live other_tabs = storage.watch("study", on.outside_change: read_own_again())
 fn unreadable_keys() -> List<Text> {
   Storage.keys(:unsent).filter(key => {
     if key != "study" { return key.starts_with("study.unread") }
-    @own.is_unreadable and Storage.get(:unsent, key) is some(text) and json.try_decode<Study>(text) is none
+    @own.is_unreadable
+      and Storage.get(:unsent, key) is some(text)
+      and json.try_decode<Study>(text) is none
   })
 }
 
@@ -159,6 +161,7 @@ fn change(label: Str, make_change: pure fn(edit Study)) -> ignorable Bool {
     study = study.with_straight_decisions()
     make_change(edit study)
   })
+
   if @current != before.study {
     @history.record(before)
     @latest_label = label

@@ -16,7 +16,9 @@ pub view UnreadableWarnings() {
         <div class="row">
           <button
             class="download small"
-            on.click={Files.download(File([text], "sheng-unreadable-study{number.replace(" ", "-")}.txt"))}
+            on.click={Files.download(
+              File([text], "sheng-unreadable-study{number.replace(" ", "-")}.txt")
+            )}
           >
             <Icon name={icons.download}/>"Download the unreadable text{number}"
           </button>

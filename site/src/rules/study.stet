@@ -279,7 +279,8 @@ pub fn Study.with_straight_decisions(self) -> Study {
     }
   }
 
-  pairs = @kept_apart.map(it => KeptApart(it.topic, straightened(it.first), straightened(it.second)))
+  pairs =
+    @kept_apart.map(it => KeptApart(it.topic, straightened(it.first), straightened(it.second)))
   Study {
     ..self,
     merges: TopicMerges {

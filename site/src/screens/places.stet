@@ -17,7 +17,7 @@ pub view PlacesScreen() {
     } else {
       <Part
         title="Signature words"
-        hint="Named by two or more people here, scoring at least {contrast.least_signature_gap} more than all other places together, and higher than in each other neighborhood where two or more named it. A word is firm if a larger share named it here than elsewhere, and the exact test behind the stars gives that split a chance below 1%. The rest could be chance. Three at most are shown: firm ones first, and then by the widest gap."
+        hint="Named by two or more people here, scoring at least {contrast.least_signature_gap} more than all other places together, and higher than in each other neighborhood where two or more named it. A word is firm if a larger share named it here than in all other places together, and the exact test behind the stars gives that split a chance below 1%. The rest could be chance. Three at most are shown: firm ones first, and within each kind the widest gap first."
       >
         <div class="signatures">
           for place in @places { <Signature place={place}/> }
