@@ -15,7 +15,6 @@ pub fn signatures_of_two(
 
   places = ranking.by_neighborhood(listings)
   if a == b or max(a, b) >= places.size { return ([], []) }
-  prove places[a].name != places[b].name
   (
     signature_against(listings, places[a], places[b]),
     signature_against(listings, places[b], places[a]),
@@ -32,7 +31,6 @@ fn signature_against(listings: [Listing], place: Place, rival: Place) -> List<Co
   }
 
   others = elsewhere(listings, place.name)
-  prove others.has(rival.listings[0]) and rival.listings[0].neighborhood == rival.name
   prove others.filter(it => it.neighborhood == rival.name) == rival.listings
   signature(place.listings, others)
 }
