@@ -265,7 +265,7 @@ pub fn Study.unmerge(edit self, topic: Topic, variant: Str) {
 
 // A study that was saved when ‘ and ʼ weren't apostrophes may have them in its merges and rulings,
 // which go by spellings' keys. So this is done to every study as it's read.
-pub fn Study.with_straight_decisions(self) -> Study {
+pub fn Study.with_straight_decisions(take self) -> Study {
   claim identical(result, Study { ..self, merges: result.merges, kept_apart: result.kept_apart })
   claim every topic: Topic {
     spec was = @merges_for(topic).made

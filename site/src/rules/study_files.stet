@@ -38,11 +38,15 @@ pub fn interviews_csv(study: Study) -> Text {
   names = study.neighborhood_names()
   for interview in study.interviews {
     typed = interview.details.neighborhood
-    about = interview_cells(interview, names[spelling.key(typed)])
+    place = names[spelling.key(typed)]
     lines = interview.lines(study.merges_for(interview.details.topic))
-    if lines.is_empty() { sheet.write_row(about + ["", "", "", "", "", typed]) }
+    if lines.is_empty() {
+      sheet.write_row(interview_cells(interview, place) + ["", "", "", "", "", typed])
+    }
 
-    for line in lines { sheet.write_row(about + line_cells(line) + [typed]) }
+    for line in lines {
+      sheet.write_row(interview_cells(interview, place) + line_cells(line) + [typed])
+    }
   }
 
   byte_order_mark + sheet.take_text()
