@@ -174,3 +174,24 @@ test "a tab that slept through the damage warns as soon as it makes a change" {
   start(tab, "Kibera")
   expect offered(tab) == [cut_off]
 }
+
+test "a tab keeps its unsaved words when another tab discards the text" {
+  tab = open_unreadable(cut_off)
+  tab.set_storage_full(true)
+  start(tab, "Kibera")
+  type_words(tab, "doh")
+  discard(open_tab("/"), 0, "Discard it for good")
+  expect spoken(tab) == ["doh"] and not is_warned(tab)
+  expect tab.screen().contains("Your latest changes aren’t saved.")
+}
+
+test "a text is offered even if the tab had unsaved words when it was stored" {
+  tab = open_empty_study()
+  start(tab, "Kibera")
+  tab.set_storage_full(true)
+  type_words(tab, "doh")
+  tab.set_storage_full(false)
+  tab.store(:unsent, "study", cut_off)
+  type_words(tab, "ganji")
+  expect spoken(tab) == ["doh", "ganji"] and offered(tab) == [cut_off]
+}
