@@ -59,7 +59,9 @@ live other_tabs = storage.watch("study", on.outside_change: read_own_again())
 fn unreadable_keys() -> List<Text> {
   Storage.keys(:unsent).filter(key => {
     if key != "study" { return key.starts_with("study.unread") }
-    @own.is_unreadable
+
+    // Decoding is slow, so the slot is asked first. With unsaved changes, it has stopped reading.
+    (@own.is_unreadable or @own.has_failed)
       and Storage.get(:unsent, key) is some(text)
       and json.try_decode<Study>(text) is none
   })
