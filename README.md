@@ -10,18 +10,40 @@ It opens on a sample study, whose interviews are invented. **Go to my own study*
 
 | Screen | What it's for |
 |-|-|
-| Pad | Tap or type each word as it's spoken. For one that you suggested, switch to **I suggested it**, end it with `?`, or press its bulb afterward. Drag a word to change its place. |
+| Pad | Tap or type each word as it's spoken. For one that you suggested, switch to **I suggested it**, end it with `?`, or press its bulb afterward. Drag a word to change its place. The latest entry shows by the word box. |
 | Words | Each word's score, how early it comes, and the interviews behind it. |
 | Spellings | Merge the proposed variants or any others, keep them apart, or unmerge them. |
-| Places | Each neighborhood's signature words, two side by side, and a grid of them all. |
-| Growth | The new words from each interview, an estimate for ten more, and where to go next. |
-| Records | Correct or delete an interview, export CSV, and back up or restore the study. |
+| Places | Each neighborhood's signature words, with their full rule a tap away, two side by side, and a grid of them all. |
+| Growth | The new words from each interview, an estimate for ten more, and where to go next. It takes interviews by date, and by number within a day. |
+| Records | Correct or delete an interview, filter by interviewer, export CSV, back up or restore the study, and add a colleague's backup to it. |
 
 Undo takes back the last 50 changes, until the page is reloaded, you switch studies, or another tab saves the same study. A study is kept only in its browser, which has room for about 5 MB, so back it up.
 
 If the browser won't save, a warning stays until it will. Meanwhile the changes are on the page and in any backup that you make, but a reload loses them, so the browser asks first. If another tab saves meanwhile, they can't be saved over its work, and only a backup keeps them.
 
 If a saved study can't be read, a warning offers its text as a file, exactly as it was stored. The warning stays through changes, restores and reloads, until you discard that text and confirm. Each such text has a warning of its own. You can go on interviewing meanwhile, and Back up says that its file doesn't have the unreadable study. Nothing is saved over the text unless there's room to keep a copy, so one that fills half the storage has to be downloaded and discarded before new work can be saved. A text that's still a valid study, as when only a field's name is damaged, opens without the fields that the page doesn't know, and gets no warning.
+
+## Working as a team
+
+In your own study, **Add a backup** on Records brings in a colleague's interviews. A backup of the sample, or a damaged file, is refused. Nothing changes until you confirm the preview, and one Undo takes it all back.
+
+| The preview counts | What becomes of them |
+|-|-|
+| New | They come exactly as recorded, and take your next unused numbers in the backup's order. Your pad keeps its number. |
+| Already here | Nothing. |
+| Different | The details, spellings, order or marks differ, and both versions are shown. Yours stays unless you tick theirs, which then takes your number. You can't tick it while that interview is on your pad. |
+| Deleted here | They stay out unless you tick them, and then come as new ones do. |
+| Unfinished | The one on their pad isn't added. |
+
+An interview that the backup lacks stays here.
+
+**The same interview** stays the same through corrections, restores and additions, in any browser. Two that were recorded separately are two, however alike. There are two limits, both about the time before backups could be added:
+- Two interviews from back then are the same just if their numbers, details and entries were equal when this version first read them. So one that had been corrected on only one phone counts as two, and two that were alike in all of that count as one.
+- Deletions from back then aren't remembered, so such an interview comes back as new.
+
+**Spellings.** Nothing merges by itself. The preview lists the backup's merges and kept-apart pairs that would change something here, unticked. Ticked merges are made in the backup's order, and each joins the words that its two spellings count as by then. Each can be unmerged like any other. Ticked pairs follow. Your decisions win: a merge that would join a pair that you keep apart is left out, as is a pair that's one word here, and the page says which.
+
+**Who recorded it.** An interview may name its interviewer. A new one suggests the interviewer and neighborhood of the last one that was recorded here, and never those of an added one. The interviews CSV ends with interviewer and original_number, which is the number that the interview had where it was recorded.
 
 ## The score
 
@@ -73,13 +95,13 @@ Opening offline, speed in a large study, an unreadable text of 3 MB, and looking
 - A new interview is dated today, unless you choose another day.
 - Capitals, extra spaces and the kind of apostrophe (', ’, ‘ or ʼ) don't make a different spelling or neighborhood.
 - An older study may have merges of spellings with ‘ or ʼ. As it's read, its merges are made again in order. Each joins the words that its two spellings count as by then, so a word may take another of its spellings as its name, and a merge that would join a word to itself is dropped. Pairs kept apart stay apart, unless they're now one word.
-- A neighborhood goes by the name in its first interview, on Places and in the interviews CSV. That sheet's last column, neighborhood_as_typed, has what was typed.
+- A neighborhood goes by the name in its first interview, on Places and in the interviews CSV. That sheet's column neighborhood_as_typed has what was typed.
 - Merges belong to one topic. A tapped tile records the spelling that's on the tile.
 - Variants are proposed if they sound alike by a few rough rules, or are one slip apart in a word of five sounds or more. Two spellings that both have digits look alike only if they have the same digits in the same order. That goes by every spelling that's been merged into a word too. Nothing merges by itself, and any two words can be merged by hand.
 - A ★ is Fisher's exact test at 5%, on how many named the word. It isn't corrected for the number of words.
 - Growth counts only words that volunteers thought of. The next interview's new words are estimated from those that just one person named (Good–Turing). From six interviews on, it's *still growing* at 1 or more, and has *leveled off* below 0.25 if the last five brought one new word at most.
 - A tab that slept through another's save makes no change, not even a new word. It catches up, and says what it left undone. A backup or an export catches up first.
-- Restoring a backup replaces your study, unless it's a backup of the sample, which replaces only the sample. The tab then shows the restored study, and such a switch counts as a choice. Two studies can't be combined.
+- Restoring a backup replaces your study, unless it's a backup of the sample, which replaces only the sample. The tab then shows the restored study, and such a switch counts as a choice.
 
 ## Working on it
 
