@@ -43,7 +43,7 @@ pub view Curve(growth: Growth) {
         for step in growth.steps { <span data-tip={tip(step)}></span> }
       </div>
     </div>
-    <small class="axis">"Interviews on this topic, in the order that they were entered"</small>
+    <small class="axis">"Interviews on this topic, by date, and by number within a day"</small>
   </figure>
 }
 

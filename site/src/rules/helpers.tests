@@ -21,12 +21,14 @@ pub fn written(list: [(Slang, Bool)]) -> Text {
     .join(" ")
 }
 
-pub fn details(neighborhood: Str, topic: Topic = :money) -> Details {
-  Details { topic, neighborhood, day: time.Date.of(2027, 1, 8) else panic("that's a date") }
+pub fn january(day: Int) -> time.Date { time.Date.of(2027, 1, day) else panic("that's a date") }
+
+pub fn details(neighborhood: Str, topic: Topic = :money, day: Int = 8) -> Details {
+  Details { topic, neighborhood, day: january(day) }
 }
 
-pub fn record(edit study: Study, neighborhood: Str, words: Str, topic: Topic = :money) {
-  study.start(details(neighborhood, topic))
+pub fn record(edit study: Study, neighborhood: Str, words: Str, topic: Topic = :money, day: Int = 8) {
+  study.start(details(neighborhood, topic, day))
   for mention in said(words) {
     study.change_open(open => open.add(mention.word, mention.is_prompted))
   }
@@ -37,6 +39,7 @@ pub fn record(edit study: Study, neighborhood: Str, words: Str, topic: Topic = :
 pub fn listed(lists: [Str], neighborhood: Str = "Kibera") -> List<Listing> {
   List.filled_by(lists.size, at => Listing {
     number: at + 1,
+    day: january(8),
     neighborhood,
     mentions: said(lists[at]),
   })

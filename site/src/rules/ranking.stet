@@ -1,9 +1,10 @@
 // Scores words across many interviews.
+import time
 import ./recall { Mention, full_points, is_heard, is_volunteered, named_at, salience }
 import ./spelling
 
 // An interview as the analysis sees it.
-pub data Listing { key number: Int, neighborhood: Text, mentions: List<Mention> }
+pub data Listing { key number: Int, day: time.Date, neighborhood: Text, mentions: List<Mention> }
 
 // Each count is of interviews, out of the `asked` that were scored.
 pub data Standing {

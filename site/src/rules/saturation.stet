@@ -18,6 +18,19 @@ pub data Step { key number: Int, neighborhood: Text, new_words: List<Text>, tota
 // `named_once` counts the words that just one volunteer named, and `named_twice` just two.
 pub data Growth { steps: List<Step>, named_once: Int, named_twice: Int }
 
+// The order for growth. By number alone, the latest interviews would be the last phone's that was
+// added.
+pub fn by_date(listings: [Listing]) -> List<Listing> {
+  claim is_permutation(result, listings)
+  claim every at in 1..result.size {
+    spec before = result[at - 1]
+    before.day < result[at].day
+      or (before.day == result[at].day and before.number <= result[at].number)
+  }
+
+  listings.sorted_by(listing => (listing.day, listing.number))
+}
+
 fn volunteered(listing: Listing) -> List<Text> {
   claim result.all_distinct(word => word)
   claim every word: Text { result.has(word) == is_volunteered(listing.mentions, word) }

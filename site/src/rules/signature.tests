@@ -1,7 +1,7 @@
 // Compares the signature words with a plain version of README.md's rule, in whole numbers.
 import random
 import ./contrast
-import ./helpers { Slang, said }
+import ./helpers { Slang, january, said }
 import ./ranking { Listing }
 
 // A list has five words at most, so every score is a whole number of sixtieths.
@@ -61,7 +61,12 @@ fn drawn_study(edit rng: random.Rng) -> List<Listing> {
     for _ in 0..1 + rng.below(9) {
       if rng.chance(0.3) { rng.shuffle(edit known) }
       mentions = said(known.last_items(known.size - rng.below(2)).join(" "))
-      listings.push(Listing { number: listings.size + 1, neighborhood: "{place}", mentions })
+      listings.push(Listing {
+        number: listings.size + 1,
+        day: january(8),
+        neighborhood: "{place}",
+        mentions,
+      })
     }
   }
 

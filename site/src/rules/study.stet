@@ -187,6 +187,7 @@ pub fn Study.listings(self, topic: Topic) -> List<Listing> {
 
   claim every at, interview in scored {
     result[at].number == interview.number
+      and result[at].day == interview.details.day
       and result[at].neighborhood
         == first_written(@interviews, spelling.key(interview.details.neighborhood))
   }
@@ -203,6 +204,7 @@ pub fn Study.listings(self, topic: Topic) -> List<Listing> {
   names = @neighborhood_names()
   @interviews_about(topic).map(interview => Listing {
     number: interview.number,
+    day: interview.details.day,
     neighborhood: names[spelling.key(interview.details.neighborhood)],
     mentions: interview.mentions(@merges_for(topic)),
   })

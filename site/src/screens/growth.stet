@@ -2,7 +2,7 @@
 import ../growth/curve { Curve, interviews_ahead }
 import ../notebook
 import ../parts/analysis { Analysis, Part }
-import ../rules/ranking
+import ../rules/ranking { Listing }
 import ../rules/saturation { Growth, Step, Verdict, recent_interviews }
 
 table tone(verdict: Verdict) -> Literal {
@@ -13,7 +13,8 @@ table tone(verdict: Verdict) -> Literal {
 }
 
 pub view GrowthScreen() {
-  live growth = saturation.growth_of(notebook.listings)
+  live listings = saturation.by_date(notebook.listings)
+  live growth = saturation.growth_of(@listings)
 
   <Analysis title="Are new words still coming?">
     <div class="overview">
@@ -25,7 +26,7 @@ pub view GrowthScreen() {
         title="Where to go next"
         hint="The neighborhoods with the most still to hear come first. A word counts as new if it’s new there."
       >
-        <Prospects/>
+        <Prospects listings={@listings}/>
       </Part>
       <Part
         title="Latest arrivals"
@@ -58,8 +59,8 @@ view Summary(growth: Growth) {
   </div>
 }
 
-view Prospects() {
-  live prospects = ranking.by_neighborhood(notebook.listings)
+view Prospects(listings: [Listing]) {
+  live prospects = ranking.by_neighborhood(listings)
     .map(place => (copy place.name, saturation.growth_of(place.listings)))
     .sorted_by(((_, growth)) => -growth.expected_from(1))
 

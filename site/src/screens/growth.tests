@@ -1,4 +1,4 @@
-import test_tabs { css }
+import test_tabs { css, open_tab }
 import ../rules/helpers { record }
 import ../rules/study { Study }
 import ../steps { open_study }
@@ -79,4 +79,42 @@ test "all that the curve's tooltips say of new words is in the lists too" {
   (words, sources) = (tab.texts(css(".arrivals .word")), tab.texts(css(".arrivals small")))
   listed = List.filled_by(words.size, at => "{sources[at].cut_text(" · ").1 else ""}: {words[at]}")
   expect listed.reversed() == tips.filter(tip => not tip.ends_with("nothing new"))
+}
+
+test "interviews are taken by date, and by number within a day" {
+  var study = Study()
+  for (day, words) in [(20, "doh soo"), (9, "doh ganji"), (9, "ganji mbao"), (3, "mullah")] {
+    record(edit study, "Kibera", words, day: day)
+  }
+
+  tab = open_study(study, "Growth")
+  expect tab.texts(css(".arrivals :is(.word, small)")) == [
+    "soo", "Interview 1 · Kibera",
+    "mbao", "Interview 3 · Kibera",
+    "doh, ganji", "Interview 2 · Kibera",
+    "mullah", "Interview 4 · Kibera",
+  ]
+}
+
+test "the last five are the latest by date, overall and in a neighborhood" {
+  var study = Study()
+  for _ in 0..5 { record(edit study, "Kibera", "doh ganji", day: 3) }
+  for _ in 0..2 { record(edit study, "Kibera", "doh ganji soo mbao", day: 2) }
+  tab = open_study(study, "Growth")
+  expect tab.texts(css(".summary h2, .prospects .badge")) == ["Leveled off", "Leveled off"]
+}
+
+test "the sample's growth is as it was when interviews were taken by number" {
+  (topic, totals) = each(
+    (
+      "Money",
+      "0 5 9 12 16 17 17 17 17 18 18 18 18 18 18 18 18 19 19 19 19 19 19 20 20 20 20 20 21 21 21 21 21",
+    ),
+    ("Friends", "0 4 6 10 13 15 17 18 20 21 22 22 22 23 23 23 23 23 23 24 24 24 24 24 24"),
+    ("Buses", "0 5 9 10 13 16 18 19 19 20 21 22 24"),
+  )
+  tab = open_tab("/#growth")
+  tab.click(topic)
+  points = tab.attribute(css("polyline.known"), "points") else ""
+  expect points.words().list().map(point => "{point.cut(',').1 else ""}").join(" ") == totals
 }
