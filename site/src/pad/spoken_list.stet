@@ -58,7 +58,7 @@ view SpokenWord(line: Line) {
   </div>
 }
 
-fn remark(line: Line) -> Text {
+pub fn remark(line: Line) -> Text {
   if line.is_repeat { return "repeats no. {line.position}" }
   if line.entry.is_prompted { return "prompted, no score" }
   if line.is_merged() { "counts as {line.word}" } else { "" }

@@ -7,6 +7,12 @@
 /* Both hints take the same room, so that the tiles don't move when the switch is pressed. */
 small { flex: 1 1 21rem }
 
+/* It keeps to one line if it can, so that the tiles don't move from one word to the next. */
+.latest { display: flex; align-items: baseline; gap: 0.5rem; min-height: 1.75rem; margin-block: -0.4rem; line-height: 1.6rem }
+.latest > .muted:first-child { flex: none }
+.latest .word { font-size: 1.2rem; line-height: 1 }
+.latest small { flex: 1 1 0; min-width: 0; overflow-x: clip; line-height: 1; text-overflow: ellipsis; white-space: nowrap }
+
 .typing { display: grid; grid-template-columns: minmax(0, 1fr) auto; gap: 0.5rem; max-width: none }
 .typing :global(input) { width: 100%; height: 3.1rem; background: var(--card); font: 1.25rem var(--font-heading) }
 .typing button { height: 3.1rem; padding-inline: 1.4rem }

@@ -5,6 +5,7 @@ import ../notebook
 import ../rules/familiar
 import ../rules/interview { Interview, Line }
 import ../rules/spelling
+import ./spoken_list { remark }
 
 pub view WordEntry(open: Interview, edit typed: Text) {
   var is_prompting = false
@@ -31,6 +32,7 @@ pub view WordEntry(open: Interview, edit typed: Text) {
         }
       </small>
     </div>
+    <LatestEntry lines={@lines}/>
     <form class="typing" on.submit={add_typed(copy @typed)}>
       <combobox.Combobox
         id="word"
@@ -60,6 +62,20 @@ pub view WordEntry(open: Interview, edit typed: Text) {
       }
     </div>
   </div>
+}
+
+// On a phone, the list is out of sight below the tiles. The latest entry has the highest id,
+// wherever it has been moved.
+view LatestEntry(lines: [Line]) {
+  <p class="latest" role="status">
+    if lines.max_by(line => line.entry.id) is some(line) {
+      <span class="muted">"Latest:"</span>
+      <span class="word">{line.entry.spelling}</span>
+      <small class="muted">{remark(line)}</small>
+    } else {
+      <span class="muted">"No words yet."</span>
+    }
+  </p>
 }
 
 view SpeakerSwitch(edit is_prompting: Bool) {

@@ -287,3 +287,38 @@ test "any run of question marks and spaces after a word only says whether it was
   for button in ["Finish interview", "Records"] { tab.click(button) }
   expect tab.texts(css("tbody .wrap")) == [expected.join(", ")]
 }
+
+test "on a phone, a typed word can be read beside the word box, however many tiles there are" {
+  tab = open_tab("/")
+  tab.resize(390, 800)
+  type_words(tab, "mkwanjaa")
+  expect tab.texts(css(".latest .word")) == ["mkwanjaa"]
+  (entry, field) = (tab.bounding_box(css(".latest .word")), tab.bounding_box("Word"))
+  (top_bar, bottom_bar) = (tab.bounding_box(css(".brand")), tab.bounding_box(css("nav")))
+  expect top_bar.y + top_bar.height < entry.y and entry.y + entry.height <= field.y
+  expect field.y - entry.y < 50.0 and field.y + field.height < bottom_bar.y
+}
+
+test "the latest entry is the last one made that's still there, and says how it counts" {
+  tab = open_empty_study()
+  start(tab, "Kibera")
+  expect tab.texts(css(".latest > *")) == ["No words yet."]
+  type_words(tab, "doh Ganji?")
+  expect tab.texts(css(".latest > *")) == ["Latest:", "Ganji", "prompted, no score"]
+  tab.click("Add mullah")
+  for key in ["space", "up", "space"] { tab.press_in("Move mullah", key) }
+  expect spoken(tab) == ["doh", "mullah", "Ganji"] and tab.texts(css(".latest .word")) == ["mullah"]
+  tab.click("Remove mullah")
+  expect tab.texts(css(".latest .word")) == ["Ganji"]
+}
+
+test "the tiles stay where they are as the latest entry changes" {
+  tab = open_empty_study()
+  tab.resize(360, 700)
+  start(tab, "Kibera")
+  before = tab.bounding_box("Add doh")
+  for word in ["doh", "mkwanjamkubwa?"] {
+    type_words(tab, word)
+    expect tab.bounding_box("Add doh") == before
+  }
+}
