@@ -17,8 +17,14 @@ pub view PlacesScreen() {
     } else {
       <Part
         title="Signature words"
-        hint="Named by two or more people here, scoring at least {contrast.least_signature_gap} more than all other places together, and higher than in each other neighborhood where two or more named it. A word is firm if a larger share named it here than in all other places together, and the exact test behind the stars gives that split a chance below 1%. The rest could be chance. Three at most are shown: firm ones first, and within each kind the widest gap first."
+        hint="Words that come to mind more readily in one neighborhood than elsewhere."
       >
+        <details>
+          <summary>"The full rule"</summary>
+          <p class="muted">
+            "Named by two or more people here, scoring at least {contrast.least_signature_gap} more than all other places together, and higher than in each other neighborhood where two or more named it. A word is firm if a larger share named it here than in all other places together, and the exact test behind the stars gives that split a chance below 1%. The rest could be chance. Three at most are shown: firm ones first, and within each kind the widest gap first."
+          </p>
+        </details>
         <div class="signatures">
           for place in @places { <Signature place={place}/> }
         </div>

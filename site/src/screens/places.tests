@@ -80,3 +80,11 @@ test "a word that four of four name could be chance, and one that five of five n
   expect open_study(study, "Places").texts(css(".signature :is(h3, .word, .badge)")).join(", ")
     == "Dandora, ganji{label}, Kibera, doh{label}"
 }
+
+test "the signature rule takes one sentence, and the full rule is a tap away" {
+  tab = open_tab("/#places")
+  expect tab.is_visible("Words that come to mind more readily in one neighborhood than elsewhere.")
+  expect not tab.screen().contains("Named by two or more people here")
+  tab.click("The full rule")
+  expect tab.screen().contains("Named by two or more people here")
+}
