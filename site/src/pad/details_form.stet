@@ -12,6 +12,7 @@ pub view DetailsForm(initial: Details, on.save: Details, children: view()) {
   var topic = initial.topic
   var neighborhood = initial.neighborhood
   var volunteer = initial.volunteer
+  var interviewer = initial.interviewer
   var day: time.Date? = initial.day
   var is_day_chosen = false
   var problem = ""
@@ -36,6 +37,7 @@ pub view DetailsForm(initial: Details, on.save: Details, children: view()) {
         neighborhood: place,
         volunteer: spelling.tidy(@volunteer),
         day,
+        interviewer: spelling.tidy(@interviewer),
       })
     } else {
       @problem = "Give the date of the interview."
@@ -68,6 +70,10 @@ pub view DetailsForm(initial: Details, on.save: Details, children: view()) {
         <input type="date" value={edit @day} on.input={@is_day_chosen = true}/>
       </label>
     </div>
+    <label>
+      "Interviewer"
+      <input autocomplete="off" placeholder="Your name, if you like" value={edit @interviewer}/>
+    </label>
     if not @problem.is_empty() { <p class="alert danger" role="alert">{@problem}</p> }
     <footer>children()</footer>
   </form>

@@ -15,6 +15,7 @@ pub data InterviewRow {
   topic: Text,
   neighborhood: Text,
   volunteer: Text,
+  interviewer: Text,
   words: Text,
 }
 
@@ -28,6 +29,7 @@ fn row_for(interview: Interview) -> InterviewRow {
     topic: details.topic.label,
     neighborhood: details.neighborhood,
     volunteer: details.volunteer,
+    interviewer: details.interviewer,
     words: interview.transcript(),
   }
 }
@@ -39,6 +41,7 @@ pub view InterviewTable() {
     data_table.column("topic", "Topic", filter: true),
     data_table.column("neighborhood", "Neighborhood", filter: true),
     data_table.column("volunteer", "Volunteer"),
+    data_table.column("interviewer", "Interviewer", filter: true),
     data_table.column("words", "Words [prompted]", sortable: false, cell_class: "wrap"),
     data_table.actions_column("Actions", width: 96),
   ]

@@ -17,7 +17,7 @@ pub Topic is Json
 pub data Entry { key id: Int, spelling: Text, is_prompted: Bool = false }
 pub Entry is Json
 
-pub data Details { topic: Topic, neighborhood: Text, volunteer: Text = "", day: time.Date }
+pub data Details { topic: Topic, neighborhood: Text, volunteer: Text = "", day: time.Date, interviewer: Text = "" }
 pub Details is Json
 
 // The entries are in the order spoken, with every repeat. Only this file can change them.

@@ -33,19 +33,20 @@ pub fn interviews_csv(study: Study) -> Text {
   var sheet = csv.Writer.for_people(',')
   sheet.write_row([
     "interview", "date", "topic", "neighborhood", "volunteer", "spelling", "word", "position",
-    "prompted", "repeat", "neighborhood_as_typed",
+    "prompted", "repeat", "neighborhood_as_typed", "interviewer",
   ])
   names = study.neighborhood_names()
   for interview in study.interviews {
-    typed = interview.details.neighborhood
-    place = names[spelling.key(typed)]
+    place = names[spelling.key(interview.details.neighborhood)]
     lines = interview.lines(study.merges_for(interview.details.topic))
     if lines.is_empty() {
-      sheet.write_row(interview_cells(interview, place) + ["", "", "", "", "", typed])
+      sheet.write_row(
+        interview_cells(interview, place) + ["", "", "", "", ""] + last_cells(interview)
+      )
     }
 
     for line in lines {
-      sheet.write_row(interview_cells(interview, place) + line_cells(line) + [typed])
+      sheet.write_row(interview_cells(interview, place) + line_cells(line) + last_cells(interview))
     }
   }
 
@@ -55,6 +56,10 @@ pub fn interviews_csv(study: Study) -> Text {
 fn interview_cells(interview: Interview, place: Str) -> List<Text> {
   about = interview.details
   ["{interview.number}", "{about.day}", about.topic.name, place, about.volunteer]
+}
+
+fn last_cells(interview: Interview) -> List<Text> {
+  [interview.details.neighborhood, interview.details.interviewer]
 }
 
 fn line_cells(line: Line) -> List<Text> {

@@ -64,10 +64,12 @@ view NextInterview() {
 
 // An interviewer usually stays in one neighborhood for several interviews.
 fn suggested_details() -> Details {
+  last = notebook.current.interviews.last()
   Details {
     topic: notebook.topic,
-    neighborhood: notebook.current.interviews.last()?.details.neighborhood else "",
+    neighborhood: last?.details.neighborhood else "",
     day: today(),
+    interviewer: last?.details.interviewer else "",
   }
 }
 

@@ -43,7 +43,7 @@ test "a word can be marked, unmarked or removed afterward, and the pad outlasts 
   expect tab.texts(css(".spoken.prompted .word")) == ["mullah"]
 }
 
-test "the next interview keeps the place and the topic, and nothing else" {
+test "the next interview keeps the place and the topic, but not the volunteer or who is speaking" {
   tab = open_empty_study()
   tab.click("Buses")
   tab.type("Volunteer", "V7")
@@ -321,4 +321,17 @@ test "the tiles stay where they are as the latest entry changes" {
     type_words(tab, word)
     expect tab.bounding_box("Add doh") == before
   }
+}
+
+test "the next interview suggests the last interviewer, whom an edit of other details keeps" {
+  tab = open_empty_study()
+  expect tab.value("Interviewer") == ""
+  tab.type("Interviewer", "Amina")
+  start(tab, "Kibera")
+  for button in ["Edit details", "Buses", "Save details", "Add mat", "Finish interview"] {
+    tab.click(button)
+  }
+
+  tab.reload()
+  expect tab.value("Interviewer") == "Amina"
 }

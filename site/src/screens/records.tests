@@ -1,7 +1,7 @@
 import test_tabs { css, open_tab, role }
 import ../rules/helpers { record }
 import ../rules/study { Study }
-import ../steps { open_study, spoken, start, table_rows, type_words }
+import ../steps { open_empty_study, open_study, spoken, start, table_rows, type_words }
 
 with test_tabs
 
@@ -15,8 +15,8 @@ fn two_interviews() -> Study {
 
 test "the records keep the original spellings, newest first" {
   expect table_rows(open_study(two_interviews(), "Records")) == [
-    "2 | Jan 8, 2027 | Buses | Dandora |  | nganya | ",
-    "1 | Jan 8, 2027 | Money | Kibera |  | Dooh, ganji, doh, [soo] | ",
+    "2 | Jan 8, 2027 | Buses | Dandora |  |  | nganya | ",
+    "1 | Jan 8, 2027 | Money | Kibera |  |  | Dooh, ganji, doh, [soo] | ",
   ]
 }
 
@@ -138,4 +138,25 @@ test "a backup goes back into the study that it came from, and leaves the other 
   if tab.is_visible("Replace your own study?") { tab.click("Replace it") }
   expect tab.stored(:unsent, other) == untouched and tab.stored(:unsent, source) != shortened
   expect table_rows(tab) == rows and tab.is_visible("A made-up sample.") == is_of_sample
+}
+
+test "the records and their sheet say who the interviewer was, and the records filter by it" {
+  tab = open_empty_study()
+  for (interviewer, word) in [(" Amina  W ", "doh"), ("", "ganji"), ("Brian", "mullah")] {
+    tab.type("Interviewer", interviewer)
+    start(tab, "Kibera")
+    for button in ["Add {word}", "Finish interview"] { tab.click(button) }
+  }
+
+  for button in ["Records", "Export", "Interviews, as CSV"] { tab.click(button) }
+  expect tab.downloads()[0]
+      .text()
+      .replace(`"`, "")
+      .lines()
+      .map(row => "{row.split(',').list()[11]}")
+    == ["interviewer", "Amina W", "", "Brian"]
+  expect table_rows(tab).size == 3
+  tab.click("Filter by Interviewer")
+  tab.click("Amina W")
+  expect table_rows(tab) == ["1 | Mar 1, 2027 | Money | Kibera |  | Amina W | doh | "]
 }
