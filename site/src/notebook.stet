@@ -1,11 +1,12 @@
 // The study that's saved in this browser, and the topic that's being looked at.
+import codec
 import json
 import router
 import storage
 import extra/sortable
 import extra/undo
 import widgets/toasts
-import ./rules/interview { Details, Entry, Interview, Topic }
+import ./rules/interview { Details, Entry, Interview, Topic, stamp_bytes }
 import ./rules/sample { sample_study }
 import ./rules/study { KeptApart, Study }
 import ./rules/study_files { Backup }
@@ -37,7 +38,7 @@ task keep_opening_choice { @tab_choice.set(@is_sample) }
 
 // An older study is converted here and in `change`. If a slot's reader did it, the slot would keep
 // the old text too, which takes twice the room.
-pub live current = (if @is_sample { @sample.value } else { @own.value }).with_straight_decisions()
+pub live current = (if @is_sample { @sample.value } else { @own.value }).converted()
 
 // Whether the study that's showing has changes that the browser refused to save.
 pub live is_unsaved = if @is_sample { @sample.has_failed } else { @own.has_failed }
@@ -160,7 +161,7 @@ fn change(label: Str, make_change: pure fn(edit Study)) -> ignorable Bool {
   if not is_up_to_date(label) { return false }
   before = current_step()
   save(study => {
-    study = study.with_straight_decisions()
+    study = study.converted()
     make_change(edit study)
   })
 
@@ -196,7 +197,10 @@ pub fn step_forward() -> Text? {
 }
 
 pub fn start(details: Details) {
-  if change("starting the interview", study => study.start(details)) { @topic = details.topic }
+  stamp = codec.base64(Random.bytes(stamp_bytes))
+  if change("starting the interview", study => study.start(details, stamp)) {
+    @topic = details.topic
+  }
 }
 
 pub fn add_word(typed: Str, is_prompted: Bool) -> ignorable Bool {

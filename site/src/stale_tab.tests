@@ -10,7 +10,7 @@ with test_tabs
 
 fn one_on_the_pad() -> Study {
   var study = Study()
-  study.start(details("Kibera"))
+  study.start(details("Kibera"), "stamp")
   study.change_open(open => open.add("doh"))
   study
 }
@@ -19,7 +19,7 @@ fn one_on_the_pad() -> Study {
 fn moved_on() -> Study {
   var study = one_on_the_pad()
   study.finish()
-  study.start(details("Dandora", :buses))
+  study.start(details("Dandora", :buses), "stamp")
   study.change_open(open => open.add("mat"))
   study
 }
@@ -86,7 +86,7 @@ fn busy_study() -> Study {
   record(edit study, "Kibera", "doh dooh mullah mula chapaa chapa")
   study.merge(:money, "dooh", "doh")
   study.kept_apart.push(KeptApart(:money, "chapa", "chapaa"))
-  study.start(details("Kibera"))
+  study.start(details("Kibera"), "stamp")
   for word in ["doh", "ganji"] { study.change_open(open => open.add(word)) }
   study
 }
@@ -138,12 +138,12 @@ test "any change is made if the tab was up to date, and otherwise none is, and t
   match missed {
     :nothing => {}
     :a_word => {
-      latest.start(details("Dandora"))
+      latest.start(details("Dandora"), "stamp")
       latest.change_open(open => open.add("soo"))
     }
     :the_next_interview => {
       latest.finish()
-      latest.start(details("Dandora"))
+      latest.start(details("Dandora"), "stamp")
     }
     :a_merge => latest.merge(:money, "soo", "mula")
   }

@@ -11,7 +11,7 @@ with test_tabs
 
 fn on_the_pad() -> Study {
   var study = Study()
-  study.start(details("Kibera"))
+  study.start(details("Kibera"), "stamp")
   study
 }
 

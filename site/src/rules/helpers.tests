@@ -27,8 +27,14 @@ pub fn details(neighborhood: Str, topic: Topic = :money, day: Int = 8) -> Detail
   Details { topic, neighborhood, day: january(day) }
 }
 
-pub fn record(edit study: Study, neighborhood: Str, words: Str, topic: Topic = :money, day: Int = 8) {
-  study.start(details(neighborhood, topic, day))
+pub fn record(
+  edit study: Study,
+  neighborhood: Str,
+  words: Str,
+  topic: Topic = :money,
+  day: Int = 8,
+) {
+  study.start(details(neighborhood, topic, day), "stamp")
   for mention in said(words) {
     study.change_open(open => open.add(mention.word, mention.is_prompted))
   }

@@ -1,5 +1,7 @@
 // One volunteer's words for one topic, as they were written down.
+import codec
 import json { Json }
+import sha256
 import time
 import extra/sortable/moves { Move }
 import ./merges { Merges }
@@ -17,14 +19,33 @@ pub Topic is Json
 pub data Entry { key id: Int, spelling: Text, is_prompted: Bool = false }
 pub Entry is Json
 
-pub data Details { topic: Topic, neighborhood: Text, volunteer: Text = "", day: time.Date, interviewer: Text = "" }
+pub data Details {
+  topic: Topic,
+  neighborhood: Text,
+  volunteer: Text = "",
+  day: time.Date,
+  interviewer: Text = "",
+}
+
 pub Details is Json
+
+// Which interview this is, in any browser and whatever has been corrected since. It has the number
+// that the interview had where it was recorded, and the stamp that it was given there.
+pub data Origin { number: Int, stamp: Text }
+pub Origin is Json
+
+// Stamps are drawn at random, and at this size no two are ever alike.
+pub const stamp_bytes = 12
 
 // The entries are in the order spoken, with every repeat. Only this file can change them.
 pub type Interview {
   pub readonly key number: Int,
   pub details: Details,
   pub readonly entries: List<Entry> = [],
+  // It's empty in a study from before backups could be added, until `Study.with_stamps`.
+  pub readonly stamp: Text = "",
+  // Its number where it was recorded, if it was added here from a backup.
+  pub readonly added_from: Int? = none,
 }
   // No two entries have one id, so a change to one can't reach another.
   // allow(slow-guard): A volunteer names a few dozen words at most.
@@ -39,9 +60,46 @@ pub type Interview {
     }
   }
 
+  // No correction makes it another interview.
+  claim every method { @stamp == old @stamp and @added_from == old @added_from }
+
 pub Interview is Json
 
-pub fn Interview.new(number: Int, details: Details) -> Interview { Interview { number, details } }
+pub fn Interview.new(number: Int, details: Details, stamp: Str) -> Interview {
+  Interview { number, details, stamp }
+}
+
+pub fn Interview.original_number(self) -> Int { @added_from else @number }
+
+pub fn Interview.origin(self) -> Origin { Origin { number: @original_number(), stamp: @stamp } }
+
+// Whether they're one interview, though they may be different versions of it.
+pub fn Interview.is_same_as(self, other: Interview) -> Bool {
+  claim result == (@origin() == other.origin())
+
+  @original_number() == other.original_number() and @stamp == other.stamp
+}
+
+// The spellings and marks, in order. An entry's id is left out, since nobody sees it.
+fn Interview.wording(self) -> List<(Text, Bool)> {
+  @entries.map(entry => (copy entry.spelling, entry.is_prompted))
+}
+
+// An older interview's stamp is worked out from what it says, so that every browser gives it the
+// same one. It's a hash, so remembering a deletion keeps none of the volunteer's words. Changing
+// this would make an older backup's interviews count twice.
+pub fn Interview.with_stamp_from(take self, first_read: Interview) -> Interview {
+  claim identical(result, Interview { ..self, stamp: result.stamp })
+  claim result.stamp == (if @stamp.is_empty() { first_read.hash() } else { @stamp })
+
+  if @stamp.is_empty() { Interview { ..self, stamp: first_read.hash() } } else { self }
+}
+
+fn Interview.hash(self) -> Text {
+  about = @details
+  place = (about.topic.name, about.neighborhood[..], about.volunteer[..], "{about.day}")
+  codec.base64(sha256.sha256(json.encode((place, @wording())))[..stamp_bytes])
+}
 
 // Blank text adds nothing.
 pub fn Interview.add(edit self, typed: Str, is_prompted: Bool = false) {

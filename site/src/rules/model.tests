@@ -114,7 +114,7 @@ fn act(edit study: Study, edit model: Model, action: Action) {
     :record(topic, place, spoken) => {
       model.started += 1
       var sheet = Sheet { number: model.started, topic, place, list: [] }
-      study.start(details(place.text, topic))
+      study.start(details(place.text, topic), "stamp")
       for said in spoken { make_edit(edit study, edit sheet.list, :add(said)) }
       study.finish()
       model.sheets.push(sheet)

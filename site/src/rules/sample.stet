@@ -6,6 +6,10 @@ import ./study { Study }
 
 const neighborhoods: List<Text> = ["Kibera", "Dandora", "Eastleigh", "Buruburu"]
 
+// The sample is never added to another study, so its numbers are enough to tell its interviews
+// apart.
+const stamp = "sample"
+
 // The first spelling is the usual one. Each digit is how popular the word is in one neighborhood.
 table word_list(topic: Topic) -> Str {
   :money   => """
@@ -46,7 +50,7 @@ pub fn sample_study() -> Study {
 
   study.merge(:money, "dooh", "doh")
   study.merge(:buses, "ma3", "mathree")
-  study.start(details(:money, rounds(:money), 0))
+  study.start(details(:money, rounds(:money), 0), stamp)
   for typed in ["chapaa", "dooh", "mavumba", "doh"] { study.change_open(open => open.add(typed)) }
   study.change_open(open => open.add("ganji", is_prompted: true))
   study
@@ -65,7 +69,7 @@ fn invent_interview(edit study: Study, edit rng: random.Rng, about: Details, pla
   rows = word_list(about.topic).words().list()
   var weights = rows.map(row => F64(popularity(row, place).pow(2)))
   volunteered = 4 + rng.below(4)
-  study.start(about)
+  study.start(about, stamp)
   for turn in 0..volunteered + rng.below(2) {
     picked = rng.weighted(weights) else break
     weights[picked] = 0.0

@@ -1,6 +1,6 @@
 // All that's saved: the interviews, and what has been decided about their spellings.
 import json { Json }
-import ./interview { Details, Interview, Topic }
+import ./interview { Details, Interview, Origin, Topic }
 import ./merges { Merge, Merges, followed }
 import ./ranking { Listing }
 import ./spelling { straightened }
@@ -38,11 +38,26 @@ pub type Study {
   merges: TopicMerges = TopicMerges {},
   pub kept_apart: List<KeptApart> = [],
   last_number: Int = 0,
+  // The interviews that have ever been deleted here, so that no backup brings one back unasked.
+  pub readonly deleted: List<Origin> = [],
 }
   // No two interviews have one number, so correcting or deleting one can't reach another.
   // allow(slow-guard): A browser has room for a few thousand interviews at most.
   claim every later in 0..@interviews.size {
     every earlier in 0..later { @interviews[earlier].number != @interviews[later].number }
+  }
+
+  // An interview counts once, however it got here. The pad has a finished one's number just if it's
+  // a correction of that one.
+  // allow(slow-guard): As above.
+  claim every later in 0..@interviews.size {
+    every earlier in 0..later { not @interviews[earlier].is_same_as(@interviews[later]) }
+  }
+
+  claim if @open is some(open) {
+    every interview in @interviews {
+      interview.is_same_as(open) == (interview.number == open.number)
+    }
   }
 
   // No number is given out again, even after its interview has been deleted.
@@ -70,7 +85,8 @@ pub spec fn Study.has_interview(self, number: Int) -> Bool {
 }
 
 // An interview that's already on the pad is never replaced, by this or by `reopen`.
-pub fn Study.start(edit self, details: Details) {
+pub fn Study.start(edit self, details: Details, stamp: Str) {
+  require not @interviews.any(it => it.original_number() == @last_number + 1 and it.stamp == stamp)
   claim identical(self, Study { ..old self, open: @open })
   claim if old @open is not none { identical(self, old self) }
 
@@ -80,10 +96,12 @@ pub fn Study.start(edit self, details: Details) {
       and started.number > @last_number
       and not @has_interview(started.number)
       and started.details == details
+      and started.stamp == stamp
+      and started.added_from is none
       and started.entries.is_empty()
   }
 
-  if @open is none { @open = Interview(@last_number + 1, details) }
+  if @open is none { @open = Interview(@last_number + 1, details, stamp) }
 }
 
 pub fn Study.reopen(edit self, number: Int) {
@@ -105,7 +123,7 @@ pub fn Study.change_open(edit self, change: fn(edit Interview)) {
 
 // A corrected interview takes its old place, so it's never counted twice.
 pub fn Study.finish(edit self) {
-  claim @open is none and @has_same_decisions(old self)
+  claim @open is none and @has_same_decisions(old self) and @deleted == old @deleted
   claim match old @open {
     none => identical(self, old self)
     some(finished) => if old @has_interview(finished.number) {
@@ -141,8 +159,12 @@ pub fn Study.delete(edit self, number: Int) {
     if interview.number == number { @interviews == (old @interviews).without(at) }
   }
 
+  claim every origin: Origin {
+    @deleted.has(origin) == (old @deleted.has(origin) or old @find(number)?.origin() == origin)
+  }
+
   if @interviews.find_where(interview => interview.number == number) is some(at) {
-    @interviews.remove(at)
+    @deleted.push_unique(@interviews.remove(at).origin())
   }
 
   if @open?.number == number { @open = none }
@@ -265,9 +287,38 @@ pub fn Study.unmerge(edit self, topic: Topic, variant: Str) {
   @merges.about(topic).unmerge(variant)
 }
 
+// This is done to every study as it's read.
+pub fn Study.converted(take self) -> Study { @with_straight_decisions().with_stamps() }
+
+// A study from before backups could be added has no stamps. A correction that's on its pad takes
+// the finished interview's.
+fn Study.with_stamps(take self) -> Study {
+  claim identical(result, Study { ..self, interviews: result.interviews, open: result.open })
+  claim result.interviews.size == @interviews.size
+  claim every at, was in @interviews { is_only_stamped(was, result.interviews[at]) }
+  claim match @open {
+    none => result.open is none
+    some(was) => result.open is some(now) and is_only_stamped(was, now)
+  }
+
+  has_added = @open?.added_from is not none or @interviews.any(it => it.added_from is not none)
+  if has_added { return self }
+  open = @open.map(it => it.with_stamp_from(@find(it.number) else it))
+  if @interviews.all(it => not it.stamp.is_empty()) { return Study { ..self, open } }
+  Study { ..self, interviews: @interviews.map(it => it.with_stamp_from(it)), open }
+}
+
+spec fn is_only_stamped(was: Interview, now: Interview) -> Bool {
+  now.number == was.number
+    and now.details == was.details
+    and now.entries == was.entries
+    and now.added_from == was.added_from
+    and (was.stamp.is_empty() or now.stamp == was.stamp)
+}
+
 // A study that was saved when ‘ and ʼ weren't apostrophes may have them in its merges and rulings,
-// which go by spellings' keys. So this is done to every study as it's read.
-pub fn Study.with_straight_decisions(take self) -> Study {
+// which go by spellings' keys.
+fn Study.with_straight_decisions(take self) -> Study {
   claim identical(result, Study { ..self, merges: result.merges, kept_apart: result.kept_apart })
   claim every topic: Topic {
     spec was = @merges_for(topic).made

@@ -13,7 +13,7 @@ fn transcripts(study: Study) -> List<Text> {
 }
 
 test "entries are added, marked and removed, and blank ones are ignored" {
-  var interview = Interview(1, details("Kibera"))
+  var interview = Interview(1, details("Kibera"), "stamp")
   for typed in [" mtu  wangu", "  ", "beshte", "beshte"] { interview.add(typed) }
   interview.remove(2)
   interview.mark(3, true)
@@ -94,7 +94,7 @@ test "look-alike spellings stay proposed, through any merges, until they're one 
 
 test "different amounts aren't proposed as variants, but can be merged by hand" {
   var study = Study()
-  study.start(details("Kibera"))
+  study.start(details("Kibera"), "stamp")
   for typed in ["50", "500", "10 bob", "20 bob", "20bob", "ma3", "mathree"] {
     study.change_open(open => open.add(typed))
   }

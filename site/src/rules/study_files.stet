@@ -22,7 +22,7 @@ pub fn backup(study: Study, is_sample: Bool = false) -> Text {
 // A file that breaks a claim of Study, Interview or Merges isn't read.
 pub fn read_backup(text: Str) -> Backup? {
   found = try json.try_decode<Backup>(text)
-  Backup { ..found, study: found.study.with_straight_decisions() }
+  Backup { ..found, study: found.study.converted() }
 }
 
 // Excel needs this at the start of a file to read it as UTF-8.

@@ -6,7 +6,7 @@ fn mid_interview() -> Study {
   var study = Study()
   record(edit study, "Dandora", "ganji")
   study.merge(:money, "dooh", "doh")
-  study.start(details("Kibera"))
+  study.start(details("Kibera"), "stamp")
   for typed in ["dooh", "soo", "ganji", "Doh"] {
     study.change_open(open => open.add(typed, is_prompted: typed == "soo"))
   }

@@ -201,7 +201,7 @@ test "a tab that still shows the last interview can't change the next one's word
   // Its first entry has the same id as doh.
   var moved_on = Study()
   helpers.record(edit moved_on, "Kibera", "doh")
-  moved_on.start(helpers.details("Dandora"))
+  moved_on.start(helpers.details("Dandora"), "stamp")
   moved_on.change_open(open => open.add("mullah"))
   tab.store(:unsent, "study", json.encode(moved_on), is_heard: false)
 
