@@ -85,6 +85,19 @@ fn Interview.wording(self) -> List<(Text, Bool)> {
   @entries.map(entry => (copy entry.spelling, entry.is_prompted))
 }
 
+pub fn Interview.reads_as(self, other: Interview) -> Bool {
+  @details == other.details and @wording() == other.wording()
+}
+
+// A backup's interview, as it's kept under a number of this study's.
+pub fn Interview.added_as(take self, number: Int) -> Interview {
+  Interview { ..self, number, added_from: @original_number() }
+}
+
+pub fn Interview.in_version(self, theirs: Interview) -> Interview {
+  Interview { ..self, details: theirs.details, entries: theirs.entries }
+}
+
 // An older interview's stamp is worked out from what it says, so that every browser gives it the
 // same one. It's a hash, so remembering a deletion keeps none of the volunteer's words. Changing
 // this would make an older backup's interviews count twice.

@@ -69,13 +69,13 @@ fn Model.spreadsheet(self) -> List<Text> {
   var rows = List<Text>()
   for sheet in @sheets {
     start = "{sheet.number},2027-01-08,{sheet.topic.name},{@place_name(sheet)},"
-    if sheet.list.is_empty() { rows.push("{start},,,,,,{sheet.place.text},") }
+    if sheet.list.is_empty() { rows.push("{start},,,,,,{sheet.place.text},,{sheet.number}") }
     for at, said in sheet.list {
       word = @word(sheet.topic, said.slang)
       place = @earliest(sheet).find_where(it => it.0 == word) else panic("it was said")
       is_repeat = sheet.list[..at].any(it => @word(sheet.topic, it.slang) == word)
       rows.push(
-        "{start},{said.typed()},{word.name},{place + 1},{said.is_prompted},{is_repeat},{sheet.place.text},"
+        "{start},{said.typed()},{word.name},{place + 1},{said.is_prompted},{is_repeat},{sheet.place.text},,{sheet.number}"
       )
     }
   }

@@ -31,7 +31,7 @@ pub fn KeptApart.new(topic: Topic, a: Str, b: Str) -> KeptApart {
 }
 
 pub type Study {
-  // The finished interviews, oldest first. Only these are scored.
+  // The finished interviews, by number. Only these are scored.
   pub readonly interviews: List<Interview> = [],
   // The one on the pad. While a finished one is being corrected, this is a copy of it.
   pub readonly open: Interview? = none,
@@ -65,7 +65,7 @@ pub type Study {
   claim every method { @last_number >= old @last_number }
 
   // Nothing else touches a finished interview, even a method that's added later.
-  claim every method except [finish, delete] { @interviews == old @interviews }
+  claim every method except [finish, delete, add, take_version] { @interviews == old @interviews }
 
 pub Study is Json
 
@@ -75,9 +75,15 @@ pub fn Study.find(self, number: Int) -> read Interview? {
   @interviews.first_where(interview => interview.number == number)
 }
 
+pub fn Study.last_recorded_here(self) -> read Interview? {
+  claim result?.added_from is none
+
+  @interviews.last_where(interview => interview.added_from is none)
+}
+
 // The topic that the interviewer was last working on.
 pub fn Study.latest_topic(self) -> Topic {
-  @open?.details.topic else @interviews.last()?.details.topic else :money
+  @open?.details.topic else @last_recorded_here()?.details.topic else :money
 }
 
 pub spec fn Study.has_interview(self, number: Int) -> Bool {
@@ -121,7 +127,8 @@ pub fn Study.change_open(edit self, change: fn(edit Interview)) {
   if edit @open is some(interview) { change(edit interview) }
 }
 
-// A corrected interview takes its old place, so it's never counted twice.
+// A corrected interview takes its old place, so it's never counted twice. A new one goes before any
+// that were added while it was on the pad, so their spelling of its neighborhood doesn't win.
 pub fn Study.finish(edit self) {
   claim @open is none and @has_same_decisions(old self) and @deleted == old @deleted
   claim match old @open {
@@ -133,16 +140,25 @@ pub fn Study.finish(edit self) {
         }
       }
     } else {
-      @interviews == old @interviews + [finished]
+      spec at = old @place_for(finished.number)
+      @interviews == (old @interviews)[..at] + [finished] + (old @interviews)[at..]
     }
   }
 
   finished = @open.take() else return
+  place = @place_for(finished.number)
   @last_number = max(@last_number, finished.number)
   match @interviews.find_where(interview => interview.number == finished.number) {
     some(at) => @interviews[at] = finished
-    none => @interviews.push(finished)
+    none => @interviews.insert(place, finished)
   }
+}
+
+fn Study.place_for(self, number: Int) -> Int {
+  claim 0 <= result <= @interviews.size
+  claim if @interviews.all(it => it.number < number) { result == @interviews.size }
+
+  @interviews.find_where(interview => interview.number > number) else @interviews.size
 }
 
 pub fn Study.discard(edit self) {
@@ -168,6 +184,45 @@ pub fn Study.delete(edit self, number: Int) {
   }
 
   if @open?.number == number { @open = none }
+}
+
+pub fn Study.has_on_pad(self, theirs: Interview) -> Bool {
+  @open is some(open) and open.is_same_as(theirs)
+}
+
+// This study's version of a backup's interview. That's the pad's only if it's unfinished here, as
+// when another browser restored this study and finished it.
+pub fn Study.version_of(self, theirs: Interview) -> read Interview? {
+  if @interviews.first_where(it => it.is_same_as(theirs)) is some(mine) { return mine }
+  if @has_on_pad(theirs) { @open } else { none }
+}
+
+// The pad's number is in use, though it isn't counted until its interview is finished.
+pub fn Study.next_unused_number(self) -> Int {
+  max(@last_number, @open?.number else @last_number) + 1
+}
+
+pub fn Study.add(edit self, theirs: Interview) {
+  proved require @version_of(theirs) is none
+  claim @open == old @open and @has_same_decisions(old self) and @deleted == old @deleted
+  claim @interviews == old @interviews + [theirs.added_as(old @next_unused_number())]
+  claim @next_unused_number() == old @next_unused_number() + 1
+
+  @last_number = @next_unused_number()
+  @interviews.push(theirs.added_as(@last_number))
+}
+
+// An interview that's on the pad keeps its version, since saving the pad would undo the change.
+pub fn Study.take_version(edit self, theirs: Interview) {
+  claim identical(self, Study { ..old self, interviews: @interviews })
+  claim @interviews.size == old @interviews.size
+  claim every at, was in old @interviews {
+    @interviews[at] == (if was.is_same_as(theirs) and not @has_on_pad(theirs) { was.in_version(theirs) } else { was })
+  }
+
+  if @has_on_pad(theirs) { return }
+  at = @interviews.find_where(it => it.is_same_as(theirs)) else return
+  @interviews[at] = @interviews[at].in_version(theirs)
 }
 
 pub spec fn Study.has_same_decisions(self, other: Study) -> Bool {

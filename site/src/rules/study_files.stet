@@ -33,7 +33,7 @@ pub fn interviews_csv(study: Study) -> Text {
   var sheet = csv.Writer.for_people(',')
   sheet.write_row([
     "interview", "date", "topic", "neighborhood", "volunteer", "spelling", "word", "position",
-    "prompted", "repeat", "neighborhood_as_typed", "interviewer",
+    "prompted", "repeat", "neighborhood_as_typed", "interviewer", "original_number",
   ])
   names = study.neighborhood_names()
   for interview in study.interviews {
@@ -59,7 +59,7 @@ fn interview_cells(interview: Interview, place: Str) -> List<Text> {
 }
 
 fn last_cells(interview: Interview) -> List<Text> {
-  [interview.details.neighborhood, interview.details.interviewer]
+  [interview.details.neighborhood, interview.details.interviewer, "{interview.original_number()}"]
 }
 
 fn line_cells(line: Line) -> List<Text> {

@@ -20,10 +20,10 @@ test "the spreadsheets have every spelling, and every score" {
   record(edit study, "Ngara", "")
   study.merge(:money, "dooh", "doh")
   expect interviews_csv(study).replace(`"`, "").lines()[1..] == [
-    "1,2027-01-08,money,Kibera,,Dooh,doh,1,false,false,Kibera,",
-    "1,2027-01-08,money,Kibera,,doh,doh,1,false,true,Kibera,",
-    "1,2027-01-08,money,Kibera,,soo,soo,2,true,false,Kibera,",
-    "2,2027-01-08,money,Ngara,,,,,,,Ngara,",
+    "1,2027-01-08,money,Kibera,,Dooh,doh,1,false,false,Kibera,,1",
+    "1,2027-01-08,money,Kibera,,doh,doh,1,false,true,Kibera,,1",
+    "1,2027-01-08,money,Kibera,,soo,soo,2,true,false,Kibera,,1",
+    "2,2027-01-08,money,Ngara,,,,,,,Ngara,,2",
   ]
   expect scores_csv(study).replace(`"`, "").lines()[1..]
     == ["money,doh,0.5000,1,1,0,2", "money,soo,0.0000,0,0,1,2"]
@@ -48,8 +48,8 @@ test "a neighborhood has one name in the sheet of interviews, and what was typed
   record(edit study, "Kibera", "doh")
   record(edit study, "kibera", "")
   expect interviews_csv(study).replace(`"`, "").lines() == [
-    "interview,date,topic,neighborhood,volunteer,spelling,word,position,prompted,repeat,neighborhood_as_typed,interviewer",
-    "1,2027-01-08,money,Kibera,,doh,doh,1,false,false,Kibera,",
-    "2,2027-01-08,money,Kibera,,,,,,,kibera,",
+    "interview,date,topic,neighborhood,volunteer,spelling,word,position,prompted,repeat,neighborhood_as_typed,interviewer,original_number",
+    "1,2027-01-08,money,Kibera,,doh,doh,1,false,false,Kibera,,1",
+    "2,2027-01-08,money,Kibera,,,,,,,kibera,,2",
   ]
 }

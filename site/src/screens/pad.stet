@@ -64,7 +64,7 @@ view NextInterview() {
 
 // An interviewer usually stays in one neighborhood for several interviews.
 fn suggested_details() -> Details {
-  last: read Interview? = notebook.current.interviews.last()
+  last: read Interview? = notebook.current.last_recorded_here()
   Details {
     topic: notebook.topic,
     neighborhood: last?.details.neighborhood else "",
