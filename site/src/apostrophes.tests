@@ -3,7 +3,7 @@ import json
 import test_tabs { css, open_tab }
 import ./rules/helpers { record }
 import ./rules/study { Study }
-import ./steps { open_empty_study, open_study, start, table_rows, type_words }
+import ./steps { open_empty_study, open_study, restore_field, start, table_rows, type_words }
 
 with test_tabs
 
@@ -45,7 +45,7 @@ test "an older study opens with its entries as typed, though its merges would no
   match each("backup", "study", "sample") {
     "backup" => {
       tab.add_file("old.json", "application/json", `{"slang_listing_study": ` + old_study + "}")
-      tab.type(css("input[type=file]"), "old.json")
+      tab.type(restore_field(), "old.json")
     }
     "study" => {
       tab.store(:unsent, "study", old_study)

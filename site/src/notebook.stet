@@ -6,7 +6,8 @@ import storage
 import extra/sortable
 import extra/undo
 import widgets/toasts
-import ./rules/interview { Details, Entry, Interview, Topic, stamp_bytes }
+import ./rules/addition
+import ./rules/interview { Details, Entry, Interview, Origin, Topic, stamp_bytes }
 import ./rules/sample { sample_study }
 import ./rules/study { KeptApart, Study }
 import ./rules/study_files { Backup }
@@ -252,6 +253,13 @@ pub fn reopen(number: Int) -> Bool {
 pub fn restore(backup: Backup) -> Bool {
   if @is_sample != backup.is_sample { show_sample(backup.is_sample) }
   change("restoring the backup", study => study = copy backup.study)
+}
+
+// `seen` is the study that was previewed, since the ticks may not suit any other.
+pub fn add_backup(seen: Study, backup: Study, ticked: Set<Origin>) -> Bool {
+  label = "adding the backup"
+  is_as_seen(@current == seen, label)
+    and change(label, study => addition.add_interviews(edit study, backup, ticked))
 }
 
 pub fn merge(variant: Str, word: Str) {

@@ -5,7 +5,7 @@ import test_tabs { BrowserTab, css, open_tab }
 import ./rules/helpers { record }
 import ./rules/study { Study }
 import ./rules/study_files
-import ./steps { open_empty_study, spoken, start, type_words }
+import ./steps { open_empty_study, restore_field, spoken, start, type_words }
 
 with test_tabs
 
@@ -83,7 +83,7 @@ test "a backup that can't be saved isn't called restored" {
   tab = open_tab("/#records")
   tab.set_storage_full(is_full)
   tab.add_file("backup.json", "application/json", study_files.backup(study))
-  tab.type(css("input[type=file]"), "backup.json")
+  tab.type(restore_field(), "backup.json")
   expect tab.is_visible("Restored 1 interview.") == not is_full
   expect tab.is_visible("The backup is open, but couldn’t be saved here. Keep its file.") == is_full
   expect tab.texts(css("tbody .wrap")) == ["doh"]

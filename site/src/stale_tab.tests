@@ -4,7 +4,7 @@ import test_tabs { BrowserTab, css }
 import ./rules/helpers { details, record }
 import ./rules/study { KeptApart, Study }
 import ./rules/study_files
-import ./steps { open_study, spoken, start, type_words }
+import ./steps { add_field, open_study, restore_field, spoken, start, type_words }
 
 with test_tabs
 
@@ -65,7 +65,7 @@ test "a restore asks before replacing work that this tab hadn't seen" {
   tab = open_study(Study(), "Records")
   sleep_through(tab, moved_on())
   tab.add_file("empty.json", "application/json", `{"slang_listing_study": {}}`)
-  tab.type(css("input[type=file]"), "empty.json")
+  tab.type(restore_field(), "empty.json")
   expect tab.is_visible("Replace your own study?")
   expect tab.stored(:unsent, "study") == json.encode(moved_on())
 }
@@ -108,6 +108,7 @@ const changes = [
   ("Finish interview;Records", "Correct interview 1"),
   ("Records", "Delete interview 1;Delete"),
   ("Records;restore", "Replace it"),
+  ("Records;add", "Add to my study"),
   ("Add mullah", "Undo"),
   ("Add mullah;Undo", "Redo"),
 ]
@@ -118,7 +119,14 @@ fn take_steps(tab: BrowserTab, steps: Str) {
       "move" => for key in ["space", "up", "space"] { tab.press_in("Move ganji", key) }
       "restore" => {
         tab.add_file("backup.json", "application/json", study_files.backup(Study()))
-        tab.type(css("input[type=file]"), "backup.json")
+        tab.type(restore_field(), "backup.json")
+      }
+      "add" => {
+        var theirs = Study()
+        theirs.start(details("Ngara"), "theirs")
+        theirs.finish()
+        tab.add_file("backup.json", "application/json", study_files.backup(theirs))
+        tab.type(add_field(), "backup.json")
       }
       else => tab.click(step)
     }

@@ -21,6 +21,10 @@ pub fn type_words(tab: BrowserTab, words: Str) {
   }
 }
 
+pub fn restore_field() -> Text { css("input[type=file]:not(.add-backup *)") }
+
+pub fn add_field() -> Text { css(".add-backup input[type=file]") }
+
 pub fn spoken(tab: BrowserTab) -> List<Text> { tab.texts(css(".spoken .word")) }
 
 pub fn open_study(study: Study, screen: Str) -> BrowserTab {

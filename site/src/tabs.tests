@@ -5,7 +5,7 @@ import ./rules/helpers { details }
 import ./rules/sample { sample_study }
 import ./rules/study { Study }
 import ./rules/study_files
-import ./steps { open_study, spoken }
+import ./steps { open_study, restore_field, spoken }
 
 with test_tabs
 
@@ -24,7 +24,7 @@ fn restore(tab: BrowserTab, is_sample: Bool) {
   tab.click("Records")
   backup = study_files.backup(if is_sample { sample_study() } else { on_the_pad() }, is_sample)
   tab.add_file("backup.json", "application/json", backup)
-  tab.type(css("input[type=file]"), "backup.json")
+  tab.type(restore_field(), "backup.json")
   if not is_sample { tab.click("Replace it") }
   tab.click("Pad")
 }

@@ -5,7 +5,7 @@ import test_tabs { BrowserTab, css, open_tab, wait }
 import ./rules/helpers { record }
 import ./rules/study { Study }
 import ./rules/study_files
-import ./steps { open_empty_study, spoken, start, type_words }
+import ./steps { open_empty_study, restore_field, spoken, start, type_words }
 
 with test_tabs
 
@@ -67,7 +67,7 @@ fn discard(tab: BrowserTab, at: Int, answer: Str) {
 fn restore_empty(tab: BrowserTab) {
   tab.add_file("backup.json", "application/json", study_files.backup(Study()))
   tab.click("Records")
-  tab.type(css("input[type=file]"), "backup.json")
+  tab.type(restore_field(), "backup.json")
   if tab.is_visible("Replace your own study?") { tab.click("Replace it") }
   tab.click("Pad")
 }

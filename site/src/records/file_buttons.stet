@@ -5,7 +5,9 @@ import widgets/dialog
 import widgets/menus
 import widgets/toasts
 import ../notebook
-import ../rules/study_files
+import ../rules/study { Study }
+import ../rules/study_files { Backup }
+import ./add_dialog { AddDialog }
 
 pub view FileButtons() {
   <div class="row">
@@ -20,6 +22,7 @@ pub view FileButtons() {
         "Scores, as CSV"
       </menus.MenuItem>
     </menus.Menu>
+    if not notebook.is_sample { <AddButton/> }
     <uploads.FileButton
       accept=".json"
       multiple={false}
@@ -29,6 +32,36 @@ pub view FileButtons() {
     </uploads.FileButton>
     <button class="primary" on.click={back_up()}><Icon name={icons.download}/>"Back up"</button>
   </div>
+}
+
+view AddButton() {
+  var chosen: Study? = none
+
+  action choose(file: File) {
+    queue if running
+
+    backup = await read_backup(file) else return
+    if backup.is_sample {
+      toasts.show(
+        "That’s a backup of the made-up sample, so it can’t be added to your study.",
+        kind: :error,
+      )
+    } else {
+      _ = notebook.latest()  // A tab that was behind catches up before it previews.
+      @chosen = backup.study
+    }
+  }
+
+  <span class="add-backup">
+    <uploads.FileButton
+      accept=".json"
+      multiple={false}
+      on.files={for file in value { choose(file) }}
+    >
+      <Icon name={icons.file_plus}/>"Add a backup"
+    </uploads.FileButton>
+  </span>
+  if @chosen is some(backup) { <AddDialog backup={backup} on.close={@chosen = none}/> }
 }
 
 fn back_up() {
@@ -47,15 +80,21 @@ fn download(text: Str, name: Str) {
   Files.download(File([text], "{prefix}-{name}"))
 }
 
+// Says so if the file isn't a backup.
+fn read_backup(file: File) -> Backup? {
+  text = await Files.read_text(file)
+  backup = study_files.read_backup(text else "")
+  if backup is none {
+    toasts.show("That file isn’t a backup from this page, or it’s damaged.", kind: :error)
+  }
+
+  backup
+}
+
 action restore(file: File) {
   queue if running
 
-  text = await Files.read_text(file)
-  backup = study_files.read_backup(text else "") else {
-    toasts.show("That file isn’t a backup from this page, or it’s damaged.", kind: :error)
-    return
-  }
-
+  backup = await read_backup(file) else return
   size = backup.study.interviews.size.with_noun("interview", "interviews")
   if not backup.is_sample and notebook.has_own_work() {
     detail = "The backup has {size}. Anything that isn’t in it will be removed."

@@ -217,7 +217,12 @@ pub fn Study.take_version(edit self, theirs: Interview) {
   claim identical(self, Study { ..old self, interviews: @interviews })
   claim @interviews.size == old @interviews.size
   claim every at, was in old @interviews {
-    @interviews[at] == (if was.is_same_as(theirs) and not @has_on_pad(theirs) { was.in_version(theirs) } else { was })
+    @interviews[at]
+      == (if was.is_same_as(theirs) and not @has_on_pad(theirs) {
+        was.in_version(theirs)
+      } else {
+        was
+      })
   }
 
   if @has_on_pad(theirs) { return }

@@ -1,7 +1,9 @@
 import test_tabs { css, open_tab, role }
 import ../rules/helpers { record }
 import ../rules/study { Study }
-import ../steps { open_empty_study, open_study, spoken, start, table_rows, type_words }
+import ../steps {
+  open_empty_study, open_study, restore_field, spoken, start, table_rows, type_words,
+}
 
 with test_tabs
 
@@ -64,7 +66,7 @@ test "a backup carries a study and its merges to another device" {
   laptop.click("Back up")
   phone = open_tab("/#records", browser: "phone")
   phone.add_file("backup.json", "application/json", laptop.downloads()[0].body)
-  phone.type(css("input[type=file]"), "backup.json")
+  phone.type(restore_field(), "backup.json")
   expect phone.is_visible("Restored 2 interviews.")
   expect phone.stored(:unsent, "study") == laptop.stored(:unsent, "study")
   phone.click("Look at the sample study")
@@ -74,10 +76,10 @@ test "a backup carries a study and its merges to another device" {
 test "a study is replaced only by a real backup, after asking" {
   tab = open_study(two_interviews(), "Records")
   tab.add_file("other.json", "application/json", `{"name": "something else"}`)
-  tab.type(css("input[type=file]"), "other.json")
+  tab.type(restore_field(), "other.json")
   expect tab.is_visible("That file isn’t a backup from this page, or it’s damaged.")
   tab.add_file("empty.json", "application/json", `{"slang_listing_study": {}}`)
-  tab.type(css("input[type=file]"), "empty.json")
+  tab.type(restore_field(), "empty.json")
   tab.click("Cancel")
   expect tab.is_visible("All topics · 2 interviews")
 }
@@ -108,7 +110,7 @@ test "trying Back up and Restore in the sample puts nothing made up in one's own
   tab = open_tab("/#records")
   tab.click("Back up")
   tab.add_file("backup.json", "application/json", tab.downloads()[0].body)
-  tab.type(css("input[type=file]"), "backup.json")
+  tab.type(restore_field(), "backup.json")
   expect tab.is_visible("A made-up sample.")
   tab.click("Go to my own study")
   expect tab.is_visible("All topics · 0 interviews")
@@ -134,7 +136,7 @@ test "a backup goes back into the study that it came from, and leaves the other 
   }
 
   (shortened, untouched) = (tab.stored(:unsent, source), tab.stored(:unsent, other))
-  tab.type(css("input[type=file]"), "renamed.json")
+  tab.type(restore_field(), "renamed.json")
   if tab.is_visible("Replace your own study?") { tab.click("Replace it") }
   expect tab.stored(:unsent, other) == untouched and tab.stored(:unsent, source) != shortened
   expect table_rows(tab) == rows and tab.is_visible("A made-up sample.") == is_of_sample
