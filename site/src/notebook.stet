@@ -6,8 +6,8 @@ import storage
 import extra/sortable
 import extra/undo
 import widgets/toasts
-import ./rules/addition
-import ./rules/interview { Details, Entry, Interview, Origin, Topic, stamp_bytes }
+import ./rules/addition { Ticked }
+import ./rules/interview { Details, Entry, Interview, Topic, stamp_bytes }
 import ./rules/sample { sample_study }
 import ./rules/study { KeptApart, Study }
 import ./rules/study_files { Backup }
@@ -256,10 +256,10 @@ pub fn restore(backup: Backup) -> Bool {
 }
 
 // `seen` is the study that was previewed, since the ticks may not suit any other.
-pub fn add_backup(seen: Study, backup: Study, ticked: Set<Origin>) -> Bool {
+pub fn add_backup(seen: Study, backup: Study, ticked: Ticked) -> Bool {
   label = "adding the backup"
   is_as_seen(@current == seen, label)
-    and change(label, study => addition.add_interviews(edit study, backup, ticked))
+    and change(label, study => addition.add_backup(edit study, backup, ticked))
 }
 
 pub fn merge(variant: Str, word: Str) {

@@ -1,4 +1,4 @@
-.counts { display: flex; flex-wrap: wrap; gap: 0.5rem; padding: 0; list-style: none }
+.counts { display: flex; flex-wrap: wrap; gap: 0.5rem; margin: 0; padding: 0; list-style: none }
 .counts li { padding: 0.35rem 0.75rem; border-radius: var(--radius); background: var(--secondary) }
 .counts strong { font-size: 1.15rem }
 
@@ -7,4 +7,4 @@
 .version { display: grid; align-content: start; overflow-wrap: anywhere }
 
 /* The buttons stay in reach, however long the lists are. */
-footer { position: sticky; bottom: 0; background: inherit }
+.scrolls { max-height: calc(100dvh - 12rem); overflow-y: auto; margin-inline: -0.25rem; padding: 0.25rem }

@@ -3,65 +3,73 @@ import locale
 import widgets/dialog
 import widgets/toasts
 import ../notebook
-import ../rules/addition { Difference, Preview }
+import ../rules/addition { Difference, Preview, Ticked }
+import ../rules/decisions { Offer }
 import ../rules/interview { Interview, Origin }
 import ../rules/study { Study }
+import ./spelling_offers { SpellingOffers }
 
 pub view AddDialog(backup: Study, on.close) {
   var seen = notebook.current
-  var ticked = Set<Origin>()
+  var ticked = Ticked {}
 
   live preview = addition.preview(@seen, backup)
+  live offered = decisions.offered(@seen, backup)
+  live offers = decisions.rehearse(@seen, @offered, @ticked.decisions)
 
   fn confirm() {
     if notebook.add_backup(@seen, backup, @ticked) {
       report(@seen)
+      report_left_out(@offers)
       on.close()
     } else {
       // Another tab has changed the study, so the preview starts again.
       @seen = notebook.latest()
-      @ticked = Set()
+      @ticked = Ticked {}
     }
   }
 
   fn tick(origin: Origin, is_ticked: Bool) {
-    if is_ticked { @ticked.add(origin) } else { _ = @ticked.swap_remove(origin) }
+    if is_ticked { @ticked.interviews.add(origin) } else { _ = @ticked.interviews.swap_remove(origin) }
   }
 
-  <dialog.Dialog aria-label="Add this backup?" class="adding" on.close={on.close()}>
+  <dialog.Dialog aria-label="Add this backup?" on.close={on.close()}>
     <h2>"Add this backup?"</h2>
-    <Counts preview={@preview}/>
-    if not @preview.different.is_empty() {
-      <div class="different stack">
-        <hgroup><h3>"Different"</h3><p>"Yours stays unless you tick theirs."</p></hgroup>
-        for difference in @preview.different key difference.mine.number {
-          origin = difference.theirs.origin()
-          <Versions
-            difference={difference}
-            is_ticked={@ticked.has(origin)}
-            on.tick={tick(origin, value)}
-          />
-        }
-      </div>
-    }
-    if not @preview.deleted_here.is_empty() {
-      <div class="deleted stack">
-        <hgroup><h3>"Deleted here"</h3><p>"Each stays out unless you tick it."</p></hgroup>
-        for theirs in @preview.deleted_here key theirs.number {
-          <div class="choice stack">
-            <Version title="Their interview {theirs.number}" interview={theirs}/>
-            <label>
-              <input
-                type="checkbox"
-                checked={@ticked.has(theirs.origin())}
-                on.change={tick(theirs.origin(), checked)}
-              />
-              "Bring back their interview {theirs.number}"
-            </label>
-          </div>
-        }
-      </div>
-    }
+    <div class="scrolls stack">
+      <Counts preview={@preview}/>
+      if not @preview.different.is_empty() {
+        <div class="different stack">
+          <hgroup><h3>"Different"</h3><p>"Yours stays unless you tick theirs."</p></hgroup>
+          for difference in @preview.different key difference.mine.number {
+            origin = difference.theirs.origin()
+            <Versions
+              difference={difference}
+              is_ticked={@ticked.interviews.has(origin)}
+              on.tick={tick(origin, value)}
+            />
+          }
+        </div>
+      }
+      if not @preview.deleted_here.is_empty() {
+        <div class="deleted stack">
+          <hgroup><h3>"Deleted here"</h3><p>"Each stays out unless you tick it."</p></hgroup>
+          for theirs in @preview.deleted_here key theirs.number {
+            <div class="choice stack">
+              <Version title="Their interview {theirs.number}" interview={theirs}/>
+              <label>
+                <input
+                  type="checkbox"
+                  checked={@ticked.interviews.has(theirs.origin())}
+                  on.change={tick(theirs.origin(), checked)}
+                />
+                "Bring back their interview {theirs.number}"
+              </label>
+            </div>
+          }
+        </div>
+      }
+      if not @offers.is_empty() { <SpellingOffers offers={@offers} ticked={edit @ticked.decisions}/> }
+    </div>
     <footer>
       <button on.click={on.close()}>"Cancel"</button>
       <button class="primary" on.click={confirm()}>"Add to my study"</button>
@@ -80,6 +88,19 @@ fn report(before: Study) {
   } else {
     toasts.show("Added {added.with_noun("interview", "interviews")}.", kind: :success)
   }
+}
+
+const left_out_named = 5
+
+// The preview has said why, but on a phone that may have been out of sight.
+fn report_left_out(offers: [Offer]) {
+  names = offers.filter(it => it.objection is not none).map(it => spelling_offers.name(it.decision))
+  if names.is_empty() { return }
+  rest = if names.size > left_out_named { " and {names.size - left_out_named} more" } else { "" }
+  toasts.show(
+    "Left out, since your decisions win: {names.first_items(left_out_named).join(", ")}{rest}.",
+    duration: 10s,
+  )
 }
 
 view Counts(preview: Preview) {

@@ -1,4 +1,5 @@
-// Adding a backup's interviews to a study.
+// Adding a backup to a study.
+import ./decisions { Decision }
 import ./interview { Interview, Origin }
 import ./study { Study }
 
@@ -34,7 +35,15 @@ pub fn preview(study: Study, backup: Study) -> Preview {
   found
 }
 
-// `ticked` has those whose version in the backup is wanted, and the deleted ones to bring back.
+// `interviews` has those whose version in the backup is wanted, and the deleted ones to bring back.
+pub data Ticked { interviews: Set<Origin> = Set(), decisions: Set<Decision> = Set() }
+
+pub fn add_backup(edit study: Study, backup: Study, ticked: Ticked) {
+  offered = decisions.offered(study, backup)
+  _ = decisions.adopt(edit study, offered, ticked.decisions)
+  add_interviews(edit study, backup, ticked.interviews)
+}
+
 pub fn add_interviews(edit study: Study, backup: Study, ticked: Set<Origin>) {
   for theirs in backup.interviews {
     is_ticked = ticked.has(theirs.origin())
