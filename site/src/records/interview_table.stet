@@ -60,22 +60,25 @@ pub view InterviewTable() {
 }
 
 view Actions(number: Int) {
-  <button
-    class="ghost icon small"
-    aria-label="Correct interview {number}"
-    data-tip="Correct"
-    on.click={correct(number)}
-  >
-    <Icon name={icons.pencil}/>
-  </button>
-  <button
-    class="ghost icon small"
-    aria-label="Delete interview {number}"
-    data-tip="Delete"
-    on.click={delete(number)}
-  >
-    <Icon name={icons.trash_2}/>
-  </button>
+  // On a phone, the table would draw two bare buttons one over the other.
+  <span style.white-space="nowrap">
+    <button
+      class="ghost icon small"
+      aria-label="Correct interview {number}"
+      data-tip="Correct"
+      on.click={correct(number)}
+    >
+      <Icon name={icons.pencil}/>
+    </button>
+    <button
+      class="ghost icon small"
+      aria-label="Delete interview {number}"
+      data-tip="Delete"
+      on.click={delete(number)}
+    >
+      <Icon name={icons.trash_2}/>
+    </button>
+  </span>
 }
 
 fn correct(number: Int) {

@@ -162,3 +162,10 @@ test "the records and their sheet say who the interviewer was, and the records f
   tab.click("Amina W")
   expect table_rows(tab) == ["1 | Mar 1, 2027 | Money | Kibera |  | Amina W | doh | "]
 }
+
+test "on a phone, an interview's Delete doesn't cover its Correct" {
+  tab = open_study(two_interviews(), "Records")
+  tab.resize(390, 800)
+  expect not tab.bounding_box("Correct interview 2")
+    .overlaps(tab.bounding_box("Delete interview 2"))
+}
