@@ -30,7 +30,11 @@ pub view AddDialog(backup: Study, on.close) {
   }
 
   fn tick(origin: Origin, is_ticked: Bool) {
-    if is_ticked { @ticked.interviews.add(origin) } else { _ = @ticked.interviews.swap_remove(origin) }
+    if is_ticked {
+      @ticked.interviews.add(origin)
+    } else {
+      _ = @ticked.interviews.swap_remove(origin)
+    }
   }
 
   <dialog.Dialog aria-label="Add this backup?" on.close={on.close()}>
@@ -68,7 +72,9 @@ pub view AddDialog(backup: Study, on.close) {
           }
         </div>
       }
-      if not @offers.is_empty() { <SpellingOffers offers={@offers} ticked={edit @ticked.decisions}/> }
+      if not @offers.is_empty() {
+        <SpellingOffers offers={@offers} ticked={edit @ticked.decisions}/>
+      }
     </div>
     <footer>
       <button on.click={on.close()}>"Cancel"</button>

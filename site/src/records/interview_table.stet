@@ -48,7 +48,12 @@ pub view InterviewTable() {
   live rows = notebook.current.interviews.map(row_for)
   live table = data_table.table(@rows, row => "{row.number}", @columns, default_sort: "-number")
 
-  <DataTable table={@table} label="Interviews" empty="Finished interviews will be listed here.">
+  <DataTable
+    table={@table}
+    class="in-pane"
+    label="Interviews"
+    empty="Finished interviews will be listed here."
+  >
     view cell(row, field) {
       match field {
         "actions" => <Actions number={row.number}/>

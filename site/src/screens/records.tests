@@ -169,3 +169,10 @@ test "on a phone, an interview's Delete doesn't cover its Correct" {
   expect not tab.bounding_box("Correct interview 2")
     .overlaps(tab.bounding_box("Delete interview 2"))
 }
+
+test "on a tablet, the interviewer's column doesn't push an interview's buttons out of sight" {
+  tab = open_tab("/#records")
+  tab.resize(780, 800)
+  delete = tab.bounding_box("Delete interview 68")
+  expect delete.x + delete.width < 780.0
+}
