@@ -1,6 +1,6 @@
 // Taking a backup's decisions about spellings into a study, whose own decisions win.
 import ./interview { Topic }
-import ./merges { Merge }
+import ./merges { Merge, followed }
 import ./study { KeptApart, Study }
 
 pub type Decision = merge(Topic, Merge) | keep_apart(KeptApart)
@@ -33,14 +33,48 @@ pub fn offered(study: Study, backup: Study) -> List<Decision> {
 // Makes the ticked ones in order. Returns them all, each with the objection that it met in its
 // turn.
 pub fn adopt(edit study: Study, decisions: [Decision], ticked: Set<Decision>) -> List<Offer> {
+  claim has_same_interviews(old study, study) and keeps_mine(old study, study)
+  claim if ticked.is_empty() { study.has_same_decisions(old study) }
+
+  spec before = study
   var offers = List<Offer>()
   for decision in decisions {
+    invariant has_same_interviews(before, study) and keeps_mine(before, study)
+    invariant if ticked.is_empty() { study.has_same_decisions(before) }
+
     objection = objection_to(study, decision)
     if objection is none and ticked.has(decision) { make(edit study, decision) }
     offers.push(Offer { decision, objection })
   }
 
   offers
+}
+
+spec fn has_same_interviews(before: Study, after: Study) -> Bool {
+  after.interviews == before.interviews
+    and after.open == before.open
+    and after.deleted == before.deleted
+    and after.next_unused_number() == before.next_unused_number()
+}
+
+// What was one word still is, and a pair that was kept apart still is.
+pub spec fn keeps_mine(before: Study, after: Study) -> Bool {
+  (every topic: Topic {
+    every a: Text {
+      every b: Text {
+        if is_one_word(before, topic, a, b) { is_one_word(after, topic, a, b) }
+      }
+    }
+  })
+    and every pair in before.kept_apart {
+      after.kept_apart.has(pair)
+        and is_one_word(after, pair.topic, pair.first, pair.second)
+          == is_one_word(before, pair.topic, pair.first, pair.second)
+    }
+}
+
+spec fn is_one_word(study: Study, topic: Topic, a: Str, b: Str) -> Bool {
+  followed(study.merges_for(topic).made, a) == followed(study.merges_for(topic).made, b)
 }
 
 // What `adopt` would say, with nothing changed.
@@ -68,6 +102,9 @@ fn objection_to(study: Study, decision: Decision) -> Objection? {
 }
 
 fn make(edit study: Study, decision: Decision) {
+  proved require objection_to(study, decision) is none
+  claim has_same_interviews(old study, study) and keeps_mine(old study, study)
+
   match decision {
     :merge(topic, merge) => {
       variant = study.merges_for(topic).word_for(merge.variant)

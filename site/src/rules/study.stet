@@ -190,9 +190,15 @@ pub fn Study.has_on_pad(self, theirs: Interview) -> Bool {
   @open is some(open) and open.is_same_as(theirs)
 }
 
+pub spec fn Study.has_version_of(self, theirs: Interview) -> Bool {
+  @has_on_pad(theirs) or any mine in @interviews { mine.is_same_as(theirs) }
+}
+
 // This study's version of a backup's interview. That's the pad's only if it's unfinished here, as
 // when another browser restored this study and finished it.
 pub fn Study.version_of(self, theirs: Interview) -> read Interview? {
+  claim (result is not none) == @has_version_of(theirs)
+
   if @interviews.first_where(it => it.is_same_as(theirs)) is some(mine) { return mine }
   if @has_on_pad(theirs) { @open } else { none }
 }
@@ -203,7 +209,7 @@ pub fn Study.next_unused_number(self) -> Int {
 }
 
 pub fn Study.add(edit self, theirs: Interview) {
-  proved require @version_of(theirs) is none
+  proved require not @has_version_of(theirs)
   claim @open == old @open and @has_same_decisions(old self) and @deleted == old @deleted
   claim @interviews == old @interviews + [theirs.added_as(old @next_unused_number())]
   claim @next_unused_number() == old @next_unused_number() + 1
