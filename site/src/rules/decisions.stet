@@ -36,12 +36,8 @@ pub fn adopt(edit study: Study, decisions: [Decision], ticked: Set<Decision>) ->
   claim has_same_interviews(old study, study) and keeps_mine(old study, study)
   claim if ticked.is_empty() { study.has_same_decisions(old study) }
 
-  spec before = study
   var offers = List<Offer>()
   for decision in decisions {
-    invariant has_same_interviews(before, study) and keeps_mine(before, study)
-    invariant if ticked.is_empty() { study.has_same_decisions(before) }
-
     objection = objection_to(study, decision)
     if objection is none and ticked.has(decision) { make(edit study, decision) }
     offers.push(Offer { decision, objection })
