@@ -43,7 +43,10 @@ pub view AddDialog(backup: Study, on.close) {
       <Counts preview={@preview}/>
       if not @preview.different.is_empty() {
         <div class="different stack">
-          <hgroup><h3>"Different"</h3><p>"Yours stays unless you tick theirs."</p></hgroup>
+          <hgroup>
+            <h3>"Different"</h3>
+            <p>"Yours stays unless you tick theirs. Prompted words are in brackets."</p>
+          </hgroup>
           for difference in @preview.different key difference.mine.number {
             origin = difference.theirs.origin()
             <Versions
