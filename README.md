@@ -41,6 +41,8 @@ An interview that the backup lacks stays here.
 - Two interviews from back then are the same just if their numbers, details and entries were equal when this version first read them. So one that had been corrected on only one phone counts as two, and two that were alike in all of that count as one.
 - Deletions from back then aren't remembered, so such an interview comes back as new.
 
+Have everyone open this version before you swap backups. An earlier one drops what tells interviews apart, if it restores a newer backup. An older study also grows by about 45 bytes an interview when it's next saved.
+
 **Spellings.** Nothing merges by itself. The preview lists the backup's merges and kept-apart pairs that would change something here, unticked. Ticked merges are made in the backup's order, and each joins the words that its two spellings count as by then. Each can be unmerged like any other. Ticked pairs follow. Your decisions win: a merge that would join a pair that you keep apart is left out, as is a pair that's one word here, and the page says which.
 
 **Who recorded it.** An interview may name its interviewer. A new one suggests the interviewer and neighborhood of the last one that was recorded here, and never those of an added one. The interviews CSV ends with interviewer and original_number, which is the number that the interview had where it was recorded.
@@ -65,9 +67,13 @@ It's *firm* if a larger share named it there than in all other places together, 
 
 **Any merge can be undone exactly.** It's proved that merging and unmerging touch no interview and no other topic, that a merge and then its unmerge give back the identical study, and that undoing an older merge keeps all the others. Merges can't go round in a circle.
 
-**Original spellings are kept.** It's proved that adding, marking, removing or moving an entry leaves the others as they were and in order, and respells none. Finishing or deleting an interview leaves every other as it was, and no other edit touches a finished one. Undo and a restore aren't covered, since they replace the whole study. No two finished interviews have one number, and no two entries in an interview have one id.
+**Original spellings are kept.** It's proved that adding, marking, removing or moving an entry leaves the others as they were and in order, and respells none. Finishing or deleting an interview leaves every other as it was, and no other edit touches a finished one, apart from taking a backup's version of it. Undo and a restore aren't covered, since they replace the whole study. No two finished interviews have one number, and no two entries in an interview have one id.
 
-**An older study keeps its words.** It's proved that straightening the apostrophes in its merges touches no interview, and leaves together any two spellings that counted as one word. That it joins no others, keeps pairs apart, and is done whenever a study is read is only tested.
+**An interview counts once in your study, and none is lost by being mistaken for another.** Each gets a random stamp as it's started, and is known by that and its original number. It's proved that no study has two finished interviews that agree in both, and that no correction changes either. It's proved that adding a backup brings in just those of its finished interviews that aren't here, less any that are remembered as deleted and aren't ticked, and that they come in order, as recorded, with the next unused numbers. It's proved that a deletion is remembered. That separate interviews get different stamps rests on 96 random bits. That's only tested, and so is which older interviews get the same one.
+
+**Adding a backup with nothing ticked leaves your interviews, your pad and your decisions about spellings exactly as they were.** That's proved. So is that, whatever is ticked, your pad stays as it was, your interviews keep their numbers, and only a ticked one that's off the pad can change. What you count as one word still is, and a pair that you keep apart still is. That a tick has its effect, and what the preview lists and counts, are only tested.
+
+**An older study keeps its words.** It's proved that stamping its interviews changes nothing else in them. It's proved that straightening the apostrophes in its merges touches no interview, and leaves together any two spellings that counted as one word. That it joins no others, keeps pairs apart, and is done whenever a study is read is only tested.
 
 **Each interview is in exactly one place.** That's proved, and so is that two interviews share a place just if their neighborhoods are the same spelling.
 
@@ -77,12 +83,14 @@ It's *firm* if a larger share named it there than in all other places together, 
 
 **Where the proofs stop.** Apart from that one, they're about the functions in rules/, and calls that return. They don't rule out a panic, as when a number that was edited by hand overflows. They say what an edit may do, and that it reaches the interview on the pad is only tested. No claim says which functions a screen calls, what it passes them, or what it draws.
 
-**Checked at run time:** a backup or a saved study is refused as it's read, if it repeats a number or an id, has a finished interview numbered past its counter, or has merges that go round in a circle.
+**Checked at run time:** a backup or a saved study is refused as it's read, if it repeats a number, an id or an interview, has a pad that gives one interview another's number, has a finished interview numbered past its counter, or has merges that go round in a circle. Starting an interview checks that no finished one has its number and stamp.
 
 **Only tested:**
 - That the formula agrees with Smith's, and that a score is the average. Generated studies are compared with a plain version in rules/model.tests.
 - How typed text is tidied, when its `?` makes it a prompt, and which texts are one spelling.
 - The signature words' rule. Drawn studies are compared with a plain version in rules/signature.tests.
+- Swapping backups. Three phones that record, correct, delete, restore and add at random are compared with a plain version in rules/team.tests. rules/decisions.tests does the same for ticked merges and pairs.
+- That Growth uses the order by date, which is itself proved, and what a new interview suggests.
 - The proposals, gaps and stars, and the growth estimate and its verdict.
 - Saving, saves that fail, keeping and offering an unreadable study, two tabs at once and which study each is on, files, Undo, and keeping the sample apart.
 - All that the screens do and show.
@@ -101,7 +109,12 @@ Opening offline, speed in a large study, an unreadable text of 3 MB, and looking
 - A ★ is Fisher's exact test at 5%, on how many named the word. It isn't corrected for the number of words.
 - Growth counts only words that volunteers thought of. The next interview's new words are estimated from those that just one person named (Good–Turing). From six interviews on, it's *still growing* at 1 or more, and has *leveled off* below 0.25 if the last five brought one new word at most.
 - A tab that slept through another's save makes no change, not even a new word. It catches up, and says what it left undone. A backup or an export catches up first.
-- Restoring a backup replaces your study, unless it's a backup of the sample, which replaces only the sample. The tab then shows the restored study, and such a switch counts as a choice.
+- Restoring a backup replaces your study, unless it's a backup of the sample, which replaces only the sample. The tab then shows the restored study, and such a switch counts as a choice. The deletions that are remembered, and which interviews were recorded here, are then the backup's.
+- A deletion keeps only the interview's original number and stamp, and none of its details or words. It doesn't travel to colleagues, so each has to delete a withdrawn volunteer's interview.
+- An interview that's unfinished on your pad, and finished in a backup, isn't added a second time. It counts as already here or different.
+- A correction that's open on a colleague's pad isn't counted as unfinished, and its saved version is the one used. Nor is a pair listed that they kept apart and have since merged.
+- Ticking their version is like making that correction yourself, so it can change which interview a neighborhood takes its name from.
+- If another tab saves while a preview is open, confirming adds nothing. The page says so, and the preview starts again, unticked.
 
 ## Working on it
 
@@ -110,6 +123,6 @@ Opening offline, speed in a large study, an unreadable text of 3 MB, and looking
     stet prove
     stet release        # writes the site to site/dist, which works in any folder
 
-In site/src, rules/ has the rules and their claims, with no state or views. Start at recall.stet, which defines the score. recall_laws.stet has its laws for one interview, and study_laws.stet carries them to a whole study. contrast_laws.stet has the one for signature words. notebook.stet has the state, screens/ has a file for each screen, and the other folders have their parts.
+In site/src, rules/ has the rules and their claims, with no state or views. Start at recall.stet, which defines the score. recall_laws.stet has its laws for one interview, and study_laws.stet carries them to a whole study. contrast_laws.stet has the one for signature words. addition.stet and decisions.stet add a backup. notebook.stet has the state, screens/ has a file for each screen, and the other folders have their parts.
 
-The tables, reordering, undo, comboboxes, dialogs, menus, toasts, tooltips, shortcuts and file button are Stet's own. Two parts that might have fit were left. The screens are links and not tabs, so that Back works. The spoken list isn't a MultiSelect, since it has to keep repeats and be reordered. Stet has no part for charts, so those are drawn here.
+The tables, reordering, undo, comboboxes, dialogs, menus, toasts, tooltips, shortcuts and file button are Stet's own. Three parts that might have fit were left. The screens are links and not tabs, so that Back works. The spoken list isn't a MultiSelect, since it has to keep repeats and be reordered. The preview doesn't use diff_view, which is for documents and lines of code, since each version is two lines that are best read whole. Stet has no part for charts, so those are drawn here.
