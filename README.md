@@ -11,7 +11,7 @@ It opens on a sample study, whose interviews are invented. **Go to my own study*
 | Screen | What it's for |
 |-|-|
 | Pad | Tap or type each word as it's spoken. For one that you suggested, switch to **I suggested it**, end it with `?`, or press its bulb afterward. Drag a word to change its place. The latest entry shows by the word box. |
-| Words | Each word's score, how early it comes, and the interviews behind it. |
+| Words | Each word's score, how early it comes, and the interviews behind it. Pick a word to rename it. |
 | Spellings | Merge the proposed variants or any others, keep them apart, or unmerge them. |
 | Places | Each neighborhood's signature words, with their full rule a tap away, two side by side, and a grid of them all. |
 | Growth | The new words from each interview, an estimate for ten more, and where to go next. It takes interviews by date, and by number within a day. |
@@ -22,6 +22,21 @@ Undo takes back the last 50 changes, until the page is reloaded, you switch stud
 If the browser won't save, a warning stays until it will. Meanwhile the changes are on the page and in any backup that you make, but a reload loses them, so the browser asks first. If another tab saves meanwhile, they can't be saved over its work, and only a backup keeps them.
 
 If a saved study can't be read, a warning offers its text as a file, exactly as it was stored. The warning stays through changes, restores and reloads, until you discard that text and confirm. Each such text has a warning of its own. You can go on interviewing meanwhile, and Back up says that its file doesn't have the unreadable study. Nothing is saved over the text unless there's room to keep a copy, so one that fills half the storage has to be downloaded and discarded before new work can be saved. A text that's still a valid study, as when only a field's name is damaged, opens without the fields that the page doesn't know, and gets no warning.
+
+## Renaming a word
+
+Pick a word on Words, change its name in the box, and press **Rename**. It then goes by that name throughout its topic: in every neighborhood, on every screen of results, on the pad's tiles and in the word column of both CSVs. Interviews keep what was written, and typing any name that the word has had counts as that word. You can rename it again, also back to its first name, and one Undo takes a rename back.
+
+The name is tidied as a typed word is, and shown in small letters.
+
+| If the name | Then |
+|-|-|
+| Is the present one, but for capitals, extra spaces or the kind of apostrophe | Nothing changes. |
+| Is blank, or ends in a question mark | It's refused, with the reason. |
+| Is a spelling that was merged into this word | That merge turns round, and can still be unmerged. |
+| Is another word in the topic's interviews, or on the pad | The page asks whether to merge the two. They can be unmerged on Spellings. |
+| Is a word that you keep apart from this one | It's refused, until you reconsider the pair. |
+| Counts as another word, as its merged spelling or its old name | It's refused. But an old name that no interview uses can pass to another word, so that a slip can be put right. |
 
 ## Working as a team
 
@@ -44,6 +59,8 @@ An interview that the backup lacks stays here.
 Have everyone open this version before you swap backups. An earlier one drops what tells interviews apart, if it restores a newer backup. An older study also grows by about 45 bytes an interview when it's next saved.
 
 **Spellings.** Nothing merges by itself. The preview lists the backup's merges and kept-apart pairs that would change something here, unticked. Ticked merges are made in the backup's order, and each joins the words that its two spellings count as by then. Each can be unmerged like any other. Ticked pairs follow. Your decisions win: a merge that would join a pair that you keep apart is left out, as is a pair that's one word here, and the page says which.
+
+**Renames.** A backup's renames are listed there too, unticked, if they'd change the name of a word that's in your study or the backup. A word has one line, however often it was renamed, and ticking it brings all its old names along. Ticked renames are made first, as if you'd made them. The line says if it would merge words of yours. It's left out if that would join a pair that you keep apart, or if the name counts as another word here.
 
 **Who recorded it.** An interview may name its interviewer. A new one suggests the interviewer and neighborhood of the last one that was recorded here, and never those of an added one. The interviews CSV ends with interviewer and original_number, which is the number that the interview had where it was recorded.
 
