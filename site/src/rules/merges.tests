@@ -51,3 +51,40 @@ test "saved merges that go round in a circle aren't read" {
   expect json.try_decode<Merges>(`{"made":[{"variant":"a","word":"b"},{"variant":"b","word":"a"}]}`)
     is none
 }
+
+fn rename(edit merges: Merges, word: Str, name: Str) {
+  merges =
+    merges.renamed(Rename { name, steps: [Merge { variant: word, word: name, kind: :renamed }] })
+}
+
+test "a renamed word keeps its spellings and its old names" {
+  var merges = chain()
+  for (word, name) in [("doh", "dough"), ("dough", "do"), ("do", "doh")] {
+    rename(edit merges, word, name)
+    expect words(merges) == [name, name, name, "ganji"] and merges.word_for("dough") == name
+    expect merges.name_for("doh") == name and merges.name_for("dooh") == "dooh"
+  }
+
+  expect merges.made.filter(merge => merge.kind.is_merge) == chain().made
+}
+
+test "a word can take a merged spelling as its name, and each merge still comes apart where it was made" {
+  var merges = chain()
+  rename(edit merges, "doh", "doo")
+  expect words(merges) == ["doo", "doo", "doo", "ganji"]
+  var without_first = copy merges, without_last = copy merges
+  without_first.unmerge("dooh")
+  without_last.unmerge("doh")
+  expect words(without_first) == ["doo", "dooh", "dooh", "ganji"]
+  expect words(without_last) == ["doo", "doo", "doh", "ganji"]
+}
+
+test "a rename is still one when it's read back, and a merge from before renames is a merge" {
+  var merges = chain()
+  rename(edit merges, "doh", "dooh")
+  rename(edit merges, "dooh", "dough")
+  expect json.decode<Merges>(json.encode(merges)).with_straight_apostrophes() == merges
+  expect json.decode<Merges>(
+    `{"made":[{"variant":"doo","word":"dooh"},{"variant":"dooh","word":"doh"}]}`
+  ) == chain()
+}
