@@ -50,3 +50,13 @@ pub fn listed(lists: [Str], neighborhood: Str = "Kibera") -> List<Listing> {
     mentions: said(lists[at]),
   })
 }
+
+// For money, ganji scores 0.56, doh 0.50 and mbeca 0.44.
+pub fn study_with_mbeca() -> Study {
+  var study = Study()
+  record(edit study, "Kibera", "mbeca doh")
+  record(edit study, "Kibera", "doh ganji mbeca")
+  record(edit study, "Dandora", "ganji mbeca?")
+  record(edit study, "Kibera", "beshte mbeca", topic: :friends)
+  study
+}

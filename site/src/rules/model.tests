@@ -4,6 +4,7 @@ import extra/sortable/moves
 import ./helpers { Slang, details }
 import ./interview { Topic }
 import ./ranking
+import ./renaming
 import ./study { Study }
 import ./study_files
 
@@ -29,6 +30,7 @@ type Action =
   | delete(u8)
   | merge(Joined)
   | unmerge(Topic, Slang)
+  | rename(Topic, Slang, name: Slang)
 
 fn Said.typed(self) -> Text {
   if @is_capital { @slang.name.upper_ascii() } else { "{@slang.name}" }
@@ -37,6 +39,14 @@ fn Said.typed(self) -> Text {
 fn Model.word(self, topic: Topic, slang: Slang) -> Slang {
   link = @joined.first_where(it => it.topic == topic and it.variant == slang) else return slang
   @word(topic, link.word)
+}
+
+// The links from this spelling on are turned round, so that they lead to it.
+fn Model.make_name(edit self, topic: Topic, slang: Slang) {
+  at = @joined.find_where(it => it.topic == topic and it.variant == slang) else return
+  next = @joined.remove(at).word
+  @make_name(topic, next)
+  @joined.push(Joined { topic, variant: next, word: slang })
 }
 
 // Each word's earliest mention, and whether that was prompted.
@@ -137,6 +147,16 @@ fn act(edit study: Study, edit model: Model, action: Action) {
     :unmerge(topic, variant) => {
       study.unmerge(topic, variant.name)
       model.joined.retain(it => it.topic != topic or it.variant != variant)
+    }
+    :rename(topic, picked, name) => {
+      (word, owner) = (model.word(topic, picked), model.word(topic, name))
+      outcome = renaming.rename(edit study, topic, word.name, name.name.upper_ascii())
+      expect (outcome is :refused(_)) == (owner != word and owner != name)
+      if owner == word {
+        model.make_name(topic, name)
+      } else if owner == name {
+        model.joined.push(Joined { topic, variant: word, word: name })
+      }
     }
   }
 }

@@ -1,7 +1,7 @@
 // All that's saved: the interviews, and what has been decided about their spellings.
 import json { Json }
 import ./interview { Details, Interview, Origin, Topic }
-import ./merges { Merge, Merges, followed }
+import ./merges { Merge, Merges, Rename, followed }
 import ./ranking { Listing }
 import ./spelling { straightened }
 import ./variants { Proposal }
@@ -351,6 +351,24 @@ pub fn Study.unmerge(edit self, topic: Topic, variant: Str) {
   }
 
   @merges.about(topic).unmerge(variant)
+}
+
+// renaming.stet says which renames are allowed.
+pub fn Study.rename(edit self, topic: Topic, rename: Rename) {
+  claim identical(self, Study { ..old self, merges: @merges })
+  claim @merges_for(topic) == (old @merges_for(topic)).renamed(rename)
+  claim every other: Topic {
+    other == topic or @merges_for(other) == old @merges_for(other)
+  }
+
+  edit made = @merges.about(topic)
+  made = made.renamed(rename)
+}
+
+// A pair that's kept apart, under its words' latest names.
+pub fn Study.as_named(self, pair: KeptApart) -> KeptApart {
+  made = @merges_for(pair.topic)
+  KeptApart(pair.topic, made.name_for(pair.first), made.name_for(pair.second))
 }
 
 // This is done to every study as it's read.
