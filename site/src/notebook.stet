@@ -8,6 +8,7 @@ import extra/undo
 import widgets/toasts
 import ./rules/addition { Ticked }
 import ./rules/interview { Details, Entry, Interview, Topic, stamp_bytes }
+import ./rules/renaming
 import ./rules/sample { sample_study }
 import ./rules/study { KeptApart, Study }
 import ./rules/study_files { Backup }
@@ -272,6 +273,13 @@ pub fn unmerge(variant: Str) {
   change("unmerging {variant}", study => study.unmerge(about, variant))
 }
 
+// `seen` is the study that the name was tried on. In any other it might be refused, or merge words.
+pub fn rename(seen: Study, word: Str, name: Str) -> Bool {
+  (about, label) = (@topic, "renaming {word} to {name}")
+  is_as_seen(@current == seen, label)
+    and change(label, study => { renaming.rename(edit study, about, word, name) })
+}
+
 pub fn keep_apart(pair: KeptApart) {
   change(
     "keeping {pair.first} and {pair.second} apart",
@@ -279,9 +287,10 @@ pub fn keep_apart(pair: KeptApart) {
   )
 }
 
+// `pair` has its words' latest names, as Spellings shows it.
 pub fn reconsider(pair: KeptApart) {
   change(
     "reconsidering {pair.first} and {pair.second}",
-    study => study.kept_apart.retain(other => other != pair),
+    study => study.kept_apart = study.kept_apart.filter(other => study.as_named(other) != pair),
   )
 }

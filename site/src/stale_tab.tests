@@ -1,6 +1,6 @@
 // What a tab does when it has slept through another tab's saves.
 import json
-import test_tabs { BrowserTab, css }
+import test_tabs { BrowserTab, css, role }
 import ./rules/helpers { details, record }
 import ./rules/study { KeptApart, Study }
 import ./rules/study_files
@@ -105,6 +105,8 @@ const changes = [
   ("Spellings", "Unmerge dooh"),
   ("Spellings", "Keep apart mullah and mula"),
   ("Spellings", "Reconsider chapa and chapaa"),
+  ("Words;name mula mulah", "Rename"),
+  ("Words;name mula doh;Rename", "Merge them"),
   ("Finish interview;Records", "Correct interview 1"),
   ("Records", "Delete interview 1;Delete"),
   ("Records;restore", "Replace it"),
@@ -128,7 +130,12 @@ fn take_steps(tab: BrowserTab, steps: Str) {
         tab.add_file("backup.json", "application/json", study_files.backup(theirs))
         tab.type(add_field(), "backup.json")
       }
-      else => tab.click(step)
+      else => if step.words().list() is ["name", word, name] {
+        tab.click(role(:button, word))
+        tab.type("Name", name)
+      } else {
+        tab.click(step)
+      }
     }
   }
 }

@@ -1,6 +1,6 @@
 // Steps that the page tests share.
 import json
-import test_tabs { BrowserTab, css, open_tab }
+import test_tabs { BrowserTab, css, open_tab, role }
 import ./rules/study { Study }
 
 pub fn open_empty_study() -> BrowserTab {
@@ -19,6 +19,13 @@ pub fn type_words(tab: BrowserTab, words: Str) {
     tab.type("Word", word)
     tab.press("enter")
   }
+}
+
+// Starts from Words.
+pub fn rename(tab: BrowserTab, word: Str, name: Str) {
+  tab.click(role(:button, word))
+  tab.type("Name", name)
+  tab.click("Rename")
 }
 
 pub fn restore_field() -> Text { css("input[type=file]:not(.add-backup *)") }

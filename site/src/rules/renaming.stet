@@ -6,6 +6,15 @@ import ./study { KeptApart, Study }
 
 pub type Refusal = blank | question | is_taken(name: Text, word: Text) | joins(KeptApart)
 
+pub fn Refusal.reason(self) -> Text {
+  match self {
+    :blank => "A name can’t be blank."
+    :question => "A name can’t end in a question mark, which marks a word that you suggested."
+    :is_taken(name, word) => "That name is taken, since {name} counts as {word}."
+    :joins(pair) => "You keep {pair.first} and {pair.second} apart. Reconsider that on Spellings first."
+  }
+}
+
 // It's `merged` if the name was another word's, so that the two are now one.
 pub type Outcome = unchanged | renamed | merged | refused(Refusal)
 
@@ -19,6 +28,12 @@ pub fn rename(edit study: Study, topic: Topic, word: Str, typed: Str) -> ignorab
   if refusal(study, topic, wanted) is some(found) { return :refused(found) }
   study.rename(topic, wanted)
   if is_merge { :merged } else { :renamed }
+}
+
+// What `rename` would say, with nothing changed.
+pub fn rehearse(study: Study, topic: Topic, word: Str, typed: Str) -> Outcome {
+  var trial = copy study
+  rename(edit trial, topic, word, typed)
 }
 
 pub fn refusal(study: Study, topic: Topic, wanted: Rename) -> Refusal? {

@@ -37,13 +37,16 @@ view Proposals() {
 }
 
 view MergesMade() {
+  live merges = notebook.merges.made.filter(merge => merge.kind.is_merge)
+
   <ul class="list merged" tabindex="-1">
-    if notebook.merges.made.is_empty() { <li class="muted">"Nothing is merged."</li> }
-    for merge in notebook.merges.made {
+    if @merges.is_empty() { <li class="muted">"Nothing is merged."</li> }
+    for merge in @merges {
+      word = notebook.merges.name_for(merge.word)
       <li>
         <div>
           <span class="pair">
-            <span class="word">{merge.variant}</span> " → " <span class="word">{merge.word}</span>
+            <span class="word">{merge.variant}</span> " → " <span class="word">{word}</span>
           </span>
         </div>
         <button
@@ -59,7 +62,9 @@ view MergesMade() {
 }
 
 view PairsKeptApart() {
-  live pairs = notebook.current.still_apart(notebook.topic)
+  live pairs = Set.of(
+    notebook.current.still_apart(notebook.topic).map(pair => notebook.current.as_named(pair))
+  ).keys()
 
   if not @pairs.is_empty() {
     <Part title="Kept apart" hint="These won’t be proposed again.">

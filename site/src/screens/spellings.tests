@@ -1,7 +1,7 @@
 import test_tabs { css }
 import ../rules/helpers { record }
 import ../rules/study { Study }
-import ../steps { open_study, table_rows }
+import ../steps { open_study, rename, table_rows }
 
 with test_tabs
 
@@ -91,4 +91,32 @@ test "a merge doesn't make a proposal vanish before it has been decided" {
   expect tab.texts(css(".spelling .word")) == ["beshte", "besti"]
   expect tab.texts(css(".reason"))
     == ["They sound almost the same. That’s going by beste and besti."]
+}
+
+test "a renamed word's merges and rulings have its new name, and can still be taken back" {
+  set_time_limit(120s)
+  tab = open_study(study_with_variants(), "Spellings")
+  tab.type("Count this", "moolla")
+  tab.type("As this", "mullah")
+  for button in ["Merge", "Keep apart mullah and mula", "Words"] { tab.click(button) }
+  rename(tab, "mullah", "mulah")
+  tab.click("Spellings")
+  expect tab.texts(css(".pair")) == ["moolla → mulah", "mula ≠ mulah"]
+  expect tab.count(css(".proposal")) == 0
+  for button in ["Reconsider mula and mulah", "Unmerge moolla"] { tab.click(button) }
+  expect tab.count(css(".pair")) == 0 and tab.is_visible("Nothing is merged.")
+  expect tab.texts(css(".spelling .word")) == ["mulah", "mula"]
+  tab.click("Words")
+  expect tab.texts(css("td .word, th .word")).sorted() == ["ganji", "moolla", "mula", "mulah"]
+}
+
+test "renaming a word to its merged spelling turns the merge round" {
+  tab = open_study(study_with_variants(), "Spellings")
+  for button in ["Merge mula into mullah", "Words"] { tab.click(button) }
+  rename(tab, "mullah", "mula")
+  expect table_rows(tab)[1] == "mula | 0.50 | 2 of 3 | 1 | 1.5 | 0"
+  tab.click("Spellings")
+  expect tab.texts(css(".pair")) == ["mullah → mula"]
+  tab.click("Unmerge mullah")
+  expect tab.texts(css(".spelling .word")) == ["mullah", "mula"]
 }

@@ -33,11 +33,16 @@ view Ranking() {
   <Leaders standings={@standings} listings={@listings} on.open={@opened = value}/>
   <Part
     title="Every word"
-    hint="A score of 1 means that everyone said the word first. It falls as the word comes later or less often, and a prompt adds nothing. Pick a word to see its interviews."
+    hint="A score of 1 means that everyone said the word first. It falls as the word comes later or less often, and a prompt adds nothing. Pick a word to see its interviews, or to rename it."
   >
     <RankingTable standings={@standings} on.open={@opened = value}/>
   </Part>
   if @opened is some(word) {
-    <WordSheet word={word} listings={@listings} on.close={@opened = none}/>
+    // Another tab may have renamed it meanwhile.
+    <WordSheet
+      word={notebook.merges.word_for(word)}
+      listings={@listings}
+      on.close={@opened = none}
+    />
   }
 }

@@ -1,4 +1,4 @@
-// The evidence behind one word's score.
+// The evidence behind one word's score, and the box to rename it in.
 import icons { Icon }
 import widgets/dialog
 import ../notebook
@@ -6,6 +6,7 @@ import ../parts/score_bar { ScoreBar }
 import ../rules/familiar
 import ../rules/ranking { Listing }
 import ../rules/recall
+import ./rename_form { RenameForm }
 
 pub view WordSheet(word: Str, listings: [Listing], on.close) {
   live standing = ranking.standing_of(listings, word)
@@ -22,7 +23,8 @@ pub view WordSheet(word: Str, listings: [Listing], on.close) {
           <Icon name={icons.x}/>
         </button>
       </div>
-      if @spellings.size > 1 { <p class="muted">"Written as {@spellings.join(", ")}"</p> }
+      if @spellings.any(it => it != word) { <p class="muted">"Written as {@spellings.join(", ")}"</p> }
+      <RenameForm key={word} word={word} on.done={on.close()}/>
       <ScoreBar score={@standing.score()}/>
       <p>
         "That’s the average over {listings.size.with_noun("interview", "interviews")}. Any that aren’t listed here gave it nothing."
