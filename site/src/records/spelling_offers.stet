@@ -1,4 +1,4 @@
-// A backup's merges and kept-apart pairs, to tick in its preview.
+// A backup's renames, merges and kept-apart pairs, to tick in its preview.
 import ../rules/decisions { Decision, Objection, Offer }
 
 // One that's left out never shows a tick, so the ticks are just what will be done.
@@ -11,7 +11,7 @@ pub view SpellingOffers(offers: [Offer], edit ticked: Set<Decision>) {
 
   <div class="offers stack">
     <hgroup>
-      <h3>"Spellings"</h3><p>"Nothing is merged or kept apart unless you tick it."</p>
+      <h3>"Spellings"</h3><p>"Nothing is renamed, merged or kept apart unless you tick it."</p>
     </hgroup>
     if not @allowed.is_empty() {
       <label>
@@ -36,7 +36,13 @@ pub view SpellingOffers(offers: [Offer], edit ticked: Set<Decision>) {
           />
           <span>{label(offer.decision)}</span>
         </label>
-        if offer.objection is some(objection) { <small class="warning">{reason(objection)}</small> }
+        if offer.objection is some(objection) {
+          <small class="warning">{reason(objection)}</small>
+        } else if offer.decision is :rename(_, theirs) and theirs.is_merge {
+          <small class="warning">
+            "This merges words that are separate here. You can unmerge them on Spellings."
+          </small>
+        }
       </div>
     }
   </div>
@@ -44,6 +50,8 @@ pub view SpellingOffers(offers: [Offer], edit ticked: Set<Decision>) {
 
 fn label(decision: Decision) -> Text {
   match decision {
+    :rename(topic, theirs) =>
+      "{topic.label}: rename {theirs.words.join(" and ")} to {theirs.rename.name}"
     :merge(topic, merge) => "{topic.label}: merge {merge.variant} into {merge.word}"
     :keep_apart(pair) => "{pair.topic.label}: keep {pair.first} and {pair.second} apart"
   }
@@ -52,6 +60,7 @@ fn label(decision: Decision) -> Text {
 // As the Spellings screen writes it.
 pub fn name(decision: Decision) -> Text {
   match decision {
+    :rename(_, theirs) => "{theirs.words.join(" and ")} → {theirs.rename.name}"
     :merge(_, merge) => "{merge.variant} → {merge.word}"
     :keep_apart(pair) => "{pair.first} ≠ {pair.second}"
   }
@@ -61,5 +70,6 @@ fn reason(objection: Objection) -> Text {
   match objection {
     :joins(pair) => "Left out, since you keep {pair.first} and {pair.second} apart."
     :is_one_word => "Left out, since they’re one word here."
+    :refused(refusal) => "Left out. {refusal.reason()}"
   }
 }

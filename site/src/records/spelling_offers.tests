@@ -1,9 +1,12 @@
 import test_tabs { BrowserTab, css }
-import ../rules/helpers { record }
+import ../rules/helpers { record, study_with_mbeca }
+import ../rules/renaming
 import ../rules/study { KeptApart, Study }
 import ../rules/study_files
-import ../steps { open_study }
-import ./team_steps { add, backup_of, click_each, preview, saved, scores, two_phones }
+import ../steps { open_study, rename }
+import ./team_steps {
+  add, backup_of, click_each, open_phone, preview, restore, saved, scores, two_phones,
+}
 
 with test_tabs
 
@@ -113,4 +116,54 @@ test "a long preview fits a phone, with its buttons in reach" {
 
   click_each(tab, "Tick them all;Add to my study")
   expect tab.is_visible("Made the changes that you ticked.")
+}
+
+const their_rename = "Money: rename mbeca to mbesha"
+
+test "a rename lasts through a reload and a restore, and is added only if it's ticked" {
+  set_time_limit(120s)
+  tab = open_study(study_with_mbeca(), "Words")
+  (second, third) = (open_phone("B"), open_phone("C"))
+  restore(third, backup_of(tab))
+  tab.click("Words")
+  rename(tab, "mbeca", "mbesha")
+  tab.reload()
+  file = backup_of(tab)
+  restore(second, file)
+  expect scores(second) == "ganji 0.56; doh 0.50; mbesha 0.44"
+
+  expect preview(third, file) == "4 already here" and third.texts(css(".offer")) == [their_rename]
+  expect not third.is_checked(their_rename)
+  third.click("Add to my study")
+  expect scores(third) == "ganji 0.56; doh 0.50; mbeca 0.44"
+  _ = preview(third, file)
+  click_each(third, "{their_rename};Add to my study")
+  expect scores(third) == "ganji 0.56; doh 0.50; mbesha 0.44" and saved(third) == saved(tab)
+  expect preview(third, file) == "4 already here" and third.count(css(".offer")) == 0
+}
+
+test "the preview says which renames would merge words, and which are left out" {
+  var mine = study_with_mbeca(), theirs = study_with_mbeca()
+  record(edit mine, "Ngara", "mbesha")
+  mine.kept_apart.push(KeptApart(:money, "ganji", "ganjii"))
+  mine.merge(:money, "dough", "chapaa")
+  for (word, name) in [("mbeca", "mbesha"), ("ganji", "ganjii"), ("doh", "dough")] {
+    renaming.rename(edit theirs, :money, word, name)
+  }
+
+  tab = open_study(mine, "Records")
+  _ = preview(tab, study_files.backup(theirs))
+  expect tab.texts(css(".offer > *")) == [
+    their_rename,
+    "This merges words that are separate here. You can unmerge them on Spellings.",
+    "Money: rename ganji to ganjii",
+    "Left out, since you keep ganji and ganjii apart.",
+    "Money: rename doh to dough",
+    "Left out. That name is taken, since dough counts as chapaa.",
+  ]
+  click_each(tab, "Tick them all;Add to my study")
+  expect tab.is_visible("Left out, since your decisions win: ganji → ganjii, doh → dough.")
+  expect scores(tab) == "mbesha 0.58; ganji 0.42; doh 0.38"
+  tab.click("Spellings")
+  expect tab.texts(css(".merged .pair")) == ["dough → chapaa", "mbeca → mbesha"]
 }

@@ -1,22 +1,28 @@
 // Taking a backup's decisions about spellings into a study, whose own decisions win.
 import ./interview { Topic }
-import ./merges { Merge, followed }
+import ./merges { Merge, Rename, followed }
+import ./renaming { Refusal, spellings_heard, words_of }
 import ./study { KeptApart, Study }
 
-pub type Decision = merge(Topic, Merge) | keep_apart(KeptApart)
+pub type Decision = rename(Topic, TheirRename) | merge(Topic, Merge) | keep_apart(KeptApart)
+
+// All that they did to one word's name. `words` are those here that would take the name, and
+// `is_merge` says whether that would join words that are in this study's interviews.
+pub data TheirRename { rename: Rename, words: List<Text>, is_merge: Bool }
 
 // Why a decision is left out.
-pub type Objection = joins(KeptApart) | is_one_word
+pub type Objection = joins(KeptApart) | is_one_word | refused(Refusal)
 
 pub data Offer { key decision: Decision, objection: Objection? }
 
 // The backup's decisions that this study doesn't have in effect already, in the order to make them.
 pub fn offered(study: Study, backup: Study) -> List<Decision> {
-  var merges = List<Decision>(), pairs = List<Decision>()
+  var renames = List<Decision>(), merges = List<Decision>(), pairs = List<Decision>()
   for topic in Topic.all {
+    for theirs in renames_offered(study, backup, topic) { renames.push(:rename(topic, theirs)) }
     made = study.merges_for(topic)
     for merge in backup.merges_for(topic).made {
-      if made.word_for(merge.variant) != made.word_for(merge.word) {
+      if not merge.kind.is_rename and made.word_for(merge.variant) != made.word_for(merge.word) {
         merges.push(:merge(topic, merge))
       }
     }
@@ -27,7 +33,44 @@ pub fn offered(study: Study, backup: Study) -> List<Decision> {
     }
   }
 
-  merges + pairs
+  // Their merges and pairs may go by the new names.
+  renames + merges + pairs
+}
+
+fn renames_offered(study: Study, backup: Study, topic: Topic) -> List<TheirRename> {
+  (mine, theirs) = (study.merges_for(topic), backup.merges_for(topic))
+  by_name = theirs.made.filter(it => it.kind.is_rename).group_by(it => theirs.name_for(it.variant))
+  if by_name.is_empty() { return [] }
+
+  here = spellings_heard(study, topic)
+  heard = words_of(study, topic, here)
+  in_use =
+    words_of(study, topic, here + spellings_heard(backup, topic) + spellings_decided(backup, topic))
+  var found = List<TheirRename>()
+  for name, steps in by_name {
+    used = steps
+      .map(step => step.variant)
+      .filter(it => in_use.has(mine.word_for(it)) and mine.word_for(it) != name)
+
+    // Either of us may have merged the word into another since.
+    if used.all(it => mine.name_for(it) == name or mine.word_for(it) == theirs.word_for(name)) {
+      continue
+    }
+
+    words = words_of(study, topic, used).keys()
+    is_merge = words_of(study, topic, used + [name]).keys().count(word => heard.has(word)) > 1
+    made_here = steps.map(step => if is_merge { Merge { ..step, kind: :both } } else { step })
+    found.push(TheirRename { rename: Rename { name, steps: made_here }, words, is_merge })
+  }
+
+  found
+}
+
+// Those in the topic's merges and kept-apart pairs.
+fn spellings_decided(study: Study, topic: Topic) -> List<Text> {
+  merges = study.merges_for(topic).made.filter(merge => merge.kind.is_merge)
+  merges.flat_map(it => [it.variant, it.word])
+    + study.still_apart(topic).flat_map(it => [it.first, it.second])
 }
 
 // Makes the ticked ones in order. Returns them all, each with the objection that it met in its
@@ -81,6 +124,10 @@ pub fn rehearse(study: Study, decisions: [Decision], ticked: Set<Decision>) -> L
 
 fn objection_to(study: Study, decision: Decision) -> Objection? {
   match decision {
+    :rename(topic, theirs) => match try renaming.refusal(study, topic, theirs.rename) {
+      :joins(pair) => :joins(pair)
+      other => :refused(other)
+    }
     :merge(topic, merge) => {
       joined = as_words(study, KeptApart(topic, merge.variant, merge.word))
       if joined.first == joined.second { return none }
@@ -102,6 +149,7 @@ fn make(edit study: Study, decision: Decision) {
   claim has_same_interviews(old study, study) and keeps_mine(old study, study)
 
   match decision {
+    :rename(topic, theirs) => study.rename(topic, theirs.rename)
     :merge(topic, merge) => {
       variant = study.merges_for(topic).word_for(merge.variant)
       word = study.merges_for(topic).word_for(merge.word)
