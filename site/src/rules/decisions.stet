@@ -1,7 +1,7 @@
 // Taking a backup's decisions about spellings into a study, whose own decisions win.
 import ./interview { Topic }
 import ./merges { Merge, Rename, followed }
-import ./renaming { Refusal, spellings_heard, words_of }
+import ./renaming { Refusal, spellings_decided, spellings_heard, words_of }
 import ./study { KeptApart, Study }
 
 pub type Decision = rename(Topic, TheirRename) | merge(Topic, Merge) | keep_apart(KeptApart)
@@ -64,13 +64,6 @@ fn renames_offered(study: Study, backup: Study, topic: Topic) -> List<TheirRenam
   }
 
   found
-}
-
-// Those in the topic's merges and kept-apart pairs.
-fn spellings_decided(study: Study, topic: Topic) -> List<Text> {
-  merges = study.merges_for(topic).made.filter(merge => merge.kind.is_merge)
-  merges.flat_map(it => [it.variant, it.word])
-    + study.still_apart(topic).flat_map(it => [it.first, it.second])
 }
 
 // Makes the ticked ones in order. Returns them all, each with the objection that it met in its

@@ -18,7 +18,7 @@ table Typed     | text: Str | means: Int {
 
 data Said { slang: Slang, is_capital: Bool, is_prompted: Bool }
 data Sheet { number: Int, topic: Topic, place: Typed, list: List<Said> }
-data Joined { topic: Topic, variant: Slang, word: Slang }
+data Joined { topic: Topic, variant: Slang, word: Slang, is_merge: Bool }
 data Model { sheets: List<Sheet> = [], joined: List<Joined> = [], started: Int = 0 }
 
 // Each u8 picks one of the entries or interviews that there are.
@@ -44,9 +44,21 @@ fn Model.word(self, topic: Topic, slang: Slang) -> Slang {
 // The links from this spelling on are turned round, so that they lead to it.
 fn Model.make_name(edit self, topic: Topic, slang: Slang) {
   at = @joined.find_where(it => it.topic == topic and it.variant == slang) else return
-  next = @joined.remove(at).word
-  @make_name(topic, next)
-  @joined.push(Joined { topic, variant: next, word: slang })
+  link = @joined.remove(at)
+  @make_name(topic, link.word)
+  @joined.push(Joined { ..link, variant: link.word, word: slang })
+}
+
+// Whether an interview or a merge has this spelling, or one that leads to it.
+fn Model.uses(self, topic: Topic, slang: Slang) -> Bool {
+  @sheets.any(sheet => sheet.topic == topic and sheet.list.any(said => said.slang == slang))
+    or @joined.any(
+      it => it.topic == topic and it.word == slang and (it.is_merge or @uses(topic, it.variant))
+    )
+}
+
+fn Model.has_heard(self, topic: Topic, word: Slang) -> Bool {
+  @sheets.any(sheet => sheet.topic == topic and @earliest(sheet).any(it => it.0 == word))
 }
 
 // Each word's earliest mention, and whether that was prompted.
@@ -142,20 +154,27 @@ fn act(edit study: Study, edit model: Model, action: Action) {
       is_allowed = asked.variant != asked.word
         and [asked.variant, asked.word].all(slang => model.word(asked.topic, slang) == slang)
       expect study.merge(asked.topic, asked.variant.name, asked.word.name) == is_allowed
-      if is_allowed { model.joined.push(asked) }
+      if is_allowed { model.joined.push(Joined { ..asked, is_merge: true }) }
     }
     :unmerge(topic, variant) => {
       study.unmerge(topic, variant.name)
       model.joined.retain(it => it.topic != topic or it.variant != variant)
     }
     :rename(topic, picked, name) => {
-      (word, owner) = (model.word(topic, picked), model.word(topic, name))
+      word = model.word(topic, picked)
+      if model.word(topic, name) != word and not model.uses(topic, name) {
+        model.joined.retain(it => it.topic != topic or it.variant != name or it.is_merge)
+      }
+
+      owner = model.word(topic, name)
+      is_merge = name != word and model.has_heard(topic, name)
       outcome = renaming.rename(edit study, topic, word.name, name.name.upper_ascii())
       expect (outcome is :refused(_)) == (owner != word and owner != name)
+      expect (outcome == :merged) == is_merge
       if owner == word {
         model.make_name(topic, name)
       } else if owner == name {
-        model.joined.push(Joined { topic, variant: word, word: name })
+        model.joined.push(Joined { topic, variant: word, word: name, is_merge })
       }
     }
   }

@@ -11,7 +11,8 @@ pub fn Refusal.reason(self) -> Text {
     :blank => "A name can’t be blank."
     :question => "A name can’t end in a question mark, which marks a word that you suggested."
     :is_taken(name, word) => "That name is taken, since {name} counts as {word}."
-    :joins(pair) => "You keep {pair.first} and {pair.second} apart. Reconsider that on Spellings first."
+    :joins(pair) =>
+      "You keep {pair.first} and {pair.second} apart. Reconsider that on Spellings first."
   }
 }
 
@@ -22,12 +23,29 @@ pub fn rename(edit study: Study, topic: Topic, word: Str, typed: Str) -> ignorab
   name = spelling.key(typed)
   if name == word { return :unchanged }
 
-  is_merge = words_of(study, topic, spellings_heard(study, topic)).has(name)
+  heard = spellings_heard(study, topic)
+  var changed = copy study
+  if is_spare(study, topic, name, heard) and study.merges_for(topic).word_for(name) != word {
+    changed.unmerge(topic, name)
+  }
+
+  is_merge = words_of(changed, topic, heard).has(name)
   step = Merge { variant: word, word: name, kind: if is_merge { :both } else { :renamed } }
   wanted = Rename { name, steps: [step] }
-  if refusal(study, topic, wanted) is some(found) { return :refused(found) }
-  study.rename(topic, wanted)
+  if refusal(changed, topic, wanted) is some(found) { return :refused(found) }
+  changed.rename(topic, wanted)
+  study = changed
   if is_merge { :merged } else { :renamed }
+}
+
+// Whether it's an old name that nothing relies on. Another word may take such a name, or one that
+// had been given to the wrong word could never go to the right one.
+fn is_spare(study: Study, topic: Topic, name: Str, heard: [Text]) -> Bool {
+  var merges = copy study.merges_for(topic)
+  if not merges.made.any(it => it.variant == name and it.kind == :renamed) { return false }
+  merges.unmerge(name)
+  heard.all(it => merges.word_for(it) != name)
+    and spellings_decided(study, topic).all(it => merges.word_for(it) != name)
 }
 
 // What `rename` would say, with nothing changed.
@@ -70,6 +88,13 @@ pub fn spellings_heard(study: Study, topic: Topic) -> List<Text> {
   }
 
   written.keys().map(it => spelling.key(it))
+}
+
+// Those in the topic's merges and kept-apart pairs.
+pub fn spellings_decided(study: Study, topic: Topic) -> List<Text> {
+  merges = study.merges_for(topic).made.filter(merge => merge.kind.is_merge)
+  merges.flat_map(it => [it.variant, it.word])
+    + study.still_apart(topic).flat_map(it => [it.first, it.second])
 }
 
 pub fn words_of(study: Study, topic: Topic, spellings: [Text]) -> Set<Text> {

@@ -80,3 +80,23 @@ test "a pair that's kept apart isn't proposed again under a new name" {
   rename(edit study, :money, "mula", "mulla")
   expect study.proposals(:money).size == 1 - study.kept_apart.size
 }
+
+test "a name that went to the wrong word can go to the right one, unless it has been used since" {
+  var study = study_with_mbeca()
+  rename(edit study, :money, "doh", "mbesha")
+  use = each("", "tapped", "merged into", "kept apart")
+  match use {
+    "tapped" => record(edit study, "Ngara", "mbesha")
+    "merged into" => study.merge(:money, "ganji", "mbesha")
+    "kept apart" => study.kept_apart.push(KeptApart(:money, "ganji", "mbesha"))
+    else => {}
+  }
+
+  rename(edit study, :money, "mbesha", "doh")
+  outcome = rename(edit study, :money, "mbeca", "mbesha")
+  if use.is_empty() {
+    expect outcome == :renamed and scores(study) == "ganji 0.56, doh 0.50, mbesha 0.44"
+  } else {
+    expect outcome == :refused(:is_taken("mbesha", "doh"))
+  }
+}
