@@ -95,7 +95,57 @@ pub fn Merges.unmerge(edit self, variant: Str) {
     if merge.variant == variant { @made == (old @made).without(at) }
   }
 
-  if @made.find_where(merge => merge.variant == variant) is some(at) { @made.remove(at) }
+  // It splits one word in two, and leaves the others as they were.
+  claim every merge in old @made {
+    if merge.variant == variant {
+      followed(@made, merge.word) != variant and every spelling: Text {
+        spec now = followed(@made, spelling)
+        followed(old @made, spelling)
+          == (if now == variant { followed(@made, merge.word) } else { now })
+      }
+    }
+  }
+
+  at = @made.find_where(merge => merge.variant == variant) else return
+  prove every spelling: Text { is_split(@made, at, spelling) } by {
+    undoing_splits(@made, at, spelling)
+  }
+
+  @made.remove(at)
+}
+
+// Without the merge at `at`, a spelling counts as that merge's variant, or as it did before.
+spec fn is_split(made: [Merge], at: Int, spelling: Str) -> Bool {
+  rest = made.without(at)
+  (now, other) = (followed(rest, spelling), followed(rest, made[at].word))
+  other != made[at].variant
+    and followed(made, spelling) == (if now == made[at].variant { other } else { now })
+}
+
+proof fn undoing_splits(made: [Merge], at: Int, spelling: Str) {
+  require 0 <= at < made.size and made[at].variant != made[at].word
+  require every earlier in 0..at { made[earlier].variant != made[at].word }
+  require every later in at + 1..made.size {
+    made[at].variant != made[later].variant and made[at].variant != made[later].word
+  }
+
+  claim is_split(made, at, spelling)
+
+  spec start = made[..made.size - 1]
+  if at == start.size {
+    prove made.without(at) == start
+    is_left_alone(start, made[at].word)
+  } else {
+    prove made.without(at)[..start.size - 1] == start.without(at)
+    undoing_splits(start, at, spelling)
+  }
+}
+
+proof fn is_left_alone(made: [Merge], spelling: Str) {
+  require every merge in made { merge.variant != spelling }
+  claim followed(made, spelling) == spelling
+
+  if made.size > 0 { is_left_alone(made[..made.size - 1], spelling) }
 }
 
 // `steps` lead from each of a word's old names to the next, and so to `name`.
@@ -103,6 +153,26 @@ pub data Rename { name: Text, steps: List<Merge> }
 
 // Each step joins the words that its spellings count as by then.
 pub fn Merges.renamed(self, rename: Rename) -> Merges {
+  claim not result.is_variant(rename.name)
+
+  // No word is split.
+  claim every a: Text {
+    every b: Text {
+      if followed(@made, a) == followed(@made, b) {
+        followed(result.made, a) == followed(result.made, b)
+      }
+    }
+  }
+
+  // After a single step, just the spellings of its two words have the name.
+  claim if rename.steps is [step] and step.word == rename.name {
+    every spelling: Text {
+      spec was = followed(@made, spelling)
+      spec is_renamed = was == followed(@made, step.variant) or was == followed(@made, step.word)
+      followed(result.made, spelling) == (if is_renamed { rename.name } else { was })
+    }
+  }
+
   var merges = copy self
   for step in rename.steps {
     _ = merges.merge(merges.word_for(step.variant), merges.word_for(step.word), step.kind)
@@ -115,14 +185,19 @@ pub fn Merges.renamed(self, rename: Rename) -> Merges {
 // Makes one of a word's spellings its name, by turning round each merge that leads on from it. They
 // join the same spellings as before, so each can still be undone exactly.
 fn Merges.go_by(edit self, name: Str) {
+  decreases @made.size
+  claim terminates
   claim every spelling: Text {
     spec was = followed(old @made, spelling)
     followed(@made, spelling) == (if was == followed(old @made, name) { name } else { was })
   }
 
+  prove @is_variant(name) or @word_for(name) == name
   link = copy (@made.first_where(merge => merge.variant == name) else return)
   @unmerge(name)
+  prove @word_for(name) == name
   @go_by(link.word)
+  prove @word_for(name) == name and @word_for(link.word) == link.word
   _ = @merge(link.word, name, if link.kind.is_merge { :both } else { :renamed })
 }
 

@@ -1,6 +1,6 @@
 // Which names a word may be given, and what comes of it.
 import ./interview { Topic }
-import ./merges { Merge, Rename }
+import ./merges { Merge, Rename, followed }
 import ./spelling
 import ./study { KeptApart, Study }
 
@@ -20,12 +20,61 @@ pub fn Refusal.reason(self) -> Text {
 pub type Outcome = unchanged | renamed | merged | refused(Refusal)
 
 pub fn rename(edit study: Study, topic: Topic, word: Str, typed: Str) -> ignorable Outcome {
+  spec wanted_name = spelling.key(typed)
+  spec was = old study.merges_for(topic).made
+  claim (result == :unchanged) == (wanted_name == word)
+  claim if result is :unchanged | :refused(_) { identical(study, old study) }
+
+  // No interview is touched, and no other topic.
+  claim study.interviews == old study.interviews and study.open == old study.open
+  claim study.kept_apart == old study.kept_apart
+  claim every other: Topic {
+    other == topic or study.merges_for(other) == old study.merges_for(other)
+  }
+
+  // The new name, the old name and all that counted as the word now count as the new name.
+  claim if result is :renamed | :merged {
+    followed(study.merges_for(topic).made, wanted_name) == wanted_name and every text: Text {
+      if followed(was, text) == followed(was, word) {
+        followed(study.merges_for(topic).made, text) == wanted_name
+      }
+    }
+  }
+
+  // No other word that's in an interview changes its name, or is joined unless that's said.
+  claim every interview in study.interviews {
+    every entry in interview.entries {
+      spec before = followed(was, spelling.key(entry.spelling))
+      if interview.details.topic == topic and before != followed(was, word) {
+        followed(study.merges_for(topic).made, spelling.key(entry.spelling)) == before
+          and (result != :renamed or before != wanted_name)
+      }
+    }
+  }
+
+  claim if wanted_name.is_empty() or wanted_name.ends_with("?") {
+    result is :unchanged | :refused(_)
+  }
+
+  // Any other name is allowed, if it's free or the word's own, and isn't kept apart from the word.
+  claim if result is :refused(_) {
+    wanted_name.is_empty()
+      or wanted_name.ends_with("?")
+      or (followed(was, wanted_name) != wanted_name
+        and followed(was, wanted_name) != followed(was, word))
+      or any pair in study.kept_apart {
+        spec words = [followed(was, pair.first), followed(was, pair.second)]
+        pair.topic == topic and words.has(followed(was, word)) and words.has(wanted_name)
+      }
+  }
+
   name = spelling.key(typed)
   if name == word { return :unchanged }
 
   heard = spellings_heard(study, topic)
   var changed = copy study
-  if is_spare(study, topic, name, heard) and study.merges_for(topic).word_for(name) != word {
+  if is_spare(study, topic, name, heard)
+      and study.merges_for(topic).word_for(name) != study.merges_for(topic).word_for(word) {
     changed.unmerge(topic, name)
   }
 
@@ -78,16 +127,24 @@ pub fn refusal(study: Study, topic: Topic, wanted: Rename) -> Refusal? {
 
 // Those in the topic's interviews, and on the pad.
 pub fn spellings_heard(study: Study, topic: Topic) -> List<Text> {
-  var written = Set<Text>()
-  for interview in study.interviews_about(topic) {
-    for entry in interview.entries { written.add(entry.spelling) }
+  claim every interview in study.interviews {
+    every entry in interview.entries {
+      interview.details.topic != topic or result.has(spelling.key(entry.spelling))
+    }
   }
 
-  if study.open is some(open) and open.details.topic == topic {
-    for entry in open.entries { written.add(entry.spelling) }
+  var entries = study.interviews_about(topic).flat_map(interview => interview.entries)
+  prove every interview in study.interviews_about(topic) {
+    every entry in interview.entries { entries.has(entry) }
   }
 
-  written.keys().map(it => spelling.key(it))
+  spec finished = entries
+  if study.open is some(open) and open.details.topic == topic { entries.extend(open.entries) }
+  written = Set.of(entries.map(entry => entry.spelling))
+  prove every entry in finished { written.has(entry.spelling) }
+  keys = written.keys().map(it => spelling.key(it))
+  prove every entry in finished { keys.has(spelling.key(entry.spelling)) }
+  keys
 }
 
 // Those in the topic's merges and kept-apart pairs.

@@ -9,6 +9,7 @@ import ./ranking { Listing, Standing, narrowed_to, rank }
 import ./ranking_laws { counts_the_same, differ_only_by, ranks_no_higher, scores_no_more }
 import ./recall { Mention, is_heard, is_volunteered, named_at, salience }
 import ./recall_laws
+import ./renaming
 import ./spelling
 import ./study { Study, first_written }
 
@@ -115,6 +116,25 @@ pub fn shown(study: Study, topic: Topic, place: Str) -> List<Standing> {
   }
 
   rows
+}
+
+// What Words ranks after a rename. The old name has no row in its topic, whichever neighborhood is
+// chosen.
+pub fn renamed(study: Study, topic: Topic, word: Str, typed: Str, place: Str) -> List<Standing>? {
+  claim if result is some(rows) { rows.all(row => row.word != word) }
+
+  var changed = copy study
+  if renaming.rename(edit changed, topic, word, typed) is :unchanged | :refused(_) { return none }
+  prove changed.merges_for(topic).word_for(word) != word
+  prove changed.merges_for(topic).is_variant(word)
+  all = changed.listings(topic)
+  prove every listing in all {
+    every mention in listing.mentions { mention.word != word }
+  }
+
+  here = narrowed_to(all, place)
+  prove not ranking.came_up(here, word)
+  rank(here)
 }
 
 pub spec fn was_said_unprompted(study: Study, topic: Topic, word: Str) -> Bool {

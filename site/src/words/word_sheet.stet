@@ -23,7 +23,9 @@ pub view WordSheet(word: Str, listings: [Listing], on.close) {
           <Icon name={icons.x}/>
         </button>
       </div>
-      if @spellings.any(it => it != word) { <p class="muted">"Written as {@spellings.join(", ")}"</p> }
+      if @spellings.any(it => it != word) {
+        <p class="muted">"Written as {@spellings.join(", ")}"</p>
+      }
       <RenameForm key={word} word={word} on.done={on.close()}/>
       <ScoreBar score={@standing.score()}/>
       <p>
