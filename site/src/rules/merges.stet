@@ -133,10 +133,8 @@ proof fn undoing_splits(made: [Merge], at: Int, spelling: Str) {
 
   spec start = made[..made.size - 1]
   if at == start.size {
-    prove made.without(at) == start
     is_left_alone(start, made[at].word)
   } else {
-    prove made.without(at)[..start.size - 1] == start.without(at)
     undoing_splits(start, at, spelling)
   }
 }

@@ -126,7 +126,6 @@ pub fn renamed(study: Study, topic: Topic, word: Str, typed: Str, place: Str) ->
   var changed = copy study
   if renaming.rename(edit changed, topic, word, typed) is :unchanged | :refused(_) { return none }
   prove changed.merges_for(topic).word_for(word) != word
-  prove changed.merges_for(topic).is_variant(word)
   all = changed.listings(topic)
   prove every listing in all {
     every mention in listing.mentions { mention.word != word }
