@@ -36,7 +36,7 @@ The name is tidied as a typed word is, and shown in small letters.
 | Is a spelling that was merged into this word | That merge turns round, and can still be unmerged. |
 | Is another word in the topic's interviews, or on the pad | The page asks whether to merge the two. They can be unmerged on Spellings. |
 | Is a word that you keep apart from this one | It's refused, until you reconsider the pair. |
-| Counts as another word, as its merged spelling or its old name | It's refused. But an old name that no interview uses can pass to another word, so that a slip can be put right. |
+| Counts as another word, as its merged spelling or its old name | It's refused. But an old name that no interview, merge or kept-apart pair uses can pass to another word, so that a slip can be put right. |
 
 ## Working as a team
 
@@ -56,11 +56,11 @@ An interview that the backup lacks stays here.
 - Two interviews from back then are the same just if their numbers, details and entries were equal when this version first read them. So one that had been corrected on only one phone counts as two, and two that were alike in all of that count as one.
 - Deletions from back then aren't remembered, so such an interview comes back as new.
 
-Have everyone open this version before you swap backups. An earlier one drops what tells interviews apart, if it restores a newer backup. An older study also grows by about 45 bytes an interview when it's next saved.
+Have everyone open this version before you swap backups. An earlier one drops what tells interviews apart, if it restores a newer backup. One from before renames shows a rename as a merge, with the same results, and saves it as one. An older study also grows by about 45 bytes an interview when it's next saved.
 
 **Spellings.** Nothing merges by itself. The preview lists the backup's merges and kept-apart pairs that would change something here, unticked. Ticked merges are made in the backup's order, and each joins the words that its two spellings count as by then. Each can be unmerged like any other. Ticked pairs follow. Your decisions win: a merge that would join a pair that you keep apart is left out, as is a pair that's one word here, and the page says which.
 
-**Renames.** A backup's renames are listed there too, unticked, if they'd change the name of a word that's in your study or the backup. A word has one line, however often it was renamed, and ticking it brings all its old names along. Ticked renames are made first, as if you'd made them. The line says if it would merge words of yours. It's left out if that would join a pair that you keep apart, or if the name counts as another word here.
+**Renames.** A backup's renames are listed there too, unticked, if they'd change the name of a word that's in your study or the backup. A word has one line, however often it was renamed, and ticking it brings all its old names along. Ticked renames are made first, as if you'd made them. The line says if it would merge words of yours. It's left out if that would join a pair that you keep apart, or if the name counts as another word here, even as an unused old name. A merge or a pair that they decided after a rename may go by the new name, so tick the rename with it.
 
 **Who recorded it.** An interview may name its interviewer. A new one suggests the interviewer and neighborhood of the last one that was recorded here, and never those of an added one. The interviews CSV ends with interviewer and original_number, which is the number that the interview had where it was recorded.
 
@@ -84,6 +84,8 @@ It's *firm* if a larger share named it there than in all other places together, 
 
 **Any merge can be undone exactly.** It's proved that merging and unmerging touch no interview and no other topic, that a merge and then its unmerge give back the identical study, and that undoing an older merge keeps all the others. Merges can't go round in a circle.
 
+**A renamed word goes by one name, and renaming it changes nothing in another topic.** It's proved that after your rename, both names and every spelling of the word count as the new name, and that the old name has no row in the topic's ranking, for any neighborhood. No interview is touched, nor any other topic's merges and names. No other word in a finished interview changes its name, and none is joined to the renamed one unless the rename is reported as a merge. It's proved that a name is refused only for the reasons above, that a blank one or a question is never taken, and that a refusal changes nothing. That a taken or kept-apart name is refused, that the page asks before merging, and that the other screens, the tiles and the CSVs show the name, are only tested. So is that a merge which a rename has turned round comes apart where it was made.
+
 **Original spellings are kept.** It's proved that adding, marking, removing or moving an entry leaves the others as they were and in order, and respells none. Finishing or deleting an interview leaves every other as it was, and no other edit touches a finished one, apart from taking a backup's version of it. Undo and a restore aren't covered, since they replace the whole study. No two finished interviews have one number, and no two entries in an interview have one id.
 
 **An interview counts once in your study, and none is lost by being mistaken for another.** Each gets a random stamp as it's started, and is known by that and its original number. It's proved that no study has two finished interviews that agree in both, and that no correction changes either. It's proved that adding a backup brings in just those of its finished interviews that aren't here, less any that are remembered as deleted and aren't ticked, and that they come in order, as recorded, with the next unused numbers. It's proved that a deletion is remembered. That separate interviews get different stamps rests on 96 random bits. That's only tested, and so is which older interviews get the same one.
@@ -106,7 +108,7 @@ It's *firm* if a larger share named it there than in all other places together, 
 - That the formula agrees with Smith's, and that a score is the average. Generated studies are compared with a plain version in rules/model.tests.
 - How typed text is tidied, when its `?` makes it a prompt, and which texts are one spelling.
 - The signature words' rule. Drawn studies are compared with a plain version in rules/signature.tests.
-- Swapping backups. Three phones that record, correct, delete, restore and add at random are compared with a plain version in rules/team.tests. rules/decisions.tests does the same for ticked merges and pairs.
+- Swapping backups. Three phones that record, correct, delete, restore and add at random are compared with a plain version in rules/team.tests. rules/decisions.tests does the same for ticked merges and pairs, and rules/their_renames.tests tries a backup's renames after random work on both sides.
 - That Growth uses the order by date, which is itself proved, and what a new interview suggests.
 - The proposals, gaps and stars, and the growth estimate and its verdict.
 - Saving, saves that fail, keeping and offering an unreadable study, two tabs at once and which study each is on, files, Undo, and keeping the sample apart.
@@ -122,6 +124,8 @@ Opening offline, speed in a large study, an unreadable text of 3 MB, and looking
 - An older study may have merges of spellings with ‘ or ʼ. As it's read, its merges are made again in order. Each joins the words that its two spellings count as by then, so a word may take another of its spellings as its name, and a merge that would join a word to itself is dropped. Pairs kept apart stay apart, unless they're now one word.
 - A neighborhood goes by the name in its first interview, on Places and in the interviews CSV. That sheet's column neighborhood_as_typed has what was typed.
 - Merges belong to one topic. A tapped tile records the spelling that's on the tile.
+- A rename doesn't respell any interview, so Records, the spelling column and the word box's suggestions still have what was written. A rename isn't listed on Spellings unless it's also a merge. Unmerging that gives back two words, one of them under the old name.
+- A name that you've renamed away from goes on counting as that word, unless you undo the rename or the name passes to another word.
 - Variants are proposed if they sound alike by a few rough rules, or are one slip apart in a word of five sounds or more. Two spellings that both have digits look alike only if they have the same digits in the same order. That goes by every spelling that's been merged into a word too. Nothing merges by itself, and any two words can be merged by hand.
 - A ★ is Fisher's exact test at 5%, on how many named the word. It isn't corrected for the number of words.
 - Growth counts only words that volunteers thought of. The next interview's new words are estimated from those that just one person named (Good–Turing). From six interviews on, it's *still growing* at 1 or more, and has *leveled off* below 0.25 if the last five brought one new word at most.
@@ -140,6 +144,6 @@ Opening offline, speed in a large study, an unreadable text of 3 MB, and looking
     stet prove
     stet release        # writes the site to site/dist, which works in any folder
 
-In site/src, rules/ has the rules and their claims, with no state or views. Start at recall.stet, which defines the score. recall_laws.stet has its laws for one interview, and study_laws.stet carries them to a whole study. contrast_laws.stet has the one for signature words. addition.stet and decisions.stet add a backup. notebook.stet has the state, screens/ has a file for each screen, and the other folders have their parts.
+In site/src, rules/ has the rules and their claims, with no state or views. Start at recall.stet, which defines the score. recall_laws.stet has its laws for one interview, and study_laws.stet carries them to a whole study. contrast_laws.stet has the one for signature words. renaming.stet renames a word, and merges.stet keeps that with the merges. addition.stet and decisions.stet add a backup. notebook.stet has the state, screens/ has a file for each screen, and the other folders have their parts.
 
 The tables, reordering, undo, comboboxes, dialogs, menus, toasts, tooltips, shortcuts and file button are Stet's own. Three parts that might have fit were left. The screens are links and not tabs, so that Back works. The spoken list isn't a MultiSelect, since it has to keep repeats and be reordered. The preview doesn't use diff_view, which is for documents and lines of code, since each version is two lines that are best read whole. Stet has no part for charts, so those are drawn here.
