@@ -82,15 +82,21 @@ It's *firm* if a larger share named it there than in all other places together, 
 
 **A word counts once per interview, at its earliest position, even after variants merge.** It's proved that merges are applied before scoring and keep the order and the marks, and that adding or removing a repeat, in any of its merged spellings, leaves the whole ranking the same. The positions and repeats that are worked out for the pad and the CSV are the ones that are scored. Each finished interview is scored once, a word's points are the sum of its interviews', and the ranking has each word once, in order of points. On the growth curve a word is new just once, in the first interview where a volunteer thought of it.
 
-**Any merge can be undone exactly.** It's proved that merging and unmerging touch no interview and no other topic, that a merge and then its unmerge give back the identical study, and that undoing an older merge keeps all the others. Merges can't go round in a circle.
+**Any merge can be undone exactly.** It's proved that a merge on Spellings and then its unmerge give back the identical study, and that undoing an older merge keeps all the others. Neither touches an interview or another topic, and merges can't go round in a circle. If a rename made the merge or turned it round, that it comes apart exactly is only tested. A plain rename isn't a merge, so a word's old and new names can't be unmerged, even if both turn up in later interviews.
 
-**A renamed word goes by one name, and renaming it changes nothing in another topic.** It's proved that after your rename, both names and every spelling of the word count as the new name, and that the old name has no row in the topic's ranking, for any neighborhood. No interview is touched, nor any other topic's merges and names. No other word in a finished interview changes its name, and none is joined to the renamed one unless the rename is reported as a merge. It's proved that a name is refused only for the reasons above, that a blank one or a question is never taken, and that a refusal changes nothing. That a taken or kept-apart name is refused, that the page asks before merging, and that the other screens, the tiles and the CSVs show the name, are only tested. So is that a merge which a rename has turned round comes apart where it was made.
+**A renamed word goes by one name, and renaming it changes nothing in another topic.** For a rename that you make on Words, it's proved that:
+- Both names and every spelling of the word count as the new name, and the old name has no row in the topic's ranking, for any neighborhood.
+- It changes no interview, and nothing in another topic.
+- No other word in a finished interview changes its name. None is joined to the renamed word, unless the rename is reported as a merge.
+- A name that's blank or ends in a question mark is never given. Any other is accepted, unless it counts as another word or is kept apart from this one. A refusal changes nothing.
+
+It's only tested that a taken or kept-apart name is refused, that the page asks before merging, and that the other screens, the tiles and the CSVs show the new name. Passing an unused old name to another word isn't proved either, and has bugs that REVIEWS.md lists: it can be refused, or take another old name along.
 
 **Original spellings are kept.** It's proved that adding, marking, removing or moving an entry leaves the others as they were and in order, and respells none. Finishing or deleting an interview leaves every other as it was, and no other edit touches a finished one, apart from taking a backup's version of it. Undo and a restore aren't covered, since they replace the whole study. No two finished interviews have one number, and no two entries in an interview have one id.
 
-**An interview counts once in your study, and none is lost by being mistaken for another.** Each gets a random stamp as it's started, and is known by that and its original number. It's proved that no study has two finished interviews that agree in both, and that no correction changes either. It's proved that adding a backup brings in just those of its finished interviews that aren't here, less any that are remembered as deleted and aren't ticked, and that they come in order, as recorded, with the next unused numbers. It's proved that a deletion is remembered. That separate interviews get different stamps rests on 96 random bits. That's only tested, and so is which older interviews get the same one.
+**An interview counts once in your study, and none is lost by being mistaken for another.** An interview is known by its original number and a random stamp that it gets as it's started. It's proved that no two finished interviews share both, and that no correction changes either. It's proved that adding a backup brings in just the finished interviews that aren't here, in order, as recorded and with the next unused numbers, and that one which you deleted stays out unless you tick it. A restore forgets the deletions that were made since its backup. It's only tested that separate interviews get different stamps, which rests on 96 random bits, and that copies of an older interview get the same one.
 
-**Adding a backup with nothing ticked leaves your interviews, your pad and your decisions about spellings exactly as they were.** That's proved. So is that, whatever is ticked, your pad stays as it was, your interviews keep their numbers, and only a ticked one that's off the pad can change. What you count as one word still is, and a pair that you keep apart still is. That a tick has its effect, and what the preview lists and counts, are only tested.
+**Adding a backup with nothing ticked leaves your interviews, your pad and your decisions about spellings exactly as they were.** That's proved. It's also proved that no tick changes your pad, renumbers an interview, splits a word or joins a pair that you keep apart, and that an interview changes only if you tick it. What a ticked merge, rename or version does beyond that is only tested, and so is what the preview lists, counts and warns of.
 
 **An older study keeps its words.** It's proved that stamping its interviews changes nothing else in them. It's proved that straightening the apostrophes in its merges touches no interview, and leaves together any two spellings that counted as one word. That it joins no others, keeps pairs apart, and is done whenever a study is read is only tested.
 
@@ -98,9 +104,9 @@ It's *firm* if a larger share named it there than in all other places together, 
 
 **No word is a signature word of two neighborhoods in one topic.** That's proved. Which words a place gets, their order and their labels are only tested.
 
-**Saved fieldwork is never lost without your agreeing, even if the page can't read it.** It's proved that the function which discards an unreadable text is called only after a question was answered with yes. The rest is only tested.
+**Saved fieldwork is never lost without your agreeing, even if the page can't read it.** It's proved that the page's Discard removes an unreadable text only after a question was answered with yes. The rest is only tested. There's one exception: if just a field's name is damaged, the study opens without that field and with no warning, even if it held all the interviews.
 
-**Where the proofs stop.** Apart from that one, they're about the functions in rules/, and calls that return. They don't rule out a panic, as when a number that was edited by hand overflows. They say what an edit may do, and that it reaches the interview on the pad is only tested. No claim says which functions a screen calls, what it passes them, or what it draws.
+**Where the proofs stop.** Apart from the one about Discard, they cover the calculations and edits in rules/, and not the screens. So it's only tested that a button makes the right edit to the right interview, and that a screen shows the result. Nor do they rule out a step that stops with an error, as when a number that was edited by hand overflows.
 
 **Checked at run time:** a backup or a saved study is refused as it's read, if it repeats a number, an id or an interview, has a pad that gives one interview another's number, has a finished interview numbered past its counter, or has merges that go round in a circle. Starting an interview checks that no finished one has its number and stamp.
 
