@@ -40,3 +40,41 @@ README.md gives or allows each of these, but they could hurt a study.
 5. **Should Restore say that it brings back deleted interviews?** Delete interview 2, as for a volunteer who withdrew, and restore an earlier backup. It's back, and the question only warned of what would be removed.
 6. **Should the preview point out likely doubles?** Three of a study's own interviews, with their stamps taken out as an earlier version would, count as "3 new".
 7. **Should Records' filter go by a neighborhood's one name?** It lists Kibera and kibera as two, with one interview each, though Places and the CSV have one.
+
+## 2027-01-08, at d5ca90c
+
+This second review looked away from renames. There are three more bugs, of which the second and third are narrow. Everything below was seen on the released page in Chromium, with mouse, keyboard and emulated touch. The findings above weren't tried again, and the code hasn't changed since.
+
+### What was tried
+
+- Places and Growth, against a separate model in exact fractions. In 60 random studies with prompts and repeats, the signature words, their order and labels, the stars and Growth's three counts all matched. Lists with no words or only prompts, and gaps of exactly 0.1.
+- Quick taps on tiles, completions, Merge, Remove and Finish at a phone's size. Dragging a word, Ctrl+Z in the word box and in a dialog, and Enter with the pointer over a completion.
+- Opening offline, and killing the browser in the middle of an interview, which lost no word. Storage that's really full, a saved study cut short, and two tabs on one interview.
+- Restoring and adding a backup that has an interview or a correction on its pad. Years of two and six digits, a time zone behind UTC, and punctuation in words.
+- Adding 2,000 interviews and 300 decisions to 2,000, in 85 neighborhoods. No step of that took a second. Places then took 3 s, and a reload on it about 4 s.
+
+### Bugs, worst first
+
+**1. Two volunteers count as one interview, and only one of them can be kept.**
+- Input: A starts a money interview in Kibera, and backs up before it has any words. B sets up her phone by restoring that file. On the pad that she finds, she changes the neighborhood to Dandora, and finishes with chapaa, mullah. A finishes her own with doh, ganji, and adds B's backup.
+- Right: both can be kept, for chapaa 0.50, doh 0.50, ganji 0.25 and mullah 0.25. README.md says "Two that were recorded separately are two", and that none is lost by being mistaken for another. Its choice that an interview "unfinished on your pad" isn't added twice doesn't cover this, since both are finished, and they share no word.
+- Seen: the preview counts 0 new and 1 different, and shows B's as "Their version" of interview 1. Unticked, Words has doh 1.00 and ganji 0.50. Ticked, A's volunteer is gone, and it has chapaa 1.00 and mullah 0.50. B's restore said only "Restored 0 interviews", and nothing of the pad.
+
+**2. A quick tap on the next tile is dropped, with no warning.**
+- Input: on a touch screen 390 px wide, start the first money interview. Tap chapaa 4 px inside its right edge, and 0.25 s later doh, 4 px inside its left edge.
+- Right: chapaa, doh. They're different tiles, so it isn't a double tap on one word.
+- Seen: only chapaa is recorded. It's the same after 0.35 s, and for a tile in the row below. Both are recorded after 0.5 s, or 8 px inside the edges. A real phone, whose limits may differ, wasn't tried.
+
+**3. With lists of 25 words, a gap of exactly 0.1 doesn't make a signature word.**
+- Input: two Dandora interviews each have w1 to w24, in order. Two Kibera interviews have the same, with keroma put in 24th in one and 23rd in the other.
+- Right: keroma is Kibera's signature word. Two people named it there, it scores (2/25 + 3/25) / 2 = 0.1 against 0, and the rule says "at least 0.1". It is shown for the same gap in lists of 20 or 30.
+- Seen: Kibera has "No word stands out yet", while Side by side has keroma at 0.10 (2 of 2) against 0.00.
+
+### For the owner to decide
+
+1. **On a laptop, should typing go to the word box after a click on a tile?** Click doh, type keroma and press Enter. The word is lost, and doh is recorded again as a repeat. A word that's typed just after a click on "I suggested it" is lost too.
+2. **Should there be a way to move a real interview out of the sample?** A first visit opens on the sample's pad, and finishing there says "Interview 69 is saved", when on a phone the banner has scrolled away. Add a backup then refuses the file, so it has to be typed again.
+3. **Should Restore take an unreadable text once it's been mended?** Cut the last brace off the saved study, and download the text from the warning. With the brace put back, Restore says "That file isn't a backup from this page, or it's damaged". Neither the page nor README.md says how to get its interviews back.
+4. **Should a comma or a stray mark in a typed word be questioned?** "doh, ganji" is scored as one new word, though on Records it looks just like the two. "doh." and "ganji?!" are scored as new words too, the second as the volunteer's own, and Spellings proposes none of these.
+5. **Should "I suggested it" last through a reload?** The pad says that words are marked "until you switch back". After a reload the interview is still there, but the switch is back on "They said it", so the next prompt scores.
+6. **Should Save details notice another tab's change?** Open Edit details in one tab, and give the volunteer a code in another. Add the interviewer's name in the first, and save. The code is erased, with no warning.
