@@ -46,3 +46,9 @@ pub fn table_rows(tab: BrowserTab) -> List<Text> {
   cells = tab.texts(css("tbody :is(th, td)"))
   cells.chunks(tab.count(css("thead th"))).list().map(row => row.join(" | "))
 }
+
+// Types wherever the focus is, and then presses Enter.
+pub fn key_in(tab: BrowserTab, word: Str) {
+  for letter in word.chars { tab.press(if letter == ' ' { "space" } else { "{letter}" }) }
+  tab.press("enter")
+}
