@@ -40,3 +40,56 @@ test "a tap on a tile doesn't bring up a phone's keyboard" {
   tab.tap("Add doh")
   expect spoken(tab) == ["doh"] and not tab.is_focused("Word")
 }
+
+// Each kind of thing that can be clicked during an interview, and leaves the pad showing.
+const clicks = [
+  "Add mullah",
+  "They said it",
+  "I suggested it",
+  "I suggested doh",
+  "Remove doh",
+  "Move doh",
+  "Edit details;Cancel",
+  "Edit details;Save details",
+  "Discard;Cancel",
+  "Undo",
+  "Undo;Redo",
+  "Words;Pad",
+  "the question",
+]
+
+test "whatever was clicked last, what's typed next is added as one word, and nothing else is" {
+  set_time_limit(120s)
+  tab = open_pad()
+  type_words(tab, "doh ganji")
+  for button in clicks[each(0..clicks.size)].split(';') {
+    tab.click(if button == "the question" { css("h1") } else { button })
+  }
+
+  (before, word) = (spoken(tab), each("Keroma", "50 bob"))
+  key_in(tab, word)
+  expect spoken(tab) == before + [word]
+}
+
+test "a half-typed word goes on after a click" {
+  tab = open_pad()
+  tab.type("Word", "ker")
+  tab.click("Add doh")
+  key_in(tab, "oma")
+  expect spoken(tab) == ["doh", "keroma"]
+}
+
+test "the word box takes no shortcut, and no letter from a dialog or another screen" {
+  tab = open_pad()
+  click_each(tab, "Add doh;Add ganji")
+  tab.press("ctrl+z")
+  expect spoken(tab) == ["doh"] and tab.is_focused("Add ganji")
+  tab.click("Edit details")
+  tab.press_in("Volunteer", "v")
+  tab.press_in("Cancel", "x")
+  expect tab.value("Volunteer") == "v"
+  click_each(tab, "Cancel;Words")
+  tab.press("x")
+  tab.click("Pad")
+  expect tab.value("Word") == ""
+}
