@@ -10,7 +10,7 @@ It opens on a sample study, whose interviews are invented. **Go to my own study*
 
 | Screen | What it's for |
 |-|-|
-| Pad | Tap or type each word as it's spoken. For one that you suggested, switch to **I suggested it**, end it with `?`, or press its bulb afterward. Drag a word to change its place. The latest entry shows by the word box. |
+| Pad | Tap or type each word as it's spoken. For one that you suggested, switch to **I suggested it**, end it with `?`, or press its bulb afterward. Drag a word to change its place. The latest entry shows by the word box. Whatever you clicked last, typing goes to the word box, unless you're in a dialog or another box. Tab, Enter and Space work the buttons. |
 | Words | Each word's score, how early it comes, and the interviews behind it. Pick a word to rename it. |
 | Spellings | Merge the proposed variants or any others, keep them apart, or unmerge them. |
 | Places | Each neighborhood's signature words, with their full rule a tap away, two side by side, and a grid of them all. |

@@ -6,6 +6,7 @@ import widgets/dialog
 import widgets/toasts
 import widgets/tooltips
 import ./notebook
+import ./pad/word_entry
 import ./parts/sample_banner { SampleBanner }
 import ./parts/undo_buttons
 import ./parts/unreadable_warnings { UnreadableWarnings }
@@ -37,11 +38,17 @@ table Screen | label: Str  | icon: icons.Drawing {
 
 live screen = Screen.from_name(router.fragment()) else :pad
 
+// The outermost element hears a key even when nothing has the focus, as after a word is removed.
+fn press(key: KeyEvent) {
+  undo_buttons.press(key)
+  if @screen == :pad and notebook.current.open is not none { word_entry.catch_typing(key) }
+}
+
 view Page() {
   <title>"{@screen.label} · Slang Listing Interviews"</title>
 
   // The id matches the fragment, which makes a link to a screen scroll to its top.
-  <div id={@screen.name} class="shell" on.keydown={undo_buttons.press(event)}>
+  <div id={@screen.name} class="shell" on.keydown={press(event)}>
     <header>
       <a class="brand" href="#pad"><Icon name={icons.speech}/>"Slang Listing"</a>
       <nav>

@@ -64,6 +64,14 @@ pub view WordEntry(open: Interview, edit typed: Text) {
   </div>
 }
 
+// Moves the focus to the word box as a character's key goes down, so that the browser types it
+// there. Space is left to the buttons. "Dead" begins an accent, and Ctrl with Alt is AltGr.
+pub fn catch_typing(key: KeyEvent) {
+  is_character = (key.key.char_count() == 1 and key.key != " ") or key.key == "Dead"
+  is_shortcut = key.meta or (key.ctrl and not key.alt)
+  if is_character and not is_shortcut and not key.in_text_field { Window.focus("word") }
+}
+
 // On a phone, the list is out of sight below the tiles. The latest entry has the highest id,
 // wherever it has been moved.
 view LatestEntry(lines: [Line]) {
