@@ -1,0 +1,61 @@
+// A word's old names, and how one comes to stand by itself.
+import test_tabs { BrowserTab, css }
+import ../records/team_steps { backup_of, click_each, open_phone, restore, saved, scores }
+import ../rules/helpers { study_with_mbeca }
+import ../steps { open_study, rename, start, type_words }
+
+with test_tabs
+
+// Each word is renamed to the next.
+fn open_renamed(in_turn: Str) -> BrowserTab {
+  tab = open_study(study_with_mbeca(), "Words")
+  names = in_turn.words().list()
+  for at in 1..names.size { rename(tab, names[at - 1], names[at]) }
+  tab
+}
+
+fn interview_in_dandora(tab: BrowserTab, words: Str) {
+  click_each(tab, "Pad;Money")
+  start(tab, "Dandora")
+  type_words(tab, words)
+  tab.click("Finish interview")
+}
+
+fn old_names(tab: BrowserTab) -> List<Text> {
+  tab.click("Spellings")
+  tab.texts(css(".old-name"))
+}
+
+test "an old name is listed and can be freed, which one Undo takes back and a backup keeps" {
+  set_time_limit(120s)
+  tab = open_renamed("mbeca chapaa mbeca")
+  tab.reload()
+  interview_in_dandora(tab, "chapaa mbeca")
+  expect scores(tab) == "mbeca 0.58; ganji 0.42; doh 0.38"
+  expect old_names(tab) == ["chapaa counts as mbeca"]
+
+  freed = "mbeca 0.46; ganji 0.42; doh 0.38; chapaa 0.25"
+  tab.click("Free chapaa")
+  expect old_names(tab).is_empty() and scores(tab) == freed
+  tab.click("Undo")
+  expect tab.is_visible("Undid freeing chapaa.")
+  expect scores(tab) == "mbeca 0.58; ganji 0.42; doh 0.38"
+
+  click_each(tab, "Spellings;Free chapaa")
+  tab.reload()
+  other = open_phone("B")
+  restore(other, backup_of(tab))
+  expect scores(other) == freed
+  click_each(tab, "Pad;Start interview")
+  expect tab.is_visible("Add chapaa")
+}
+
+test "an old name that passes to another word takes no other old name along" {
+  set_time_limit(120s)
+  (in_turn, name) = each(("doh mbesha dough doh", "doh"), ("doh mbesha dough", "dough"))
+  tab = open_renamed(in_turn)
+  rename(tab, "mbeca", "mbesha")
+  expect tab.is_visible("Renamed mbeca to mbesha.")
+  interview_in_dandora(tab, "dough")
+  expect scores(tab) == "{name} 0.63; ganji 0.42; mbesha 0.33"
+}
