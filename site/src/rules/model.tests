@@ -49,12 +49,19 @@ fn Model.make_name(edit self, topic: Topic, slang: Slang) {
   @joined.push(Joined { ..link, variant: link.word, word: slang })
 }
 
-// Whether an interview or a merge has this spelling, or one that leads to it.
+// An old name leaves by itself, and whatever led to it leads on past it.
+fn Model.free(edit self, topic: Topic, name: Slang) {
+  at = @joined.find_where(it => it.topic == topic and it.variant == name and not it.is_merge)
+  gone = @joined.remove(at else return)
+  for edit link in @joined {
+    if link.topic == topic and link.word == name { link.word = gone.word }
+  }
+}
+
+// Whether an interview or a merge has this spelling.
 fn Model.uses(self, topic: Topic, slang: Slang) -> Bool {
   @sheets.any(sheet => sheet.topic == topic and sheet.list.any(said => said.slang == slang))
-    or @joined.any(
-      it => it.topic == topic and it.word == slang and (it.is_merge or @uses(topic, it.variant))
-    )
+    or @joined.any(it => it.topic == topic and it.word == slang and it.is_merge)
 }
 
 fn Model.has_heard(self, topic: Topic, word: Slang) -> Bool {
@@ -163,7 +170,7 @@ fn act(edit study: Study, edit model: Model, action: Action) {
     :rename(topic, picked, name) => {
       word = model.word(topic, picked)
       if model.word(topic, name) != word and not model.uses(topic, name) {
-        model.joined.retain(it => it.topic != topic or it.variant != name or it.is_merge)
+        model.free(topic, name)
       }
 
       owner = model.word(topic, name)
@@ -186,6 +193,7 @@ fn expect_same_scores(study: Study, model: Model, topic: Topic) {
     == sheets.map(it => "{model.place_name(it)}")
   rows = ranking.rank(study.listings(topic))
   for word in Slang.all {
+    expect study.merges_for(topic).word_for(word.name) == model.word(topic, word).name
     placings = model.placings(topic, word)
     prompted = sheets.count(sheet => model.earliest(sheet).has((word, true)))
     row = rows.first_where(it => it.word == word.name) else {

@@ -41,6 +41,13 @@ pub fn rename(edit study: Study, topic: Topic, word: Str, typed: Str) -> ignorab
     }
   }
 
+  // Any other spelling counts as it did, even one that nobody has said yet.
+  claim every text: Text {
+    if text != wanted_name and followed(was, text) != followed(was, word) {
+      followed(study.merges_for(topic).made, text) == followed(was, text)
+    }
+  }
+
   // No other word that's in an interview changes its name, or is joined unless that's said.
   claim every interview in study.interviews {
     every entry in interview.entries {

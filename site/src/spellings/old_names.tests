@@ -1,7 +1,11 @@
 // A word's old names, and how one comes to stand by itself.
-import test_tabs { BrowserTab, css }
+import json
+import random
+import test_tabs { BrowserTab, css, wait }
 import ../records/team_steps { backup_of, click_each, open_phone, restore, saved, scores }
 import ../rules/helpers { study_with_mbeca }
+import ../rules/renaming
+import ../rules/study { Study }
 import ../steps { open_study, rename, start, type_words }
 
 with test_tabs
@@ -58,4 +62,37 @@ test "an old name that passes to another word takes no other old name along" {
   expect tab.is_visible("Renamed mbeca to mbesha.")
   interview_in_dandora(tab, "dough")
   expect scores(tab) == "{name} 0.63; ganji 0.42; mbesha 0.33"
+}
+
+const spellings = ["mbeca", "mbesha", "mbesa", "doh", "dough", "ganji", "chapaa"]
+
+test "after any renames and merges, Spellings lets each spelling stand by itself again" {
+  set_time_limit(120s)
+  var rng = random.new(each(0..4)), study = study_with_mbeca()
+  for _ in 0..10 {
+    word = study.merges_for(:money).word_for(spellings[rng.below(spellings.size)])
+    other = spellings[rng.below(spellings.size)]
+    if rng.chance(0.2) {
+      study.merge(:money, word, other)
+    } else {
+      renaming.rename(edit study, :money, word, other)
+    }
+  }
+
+  // They still apply on the pad when the topic has no finished interview.
+  if each(false, true) {
+    for number in 1..=3 { study.delete(number) }
+  }
+
+  tab = open_study(study, "Spellings")
+  tab.click("Money")
+  for spelling in spellings.filter(it => study.merges_for(:money).word_for(it) != it) {
+    is_merged = tab.is_visible("Unmerge {spelling}")
+    expect tab.is_visible("Free {spelling}") != is_merged
+    wait(1s)  // A quick press in the same place would be taken for a double click.
+    tab.click(if is_merged { "Unmerge {spelling}" } else { "Free {spelling}" })
+  }
+
+  after = json.decode<Study>(saved(tab))
+  expect spellings.all(it => after.merges_for(:money).word_for(it) == it)
 }
