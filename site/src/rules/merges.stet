@@ -4,8 +4,8 @@
 import json { Json }
 import ./spelling { straightened }
 
-// Only a merge is offered for unmerging. It's `both` if a word was renamed to another word, or to
-// one of its own merged spellings.
+// A merge can be unmerged, and any other link's old name can be freed. It's `both` if a word was
+// renamed to another word, or to one of its own merged spellings.
 pub table Kind | is_merge: Bool | is_rename: Bool {
   merged       | true           | false
   renamed      | false          | true
@@ -144,6 +144,71 @@ proof fn is_left_alone(made: [Merge], spelling: Str) {
   claim followed(made, spelling) == spelling
 
   if made.size > 0 { is_left_alone(made[..made.size - 1], spelling) }
+}
+
+// The name that came after an old one. It's none unless they're joined by a plain rename.
+pub fn Merges.name_after(self, name: Str) -> Text? {
+  @made.first_where(link => link.variant == name and not link.kind.is_merge)?.word
+}
+
+// Lets an old name stand by itself. Unlike `unmerge`, this takes no other spelling along, since
+// whatever led to the name now leads to the one after it.
+pub fn Merges.free(edit self, name: Str) {
+  claim if old @name_after(name) is none {
+    identical(self, old self)
+  } else {
+    not @is_variant(name)
+  }
+
+  claim every spelling: Text {
+    spelling == name or followed(@made, spelling) == followed(old @made, spelling)
+  }
+
+  at = @made.find_where(link => link.variant == name and not link.kind.is_merge) else return
+  prove every spelling: Text { is_kept(@made, at, spelling) } by {
+    freeing_keeps(@made, at, spelling)
+  }
+
+  freed = @made.remove(at)
+  @made = @made.map(link => link.led_past(freed))
+}
+
+fn Merge.led_past(self, freed: Merge) -> Merge {
+  Merge { ..self, word: if @word == freed.variant { freed.word } else { @word } }
+}
+
+// Once the old name at `at` has been freed, any other spelling counts as it did.
+spec fn is_kept(made: [Merge], at: Int, spelling: Str) -> Bool {
+  rest = made.without(at).map(link => link.led_past(made[at]))
+  spelling == made[at].variant or followed(rest, spelling) == followed(made, spelling)
+}
+
+proof fn freeing_keeps(made: [Merge], at: Int, spelling: Str) {
+  require 0 <= at < made.size
+  require every link in made[..at] {
+    link.variant != made[at].variant and link.variant != made[at].word
+  }
+
+  require every later in at + 1..made.size { made[later].word != made[at].variant }
+  claim is_kept(made, at, spelling)
+
+  spec start = made[..made.size - 1]
+  if at == start.size {
+    leads_past(start, made[at], spelling)
+  } else {
+    freeing_keeps(start, at, spelling)
+  }
+}
+
+proof fn leads_past(made: [Merge], freed: Merge, spelling: Str) {
+  require every link in made { link.variant != freed.variant and link.variant != freed.word }
+
+  spec was = followed(made, spelling)
+  claim spelling == freed.variant
+    or followed(made.map(link => link.led_past(freed)), spelling)
+      == (if was == freed.variant { freed.word } else { was })
+
+  if made.size > 0 { leads_past(made[..made.size - 1], freed, spelling) }
 }
 
 // `steps` lead from each of a word's old names to the next, and so to `name`.

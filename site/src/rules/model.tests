@@ -169,9 +169,7 @@ fn act(edit study: Study, edit model: Model, action: Action) {
     }
     :rename(topic, picked, name) => {
       word = model.word(topic, picked)
-      if model.word(topic, name) != word and not model.uses(topic, name) {
-        model.free(topic, name)
-      }
+      if model.word(topic, name) != word and not model.uses(topic, name) { model.free(topic, name) }
 
       owner = model.word(topic, name)
       is_merge = name != word and model.has_heard(topic, name)

@@ -27,9 +27,17 @@ pub fn rename(edit study: Study, topic: Topic, word: Str, typed: Str) -> ignorab
 
   // No interview is touched, and no other topic.
   claim study.interviews == old study.interviews and study.open == old study.open
-  claim study.kept_apart == old study.kept_apart
   claim every other: Topic {
     other == topic or study.merges_for(other) == old study.merges_for(other)
+  }
+
+  // A pair changes only if it has a name that passes on, so as to stay with its own word.
+  claim study.kept_apart.size == old study.kept_apart.size
+  claim every at, pair in old study.kept_apart {
+    study.kept_apart[at] == pair
+      or (pair.topic == topic
+        and (pair.first == wanted_name or pair.second == wanted_name)
+        and followed(was, wanted_name) != wanted_name)
   }
 
   // The new name, the old name and all that counted as the word now count as the new name.
@@ -82,7 +90,7 @@ pub fn rename(edit study: Study, topic: Topic, word: Str, typed: Str) -> ignorab
   var changed = copy study
   if is_spare(study, topic, name, heard)
       and study.merges_for(topic).word_for(name) != study.merges_for(topic).word_for(word) {
-    changed.unmerge(topic, name)
+    changed.free(topic, name)
   }
 
   is_merge = words_of(changed, topic, heard).has(name)
@@ -94,14 +102,12 @@ pub fn rename(edit study: Study, topic: Topic, word: Str, typed: Str) -> ignorab
   if is_merge { :merged } else { :renamed }
 }
 
-// Whether it's an old name that nothing relies on. Another word may take such a name, or one that
+// Whether it's an old name that nothing uses. Another word may take such a name, or one that
 // had been given to the wrong word could never go to the right one.
 fn is_spare(study: Study, topic: Topic, name: Str, heard: [Text]) -> Bool {
-  var merges = copy study.merges_for(topic)
-  if not merges.made.any(it => it.variant == name and it.kind == :renamed) { return false }
-  merges.unmerge(name)
-  heard.all(it => merges.word_for(it) != name)
-    and spellings_decided(study, topic).all(it => merges.word_for(it) != name)
+  study.merges_for(topic).name_after(name) is not none
+    and not heard.has(name)
+    and not spellings_decided(study, topic).has(name)
 }
 
 // What `rename` would say, with nothing changed.

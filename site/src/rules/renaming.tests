@@ -100,3 +100,24 @@ test "a name that went to the wrong word can go to the right one, unless it has 
     expect outcome == :refused(:is_taken("mbesha", "doh"))
   }
 }
+
+test "a name passes on though its word's other old names are in use" {
+  var study = study_with_mbeca()
+  for (word, name) in [("doh", "mbesha"), ("mbesha", "dough")] {
+    rename(edit study, :money, word, name)
+  }
+
+  expect rename(edit study, :money, "mbeca", "mbesha") == :renamed
+  expect scores(study) == "ganji 0.56, dough 0.50, mbesha 0.44"
+}
+
+test "a pair that has been merged since doesn't pass to another word with its name" {
+  var study = study_with_mbeca()
+  rename(edit study, :money, "doh", "mbesha")
+  study.kept_apart.push(KeptApart(:money, "ganji", "mbesha"))
+  rename(edit study, :money, "mbesha", "doh")
+  study.merge(:money, "ganji", "doh")
+  expect rename(edit study, :money, "mbeca", "mbesha") == :renamed
+  study.unmerge(:money, "ganji")
+  expect study.still_apart(:money) == [KeptApart(:money, "doh", "ganji")]
+}

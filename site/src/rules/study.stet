@@ -30,6 +30,11 @@ pub fn KeptApart.new(topic: Topic, a: Str, b: Str) -> KeptApart {
   }
 }
 
+fn KeptApart.respelled(self, topic: Topic, from: Str, to: Str) -> KeptApart {
+  if @topic == topic and @first == from { return KeptApart(topic, to, @second) }
+  if @topic == topic and @second == from { KeptApart(topic, @first, to) } else { self }
+}
+
 pub type Study {
   // The finished interviews, by number. Only these are scored.
   pub readonly interviews: List<Interview> = [],
@@ -351,6 +356,34 @@ pub fn Study.unmerge(edit self, topic: Topic, variant: Str) {
   }
 
   @merges.about(topic).unmerge(variant)
+}
+
+// Lets an old name stand by itself. A pair that was kept apart under that name stays with the word.
+pub fn Study.free(edit self, topic: Topic, name: Str) {
+  claim identical(self, Study { ..old self, merges: @merges, kept_apart: @kept_apart })
+  spec was = old @merges_for(topic)
+  claim if was.name_after(name) is none {
+    identical(self, old self)
+  } else {
+    not @merges_for(topic).is_variant(name)
+  }
+
+  claim every text: Text {
+    text == name or followed(@merges_for(topic).made, text) == followed(was.made, text)
+  }
+
+  claim every other: Topic {
+    other == topic or @merges_for(other) == old @merges_for(other)
+  }
+
+  claim @kept_apart.size == old @kept_apart.size
+  claim every at, pair in old @kept_apart {
+    @kept_apart[at] == pair or (pair.topic == topic and (pair.first == name or pair.second == name))
+  }
+
+  next = @merges_for(topic).name_after(name) else return
+  @merges.about(topic).free(name)
+  @kept_apart = @kept_apart.map(pair => pair.respelled(topic, name, next))
 }
 
 // renaming.stet says which renames are allowed.
