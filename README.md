@@ -12,7 +12,7 @@ It opens on a sample study, whose interviews are invented. **Go to my own study*
 |-|-|
 | Pad | Tap or type each word as it's spoken. For one that you suggested, switch to **I suggested it**, end it with `?`, or press its bulb afterward. Drag a word to change its place. The latest entry shows by the word box. Whatever you clicked last, typing goes to the word box, unless you're in a dialog or another box. Tab, Enter and Space work the buttons. |
 | Words | Each word's score, how early it comes, and the interviews behind it. Pick a word to rename it. |
-| Spellings | Merge the proposed variants or any others, keep them apart, or unmerge them. |
+| Spellings | Merge the proposed variants or any others, keep them apart, or unmerge them. Free a word's old name. |
 | Places | Each neighborhood's signature words, with their full rule a tap away, two side by side, and a grid of them all. |
 | Growth | The new words from each interview, an estimate for ten more, and where to go next. It takes interviews by date, and by number within a day. |
 | Records | Correct or delete an interview, filter by interviewer, export CSV, back up or restore the study, and add a colleague's backup to it. |
@@ -36,7 +36,9 @@ The name is tidied as a typed word is, and shown in small letters.
 | Is a spelling that was merged into this word | That merge turns round, and can still be unmerged. |
 | Is another word in the topic's interviews, or on the pad | The page asks whether to merge the two. They can be unmerged on Spellings. |
 | Is a word that you keep apart from this one | It's refused, until you reconsider the pair. |
-| Counts as another word, as its merged spelling or its old name | It's refused. But an old name that no interview, merge or kept-apart pair uses can pass to another word, so that a slip can be put right. |
+| Counts as another word, as its merged spelling or its old name | It's refused. But an old name that no interview, merge or kept-apart pair uses can pass to another word, so that a slip can be put right. It goes alone, as a freed name does. |
+
+**Old names.** Spellings lists each old name that it doesn't show as a merge, with the word that it counts as. Press **Free**, and that spelling stands by itself, in old and new interviews. No other spelling changes the word that it counts as, even one that was merged into the freed name. A kept-apart pair that used the name stays with the word, as Spellings already shows it, so the freed spelling is kept apart from nothing. One Undo takes a freeing back. Like an unmerge, it isn't offered to colleagues.
 
 ## Working as a team
 
@@ -82,15 +84,18 @@ It's *firm* if a larger share named it there than in all other places together, 
 
 **A word counts once per interview, at its earliest position, even after variants merge.** It's proved that merges are applied before scoring and keep the order and the marks, and that adding or removing a repeat, in any of its merged spellings, leaves the whole ranking the same. The positions and repeats that are worked out for the pad and the CSV are the ones that are scored. Each finished interview is scored once, a word's points are the sum of its interviews', and the ranking has each word once, in order of points. On the growth curve a word is new just once, in the first interview where a volunteer thought of it.
 
-**Any merge can be undone exactly.** It's proved that a merge on Spellings and then its unmerge give back the identical study, and that undoing an older merge keeps all the others. Neither touches an interview or another topic, and merges can't go round in a circle. If a rename made the merge or turned it round, that it comes apart exactly is only tested. A plain rename isn't a merge, so a word's old and new names can't be unmerged, even if both turn up in later interviews.
+**Any merge can be undone exactly.** It's proved that a merge on Spellings and then its unmerge give back the identical study, and that undoing an older merge keeps all the others. Neither touches an interview or another topic, and merges can't go round in a circle. If a rename made the merge or turned it round, that it comes apart exactly is only tested.
+
+**Two spellings that count as one word can always be taken apart.** It's proved that a spelling stands by itself once it's unmerged or freed, and that freeing one changes what no other spelling counts as, and no interview or other topic. It's only tested that Spellings has a button for every such spelling, that a kept-apart pair stays with its words, and that a freeing isn't offered to colleagues.
 
 **A renamed word goes by one name, and renaming it changes nothing in another topic.** For a rename that you make on Words, it's proved that:
 - Both names and every spelling of the word count as the new name, and the old name has no row in the topic's ranking, for any neighborhood.
 - It changes no interview, and nothing in another topic.
-- No other word in a finished interview changes its name. None is joined to the renamed word, unless the rename is reported as a merge.
+- Every other spelling counts as it did, even if the new name was another word's old one.
+- No other word in a finished interview is joined to the renamed word, unless the rename is reported as a merge.
 - A name that's blank or ends in a question mark is never given. Any other is accepted, unless it counts as another word or is kept apart from this one. A refusal changes nothing.
 
-It's only tested that a taken or kept-apart name is refused, that the page asks before merging, and that the other screens, the tiles and the CSVs show the new name. Passing an unused old name to another word isn't proved either, and has bugs that REVIEWS.md lists: it can be refused, or take another old name along.
+It's only tested that a taken or kept-apart name is refused, that the page asks before merging, and that the other screens, the tiles and the CSVs show the new name. That an unused old name is allowed to pass is only tested too.
 
 **Original spellings are kept.** It's proved that adding, marking, removing or moving an entry leaves the others as they were and in order, and respells none. Finishing or deleting an interview leaves every other as it was, and no other edit touches a finished one, apart from taking a backup's version of it. Undo and a restore aren't covered, since they replace the whole study. No two finished interviews have one number, and no two entries in an interview have one id.
 
@@ -130,8 +135,8 @@ Opening offline, speed in a large study, an unreadable text of 3 MB, and looking
 - An older study may have merges of spellings with ‘ or ʼ. As it's read, its merges are made again in order. Each joins the words that its two spellings count as by then, so a word may take another of its spellings as its name, and a merge that would join a word to itself is dropped. Pairs kept apart stay apart, unless they're now one word.
 - A neighborhood goes by the name in its first interview, on Places and in the interviews CSV. That sheet's column neighborhood_as_typed has what was typed.
 - Merges belong to one topic. A tapped tile records the spelling that's on the tile.
-- A rename doesn't respell any interview, so Records, the spelling column and the word box's suggestions still have what was written. A rename isn't listed on Spellings unless it's also a merge. Unmerging that gives back two words, one of them under the old name.
-- A name that you've renamed away from goes on counting as that word, unless you undo the rename or the name passes to another word.
+- A rename doesn't respell any interview, so Records, the spelling column and the word box's suggestions still have what was written. A rename that's also a merge is listed on Spellings as a merge. Unmerging that gives back two words, one of them under the old name.
+- A name that you've renamed away from goes on counting as that word, unless you undo the rename, free the name, or it passes to another word.
 - Variants are proposed if they sound alike by a few rough rules, or are one slip apart in a word of five sounds or more. Two spellings that both have digits look alike only if they have the same digits in the same order. That goes by every spelling that's been merged into a word too. Nothing merges by itself, and any two words can be merged by hand.
 - A ★ is Fisher's exact test at 5%, on how many named the word. It isn't corrected for the number of words.
 - Growth counts only words that volunteers thought of. The next interview's new words are estimated from those that just one person named (Good–Turing). From six interviews on, it's *still growing* at 1 or more, and has *leveled off* below 0.25 if the last five brought one new word at most.

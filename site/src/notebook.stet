@@ -273,6 +273,11 @@ pub fn unmerge(variant: Str) {
   change("unmerging {variant}", study => study.unmerge(about, variant))
 }
 
+pub fn free(name: Str) {
+  about = @topic
+  change("freeing {name}", study => study.free(about, name))
+}
+
 // `seen` is the study that the name was tried on. In any other it might be refused, or merge words.
 pub fn rename(seen: Study, word: Str, name: Str) -> Bool {
   (about, label) = (@topic, "renaming {word} to {name}")

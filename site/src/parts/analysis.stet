@@ -3,8 +3,8 @@ import icons { Icon }
 import ../notebook
 import ./topic_picker { TopicPicker }
 
-// `children` is drawn only once the topic has an interview.
-pub view Analysis(title: Str, warns_of_variants: Bool = true, children: view()) {
+// `children` is drawn only once the topic has an interview, unless `needs_interviews` is false.
+pub view Analysis(title: Str, warns_of_variants: Bool = true, needs_interviews: Bool = true, children: view()) {
   <header>
     <hgroup>
       <p class="eyebrow">
@@ -15,7 +15,7 @@ pub view Analysis(title: Str, warns_of_variants: Bool = true, children: view()) 
     </hgroup>
     <TopicPicker chosen={notebook.topic} on.pick={notebook.show_topic(value)}/>
   </header>
-  if notebook.listings.is_empty() {
+  if needs_interviews and notebook.listings.is_empty() {
     <div class="empty">
       <Icon name={icons.speech}/>
       <p>"No interview about {notebook.topic.name} has been finished yet."</p>

@@ -30,6 +30,7 @@ type Action =
   | delete(u8)
   | merge(Joined)
   | unmerge(Topic, Slang)
+  | free(Topic, Slang)
   | rename(Topic, Slang, name: Slang)
 
 fn Said.typed(self) -> Text {
@@ -166,6 +167,10 @@ fn act(edit study: Study, edit model: Model, action: Action) {
     :unmerge(topic, variant) => {
       study.unmerge(topic, variant.name)
       model.joined.retain(it => it.topic != topic or it.variant != variant)
+    }
+    :free(topic, name) => {
+      study.free(topic, name.name)
+      model.free(topic, name)
     }
     :rename(topic, picked, name) => {
       word = model.word(topic, picked)

@@ -80,13 +80,14 @@ fn act(edit rng: random.Rng, edit study: Study) {
   known = words(study)
   (word, other) = (known[rng.below(known.size)], known[rng.below(known.size)])
   merges = study.merges_for(:money).made.filter(merge => merge.kind.is_merge)
-  match rng.below(7) {
+  match rng.below(8) {
     0 => record(edit study, "Ngara", names[rng.below(names.size)])
     1 => study.merge(:money, word, other)
     2 => if word != other { study.kept_apart.push_unique(KeptApart(:money, word, other)) }
     3 => if not merges.is_empty() {
       study.unmerge(:money, merges[rng.below(merges.size)].variant)
     }
+    4 => study.free(:money, names[rng.below(names.size)])
     else => rename(edit study, :money, word, names[rng.below(names.size)])
   }
 }
@@ -128,6 +129,20 @@ test "whatever we both did, a rename that's made leaves none of its old names as
       now = words(mine).map(word => after.merges_for(:money).word_for(word))
       expect (Set.of(now).size < now.size) == it.is_merge
       for at, word in words(mine) { expect (now[at] != word) == it.words.has(word) }
+    }
+  }
+}
+
+test "freeing a name gives a colleague nothing to tick, and each pair keeps its two words" (seed: u32) {
+  var rng = random.new(seed), mine = study_with_mbeca()
+  for _ in 0..14 {
+    act(edit rng, edit mine)
+    for name in names {
+      var theirs = copy mine
+      theirs.free(:money, name)
+      expect offered(mine, theirs).is_empty()
+      expect theirs.still_apart(:money).map(pair => theirs.as_named(pair))
+        == mine.still_apart(:money).map(pair => mine.as_named(pair))
     }
   }
 }

@@ -6,7 +6,12 @@ import ../spellings/merge_form { MergeForm }
 import ../spellings/proposal_card { ProposalCard }
 
 pub view SpellingsScreen() {
-  <Analysis title="One word, or two?" warns_of_variants={false}>
+  // Merges and old names apply on the pad too, so they're listed even if nothing is finished.
+  <Analysis
+    title="One word, or two?"
+    warns_of_variants={false}
+    needs_interviews={notebook.merges.made.is_empty()}
+  >
     <div class="desk">
       <Part
         title="Possible variants"
@@ -18,6 +23,7 @@ pub view SpellingsScreen() {
         <Part title="Merged" hint="Interviews keep what you wrote, so any merge can be undone.">
           <MergesMade/>
         </Part>
+        <OldNames/>
         <Part title="Merge by hand" hint="For a pair that wasn’t proposed."><MergeForm/></Part>
         <PairsKeptApart/>
       </div>
@@ -59,6 +65,31 @@ view MergesMade() {
       </li>
     }
   </ul>
+}
+
+view OldNames() {
+  live names = notebook.merges.made.filter(link => not link.kind.is_merge).map(link => link.variant)
+
+  if not @names.is_empty() {
+    <Part title="Old names" hint="Free one, and it stands by itself in old and new interviews.">
+      <ul class="list" tabindex="-1">
+        for name in @names {
+          <li>
+            <div>
+              <span class="old-name">
+                <span class="word">{name}</span>
+                " counts as "
+                <span class="word">{notebook.merges.word_for(name)}</span>
+              </span>
+            </div>
+            <button class="ghost small" aria-label="Free {name}" on.click={notebook.free(name)}>
+              <Icon name={icons.split}/>"Free"
+            </button>
+          </li>
+        }
+      </ul>
+    </Part>
+  }
 }
 
 view PairsKeptApart() {

@@ -5,7 +5,7 @@ import test_tabs { BrowserTab, css, wait }
 import ../records/team_steps { backup_of, click_each, open_phone, restore, saved, scores }
 import ../rules/helpers { study_with_mbeca }
 import ../rules/renaming
-import ../rules/study { Study }
+import ../rules/study { KeptApart, Study }
 import ../steps { open_study, rename, start, type_words }
 
 with test_tabs
@@ -95,4 +95,15 @@ test "after any renames and merges, Spellings lets each spelling stand by itself
 
   after = json.decode<Study>(saved(tab))
   expect spellings.all(it => after.merges_for(:money).word_for(it) == it)
+}
+
+test "a merge and a kept-apart pair that used a freed name stay with the word" {
+  var study = study_with_mbeca()
+  study.merge(:money, "ganji", "mbeca")
+  study.kept_apart.push(KeptApart(:money, "doh", "mbeca"))
+  renaming.rename(edit study, :money, "mbeca", "mbesha")
+  tab = open_study(study, "Spellings")
+  click_each(tab, "Money;Free mbeca")
+  expect tab.texts(css(".pair")) == ["ganji → mbesha", "doh ≠ mbesha"]
+  expect scores(tab) == "mbesha 0.56; doh 0.50; mbeca 0.44"
 }

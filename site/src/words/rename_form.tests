@@ -26,7 +26,8 @@ test "a renamed word has its new name in all the results, and in no other topic"
   for screen in ["Spellings", "Places", "Growth"] {
     tab.click(screen)
     shown = tab.texts(css(".results"))[0]
-    expect not shown.contains("mbeca") and (screen == "Spellings" or shown.contains("mbesha"))
+    expect shown.contains("mbesha") and shown.contains("mbeca") == (screen == "Spellings")
+    expect not shown.replace("mbeca counts as mbesha", "").contains("mbeca")
   }
 
   tab.click("Places")
