@@ -12,7 +12,7 @@ data Sheet {
   first_number: Int,
   is_added: Bool = false,
   place: Text = "Kibera",
-  words: List<Text> = ["doh"],
+  words: List<Text> = [],
 }
 
 data Model { sheets: List<Sheet> = [], pad: Sheet? = none, deleted: List<Int> = [], used: Int = 0 }
@@ -21,11 +21,11 @@ data Phone { study: Study = Study(), model: Model = Model {} }
 
 type Happening = start | record | correct | change | finish | discard | delete | restore | add
 
-fn Phone.start(edit self, truly: Int) {
+fn Phone.start(edit self, truly: Int, has_word: Bool) {
   @study.start(details("Kibera"), "stamp {truly}")
   if @model.pad is not none { return }
-  @study.change_open(open => open.add("doh"))
   @model.pad = Sheet { truly, number: @model.used + 1, first_number: @model.used + 1 }
+  if has_word { @change(3) }
 }
 
 fn Phone.change(edit self, how: Int) {
@@ -33,12 +33,15 @@ fn Phone.change(edit self, how: Int) {
     if how == 0 {
       pad.place = if pad.place == "Kibera" { "kibera" } else { "Kibera" }
       @study.change_open(open => open.details.neighborhood = copy pad.place)
+    } else if how == 4 {
+      @study.change_open(open => if not open.entries.is_empty() { open.remove(open.entries[0].id) })
+      pad.words = []
     } else {
       // The last word is typed again, which may change only its id.
       (typed, is_prompted) = (if how == 1 { "Doh" } else { "doh" }, how == 2)
       @study.change_open(open => {
         open.add(typed, is_prompted)
-        open.remove(open.entries[0].id)
+        if open.entries.size > 1 { open.remove(open.entries[0].id) }
       })
 
       pad.words = [if is_prompted { "[{typed}]" } else { "{typed}" }]
@@ -58,6 +61,17 @@ fn Phone.finish(edit self) {
 fn Phone.sent(self) -> Phone {
   study = study_files.read_backup(study_files.backup(@study))?.study else panic("it's a backup")
   Phone { study, model: @model }
+}
+
+// Whoever fills in an unfinished pad that had no words has a volunteer of their own.
+fn Phone.restore(edit self, sent: Phone, truly: Int) {
+  @study = sent.study
+  @model = sent.model
+  if edit @model.pad is some(pad) {
+    if pad.words.is_empty() and sent.model.sheets.all(it => it.truly != pad.truly) {
+      pad.truly = truly
+    }
+  }
 }
 
 fn Phone.add(edit self, sent: Phone, ticks: [Bool]) {
@@ -120,18 +134,18 @@ test "three phones agree with the plain version after every step" (seed: u32) {
     edit phone = phones[rng.below(3)]
     picked = copy phone.model.sheets.get(rng.below(max(1, phone.model.sheets.size)))
     match Happening.all.get(rng.below(Happening.all.size + 2)) else :add {
-      :start => phone.start(step)
+      :start => phone.start(step, rng.chance(0.5))
       :record => {
-        phone.start(step)
+        phone.start(step, rng.chance(0.8))
         phone.finish()
       }
       :correct => if picked is some(sheet) {
         phone.study.reopen(sheet.number)
         if phone.model.pad is none { phone.model.pad = sheet }
-        phone.change(rng.below(4))
+        phone.change(rng.below(5))
         if rng.chance(0.5) { phone.finish() }
       }
-      :change => phone.change(rng.below(4))
+      :change => phone.change(rng.below(5))
       :finish => phone.finish()
       :discard => {
         phone.study.discard()
@@ -143,7 +157,7 @@ test "three phones agree with the plain version after every step" (seed: u32) {
         phone.model.deleted.push(sheet.truly)
         if phone.model.pad?.truly == sheet.truly { phone.model.pad = none }
       }
-      :restore => phone = sent
+      :restore => phone.restore(sent, step)
       :add => phone.add(sent, sent.model.sheets.map(_ => rng.chance(0.3)))
     }
 
