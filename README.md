@@ -54,7 +54,8 @@ In your own study, **Add a backup** on Records brings in a colleague's interview
 
 An interview that the backup lacks stays here.
 
-**The same interview** stays the same through corrections, restores and additions, in any browser. Two that were recorded separately are two, however alike. There are two limits, both about the time before backups could be added:
+**The same interview** stays the same through corrections, restores and additions, in any browser. Two that were recorded separately are two, however alike. An unfinished interview with no words becomes a separate interview wherever it's restored, and one with words stays the same interview. Either way, Restore says that it's on the pad. There are three limits, the last two about the time before backups could be added:
+- If you restore an unfinished interview that has words, and use it for another volunteer, the two count as versions of one interview, even if you removed those words. So discard it, and start a new one.
 - Two interviews from back then are the same just if their numbers, details and entries were equal when this version first read them. So one that had been corrected on only one phone counts as two, and two that were alike in all of that count as one.
 - Deletions from back then aren't remembered, so such an interview comes back as new.
 
@@ -99,7 +100,7 @@ It's only tested that a taken or kept-apart name is refused, that the page asks 
 
 **Original spellings are kept.** It's proved that adding, marking, removing or moving an entry leaves the others as they were and in order, and respells none. Finishing or deleting an interview leaves every other as it was, and no other edit touches a finished one, apart from taking a backup's version of it. Undo and a restore aren't covered, since they replace the whole study. No two finished interviews have one number, and no two entries in an interview have one id.
 
-**An interview counts once in your study, and none is lost by being mistaken for another.** An interview is known by its original number and a random stamp that it gets as it's started. It's proved that no two finished interviews share both, and that no correction changes either. It's proved that adding a backup brings in just the finished interviews that aren't here, in order, as recorded and with the next unused numbers, and that one which you deleted stays out unless you tick it. A restore forgets the deletions that were made since its backup. It's only tested that separate interviews get different stamps, which rests on 96 random bits, and that copies of an older interview get the same one.
+**An interview counts once in your study, and none is lost by being mistaken for another.** An interview is known by its original number and a random stamp that it gets as it's started. It's proved that no two finished interviews share both, and that no correction changes either. It's proved that adding a backup brings in just the finished interviews that aren't here, in order, as recorded and with the next unused numbers, and that one which you deleted stays out unless you tick it. It's proved that restoring gives an unfinished interview with no words a new stamp, and changes nothing else in the backup's study. A restore forgets the deletions that were made since its backup. It's only tested that separate interviews get different stamps, which rests on 96 random bits, and that copies of an older interview get the same one.
 
 **Adding a backup with nothing ticked leaves your interviews, your pad and your decisions about spellings exactly as they were.** That's proved. It's also proved that no tick changes your pad, renumbers an interview, splits a word or joins a pair that you keep apart, and that an interview changes only if you tick it. What a ticked merge, rename or version does beyond that is only tested, and so is what the preview lists, counts and warns of.
 
@@ -113,7 +114,7 @@ It's only tested that a taken or kept-apart name is refused, that the page asks 
 
 **Where the proofs stop.** Apart from the one about Discard, they cover the calculations and edits in rules/, and not the screens. So it's only tested that a button makes the right edit to the right interview, and that a screen shows the result. Nor do they rule out a step that stops with an error, as when a number that was edited by hand overflows.
 
-**Checked at run time:** a backup or a saved study is refused as it's read, if it repeats a number, an id or an interview, has a pad that gives one interview another's number, has a finished interview numbered past its counter, or has merges that go round in a circle. Starting an interview checks that no finished one has its number and stamp.
+**Checked at run time:** a backup or a saved study is refused as it's read, if it repeats a number, an id or an interview, has a pad that gives one interview another's number, has a finished interview numbered past its counter, or has merges that go round in a circle. Starting an interview checks that no finished one has its number and stamp, and restoring checks that its new stamp isn't in the backup.
 
 **Only tested:**
 - That the formula agrees with Smith's, and that a score is the average. Generated studies are compared with a plain version in rules/model.tests.

@@ -198,8 +198,10 @@ pub fn step_forward() -> Text? {
   step.label
 }
 
+fn new_stamp() -> Text { codec.base64(Random.bytes(stamp_bytes)) }
+
 pub fn start(details: Details) {
-  stamp = codec.base64(Random.bytes(stamp_bytes))
+  stamp = new_stamp()
   if change("starting the interview", study => study.start(details, stamp)) {
     @topic = details.topic
   }
@@ -253,7 +255,8 @@ pub fn reopen(number: Int) -> Bool {
 // A backup goes into the study that it was made from, whichever is showing.
 pub fn restore(backup: Backup) -> Bool {
   if @is_sample != backup.is_sample { show_sample(backup.is_sample) }
-  change("restoring the backup", study => study = copy backup.study)
+  stamp = new_stamp()
+  change("restoring the backup", study => study = backup.study.restored(stamp))
 }
 
 // `seen` is the study that was previewed, since the ticks may not suit any other.

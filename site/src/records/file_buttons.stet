@@ -114,4 +114,8 @@ action restore(file: File) {
   } else {
     toasts.show("Restored {size}.", kind: :success)
   }
+
+  if backup.study.unfinished() is not none {
+    toasts.show("An unfinished interview is on the pad.", duration: 10s)
+  }
 }

@@ -1,7 +1,11 @@
 // Restoring a backup that has an unfinished interview on its pad.
+import json
 import test_tabs { BrowserTab }
+import ../rules/helpers { record }
+import ../rules/study { Study }
+import ../rules/study_files
 import ../steps { start, type_words }
-import ./team_steps { add, backup_of, click_each, open_phone, restore, scores }
+import ./team_steps { add, backup_of, click_each, open_phone, restore, saved, scores }
 
 with test_tabs
 
@@ -41,4 +45,13 @@ test "an interview that was backed up with a word stays the same one" {
   expect is_told(b)
   for tab in [a, b] { finish_with(tab, "ganji") }
   expect add(a, backup_of(b)) == "1 already here" and scores(a) == "doh 1.00; ganji 0.50"
+}
+
+test "a finished interview with no words isn't unfinished, even while it's being corrected" {
+  var study = Study()
+  record(edit study, "Kibera", "")
+  if each(false, true) { study.reopen(1) }
+  tab = open_phone("B")
+  restore(tab, study_files.backup(study))
+  expect saved(tab) == json.encode(study) and not is_told(tab)
 }

@@ -20,8 +20,7 @@ pub fn preview(study: Study, backup: Study) -> Preview {
   claim result.new + result.already_here + result.different.size + result.deleted_here.size
     == backup.interviews.size
 
-  is_unfinished = backup.open is some(open) and backup.find(open.number) is none
-  var found = Preview { unfinished: Int(is_unfinished) }
+  var found = Preview { unfinished: Int(backup.unfinished() is not none) }
   for theirs in backup.interviews {
     match study.version_of(theirs) {
       some(mine) if mine.reads_as(theirs) => found.already_here += 1

@@ -95,6 +95,31 @@ pub spec fn Study.has_interview(self, number: Int) -> Bool {
   any interview in @interviews { interview.number == number }
 }
 
+// What's on the pad, unless it's a correction of a finished interview.
+pub fn Study.unfinished(self) -> read Interview? {
+  if @open is some(open) and @find(open.number) is none { @open } else { none }
+}
+
+// A backup's study as it's restored. An unfinished interview with no words gets a new stamp, since
+// each browser that has it may go on to a different volunteer.
+pub fn Study.restored(take self, stamp: Str) -> Study {
+  require @open?.stamp != stamp and @interviews.all(it => it.stamp != stamp)
+  claim identical(result, Study { ..self, open: result.open })
+  claim if @open is some(was) and was.entries.is_empty() and not @has_interview(was.number) {
+    result.open is some(now) and now.number == was.number and now.details == was.details
+      and now.entries.is_empty() and now.stamp == stamp and not now.is_same_as(was)
+  } else {
+    result.open == @open
+  }
+
+  if @unfinished() is some(open) and open.entries.is_empty() {
+    fresh = Interview(open.number, open.details, stamp)
+    return Study { ..self, open: fresh }
+  }
+
+  self
+}
+
 // An interview that's already on the pad is never replaced, by this or by `reopen`.
 pub fn Study.start(edit self, details: Details, stamp: Str) {
   require not @interviews.any(it => it.original_number() == @last_number + 1 and it.stamp == stamp)

@@ -65,7 +65,7 @@ fn Phone.sent(self) -> Phone {
 
 // Whoever fills in an unfinished pad that had no words has a volunteer of their own.
 fn Phone.restore(edit self, sent: Phone, truly: Int) {
-  @study = sent.study
+  @study = sent.study.restored("stamp {truly}")
   @model = sent.model
   if edit @model.pad is some(pad) {
     if pad.words.is_empty() and sent.model.sheets.all(it => it.truly != pad.truly) {
