@@ -1,7 +1,7 @@
 // How long "I suggested it" lasts.
-import test_tabs { BrowserTab, css }
-import ../records/team_steps { click_each, scores }
-import ../steps { open_empty_study, start, type_words }
+import test_tabs { BrowserTab, css, open_tab, wait }
+import ../records/team_steps { backup_of, click_each, open_phone, restore, saved, scores }
+import ../steps { open_empty_study, spoken, start, type_words }
 
 with test_tabs
 
@@ -19,5 +19,78 @@ test "the switch lasts through a reload, and the next interview starts with it o
   tab.click("Finish interview")
   expect scores(tab) == "doh 1.00; chapaa 0.00; ganji 0.00" and was_on
   click_each(tab, "Pad;Start interview")
+  expect not is_on(tab)
+}
+
+fn open_with_doh() -> BrowserTab {
+  tab = open_empty_study()
+  start(tab, "Kibera")
+  type_words(tab, "doh")
+  tab
+}
+
+// All that can come between the switch and the next word, in one interview.
+type Interruption =
+  | reload
+  | undo
+  | undo_and_redo
+  | edit_details
+  | look_at_the_sample
+  | finish_and_undo
+  | restore_earlier_backup
+  | go_to_open_tab
+  | go_to_new_tab
+  | go_to_another_browser
+
+test "whatever comes between, the next words are prompts just if the switch was last put on" {
+  set_time_limit(120s)
+  var tab = open_with_doh()
+  is_wanted = each(true, false)
+  if not is_wanted { tab.click("I suggested it") }
+  (earlier, other) = (backup_of(tab), open_tab("/"))
+  click_each(tab, "Pad;Add ganji")
+  tab.click(if is_wanted { "I suggested it" } else { "They said it" })
+
+  match Interruption.all[each(0..Interruption.all.size)] {
+    :reload => tab.reload()
+    :undo => tab.click("Undo")
+    :undo_and_redo => click_each(tab, "Undo;Redo")
+    :edit_details => click_each(tab, "Edit details;Friends;Save details")
+    :look_at_the_sample =>
+      click_each(tab, "Records;Look at the sample study;Go to my own study;Pad")
+    :finish_and_undo => click_each(tab, "Finish interview;Undo")
+    :restore_earlier_backup => {
+      restore(tab, earlier)
+      click_each(tab, "Replace it;Pad")
+    }
+    :go_to_open_tab => tab = other
+    :go_to_new_tab => tab = open_tab("/")
+    :go_to_another_browser => {
+      file = backup_of(tab)
+      tab = open_phone("B")
+      restore(tab, file)
+      tab.click("Pad")
+    }
+  }
+
+  type_words(tab, "soo")
+  expect tab.texts(css(".spoken.prompted .word")).has("soo") == is_wanted
+  expect spoken(tab).has("soo") and is_on(tab) == is_wanted
+}
+
+test "however an interview ends, the next one on the pad starts with the switch off" {
+  set_time_limit(120s)
+  tab = open_with_doh()
+  tab.click("I suggested it")
+  click_each(
+    tab,
+    each(
+      "Finish interview;Start interview",
+      "Finish interview;Records;Correct interview 1",
+      "Discard;Discard it;Records;Look at the sample study;Pad",
+    ),
+  )
+  expect not is_on(tab)
+  tab.reload()
   expect not is_on(tab)
 }
