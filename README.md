@@ -17,6 +17,8 @@ It opens on a sample study, whose interviews are invented. **Go to my own study*
 | Growth | The new words from each interview, an estimate for ten more, and where to go next. It takes interviews by date, and by number within a day. |
 | Records | Correct or delete an interview, filter by interviewer, export CSV, back up or restore the study, and add a colleague's backup to it. |
 
+**I suggested it** stays on until you switch back or that interview ends, and the next one starts on **They said it**. The switch is saved with the study, so it holds through a reload, in other tabs and in a backup. Undo, Redo and Restore leave it as it is, so long as the same interview stays on the pad.
+
 Undo takes back the last 50 changes, until the page is reloaded, you switch studies, or another tab saves the same study. A study is kept only in its browser, which has room for about 5 MB, so back it up.
 
 If the browser won't save, a warning stays until it will. Meanwhile the changes are on the page and in any backup that you make, but a reload loses them, so the browser asks first. If another tab saves meanwhile, they can't be saved over its work, and only a backup keeps them.
@@ -83,6 +85,8 @@ It's *firm* if a larger share named it there than in all other places together, 
 
 **Prompted words never raise a score.** It's proved, in any study with any merges, that adding a prompt or marking an entry as prompted raises no score in the ranking, for any topic or neighborhood. Wherever a prompt is in its list, no word scores more than it would without it. A word that the interviewer brought up scores nothing in that interview, even if the volunteer says it back. Nor does it count there as named or said first, or in the average position, the chart of positions or the growth curve. A prompt can lower a score, so another word may move up the table.
 
+**Once you switch to "I suggested it", that interview's next words are prompts until you switch back.** It's proved that a word is added as a prompt just if the switch is on or it was typed with a question mark, that no other edit moves the switch while its interview is on the pad, and that it's off whenever the pad is empty. It's only tested that the switch lasts through a reload, Undo and Restore.
+
 **A word counts once per interview, at its earliest position, even after variants merge.** It's proved that merges are applied before scoring and keep the order and the marks, and that adding or removing a repeat, in any of its merged spellings, leaves the whole ranking the same. The positions and repeats that are worked out for the pad and the CSV are the ones that are scored. Each finished interview is scored once, a word's points are the sum of its interviews', and the ranking has each word once, in order of points. On the growth curve a word is new just once, in the first interview where a volunteer thought of it.
 
 **Any merge can be undone exactly.** It's proved that a merge on Spellings and then its unmerge give back the identical study, and that undoing an older merge keeps all the others. Neither touches an interview or another topic, and merges can't go round in a circle. If a rename made the merge or turned it round, that it comes apart exactly is only tested.
@@ -100,7 +104,7 @@ It's only tested that a taken or kept-apart name is refused, that the page asks 
 
 **Original spellings are kept.** It's proved that adding, marking, removing or moving an entry leaves the others as they were and in order, and respells none. Finishing or deleting an interview leaves every other as it was, and no other edit touches a finished one, apart from taking a backup's version of it. Undo and a restore aren't covered, since they replace the whole study. No two finished interviews have one number, and no two entries in an interview have one id.
 
-**An interview counts once in your study, and none is lost by being mistaken for another.** An interview is known by its original number and a random stamp that it gets as it's started. It's proved that no two finished interviews share both, and that no correction changes either. It's proved that adding a backup brings in just the finished interviews that aren't here, in order, as recorded and with the next unused numbers, and that one which you deleted stays out unless you tick it. It's proved that restoring gives an unfinished interview with no words a new stamp, and changes nothing else in the backup's study. A restore forgets the deletions that were made since its backup. It's only tested that separate interviews get different stamps, which rests on 96 random bits, and that copies of an older interview get the same one.
+**An interview counts once in your study, and none is lost by being mistaken for another.** An interview is known by its original number and a random stamp that it gets as it's started. It's proved that no two finished interviews share both, and that no correction changes either. It's proved that adding a backup brings in just the finished interviews that aren't here, in order, as recorded and with the next unused numbers, and that one which you deleted stays out unless you tick it. It's proved that restoring gives an unfinished interview with no words a new stamp, and changes nothing else in the backup's study but the switch. A restore forgets the deletions that were made since its backup. It's only tested that separate interviews get different stamps, which rests on 96 random bits, and that copies of an older interview get the same one.
 
 **Adding a backup with nothing ticked leaves your interviews, your pad and your decisions about spellings exactly as they were.** That's proved. It's also proved that no tick changes your pad, renumbers an interview, splits a word or joins a pair that you keep apart, and that an interview changes only if you tick it. What a ticked merge, rename or version does beyond that is only tested, and so is what the preview lists, counts and warns of.
 
@@ -114,7 +118,7 @@ It's only tested that a taken or kept-apart name is refused, that the page asks 
 
 **Where the proofs stop.** Apart from the one about Discard, they cover the calculations and edits in rules/, and not the screens. So it's only tested that a button makes the right edit to the right interview, and that a screen shows the result. Nor do they rule out a step that stops with an error, as when a number that was edited by hand overflows.
 
-**Checked at run time:** a backup or a saved study is refused as it's read, if it repeats a number, an id or an interview, has a pad that gives one interview another's number, has a finished interview numbered past its counter, or has merges that go round in a circle. Starting an interview checks that no finished one has its number and stamp, and restoring checks that its new stamp isn't in the backup.
+**Checked at run time:** a backup or a saved study is refused as it's read, if it repeats a number, an id or an interview, has a pad that gives one interview another's number, has a finished interview numbered past its counter, has the switch on with nothing on the pad, or has merges that go round in a circle. Starting an interview checks that no finished one has its number and stamp, and restoring checks that its new stamp isn't in the backup.
 
 **Only tested:**
 - That the formula agrees with Smith's, and that a score is the average. Generated studies are compared with a plain version in rules/model.tests.
@@ -141,7 +145,7 @@ Opening offline, speed in a large study, an unreadable text of 3 MB, and looking
 - Variants are proposed if they sound alike by a few rough rules, or are one slip apart in a word of five sounds or more. Two spellings that both have digits look alike only if they have the same digits in the same order. That goes by every spelling that's been merged into a word too. Nothing merges by itself, and any two words can be merged by hand.
 - A ★ is Fisher's exact test at 5%, on how many named the word. It isn't corrected for the number of words.
 - Growth counts only words that volunteers thought of. The next interview's new words are estimated from those that just one person named (Good–Turing). From six interviews on, it's *still growing* at 1 or more, and has *leveled off* below 0.25 if the last five brought one new word at most.
-- A tab that slept through another's save makes no change, not even a new word. It catches up, and says what it left undone. A backup or an export catches up first.
+- A tab that slept through another's save makes no change, not even a new word. It catches up, and says what it left undone. A backup or an export catches up first, and so does the switch, if the same interview is still on the pad.
 - Restoring a backup replaces your study, unless it's a backup of the sample, which replaces only the sample. The tab then shows the restored study, and such a switch counts as a choice. The deletions that are remembered, and which interviews were recorded here, are then the backup's.
 - A deletion keeps only the interview's original number and stamp, and none of its details or words. It doesn't travel to colleagues, so each has to delete a withdrawn volunteer's interview.
 - An interview that's unfinished on your pad, and finished in a backup, isn't added a second time. It counts as already here or different.

@@ -74,7 +74,7 @@ view Page() {
           "Your latest changes aren’t saved. Back up from Records before you leave the page."
         </p>
       }
-      // An open interview is only hidden, so it keeps a half-typed word and who is speaking.
+      // An open interview is only hidden, so it keeps a half-typed word.
       if @screen == :pad or notebook.current.open is not none {
         <div class="stack" hidden={@screen != :pad}><PadScreen/></div>
       }

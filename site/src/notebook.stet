@@ -159,7 +159,11 @@ fn is_as_seen(is_same: Bool, label: Str) -> Bool {
 fn current_step() -> Step { Step { study: @current, label: @latest_label } }
 
 // Returns false if the change wasn't made, because this tab was behind.
-fn change(label: Str, make_change: pure fn(edit Study)) -> ignorable Bool {
+fn change(
+  label: Str,
+  make_change: pure fn(edit Study),
+  can_be_undone: Bool = true,
+) -> ignorable Bool {
   if not is_up_to_date(label) { return false }
   before = current_step()
   save(study => {
@@ -167,7 +171,7 @@ fn change(label: Str, make_change: pure fn(edit Study)) -> ignorable Bool {
     make_change(edit study)
   })
 
-  if @current != before.study {
+  if can_be_undone and @current != before.study {
     @history.record(before)
     @latest_label = label
   }
@@ -184,7 +188,7 @@ pub fn step_back() -> Text? {
   if not is_up_to_date("undoing") { return none }
   var step = current_step()
   if not @history.undo(edit step) { return none }
-  save(study => study = copy step.study)
+  save(study => study = step.study.with_switch_of(study))
   replace(edit @latest_label, step.label)
 }
 
@@ -193,7 +197,7 @@ pub fn step_forward() -> Text? {
   if not is_up_to_date("redoing") { return none }
   var step = current_step()
   if not @history.redo(edit step) { return none }
-  save(study => study = copy step.study)
+  save(study => study = step.study.with_switch_of(study))
   @latest_label = step.label
   step.label
 }
@@ -207,8 +211,17 @@ pub fn start(details: Details) {
   }
 }
 
-pub fn add_word(typed: Str, is_prompted: Bool) -> ignorable Bool {
-  change_open("adding {typed}", open => open.add(typed, is_prompted))
+pub fn add_word(typed: Str, is_asked: Bool = false) -> ignorable Bool {
+  change("adding {typed}", study => study.add_word(typed, is_asked))
+}
+
+// A tab that was behind still switches, if the interview is the same, or its next prompt would
+// score.
+pub fn set_prompting(is_on: Bool) {
+  (label, seen) = ("switching who names the words", @current.open?.origin())
+  if is_as_seen(latest().open?.origin() == seen, label) {
+    change(label, study => study.set_prompting(is_on), can_be_undone: false)
+  }
 }
 
 pub fn remove_word(entry: Entry) {
@@ -256,7 +269,10 @@ pub fn reopen(number: Int) -> Bool {
 pub fn restore(backup: Backup) -> Bool {
   if @is_sample != backup.is_sample { show_sample(backup.is_sample) }
   stamp = new_stamp()
-  change("restoring the backup", study => study = backup.study.restored(stamp))
+  change(
+    "restoring the backup",
+    study => study = backup.study.restored(stamp).with_switch_of(study),
+  )
 }
 
 // `seen` is the study that was previewed, since the ticks may not suit any other.

@@ -180,3 +180,26 @@ test "a typed word that was refused stays in its field, if the interview is stil
   tab.press("enter")
   expect spoken(tab) == ["doh", "soo", "ganji"]
 }
+
+test "a tab that slept through the switch doesn't score the next prompt" {
+  tab = open_study(one_on_the_pad(), "Pad")
+  var latest = one_on_the_pad()
+  latest.set_prompting(true)
+  sleep_through(tab, latest)
+  type_words(tab, "ganji")
+  expect says_it_caught_up(tab, "adding ganji")
+  tab.press("enter")
+  expect tab.texts(css(".spoken.prompted .word")) == ["ganji"]
+}
+
+test "a tab that's behind switches its own interview, and never the next one" {
+  tab = open_study(one_on_the_pad(), "Pad")
+  is_same = each(true, false)
+  var latest = if is_same { one_on_the_pad() } else { moved_on() }
+  latest.change_open(open => open.add("soo"))
+  sleep_through(tab, latest)
+  tab.click("I suggested it")
+  latest.set_prompting(is_same)
+  expect tab.stored(:unsent, "study") == json.encode(latest)
+  expect says_it_caught_up(tab, "switching who names the words") != is_same
+}

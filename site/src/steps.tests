@@ -49,6 +49,9 @@ pub fn table_rows(tab: BrowserTab) -> List<Text> {
 
 // Types wherever the focus is, and then presses Enter.
 pub fn key_in(tab: BrowserTab, word: Str) {
-  for letter in word.chars { tab.press(if letter == ' ' { "space" } else { "{letter}" }) }
+  for letter in word.chars {
+    tab.press(if letter == ' ' { "space" } else { "{letter}" })
+  }
+
   tab.press("enter")
 }

@@ -94,3 +94,18 @@ test "however an interview ends, the next one on the pad starts with the switch 
   tab.reload()
   expect not is_on(tab)
 }
+
+test "Undo takes back the last word, and not the switch" {
+  tab = open_with_doh()
+  click_each(tab, "I suggested it;Undo")
+  expect tab.is_visible("Undid adding doh.") and spoken(tab).is_empty() and is_on(tab)
+}
+
+test "a restored pad with no words is another interview, so it starts with the switch off" {
+  tab = open_empty_study()
+  start(tab, "Kibera")
+  tab.click("I suggested it")
+  restore(tab, backup_of(tab))
+  click_each(tab, "Replace it;Pad")
+  expect not is_on(tab)
+}

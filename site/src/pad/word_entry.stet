@@ -8,22 +8,21 @@ import ../rules/spelling
 import ./spoken_list { remark }
 
 pub view WordEntry(open: Interview, edit typed: Text) {
-  var is_prompting = false
-
+  live is_prompting = notebook.current.is_prompting
   live merges = notebook.current.merges_for(open.details.topic)
   live counts = familiar.spelling_counts(notebook.current.interviews_about(open.details.topic))
   live lines = open.lines(@merges)
 
   fn add_typed(text: Str) {
     (word, is_asked) = spelling.without_question_marks(text)
-    if not notebook.add_word(word, @is_prompting or is_asked) { return }
+    if not notebook.add_word(word, is_asked) { return }
     @typed = ""
     Window.focus("word")
   }
 
   <div class="entry stack" class.prompting={@is_prompting}>
     <div class="row">
-      <SpeakerSwitch is_prompting={edit @is_prompting}/>
+      <SpeakerSwitch is_prompting={@is_prompting}/>
       <small class="muted">
         if @is_prompting {
           "Words are marked as prompted until you switch back."
@@ -57,7 +56,7 @@ pub view WordEntry(open: Interview, edit typed: Text) {
         <Tile
           word={word}
           earliest={@lines.first_where(line => line.word == word)}
-          on.tap={notebook.add_word(word, @is_prompting)}
+          on.tap={notebook.add_word(word)}
         />
       }
     </div>
@@ -86,12 +85,12 @@ view LatestEntry(lines: [Line]) {
   </p>
 }
 
-view SpeakerSwitch(edit is_prompting: Bool) {
+view SpeakerSwitch(is_prompting: Bool) {
   <div class="segmented" role="group" aria-label="Who is naming the words">
-    <button aria-pressed={not @is_prompting} on.click={@is_prompting = false}>
+    <button aria-pressed={not is_prompting} on.click={notebook.set_prompting(false)}>
       <Icon name={icons.speech}/>"They said it"
     </button>
-    <button aria-pressed={@is_prompting} on.click={@is_prompting = true}>
+    <button aria-pressed={is_prompting} on.click={notebook.set_prompting(true)}>
       <Icon name={icons.lightbulb}/>"I suggested it"
     </button>
   </div>

@@ -4,7 +4,12 @@ import ../notebook
 import ./topic_picker { TopicPicker }
 
 // `children` is drawn only once the topic has an interview, unless `needs_interviews` is false.
-pub view Analysis(title: Str, warns_of_variants: Bool = true, needs_interviews: Bool = true, children: view()) {
+pub view Analysis(
+  title: Str,
+  warns_of_variants: Bool = true,
+  needs_interviews: Bool = true,
+  children: view(),
+) {
   <header>
     <hgroup>
       <p class="eyebrow">

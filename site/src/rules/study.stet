@@ -45,6 +45,8 @@ pub type Study {
   last_number: Int = 0,
   // The interviews that have ever been deleted here, so that no backup brings one back unasked.
   pub readonly deleted: List<Origin> = [],
+  // Whether the pad's switch is on "I suggested it".
+  pub readonly is_prompting: Bool = false,
 }
   // No two interviews have one number, so correcting or deleting one can't reach another.
   // allow(slow-guard): A browser has room for a few thousand interviews at most.
@@ -71,6 +73,12 @@ pub type Study {
 
   // Nothing else touches a finished interview, even a method that's added later.
   claim every method except [finish, delete, add, take_version] { @interviews == old @interviews }
+
+  // The switch stays as it was put until its interview ends, and the next one starts with it off.
+  claim @open is not none or not @is_prompting
+  claim every method except [set_prompting] {
+    @is_prompting == (old @is_prompting and @open is not none)
+  }
 
 pub Study is Json
 
@@ -104,17 +112,22 @@ pub fn Study.unfinished(self) -> read Interview? {
 // each browser that has it may go on to a different volunteer.
 pub fn Study.restored(take self, stamp: Str) -> Study {
   require @open?.stamp != stamp and @interviews.all(it => it.stamp != stamp)
-  claim identical(result, Study { ..self, open: result.open })
+  claim identical(result, Study { ..self, open: result.open, is_prompting: result.is_prompting })
   claim if @open is some(was) and was.entries.is_empty() and not @has_interview(was.number) {
-    result.open is some(now) and now.number == was.number and now.details == was.details
-      and now.entries.is_empty() and now.stamp == stamp and not now.is_same_as(was)
+    result.open is some(now)
+      and now.number == was.number
+      and now.details == was.details
+      and now.entries.is_empty()
+      and now.stamp == stamp
+      and not now.is_same_as(was)
+      and not result.is_prompting
   } else {
-    result.open == @open
+    identical(result, self)
   }
 
   if @unfinished() is some(open) and open.entries.is_empty() {
     fresh = Interview(open.number, open.details, stamp)
-    return Study { ..self, open: fresh }
+    return Study { ..self, open: fresh, is_prompting: false }
   }
 
   self
@@ -157,6 +170,41 @@ pub fn Study.change_open(edit self, change: fn(edit Interview)) {
   if edit @open is some(interview) { change(edit interview) }
 }
 
+pub fn Study.set_prompting(edit self, is_on: Bool) {
+  claim identical(self, Study { ..old self, is_prompting: is_on and old @open is not none })
+
+  @is_prompting = is_on and @open is not none
+}
+
+// For Undo, Redo and Restore, which replace the `present` study. They leave the switch as it is,
+// if the same interview stays on the pad.
+pub fn Study.with_switch_of(take self, present: Study) -> Study {
+  claim identical(result, Study { ..self, is_prompting: result.is_prompting })
+  claim result.is_prompting
+    == (if @open?.origin() == present.open?.origin() {
+      present.is_prompting
+    } else {
+      @is_prompting
+    })
+
+  if @open is some(open) and present.has_on_pad(open) { @set_prompting(present.is_prompting) }
+  self
+}
+
+// `is_asked` says that it was typed with a question mark.
+pub fn Study.add_word(edit self, typed: Str, is_asked: Bool) {
+  claim identical(self, Study { ..old self, open: @open })
+  claim if old @open is some(was) and not spelling.tidy(typed).is_empty() {
+    @open is some(now)
+      and now.entries.last() is some(added)
+      and now.entries == was.entries + [added]
+      and added.is_prompted == (is_asked or @is_prompting)
+  }
+
+  is_prompted = is_asked or @is_prompting
+  @change_open(open => open.add(typed, is_prompted))
+}
+
 // A corrected interview takes its old place, so it's never counted twice. A new one goes before any
 // that were added while it was on the pad, so their spelling of its neighborhood doesn't win.
 pub fn Study.finish(edit self) {
@@ -176,6 +224,7 @@ pub fn Study.finish(edit self) {
   }
 
   finished = @open.take() else return
+  @is_prompting = false
   place = @place_for(finished.number)
   @last_number = max(@last_number, finished.number)
   match @interviews.find_where(interview => interview.number == finished.number) {
@@ -192,9 +241,10 @@ fn Study.place_for(self, number: Int) -> Int {
 }
 
 pub fn Study.discard(edit self) {
-  claim identical(self, Study { ..old self, open: none })
+  claim identical(self, Study { ..old self, open: none, is_prompting: false })
 
   @open = none
+  @is_prompting = false
 }
 
 pub fn Study.delete(edit self, number: Int) {
@@ -213,7 +263,7 @@ pub fn Study.delete(edit self, number: Int) {
     @deleted.push_unique(@interviews.remove(at).origin())
   }
 
-  if @open?.number == number { @open = none }
+  if @open?.number == number { @discard() }
 }
 
 pub fn Study.has_on_pad(self, theirs: Interview) -> Bool {

@@ -133,7 +133,9 @@ test "whatever we both did, a rename that's made leaves none of its old names as
   }
 }
 
-test "freeing a name gives a colleague nothing to tick, and each pair keeps its two words" (seed: u32) {
+test "freeing a name gives a colleague nothing to tick, and each pair keeps its two words" (
+  seed: u32,
+) {
   var rng = random.new(seed), mine = study_with_mbeca()
   for _ in 0..14 {
     act(edit rng, edit mine)
