@@ -2,10 +2,11 @@
 import json
 import random
 import test_tabs { BrowserTab, css, open_tab, wait }
-import ./rules/helpers { record }
+import ./records/team_steps { preview, restore, saved }
+import ./rules/helpers { record, study_with_mbeca }
 import ./rules/study { Study }
 import ./rules/study_files
-import ./steps { open_empty_study, restore_field, spoken, start, type_words }
+import ./steps { open_empty_study, open_study, restore_field, spoken, start, type_words }
 
 with test_tabs
 
@@ -194,4 +195,25 @@ test "a text is offered even if the tab had unsaved words when it was stored" {
   tab.store(:unsent, "study", cut_off)
   type_words(tab, "ganji")
   expect spoken(tab) == ["doh", "ganji"] and offered(tab) == [cut_off]
+}
+
+test "a study with a damaged field name is unreadable, and is still offered after more work" {
+  text = json.encode(study_with_mbeca()).replace("interviews", "intervievs")
+  tab = open_unreadable(text)
+  expect is_warned(tab)
+  start(tab, "Kibera")
+  type_words(tab, "doh")
+  tab.click("Finish interview")
+  tab.reload()
+  expect offered(tab) == [text]
+}
+
+test "a backup with a damaged field name is neither restored nor added" {
+  file = study_files.backup(study_with_mbeca()).replace(`"is_prompted"`, `"is_promted"`)
+  var mine = Study()
+  record(edit mine, "Ngara", "soo")
+  tab = open_study(mine, "Records")
+  if each(false, true) { restore(tab, file) } else { _ = preview(tab, file) }
+  expect tab.is_visible("That file isn’t a backup from this page, or it’s damaged.")
+  expect tab.count(css("dialog[open]")) == 0 and saved(tab) == json.encode(mine)
 }
