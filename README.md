@@ -23,7 +23,7 @@ Undo takes back the last 50 changes, until the page is reloaded, you switch stud
 
 If the browser won't save, a warning stays until it will. Meanwhile the changes are on the page and in any backup that you make, but a reload loses them, so the browser asks first. If another tab saves meanwhile, they can't be saved over its work, and only a backup keeps them.
 
-If a saved study can't be read, a warning offers its text as a file, exactly as it was stored. The warning stays through changes, restores and reloads, until you discard that text and confirm. Each such text has a warning of its own. You can go on interviewing meanwhile, and Back up says that its file doesn't have the unreadable study. Nothing is saved over the text unless there's room to keep a copy, so one that fills half the storage has to be downloaded and discarded before new work can be saved. A text that's still a valid study, as when only a field's name is damaged, opens without the fields that the page doesn't know, and gets no warning.
+If a saved study can't be read, a warning offers its text as a file, exactly as it was stored. The warning stays through changes, restores and reloads, until you discard that text and confirm. Each such text has a warning of its own. You can go on interviewing meanwhile, and Back up says that its file doesn't have the unreadable study. Nothing is saved over the text unless there's room to keep a copy, so one that fills half the storage has to be downloaded and discarded before new work can be saved. A study with a field that the page doesn't know, at any depth, is unreadable too, and Restore and Add a backup refuse such a backup as damaged. That includes one from a later version that has added a field.
 
 ## Renaming a word
 
@@ -114,11 +114,11 @@ It's only tested that a taken or kept-apart name is refused, that the page asks 
 
 **No word is a signature word of two neighborhoods in one topic.** That's proved. Which words a place gets, their order and their labels are only tested.
 
-**Saved fieldwork is never lost without your agreeing, even if the page can't read it.** It's proved that the page's Discard removes an unreadable text only after a question was answered with yes. The rest is only tested. There's one exception: if just a field's name is damaged, the study opens without that field and with no warning, even if it held all the interviews.
+**Saved fieldwork is never lost without your agreeing, even if the page can't read it.** It's proved that the page's Discard removes an unreadable text only after a question was answered with yes. The rest is only tested.
 
 **Where the proofs stop.** Apart from the one about Discard, they cover the calculations and edits in rules/, and not the screens. So it's only tested that a button makes the right edit to the right interview, and that a screen shows the result. Nor do they rule out a step that stops with an error, as when a number that was edited by hand overflows.
 
-**Checked at run time:** a backup or a saved study is refused as it's read, if it repeats a number, an id or an interview, has a pad that gives one interview another's number, has a finished interview numbered past its counter, has the switch on with nothing on the pad, or has merges that go round in a circle. Starting an interview checks that no finished one has its number and stamp, and restoring checks that its new stamp isn't in the backup.
+**Checked at run time:** a backup or a saved study is refused as it's read, if it has an unknown field, repeats a number, an id or an interview, has a pad that gives one interview another's number, has a finished interview numbered past its counter, has the switch on with nothing on the pad, or has merges that go round in a circle. Starting an interview checks that no finished one has its number and stamp, and restoring checks that its new stamp isn't in the backup.
 
 **Only tested:**
 - That the formula agrees with Smith's, and that a score is the average. Generated studies are compared with a plain version in rules/model.tests.

@@ -1,6 +1,5 @@
 // The study that's saved in this browser, and the topic that's being looked at.
 import codec
-import json
 import router
 import storage
 import extra/sortable
@@ -11,12 +10,13 @@ import ./rules/interview { Details, Entry, Interview, Topic, stamp_bytes }
 import ./rules/renaming
 import ./rules/sample { sample_study }
 import ./rules/study { KeptApart, Study }
-import ./rules/study_files { Backup }
+import ./rules/study_files { Backup, read_study }
 
 // Fieldwork can't be done again, so it's kept in the area that outlasts a crash.
 live own = storage.slot(
   "study",
   Study(),
+  from_text: read_study,
   area: :unsent,
   on.outside_change: if not @is_sample { forget_steps() },
 )
@@ -25,6 +25,7 @@ live own = storage.slot(
 live sample = storage.slot(
   "sample",
   sample_study(),
+  from_text: read_study,
   area: :unsent,
   on.outside_change: if @is_sample { forget_steps() },
 )
@@ -66,7 +67,7 @@ fn unreadable_keys() -> List<Text> {
     // Decoding is slow, so the slot is asked first. With unsaved changes, it has stopped reading.
     (@own.is_unreadable or @own.has_failed)
       and Storage.get(:unsent, key) is some(text)
-      and json.try_decode<Study>(text) is none
+      and read_study(text) is none
   })
 }
 

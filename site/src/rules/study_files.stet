@@ -19,9 +19,14 @@ pub fn backup(study: Study, is_sample: Bool = false) -> Text {
   json.encode(Backup { study, is_sample })
 }
 
-// A file that breaks a claim of Study, Interview or Merges isn't read.
+// Neither this nor `read_backup` reads a text that breaks a claim of Study, Interview or Merges.
+// Nor do they skip a field that they don't know, which may be fieldwork under a damaged name.
+pub fn read_study(text: Str) -> Study? {
+  json.decode_saved<Study>(text) catch _ { return none }
+}
+
 pub fn read_backup(text: Str) -> Backup? {
-  found = try json.try_decode<Backup>(text)
+  found = json.decode_saved<Backup>(text) catch _ { return none }
   Backup { ..found, study: found.study.converted() }
 }
 
