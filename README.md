@@ -23,7 +23,7 @@ Undo takes back the last 50 changes, until the page is reloaded, you switch stud
 
 If the browser won't save, a warning stays until it will. Meanwhile the changes are on the page and in any backup that you make, but a reload loses them, so the browser asks first. If another tab saves meanwhile, they can't be saved over its work, and only a backup keeps them.
 
-If a saved study can't be read, a warning offers its text as a file, exactly as it was stored. The warning stays through changes, restores and reloads, until you discard that text and confirm. Each such text has a warning of its own. You can go on interviewing meanwhile, and Back up says that its file doesn't have the unreadable study. Nothing is saved over the text unless there's room to keep a copy, so one that fills half the storage has to be downloaded and discarded before new work can be saved. A study with a field that the page doesn't know, at any depth, is unreadable too, and Restore and Add a backup refuse such a backup as damaged. That includes one from a later version that has added a field.
+If a saved study can't be read, a warning offers its text as a file, exactly as it was stored. The warning stays through changes, restores and reloads, until you discard that text and confirm. Each such text has a warning of its own. You can go on interviewing meanwhile, and Back up says that its file doesn't have the unreadable study. Nothing is saved over the text unless there's room to keep a copy, so one that fills half the storage has to be downloaded and discarded before new work can be saved. A study with a field that the page doesn't know, at any depth, is unreadable too, and Restore and Add a backup refuse such a backup as damaged. That includes one from a later version that has added a field. If an earlier version opened such a study and saved over it, the text that it set aside is offered too.
 
 ## Renaming a word
 

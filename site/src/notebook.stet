@@ -53,6 +53,10 @@ task guard_unsaved_work {
   await router.ask_before_leaving("Leave, and lose the changes that aren’t saved?")
 }
 
+// An earlier version opened a study without the fields that it didn't know, and left the whole text
+// here as it saved over that. This slot is only read.
+live replaced = storage.slot("study.replaced", Study(), from_text: read_study, area: :unsent)
+
 // The text of each saved study that can't be read.
 pub var unreadable = unreadable_texts()
 
@@ -62,6 +66,7 @@ live other_tabs = storage.watch("study", on.outside_change: read_own_again())
 // the like. Until then, it's under the slot's own key.
 fn unreadable_keys() -> List<Text> {
   Storage.keys(:unsent).filter(key => {
+    if key == "study.replaced" { return @replaced.is_unreadable }
     if key != "study" { return key.starts_with("study.unread") }
 
     // Decoding is slow, so the slot is asked first. With unsaved changes, it has stopped reading.
@@ -77,6 +82,7 @@ fn unreadable_texts() -> List<Text> {
 
 fn read_own_again() {
   @own.read_again()
+  @replaced.read_again()
   @unreadable = unreadable_texts()
 }
 

@@ -217,3 +217,17 @@ test "a backup with a damaged field name is neither restored nor added" {
   expect tab.is_visible("That file isn’t a backup from this page, or it’s damaged.")
   expect tab.count(css("dialog[open]")) == 0 and saved(tab) == json.encode(mine)
 }
+
+test "a damaged study that an earlier version saved over is offered, and a sound copy isn't" {
+  sound = json.encode(study_with_mbeca())
+  text = sound.replace("interviews", "intervievs")
+  tab = open_empty_study()
+  tab.store(:unsent, "study.replaced", sound)
+  expect not is_warned(tab)
+  tab.store(:unsent, "study.replaced", text, is_heard: false)
+  tab.reload()
+  start(tab, "Kibera")
+  expect offered(tab) == [text]
+  discard(tab, 0, "Discard it for good")
+  expect not is_warned(tab) and tab.stored(:unsent, "study.replaced") is none
+}
