@@ -148,6 +148,11 @@ proof fn is_left_alone(made: [Merge], spelling: Str) {
 
 // The name that came after an old one. It's none unless they're joined by a plain rename.
 pub fn Merges.name_after(self, name: Str) -> Text? {
+  claim (result is not none) == any link in @made { link.variant == name and link.kind == :renamed }
+  claim if result is some(next) {
+    @made.has(Merge { variant: name, word: next, kind: :renamed })
+  }
+
   @made.first_where(link => link.variant == name and not link.kind.is_merge)?.word
 }
 
