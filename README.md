@@ -91,7 +91,7 @@ It's *firm* if a larger share named it there than in all other places together, 
 
 **Any merge can be undone exactly.** It's proved that a merge on Spellings and then its unmerge give back the identical study, and that undoing an older merge keeps all the others. Neither touches an interview or another topic, and merges can't go round in a circle. If a rename made the merge or turned it round, that it comes apart exactly is only tested.
 
-**Two spellings that count as one word can always be taken apart.** It's proved that a spelling stands by itself once it's unmerged or freed, and that freeing one changes what no other spelling counts as, and no interview or other topic. It's only tested that Spellings has a button for every such spelling, that a kept-apart pair stays with its words, and that a freeing isn't offered to colleagues.
+**Two spellings that count as one word can always be taken apart.** It's proved that a merged spelling or an old name counts as itself once it's unmerged or freed, and that freeing one changes what no other spelling counts as, and no interview or other topic. It's only tested that Spellings has a button for every such spelling, that a kept-apart pair stays with its words, and that a freeing isn't offered to colleagues.
 
 **A renamed word goes by one name, and renaming it changes nothing in another topic.** For a rename that you make on Words, it's proved that:
 - Both names and every spelling of the word count as the new name, and the old name has no row in the topic's ranking, for any neighborhood.
@@ -127,7 +127,7 @@ It's only tested that a taken or kept-apart name is refused, that the page asks 
 - Swapping backups. Three phones that record, correct, delete, restore and add at random are compared with a plain version in rules/team.tests. rules/decisions.tests does the same for ticked merges and pairs, and rules/their_renames.tests tries a backup's renames after random work on both sides.
 - That Growth uses the order by date, which is itself proved, and what a new interview suggests.
 - The proposals, gaps and stars, and the growth estimate and its verdict.
-- Saving, saves that fail, keeping and offering an unreadable study, two tabs at once and which study each is on, files, Undo, and keeping the sample apart.
+- Saving, saves that fail, noticing an unknown field, opening what earlier versions wrote, keeping and offering an unreadable study, two tabs at once and which study each is on, files, Undo, and keeping the sample apart.
 - All that the screens do and show.
 
 Opening offline, speed in a large study, an unreadable text of 3 MB, and looking at the date when a phone wakes were only tried by hand.
@@ -145,6 +145,7 @@ Opening offline, speed in a large study, an unreadable text of 3 MB, and looking
 - Variants are proposed if they sound alike by a few rough rules, or are one slip apart in a word of five sounds or more. Two spellings that both have digits look alike only if they have the same digits in the same order. That goes by every spelling that's been merged into a word too. Nothing merges by itself, and any two words can be merged by hand.
 - A ★ is Fisher's exact test at 5%, on how many named the word. It isn't corrected for the number of words.
 - Growth counts only words that volunteers thought of. The next interview's new words are estimated from those that just one person named (Good–Turing). From six interviews on, it's *still growing* at 1 or more, and has *leveled off* below 0.25 if the last five brought one new word at most.
+- A sample that can't be read starts afresh, with no warning, since it isn't fieldwork.
 - A tab that slept through another's save makes no change, not even a new word. It catches up, and says what it left undone. A backup or an export catches up first, and so does the switch, if the same interview is still on the pad.
 - Restoring a backup replaces your study, unless it's a backup of the sample, which replaces only the sample. The tab then shows the restored study, and such a switch counts as a choice. The deletions that are remembered, and which interviews were recorded here, are then the backup's.
 - A deletion keeps only the interview's original number and stamp, and none of its details or words. It doesn't travel to colleagues, so each has to delete a withdrawn volunteer's interview.
@@ -153,6 +154,12 @@ Opening offline, speed in a large study, an unreadable text of 3 MB, and looking
 - Ticking their version is like making that correction yourself, so it can change which interview a neighborhood takes its name from.
 - If another tab saves while a preview is open, confirming adds nothing. The page says so, and the preview starts again, unticked.
 
+## Known limits
+
+- If a colleague renames a word back and then gives the dropped name to another word, their rename back isn't listed, and the one line that is listed would merge two of your words, as its warning says.
+- On a touch screen, a tap within about 0.35 s of one on the next tile, with both close to the shared edge, is taken for a double tap and dropped with no warning.
+- With lists of 25 words, a gap of exactly 0.1 can fail to make a signature word.
+
 ## Working on it
 
     stet run --watch    # serves the page, and needs Node 22.15 or later
@@ -160,6 +167,6 @@ Opening offline, speed in a large study, an unreadable text of 3 MB, and looking
     stet prove
     stet release        # writes the site to site/dist, which works in any folder
 
-In site/src, rules/ has the rules and their claims, with no state or views. Start at recall.stet, which defines the score. recall_laws.stet has its laws for one interview, and study_laws.stet carries them to a whole study. contrast_laws.stet has the one for signature words. renaming.stet renames a word, and merges.stet keeps that with the merges. addition.stet and decisions.stet add a backup. notebook.stet has the state, screens/ has a file for each screen, and the other folders have their parts.
+In site/src, rules/ has the rules and their claims, with no state or views. Start at recall.stet, which defines the score. recall_laws.stet has its laws for one interview, and study_laws.stet carries them to a whole study. contrast_laws.stet has the one for signature words. renaming.stet renames a word, and merges.stet keeps that with the merges and frees old names. addition.stet and decisions.stet add a backup. notebook.stet has the state, screens/ has a file for each screen, and the other folders have their parts.
 
 The tables, reordering, undo, comboboxes, dialogs, menus, toasts, tooltips, shortcuts and file button are Stet's own. Three parts that might have fit were left. The screens are links and not tabs, so that Back works. The spoken list isn't a MultiSelect, since it has to keep repeats and be reordered. The preview doesn't use diff_view, which is for documents and lines of code, since each version is two lines that are best read whole. Stet has no part for charts, so those are drawn here.

@@ -1,5 +1,7 @@
 # Reviews
 
+The owner has settled all of these questions. README.md says how the page behaves today, and gives the bugs that remain under Known limits.
+
 ## 2027-01-08, at 4290b56
 
 There are three bugs, and each needs a name that was first given to the wrong word. Everything below was seen on the page. Unless it says otherwise, it starts from TICKET.md's four interviews, under Money.
