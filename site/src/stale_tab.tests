@@ -103,7 +103,7 @@ const changes = [
   ("Finish interview", "Start interview"),
   ("Spellings", "Merge mula into mullah"),
   ("Spellings", "Unmerge dooh"),
-  ("Words;name mula mulah;Rename;Spellings", "Free mula"),
+  ("Words;name mullah mulah;Rename;Spellings", "Free mullah"),
   ("Spellings", "Keep apart mullah and mula"),
   ("Spellings", "Reconsider chapa and chapaa"),
   ("Words;name mula mulah", "Rename"),
