@@ -3,7 +3,7 @@ import json
 import test_tabs { css, open_tab }
 import ./rules/helpers { record }
 import ./rules/study { Study }
-import ./steps { open_empty_study, open_study, restore_field, start, table_rows, type_words }
+import ./steps { open_empty_study, open_study, restore, start, table_rows, type_words }
 
 with test_tabs
 
@@ -43,10 +43,7 @@ const old_study = """
 test "an older study opens with its entries as typed, though its merges would now go round" {
   tab = open_tab("/#records")
   match each("backup", "study", "sample") {
-    "backup" => {
-      tab.add_file("old.json", "application/json", `{"slang_listing_study": ` + old_study + "}")
-      tab.type(restore_field(), "old.json")
-    }
+    "backup" => restore(tab, `{"slang_listing_study": ` + old_study + "}")
     "study" => {
       tab.store(:unsent, "study", old_study)
       tab.click("Go to my own study")

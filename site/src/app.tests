@@ -1,5 +1,5 @@
 import test_tabs { css, open_tab }
-import ./steps { open_empty_study, spoken, start, type_words }
+import ./steps { open_empty_study, saved, spoken, start, type_words }
 
 with test_tabs
 
@@ -41,8 +41,7 @@ test "Undo leaves alone a change that this tab hasn't heard about yet" {
   tab = open_empty_study()
   start(tab, "Kibera")
   tab.click("Add doh")
-  saved = tab.stored(:unsent, "study") else panic("it was saved")
-  tab.store(:unsent, "study", saved.replace("doh", "mullah"), is_heard: false)
+  tab.store(:unsent, "study", saved(tab).replace("doh", "mullah"), is_heard: false)
   if each(false, true) { tab.click("Add ganji") }
   tab.press("ctrl+z")
   tab.reload()

@@ -1,11 +1,10 @@
 // The names of the fields in a saved study or a backup.
 import json
 import test_tabs { css }
-import ./records/team_steps { scores }
 import ./rules/helpers { details, record }
 import ./rules/study { KeptApart, Study }
 import ./rules/study_files { backup, read_backup }
-import ./steps { open_empty_study }
+import ./steps { open_empty_study, scores }
 
 // It has something in every field.
 fn full_study() -> Study {

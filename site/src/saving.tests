@@ -5,7 +5,7 @@ import test_tabs { BrowserTab, css, open_tab }
 import ./rules/helpers { record }
 import ./rules/study { Study }
 import ./rules/study_files
-import ./steps { open_empty_study, restore_field, spoken, start, type_words }
+import ./steps { backup_of, open_empty_study, restore, saved_study, spoken, start, type_words }
 
 with test_tabs
 
@@ -49,8 +49,7 @@ test "an interview that can't be saved isn't called saved, and a backup still ha
   tab.click("Finish interview")
   expect not tab.is_visible("Interview 1 is saved.")
   expect tab.is_visible("Interview 1 is finished, but couldn’t be saved.")
-  for button in ["Records", "Back up"] { tab.click(button) }
-  backup = study_files.read_backup(tab.downloads()[0].text()) else panic("it's a backup")
+  backup = study_files.read_backup(backup_of(tab)) else panic("it's a backup")
   expect backup.study.interviews.map(interview => interview.transcript()) == ["doh, ganji"]
 }
 
@@ -82,8 +81,7 @@ test "a backup that can't be saved isn't called restored" {
   is_full = each(false, true)
   tab = open_tab("/#records")
   tab.set_storage_full(is_full)
-  tab.add_file("backup.json", "application/json", study_files.backup(study))
-  tab.type(restore_field(), "backup.json")
+  restore(tab, study_files.backup(study))
   expect tab.is_visible("Restored 1 interview.") == not is_full
   expect tab.is_visible("The backup is open, but couldn’t be saved here. Keep its file.") == is_full
   expect tab.texts(css("tbody .wrap")) == ["doh"]
@@ -131,8 +129,7 @@ test "whatever happens, the page warns and asks before leaving just if a real wo
       }
     }
 
-    saved = json.decode<Study>(tab.stored(:unsent, "study") else panic("it was saved"))
-    is_unsaved = saved.open?.entries.size != said
+    is_unsaved = saved_study(tab).open?.entries.size != said
     expect tab.is_visible(if is_in_sample { warning_in_sample } else { warning }) == is_unsaved
   }
 
@@ -149,9 +146,8 @@ test "a study from before stamps is saved with them, and with no second copy to 
     tab.click(button)
   }
 
-  saved = json.decode<Study>(tab.stored(:unsent, "study") else panic("it was saved"))
-  expect saved.interviews[0].transcript() == "doh, ganji"
-  expect saved.interviews[0].origin()
-    == json.decode<Study>(older).converted().interviews[0].origin()
+  corrected = saved_study(tab).interviews[0]
+  expect corrected.transcript() == "doh, ganji"
+  expect corrected.origin() == json.decode<Study>(older).converted().interviews[0].origin()
   expect tab.stored_keys(:unsent) == ["shows-sample", "study"]
 }

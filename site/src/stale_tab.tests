@@ -4,7 +4,7 @@ import test_tabs { BrowserTab, css, role }
 import ./rules/helpers { details, record }
 import ./rules/study { KeptApart, Study }
 import ./rules/study_files
-import ./steps { add_field, open_study, restore_field, spoken, start, type_words }
+import ./steps { open_study, preview, restore, saved, saved_study, spoken, start, type_words }
 
 with test_tabs
 
@@ -40,7 +40,7 @@ test "a word never goes to another volunteer, or gets dropped unannounced" {
   if each(false, true) { latest.finish() }
   sleep_through(tab, latest)
   if each(false, true) { type_words(tab, "ganji") } else { tab.click("Add ganji") }
-  expect tab.stored(:unsent, "study") == json.encode(latest)
+  expect saved(tab) == json.encode(latest)
   expect says_it_caught_up(tab, "adding ganji")
 }
 
@@ -50,7 +50,7 @@ test "one interview's details aren't written over another's" {
   tab.click("Edit details")
   tab.type("Volunteer", "V1")
   tab.click("Save details")
-  expect tab.stored(:unsent, "study") == json.encode(moved_on())
+  expect saved(tab) == json.encode(moved_on())
   expect says_it_caught_up(tab, "changing the details")
 }
 
@@ -64,10 +64,9 @@ test "another volunteer's interview isn't passed off as the one that was just st
 test "a restore asks before replacing work that this tab hadn't seen" {
   tab = open_study(Study(), "Records")
   sleep_through(tab, moved_on())
-  tab.add_file("empty.json", "application/json", `{"slang_listing_study": {}}`)
-  tab.type(restore_field(), "empty.json")
+  restore(tab, `{"slang_listing_study": {}}`)
   expect tab.is_visible("Replace your own study?")
-  expect tab.stored(:unsent, "study") == json.encode(moved_on())
+  expect saved(tab) == json.encode(moved_on())
 }
 
 test "a backup or an export has the work that this tab hadn't seen" {
@@ -120,16 +119,12 @@ fn take_steps(tab: BrowserTab, steps: Str) {
   for step in steps.split(';') {
     match step {
       "move" => for key in ["space", "up", "space"] { tab.press_in("Move ganji", key) }
-      "restore" => {
-        tab.add_file("backup.json", "application/json", study_files.backup(Study()))
-        tab.type(restore_field(), "backup.json")
-      }
+      "restore" => restore(tab, study_files.backup(Study()))
       "add" => {
         var theirs = Study()
         theirs.start(details("Ngara"), "theirs")
         theirs.finish()
-        tab.add_file("backup.json", "application/json", study_files.backup(theirs))
-        tab.type(add_field(), "backup.json")
+        _ = preview(tab, study_files.backup(theirs))
       }
       else => if step.words().list() is ["name", word, name] {
         tab.click(role(:button, word))
@@ -150,7 +145,7 @@ test "any change is made if the tab was up to date, and otherwise none is, and t
   tab = open_study(busy_study(), "Pad")
   take_steps(tab, lead_up)
 
-  var latest = json.decode<Study>(tab.stored(:unsent, "study") else panic("it was saved"))
+  var latest = saved_study(tab)
   match missed {
     :nothing => {}
     :a_word => {
@@ -166,7 +161,7 @@ test "any change is made if the tab was up to date, and otherwise none is, and t
 
   sleep_through(tab, latest)
   take_steps(tab, steps)
-  was_refused = tab.stored(:unsent, "study") == json.encode(latest)
+  was_refused = saved(tab) == json.encode(latest)
   expect was_refused == (missed != :nothing)
   expect tab.screen().contains("Another tab had changed the study") == was_refused
 }
@@ -200,6 +195,6 @@ test "a tab that's behind switches its own interview, and never the next one" {
   sleep_through(tab, latest)
   tab.click("I suggested it")
   latest.set_prompting(is_same)
-  expect tab.stored(:unsent, "study") == json.encode(latest)
+  expect saved(tab) == json.encode(latest)
   expect says_it_caught_up(tab, "switching who names the words") != is_same
 }

@@ -5,7 +5,7 @@ import ./rules/helpers { details }
 import ./rules/sample { sample_study }
 import ./rules/study { Study }
 import ./rules/study_files
-import ./steps { open_study, restore_field, spoken }
+import ./steps { click_each, open_study, restore, spoken }
 
 with test_tabs
 
@@ -18,15 +18,6 @@ fn on_the_pad() -> Study {
 fn switch_study(tab: BrowserTab, to_sample: Bool) {
   steps = if to_sample { "Records;Look at the sample study;Pad" } else { "Go to my own study" }
   for button in steps.split(';') { tab.click(button) }
-}
-
-fn restore(tab: BrowserTab, is_sample: Bool) {
-  tab.click("Records")
-  backup = study_files.backup(if is_sample { sample_study() } else { on_the_pad() }, is_sample)
-  tab.add_file("backup.json", "application/json", backup)
-  tab.type(restore_field(), "backup.json")
-  if not is_sample { tab.click("Replace it") }
-  tab.click("Pad")
 }
 
 type Happening = word | switch | restore_the_other | reload | new_tab
@@ -54,7 +45,9 @@ test "each tab records into the study that it opened on or chose, whatever the o
       :restore_the_other => {
         latest_choice = not in_sample[at]
         in_sample[at] = latest_choice
-        restore(tabs[at], latest_choice)
+        study = if latest_choice { sample_study() } else { on_the_pad() }
+        restore(tabs[at], study_files.backup(study, is_sample: latest_choice))
+        click_each(tabs[at], if latest_choice { "Pad" } else { "Replace it;Pad" })
         if latest_choice { sample_words = 5 } else { own_words = 0 }
       }
       :reload => tabs[at].reload()

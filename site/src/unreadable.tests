@@ -2,11 +2,12 @@
 import json
 import random
 import test_tabs { BrowserTab, css, open_tab, wait }
-import ./records/team_steps { preview, restore, saved }
 import ./rules/helpers { record, study_with_mbeca }
 import ./rules/study { Study }
 import ./rules/study_files
-import ./steps { open_empty_study, open_study, restore_field, spoken, start, type_words }
+import ./steps {
+  has_saved, open_empty_study, open_study, preview, restore, saved, spoken, start, type_words,
+}
 
 with test_tabs
 
@@ -65,14 +66,6 @@ fn discard(tab: BrowserTab, at: Int, answer: Str) {
   tab.click(answer)
 }
 
-fn restore_empty(tab: BrowserTab) {
-  tab.add_file("backup.json", "application/json", study_files.backup(Study()))
-  tab.click("Records")
-  tab.type(restore_field(), "backup.json")
-  if tab.is_visible("Replace your own study?") { tab.click("Replace it") }
-  tab.click("Pad")
-}
-
 const damaged = [cut_off, "", " \u{feff}ng’anya\r\n\u{0}", `{"interviews":7}`]
 
 type Happening =
@@ -94,14 +87,18 @@ test "whatever happens, each unreadable text is on offer until it's discarded, a
     match Happening.all[rng.below(Happening.all.size)] {
       :damage => {
         // One that nothing has been saved over yet would be erased by the test, and not the page.
-        if kept.has(tab.stored(:unsent, "study") else "none") { continue }
+        if has_saved(tab) and kept.has(saved(tab)) { continue }
         tab.reload()
         text = damaged[rng.below(damaged.size)]
         tab.store(:unsent, "study", text)
         kept.push_unique(text)
       }
       :change => if tab.is_visible("Add doh") { tab.click("Add doh") } else { start(tab, "Kibera") }
-      :restore => restore_empty(tab)
+      :restore => {
+        restore(tab, study_files.backup(Study()))
+        if tab.is_visible("Replace your own study?") { tab.click("Replace it") }
+        tab.click("Pad")
+      }
       :reload => tab.reload()
       :storage_fills => tab.set_storage_full(true)
       :storage_frees => tab.set_storage_full(false)
@@ -147,26 +144,26 @@ test "discarding a text keeps the words that there was no room to save beside it
 test "a discard takes only the text that was asked about, whatever is saved meanwhile" {
   var study = Study()
   record(edit study, "Kibera", "doh")
-  (saved, is_readable) = each((json.encode(study), true), ("more damage", false))
+  (newer, is_readable) = each((json.encode(study), true), ("more damage", false))
   tab = open_unreadable(cut_off)
   tab.click("Discard the unreadable text")
   tab.store(:unsent, "study.unread", cut_off, is_heard: false)
-  tab.store(:unsent, "study", saved, is_heard: each(false, true))
+  tab.store(:unsent, "study", newer, is_heard: each(false, true))
   tab.click("Discard it for good")
-  expect tab.stored(:unsent, "study") == saved
-  expect offered(tab) == (if is_readable { [] } else { [saved] })
+  expect saved(tab) == newer
+  expect offered(tab) == (if is_readable { [] } else { [newer] })
 }
 
 test "every tab warns, in the sample too, until one of them discards the text" {
   tab = open_unreadable(cut_off)
   other = open_tab("/#records")
   other.click("Look at the sample study")
-  has_saved = each(false, true)
-  if has_saved { start(tab, "Kibera") }
+  has_started = each(false, true)
+  if has_started { start(tab, "Kibera") }
   expect offered(tab) == [cut_off] and offered(other) == [cut_off]
   discard(other, 0, "Discard it for good")
   expect not is_warned(tab) and not is_warned(other)
-  expect tab.is_visible("Interview 1 · Kibera") == has_saved
+  expect tab.is_visible("Interview 1 · Kibera") == has_started
 }
 
 test "a tab that slept through the damage warns as soon as it makes a change" {

@@ -1,7 +1,8 @@
 // How long "I suggested it" lasts.
 import test_tabs { BrowserTab, css, open_tab, wait }
-import ../records/team_steps { backup_of, click_each, open_phone, restore, saved, scores }
-import ../steps { open_empty_study, spoken, start, type_words }
+import ../steps {
+  backup_of, click_each, open_empty_study, open_phone, restore, scores, spoken, start, type_words,
+}
 
 with test_tabs
 

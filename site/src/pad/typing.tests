@@ -1,7 +1,6 @@
 // Where the keys go during an interview.
 import test_tabs { BrowserTab, css, open_blank_tab }
-import ../records/team_steps { click_each, scores }
-import ../steps { key_in, open_empty_study, spoken, start, type_words }
+import ../steps { click_each, key_in, open_empty_study, scores, spoken, start, type_words }
 
 with test_tabs
 

@@ -1,8 +1,7 @@
 import test_tabs { css, open_tab }
-import ../steps { spoken, start, type_words }
-import ./team_steps {
-  add, backup_of, click_each, counts, interview, open_phone, preview, records, restore, saved,
-  scores, two_phones,
+import ../steps {
+  add, backup_of, click_each, counts, has_saved, interview, open_phone, preview, records, restore,
+  saved, scores, spoken, start, two_phones, type_words,
 }
 
 with test_tabs
@@ -150,7 +149,7 @@ test "the sample offers no adding, and neither its backup nor a damaged file can
   expect not tab.is_visible("Add a backup")
   tab.click("Go to my own study")
   expect tab.is_visible("Add a backup") and preview(tab, file) == ""
-  expect tab.is_visible(refusal) and not tab.is_visible("Add to my study") and saved(tab) == ""
+  expect tab.is_visible(refusal) and not tab.is_visible("Add to my study") and not has_saved(tab)
 }
 
 test "an addition that can't be saved says so, and stays on the page" {
@@ -159,7 +158,7 @@ test "an addition that can't be saved says so, and stays on the page" {
   _ = add(tab, older_backup)
   expect tab.is_visible("The backup is added, but couldn’t be saved here. Keep its file.")
   expect not tab.is_visible("Added 2 interviews.") and records(tab) == "2  doh; 1  doh"
-  expect tab.screen().contains("Your latest changes aren’t saved.") and saved(tab) == ""
+  expect tab.screen().contains("Your latest changes aren’t saved.") and not has_saved(tab)
 }
 
 test "if another tab saves during the preview, nothing is added, and the preview starts again" {

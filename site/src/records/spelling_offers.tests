@@ -3,9 +3,9 @@ import ../rules/helpers { record, study_with_mbeca }
 import ../rules/renaming
 import ../rules/study { KeptApart, Study }
 import ../rules/study_files
-import ../steps { open_study, rename }
-import ./team_steps {
-  add, backup_of, click_each, open_phone, preview, restore, saved, scores, two_phones,
+import ../steps {
+  add, backup_of, click_each, open_phone, open_study, preview, rename, restore, saved, scores,
+  two_phones,
 }
 
 with test_tabs

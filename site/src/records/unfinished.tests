@@ -4,8 +4,9 @@ import test_tabs { BrowserTab }
 import ../rules/helpers { record }
 import ../rules/study { Study }
 import ../rules/study_files
-import ../steps { start, type_words }
-import ./team_steps { add, backup_of, click_each, open_phone, restore, saved, scores }
+import ../steps {
+  add, backup_of, click_each, open_phone, restore, saved, scores, start, type_words,
+}
 
 with test_tabs
 

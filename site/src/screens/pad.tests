@@ -2,7 +2,7 @@ import json
 import test_tabs { css, open_blank_tab, open_tab, role, wait }
 import ../rules/helpers
 import ../rules/study { Study }
-import ../steps { open_empty_study, open_study, spoken, start, type_words }
+import ../steps { open_empty_study, open_study, saved, saved_study, spoken, start, type_words }
 
 with test_tabs
 
@@ -207,7 +207,7 @@ test "a tab that still shows the last interview can't change the next one's word
 
   buttons = each("Remove doh", "I suggested doh", "Discard,Discard it", "Finish interview")
   for button in buttons.split(',') { tab.click(button) }
-  expect tab.stored(:unsent, "study") == json.encode(moved_on)
+  expect saved(tab) == json.encode(moved_on)
   expect spoken(tab) == ["mullah"]
 }
 
@@ -255,8 +255,7 @@ test "an interview is dated as the form shows, which is the local day unless ano
   tab.click("Edit details")
   wait(24h)
   tab.click("Save details")
-  saved = json.decode<Study>(tab.stored(:unsent, "study") else panic("it was saved"))
-  expect saved.open.map(open => "{open.details.day}") == day
+  expect saved_study(tab).open.map(open => "{open.details.day}") == day
 }
 
 test "a prompt with a slip in its question mark doesn't score when it's said back" {

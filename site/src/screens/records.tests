@@ -2,7 +2,7 @@ import test_tabs { css, open_tab, role }
 import ../rules/helpers { record }
 import ../rules/study { Study }
 import ../steps {
-  open_empty_study, open_study, restore_field, spoken, start, table_rows, type_words,
+  backup_of, open_empty_study, open_study, restore, saved, spoken, start, table_rows, type_words,
 }
 
 with test_tabs
@@ -55,31 +55,26 @@ test "a deletion is asked about, and can be undone" {
 
 test "an interview that another tab has changed unheard isn't deleted" {
   tab = open_study(two_interviews(), "Records")
-  saved = tab.stored(:unsent, "study") else panic("it was saved")
-  tab.store(:unsent, "study", saved.replace("nganya", "mathree"), is_heard: false)
+  tab.store(:unsent, "study", saved(tab).replace("nganya", "mathree"), is_heard: false)
   for button in ["Delete interview 2", "Delete"] { tab.click(button) }
   expect tab.texts(css("tbody .wrap")) == ["mathree", "Dooh, ganji, doh, [soo]"]
 }
 
 test "a backup carries a study and its merges to another device" {
   laptop = open_study(two_interviews(), "Records")
-  laptop.click("Back up")
   phone = open_tab("/#records", browser: "phone")
-  phone.add_file("backup.json", "application/json", laptop.downloads()[0].body)
-  phone.type(restore_field(), "backup.json")
+  restore(phone, backup_of(laptop))
   expect phone.is_visible("Restored 2 interviews.")
-  expect phone.stored(:unsent, "study") == laptop.stored(:unsent, "study")
+  expect saved(phone) == saved(laptop)
   phone.click("Look at the sample study")
   expect phone.is_visible("All topics · 68 interviews")
 }
 
 test "a study is replaced only by a real backup, after asking" {
   tab = open_study(two_interviews(), "Records")
-  tab.add_file("other.json", "application/json", `{"name": "something else"}`)
-  tab.type(restore_field(), "other.json")
+  restore(tab, `{"name": "something else"}`)
   expect tab.is_visible("That file isn’t a backup from this page, or it’s damaged.")
-  tab.add_file("empty.json", "application/json", `{"slang_listing_study": {}}`)
-  tab.type(restore_field(), "empty.json")
+  restore(tab, `{"slang_listing_study": {}}`)
   tab.click("Cancel")
   expect tab.is_visible("All topics · 2 interviews")
 }
@@ -94,12 +89,12 @@ test "each export downloads its own sheet" {
 test "a saved study that can't be read isn't passed off as an empty one" {
   tab = open_study(two_interviews(), "Records")
   expect not tab.has_text(css("main"), "Your saved study can’t be read.")
-  saved = tab.stored(:unsent, "study") else panic("it was saved")
+  sound = saved(tab)
   damaged: List<Text> = [
     "damaged",
-    saved.replace(`"number":2,`, `"number":1,`),
-    saved.replace(`"id":2,`, `"id":1,`),
-    saved.replace(`"last_number":2`, `"last_number":1`),
+    sound.replace(`"number":2,`, `"number":1,`),
+    sound.replace(`"id":2,`, `"id":1,`),
+    sound.replace(`"last_number":2`, `"last_number":1`),
   ]
   tab.store(:unsent, "study", damaged[each(0..damaged.size)])
   tab.reload()
@@ -108,9 +103,7 @@ test "a saved study that can't be read isn't passed off as an empty one" {
 
 test "trying Back up and Restore in the sample puts nothing made up in one's own study" {
   tab = open_tab("/#records")
-  tab.click("Back up")
-  tab.add_file("backup.json", "application/json", tab.downloads()[0].body)
-  tab.type(restore_field(), "backup.json")
+  restore(tab, backup_of(tab))
   expect tab.is_visible("A made-up sample.")
   tab.click("Go to my own study")
   expect tab.is_visible("All topics · 0 interviews")
@@ -122,9 +115,7 @@ test "a backup goes back into the study that it came from, and leaves the other 
   tab = open_study(two_interviews(), "Records")
   (source, other) = if is_of_sample { ("sample", "study") } else { ("study", "sample") }
   if is_of_sample { tab.click("Look at the sample study") }
-  tab.click("Back up")
-  tab.add_file("renamed.json", "application/json", tab.downloads()[0].body)
-  rows = table_rows(tab)
+  (file, rows) = (backup_of(tab), table_rows(tab))
 
   // The newest goes, so that the restore has something to bring back.
   for button in ["Delete interview {if is_of_sample { 68 } else { 2 }}", "Delete"] {
@@ -136,7 +127,7 @@ test "a backup goes back into the study that it came from, and leaves the other 
   }
 
   (shortened, untouched) = (tab.stored(:unsent, source), tab.stored(:unsent, other))
-  tab.type(restore_field(), "renamed.json")
+  restore(tab, file)
   if tab.is_visible("Replace your own study?") { tab.click("Replace it") }
   expect tab.stored(:unsent, other) == untouched and tab.stored(:unsent, source) != shortened
   expect table_rows(tab) == rows and tab.is_visible("A made-up sample.") == is_of_sample

@@ -1,7 +1,7 @@
 import test_tabs { css }
 import ../rules/helpers { record }
 import ../rules/study { Study }
-import ../steps { open_study, rename, table_rows }
+import ../steps { open_study, rename, saved, table_rows }
 
 with test_tabs
 
@@ -16,7 +16,7 @@ fn study_with_variants() -> Study {
 
 test "a merge counts a word once, and undoing it after a reload restores everything" {
   tab = open_study(study_with_variants(), "Words")
-  (rows, saved) = (table_rows(tab), tab.stored(:unsent, "study"))
+  (rows, before) = (table_rows(tab), saved(tab))
   tab.click("Spellings")
   expect tab.texts(css(".spelling > *")) == ["mullah", "in 2 interviews", "mula", "in 1 interview"]
   expect tab.texts(css(".reason"))
@@ -31,7 +31,7 @@ test "a merge counts a word once, and undoing it after a reload restores everyth
   ]
   tab.reload()
   for button in ["Spellings", "Unmerge mula", "Words"] { tab.click(button) }
-  expect table_rows(tab) == rows and tab.stored(:unsent, "study") == saved
+  expect table_rows(tab) == rows and saved(tab) == before
 }
 
 test "either spelling can be the one that's kept" {
@@ -75,11 +75,11 @@ test "merges are made, listed and undone in the topic that's showing" {
   study.merge(:money, "moolla", "mullah")
   record(edit study, "Kibera", "mathree ma3", topic: :buses)
   tab = open_study(study, "Spellings")
-  saved = tab.stored(:unsent, "study")
+  before = saved(tab)
   for button in ["Buses", "Merge ma3 into mathree"] { tab.click(button) }
   expect tab.texts(css(".merged .pair")) == ["ma3 → mathree"]
   tab.click("Unmerge ma3")
-  expect tab.stored(:unsent, "study") == saved
+  expect saved(tab) == before
 }
 
 test "a merge doesn't make a proposal vanish before it has been decided" {

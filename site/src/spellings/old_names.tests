@@ -2,11 +2,13 @@
 import json
 import random
 import test_tabs { BrowserTab, css, wait }
-import ../records/team_steps { backup_of, click_each, open_phone, restore, saved, scores }
 import ../rules/helpers { study_with_mbeca }
 import ../rules/renaming
 import ../rules/study { KeptApart, Study }
-import ../steps { open_study, rename, start, type_words }
+import ../steps {
+  backup_of, click_each, open_phone, open_study, rename, restore, saved_study, scores, start,
+  type_words,
+}
 
 with test_tabs
 
@@ -93,7 +95,7 @@ test "after any renames and merges, Spellings lets each spelling stand by itself
     tab.click(if is_merged { "Unmerge {spelling}" } else { "Free {spelling}" })
   }
 
-  after = json.decode<Study>(saved(tab))
+  after = saved_study(tab)
   expect spellings.all(it => after.merges_for(:money).word_for(it) == it)
 }
 

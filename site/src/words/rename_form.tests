@@ -1,7 +1,6 @@
 import test_tabs { BrowserTab, css, open_tab, role }
-import ../records/team_steps { click_each, saved, scores }
 import ../rules/helpers { study_with_mbeca }
-import ../steps { open_study, rename, start, type_words }
+import ../steps { click_each, open_study, rename, saved, scores, start, type_words }
 
 with test_tabs
 
