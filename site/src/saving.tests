@@ -136,18 +136,3 @@ test "whatever happens, the page warns and asks before leaving just if a real wo
   tab.reload()
   expect tab.browser_messages().has("Leave site?") == is_unsaved
 }
-
-test "a study from before stamps is saved with them, and with no second copy to fill the storage" {
-  older = `{"interviews":[{"number":1,"details":{"topic":"money","neighborhood":"Kibera","volunteer":"","day":"2027-01-05"},"entries":[{"id":1,"spelling":"doh","is_prompted":false}]}],"merges":{"money":{"made":[]},"friends":{"made":[]},"buses":{"made":[]}},"kept_apart":[],"last_number":1}`
-  tab = open_empty_study()
-  tab.store(:unsent, "study", older)
-  tab.reload()
-  for button in ["Records", "Correct interview 1", "Add ganji", "Save changes"] {
-    tab.click(button)
-  }
-
-  corrected = saved_study(tab).interviews[0]
-  expect corrected.transcript() == "doh, ganji"
-  expect corrected.origin() == json.decode<Study>(older).converted().interviews[0].origin()
-  expect tab.stored_keys(:unsent) == ["shows-sample", "study"]
-}

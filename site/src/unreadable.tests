@@ -1,10 +1,10 @@
-// What becomes of a saved study that can't be read.
+// Damaged studies: which ones are noticed, and what becomes of a saved one that can't be read.
 import json
 import random
-import test_tabs { BrowserTab, css, open_tab, wait }
-import ./rules/helpers { record, study_with_mbeca }
-import ./rules/study { Study }
-import ./rules/study_files
+import test_tabs { BrowserTab, css, open_tab, role, wait }
+import ./rules/helpers { details, record, study_with_mbeca }
+import ./rules/study { KeptApart, Study }
+import ./rules/study_files { read_backup }
 import ./steps {
   has_saved, open_empty_study, open_study, preview, restore, saved, spoken, start, type_words,
 }
@@ -23,6 +23,25 @@ fn open_unreadable(text: Str) -> BrowserTab {
 }
 
 fn is_warned(tab: BrowserTab) -> Bool { tab.screen().contains("Your saved study can’t be read.") }
+
+test "a saved study that can't be read isn't passed off as an empty one" {
+  var study = Study()
+  record(edit study, "Kibera", "Dooh ganji doh soo?")
+  record(edit study, "Dandora", "nganya", topic: :buses)
+  study.merge(:money, "dooh", "doh")
+  tab = open_study(study, "Records")
+  expect not tab.has_text(css("main"), "Your saved study can’t be read.")
+  sound = saved(tab)
+  texts: List<Text> = [
+    "damaged",
+    sound.replace(`"number":2,`, `"number":1,`),
+    sound.replace(`"id":2,`, `"id":1,`),
+    sound.replace(`"last_number":2`, `"last_number":1`),
+  ]
+  tab.store(:unsent, "study", texts[each(0..texts.size)])
+  tab.reload()
+  expect tab.has_text(role(:alert), "Your saved study can’t be read.")
+}
 
 test "an unreadable study is offered as a file until its discarding is confirmed" {
   tab = open_unreadable(cut_off)
@@ -192,6 +211,48 @@ test "a text is offered even if the tab had unsaved words when it was stored" {
   tab.store(:unsent, "study", cut_off)
   type_words(tab, "ganji")
   expect spoken(tab) == ["doh", "ganji"] and offered(tab) == [cut_off]
+}
+
+// It has something in every field.
+fn full_study() -> Study {
+  var study = Study(), theirs = Study()
+  record(edit study, "Kibera", "soo")
+  study.delete(1)
+  record(edit theirs, "Ngara", "doh?")
+  study.add(theirs.interviews[0])
+  study.merge(:money, "dooh", "doh")
+  study.kept_apart.push(KeptApart(:money, "doh", "doo"))
+  study.start(details("Kibera"), "other")
+  study.add_word("ganji", false)
+  study
+}
+
+// The text with one field's name misspelled, for each field at any depth.
+fn misspellings(text: Str) -> List<Text> {
+  var found = List<Text>()
+  for at in 0..text.size {
+    if text[at..].starts_with(`":`) { found.push("{text[..at]}x{text[at..]}") }
+  }
+
+  found
+}
+
+test "a backup is refused, whichever field's name is damaged" {
+  file = study_files.backup(full_study())
+  expect read_backup(file)?.study == full_study() and misspellings(file).size > 40
+  for misspelled in misspellings(file) { expect read_backup(misspelled) is none }
+}
+
+test "a saved study gets a warning, whichever field's name is damaged" {
+  set_time_limit(120s)
+  tab = open_empty_study()
+  text = json.encode(full_study())
+  for misspelled in misspellings(text) {
+    for stored in [misspelled, text] {
+      tab.store(:unsent, "study", stored)
+      expect tab.count(css(".unreadable")) == Int(stored == misspelled)
+    }
+  }
 }
 
 test "a study with a damaged field name is unreadable, and is still offered after more work" {

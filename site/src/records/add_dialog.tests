@@ -1,4 +1,5 @@
 import test_tabs { css, open_tab }
+import ../older_studies { older_backup }
 import ../steps {
   add, backup_of, click_each, counts, has_saved, interview, open_phone, preview, records, restore,
   saved, scores, spoken, start, two_phones, type_words,
@@ -117,27 +118,6 @@ test "the pad keeps its number and words, and their unfinished interview stays o
   expect records(a) == "4 B doh, [chapaa]; 3 B ganji, dooh, mullah; 2 A mbesha; 1 A doh, ganji"
   a.click("Pad")
   expect a.value("Interviewer") == "A"
-}
-
-const older_backup = """
-  \{"slang_listing_study": \{"last_number": 2, "interviews": [
-    \{"number": 1, "details": \{"topic": "money", "neighborhood": "Kibera", "day": "2027-01-05"},
-      "entries": [\{"id": 1, "spelling": "doh"}]},
-    \{"number": 2, "details": \{"topic": "money", "neighborhood": "Kibera", "day": "2027-01-05"},
-      "entries": [\{"id": 1, "spelling": "doh"}]}
-  ]}}
-  """
-
-test "an older backup's interviews count once, and stay the same through a correction" {
-  set_time_limit(120s)
-  (a, other) = (open_phone("A"), open_phone("B"))
-  expect add(a, older_backup) == "2 new" and add(a, older_backup) == "2 already here"
-  expect records(a) == "2  doh; 1  doh"
-  a.click("Pad")
-  expect a.value("Neighborhood") == ""
-  restore(other, older_backup)
-  click_each(other, "Correct interview 1;Add ganji;Save changes")
-  expect preview(a, backup_of(other)) == "1 already here, 1 different"
 }
 
 test "the sample offers no adding, and neither its backup nor a damaged file can be added" {

@@ -88,3 +88,9 @@ test "the signature rule takes one sentence, and the full rule is a tap away" {
   tab.click("The full rule")
   expect tab.screen().contains("Named by two or more people here")
 }
+
+test "a neighborhood is one place, whichever apostrophe it's typed with" {
+  var study = Study()
+  for name in ["Ng‘ando", "Ng'ando", "Ngʼando", "Ng’ando"] { record(edit study, name, "doh") }
+  expect open_study(study, "Places").has_text(css(".empty"), "So far there’s only Ng‘ando.")
+}

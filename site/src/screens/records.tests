@@ -86,21 +86,6 @@ test "each export downloads its own sheet" {
     == ["sheng-interviews.csv 6", "sheng-scores.csv 5"]
 }
 
-test "a saved study that can't be read isn't passed off as an empty one" {
-  tab = open_study(two_interviews(), "Records")
-  expect not tab.has_text(css("main"), "Your saved study can’t be read.")
-  sound = saved(tab)
-  damaged: List<Text> = [
-    "damaged",
-    sound.replace(`"number":2,`, `"number":1,`),
-    sound.replace(`"id":2,`, `"id":1,`),
-    sound.replace(`"last_number":2`, `"last_number":1`),
-  ]
-  tab.store(:unsent, "study", damaged[each(0..damaged.size)])
-  tab.reload()
-  expect tab.has_text(role(:alert), "Your saved study can’t be read.")
-}
-
 test "trying Back up and Restore in the sample puts nothing made up in one's own study" {
   tab = open_tab("/#records")
   restore(tab, backup_of(tab))

@@ -74,3 +74,15 @@ test "the chart and a word's sheet follow the chosen neighborhood" {
   expect tab.texts(css(".headword, .earned")) == ["doh", "1.00", "0.50"]
   expect (tab.attribute(css("dialog .fill"), "style") else "").contains("75%")
 }
+
+test "a word counts once, whichever apostrophe it's typed with" {
+  tab = open_empty_study()
+  start(tab, "Kibera")
+  type_words(tab, "mang'aa doh mang‘aa mangʼaa")
+  expect tab.texts(css(".repeat small")) == ["repeats no. 1", "repeats no. 1"]
+  for button in ["Finish interview", "Records"] { tab.click(button) }
+  expect tab.texts(css("tbody .wrap")) == ["mang'aa, doh, mang‘aa, mangʼaa"]
+  tab.click("Words")
+  expect table_rows(tab)
+    == ["mang'aa | 1.00 | 1 of 1 | 1 | 1.0 | 0", "doh | 0.50 | 1 of 1 | 0 | 2.0 | 0"]
+}
