@@ -1,5 +1,5 @@
 import test_tabs { css, open_tab }
-import ./steps { open_empty_study, saved, spoken, start, type_words }
+import ./steps { click_each, open_pad, saved, spoken, start, type_words }
 
 with test_tabs
 
@@ -16,9 +16,8 @@ test "a first visit shows the sample, and none of it follows into one's own stud
 }
 
 test "Undo and Redo step through the changes, and say what they did" {
-  tab = open_empty_study()
-  start(tab, "Kibera")
-  for button in ["Add doh", "Add ganji", "Remove doh", "Undo"] { tab.click(button) }
+  tab = open_pad()
+  click_each(tab, "Add doh;Add ganji;Remove doh;Undo")
   expect tab.is_visible("Undid removing doh.") and spoken(tab) == ["doh", "ganji"]
   tab.press("ctrl+z")
   expect tab.is_visible("Undid adding ganji.") and spoken(tab) == ["doh"]
@@ -38,8 +37,7 @@ test "Undo can't carry the sample into one's own study, or erase another tab's w
 }
 
 test "Undo leaves alone a change that this tab hasn't heard about yet" {
-  tab = open_empty_study()
-  start(tab, "Kibera")
+  tab = open_pad()
   tab.click("Add doh")
   tab.store(:unsent, "study", saved(tab).replace("doh", "mullah"), is_heard: false)
   if each(false, true) { tab.click("Add ganji") }
@@ -74,9 +72,7 @@ test "no screen has a tooltip that a keyboard can't reach" {
 }
 
 test "looking at the sample in one tab leaves another's interview alone" {
-  mine = open_empty_study()
-  start(mine, "Kibera")
-  type_words(mine, "doh")
+  mine = open_pad("doh")
   mine.type("Word", "gan")
   other = open_tab("/#records")
   other.click("Look at the sample study")

@@ -72,7 +72,7 @@ test "an older study opens with its entries as typed, though its merges would no
   }
 
   expect tab.texts(css("tbody .wrap")) == ["ng‘anya, nganya, ng'anya, mat"]
-  for button in ["Words", "Buses"] { tab.click(button) }
+  click_each(tab, "Words;Buses")
   expect table_rows(tab)
     == ["nganya | 1.00 | 1 of 1 | 1 | 1.0 | 0", "mat | 0.50 | 1 of 1 | 0 | 2.0 | 0"]
   tab.click("Spellings")
@@ -83,7 +83,7 @@ test "an older study can be changed and saved, with no second copy to fill the s
   tab = open_empty_study()
   tab.store(:unsent, "study", json.encode(json.decode<Study>(with_apostrophes)))
   tab.reload()
-  for button in ["Spellings", "Unmerge ng'anya"] { tab.click(button) }
+  click_each(tab, "Spellings;Unmerge ng'anya")
   tab.reload()
   tab.click("Words")
   expect tab.texts(css("tbody .word")) == ["ng'anya", "nganya", "mat"]
@@ -95,10 +95,7 @@ test "a study from before stamps is saved with them, and with no second copy to 
   tab = open_empty_study()
   tab.store(:unsent, "study", older)
   tab.reload()
-  for button in ["Records", "Correct interview 1", "Add ganji", "Save changes"] {
-    tab.click(button)
-  }
-
+  click_each(tab, "Records;Correct interview 1;Add ganji;Save changes")
   corrected = saved_study(tab).interviews[0]
   expect corrected.transcript() == "doh, ganji"
   expect corrected.origin() == json.decode<Study>(older).converted().interviews[0].origin()

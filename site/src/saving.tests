@@ -5,7 +5,9 @@ import test_tabs { BrowserTab, css, open_tab }
 import ./rules/helpers { record }
 import ./rules/study { Study }
 import ./rules/study_files
-import ./steps { backup_of, open_empty_study, restore, saved_study, spoken, start, type_words }
+import ./steps {
+  backup_of, click_each, open_pad, restore, saved_study, spoken, switch_study, type_words,
+}
 
 with test_tabs
 
@@ -16,9 +18,7 @@ const warning_in_sample =
 
 // The pad has doh, which was saved, and ganji, which wasn't.
 fn open_with_unsaved_word() -> BrowserTab {
-  tab = open_empty_study()
-  start(tab, "Kibera")
-  type_words(tab, "doh")
+  tab = open_pad("doh")
   tab.set_storage_full(true)
   type_words(tab, "ganji")
   tab
@@ -89,7 +89,7 @@ test "a backup that can't be saved isn't called restored" {
 
 test "the warning stays while the sample is showing" {
   tab = open_with_unsaved_word()
-  for button in ["Dismiss", "Records", "Look at the sample study"] { tab.click(button) }
+  click_each(tab, "Dismiss;Records;Look at the sample study")
   expect tab.is_visible(warning_in_sample)
 }
 
@@ -103,8 +103,7 @@ type Happening = word | storage_fills | storage_frees | switch_study
 
 test "whatever happens, the page warns and asks before leaving just if a real word is unsaved" {
   set_time_limit(120s)
-  tab = open_empty_study()
-  start(tab, "Kibera")
+  tab = open_pad()
 
   // A page is slow to test, so this draws a few long runs, and not hundreds of short ones.
   var rng = random.new(each(0..8))
@@ -118,13 +117,7 @@ test "whatever happens, the page warns and asks before leaving just if a real wo
       :storage_fills => tab.set_storage_full(true)
       :storage_frees => tab.set_storage_full(false)
       :switch_study => {
-        steps = if is_in_sample {
-          "Go to my own study"
-        } else {
-          "Records;Look at the sample study;Pad"
-        }
-
-        for button in steps.split(';') { tab.click(button) }
+        switch_study(tab, to_sample: not is_in_sample)
         is_in_sample = not is_in_sample
       }
     }

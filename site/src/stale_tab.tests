@@ -4,7 +4,9 @@ import test_tabs { BrowserTab, css, role }
 import ./rules/helpers { details, record }
 import ./rules/study { KeptApart, Study }
 import ./rules/study_files
-import ./steps { open_study, preview, restore, saved, saved_study, spoken, start, type_words }
+import ./steps {
+  click_each, open_study, preview, restore, saved, saved_study, spoken, start, type_words,
+}
 
 with test_tabs
 
@@ -72,9 +74,7 @@ test "a restore asks before replacing work that this tab hadn't seen" {
 test "a backup or an export has the work that this tab hadn't seen" {
   tab = open_study(Study(), "Records")
   sleep_through(tab, moved_on())
-  for button in each("Back up", "Export;Interviews, as CSV", "Export;Scores, as CSV").split(';') {
-    tab.click(button)
-  }
+  click_each(tab, each("Back up", "Export;Interviews, as CSV", "Export;Scores, as CSV"))
 
   expect tab.downloads()[0].text().contains("doh")
 }

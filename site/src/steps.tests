@@ -18,6 +18,14 @@ pub fn open_study(study: Study, screen: Str) -> BrowserTab {
   tab
 }
 
+// An interview about money has been started, and has these words.
+pub fn open_pad(words: Str = "") -> BrowserTab {
+  tab = open_empty_study()
+  start(tab, "Kibera")
+  type_words(tab, words)
+  tab
+}
+
 // Each interviewer has a browser of their own.
 pub fn open_phone(name: Str) -> BrowserTab {
   tab = open_tab("/", browser: name)
@@ -38,6 +46,12 @@ pub fn two_phones() -> (BrowserTab, BrowserTab) {
 
 pub fn click_each(tab: BrowserTab, buttons: Str) {
   for button in buttons.split(';') { tab.click(button) }
+}
+
+// Going to the sample ends on its pad.
+pub fn switch_study(tab: BrowserTab, to_sample: Bool) {
+  steps = if to_sample { "Records;Look at the sample study;Pad" } else { "Go to my own study" }
+  click_each(tab, steps)
 }
 
 pub fn start(tab: BrowserTab, neighborhood: Str) {

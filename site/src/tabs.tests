@@ -5,7 +5,7 @@ import ./rules/helpers { details }
 import ./rules/sample { sample_study }
 import ./rules/study { Study }
 import ./rules/study_files
-import ./steps { click_each, open_study, restore, spoken }
+import ./steps { click_each, open_study, restore, spoken, switch_study }
 
 with test_tabs
 
@@ -13,11 +13,6 @@ fn on_the_pad() -> Study {
   var study = Study()
   study.start(details("Kibera"), "stamp")
   study
-}
-
-fn switch_study(tab: BrowserTab, to_sample: Bool) {
-  steps = if to_sample { "Records;Look at the sample study;Pad" } else { "Go to my own study" }
-  for button in steps.split(';') { tab.click(button) }
 }
 
 type Happening = word | switch | restore_the_other | reload | new_tab

@@ -6,7 +6,8 @@ import ./rules/helpers { details, record, study_with_mbeca }
 import ./rules/study { KeptApart, Study }
 import ./rules/study_files { read_backup }
 import ./steps {
-  has_saved, open_empty_study, open_study, preview, restore, saved, spoken, start, type_words,
+  click_each, has_saved, open_empty_study, open_pad, open_study, preview, restore, saved, spoken,
+  start, type_words,
 }
 
 with test_tabs
@@ -54,9 +55,9 @@ test "an unreadable study is offered as a file until its discarding is confirmed
   tab.click("Download the unreadable text")
   expect tab.downloads().map(file => file.text()) == [cut_off]
 
-  for button in ["Discard the unreadable text", "Cancel"] { tab.click(button) }
+  click_each(tab, "Discard the unreadable text;Cancel")
   expect is_warned(tab)
-  for button in ["Discard the unreadable text", "Discard it for good"] { tab.click(button) }
+  click_each(tab, "Discard the unreadable text;Discard it for good")
   expect not is_warned(tab)
   tab.reload()
   expect tab.texts(css("tbody .wrap")) == ["doh"] and not is_warned(tab)
@@ -65,7 +66,7 @@ test "an unreadable study is offered as a file until its discarding is confirmed
 test "Back up says that its file doesn't have the unreadable study" {
   is_unreadable = each(false, true)
   tab = if is_unreadable { open_unreadable(cut_off) } else { open_empty_study() }
-  for button in ["Records", "Back up"] { tab.click(button) }
+  click_each(tab, "Records;Back up")
   expect tab.downloads().size == 1 and tab.is_visible(left_out) == is_unreadable
 }
 
@@ -203,8 +204,7 @@ test "a tab keeps its unsaved words when another tab discards the text" {
 }
 
 test "a text is offered even if the tab had unsaved words when it was stored" {
-  tab = open_empty_study()
-  start(tab, "Kibera")
+  tab = open_pad()
   tab.set_storage_full(true)
   type_words(tab, "doh")
   tab.set_storage_full(false)

@@ -1,17 +1,13 @@
 // How long "I suggested it" lasts.
 import test_tabs { BrowserTab, css, open_tab, wait }
-import ../steps {
-  backup_of, click_each, open_empty_study, open_phone, restore, scores, spoken, start, type_words,
-}
+import ../steps { backup_of, click_each, open_pad, open_phone, restore, scores, spoken, type_words }
 
 with test_tabs
 
 fn is_on(tab: BrowserTab) -> Bool { tab.attribute("I suggested it", "aria-pressed") == "true" }
 
 test "the switch lasts through a reload, and the next interview starts with it off" {
-  tab = open_empty_study()
-  start(tab, "Kibera")
-  type_words(tab, "doh")
+  tab = open_pad("doh")
   tab.click("I suggested it")
   type_words(tab, "ganji")
   tab.reload()
@@ -21,13 +17,6 @@ test "the switch lasts through a reload, and the next interview starts with it o
   expect scores(tab) == "doh 1.00; chapaa 0.00; ganji 0.00" and was_on
   click_each(tab, "Pad;Start interview")
   expect not is_on(tab)
-}
-
-fn open_with_doh() -> BrowserTab {
-  tab = open_empty_study()
-  start(tab, "Kibera")
-  type_words(tab, "doh")
-  tab
 }
 
 // All that can come between the switch and the next word, in one interview.
@@ -45,7 +34,7 @@ type Interruption =
 
 test "whatever comes between, the next words are prompts just if the switch was last put on" {
   set_time_limit(120s)
-  var tab = open_with_doh()
+  var tab = open_pad("doh")
   is_wanted = each(true, false)
   if not is_wanted { tab.click("I suggested it") }
   (earlier, other) = (backup_of(tab), open_tab("/"))
@@ -81,7 +70,7 @@ test "whatever comes between, the next words are prompts just if the switch was 
 
 test "however an interview ends, the next one on the pad starts with the switch off" {
   set_time_limit(120s)
-  tab = open_with_doh()
+  tab = open_pad("doh")
   tab.click("I suggested it")
   click_each(
     tab,
@@ -97,14 +86,13 @@ test "however an interview ends, the next one on the pad starts with the switch 
 }
 
 test "Undo takes back the last word, and not the switch" {
-  tab = open_with_doh()
+  tab = open_pad("doh")
   click_each(tab, "I suggested it;Undo")
   expect tab.is_visible("Undid adding doh.") and spoken(tab).is_empty() and is_on(tab)
 }
 
 test "a restored pad with no words is another interview, so it starts with the switch off" {
-  tab = open_empty_study()
-  start(tab, "Kibera")
+  tab = open_pad()
   tab.click("I suggested it")
   restore(tab, backup_of(tab))
   click_each(tab, "Replace it;Pad")

@@ -1,14 +1,8 @@
 // Where the keys go during an interview.
 import test_tabs { BrowserTab, css, open_blank_tab }
-import ../steps { click_each, key_in, open_empty_study, scores, spoken, start, type_words }
+import ../steps { click_each, key_in, open_pad, scores, spoken, start }
 
 with test_tabs
-
-fn open_pad() -> BrowserTab {
-  tab = open_empty_study()
-  start(tab, "Kibera")
-  tab
-}
 
 test "a word that's typed just after a click on a tile or on the switch is added" {
   tab = open_pad()
@@ -59,8 +53,7 @@ const clicks = [
 
 test "whatever was clicked last, what's typed next is added as one word, and nothing else is" {
   set_time_limit(120s)
-  tab = open_pad()
-  type_words(tab, "doh ganji")
+  tab = open_pad("doh ganji")
   for button in clicks[each(0..clicks.size)].split(';') {
     tab.click(if button == "the question" { css("h1") } else { button })
   }

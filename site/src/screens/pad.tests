@@ -2,7 +2,9 @@ import json
 import test_tabs { css, open_blank_tab, open_tab, role, wait }
 import ../rules/helpers
 import ../rules/study { Study }
-import ../steps { open_empty_study, open_study, saved, saved_study, spoken, start, type_words }
+import ../steps {
+  click_each, open_empty_study, open_pad, open_study, saved, saved_study, spoken, start, type_words,
+}
 
 with test_tabs
 
@@ -16,9 +18,7 @@ test "an interview needs a neighborhood and a date" {
 }
 
 test "words are listed in the order spoken, with repeats and prompts set apart" {
-  tab = open_empty_study()
-  start(tab, "Kibera")
-  type_words(tab, "doh ganji Doh")
+  tab = open_pad("doh ganji Doh")
   tab.click("I suggested it")
   type_words(tab, "mullah")
   tab.click("They said it")
@@ -31,13 +31,8 @@ test "words are listed in the order spoken, with repeats and prompts set apart" 
 }
 
 test "a word can be marked, unmarked or removed afterward, and the pad outlasts a reload" {
-  tab = open_empty_study()
-  start(tab, "Kibera")
-  type_words(tab, "doh ganji mullah")
-  for button in ["I suggested doh", "I suggested mullah", "I suggested doh", "Remove ganji"] {
-    tab.click(button)
-  }
-
+  tab = open_pad("doh ganji mullah")
+  click_each(tab, "I suggested doh;I suggested mullah;I suggested doh;Remove ganji")
   tab.reload()
   expect spoken(tab) == ["doh", "mullah"]
   expect tab.texts(css(".spoken.prompted .word")) == ["mullah"]
@@ -60,8 +55,7 @@ test "the next interview keeps the place and the topic, but not the volunteer or
 }
 
 test "it asks before saving an empty interview, or discarding a full one" {
-  tab = open_empty_study()
-  start(tab, "Kibera")
+  tab = open_pad()
   tab.click("Finish interview")
   tab.click("Cancel")
   type_words(tab, "doh")
@@ -75,8 +69,7 @@ test "it asks before saving an empty interview, or discarding a full one" {
 }
 
 test "two tabs share the pad, and a late answer in one can't discard the other's next interview" {
-  first = open_empty_study()
-  start(first, "Kibera")
+  first = open_pad()
   second = open_tab("/")
   type_words(first, "doh")
   type_words(second, "ganji")
@@ -90,8 +83,7 @@ test "two tabs share the pad, and a late answer in one can't discard the other's
 }
 
 test "a half-typed word isn't dropped without asking" {
-  tab = open_empty_study()
-  start(tab, "Kibera")
+  tab = open_pad()
   expect tab.is_focused("Word")
   type_words(tab, "doh")
   tab.type("Word", "gan")
@@ -104,9 +96,7 @@ test "a half-typed word isn't dropped without asking" {
 }
 
 test "a typed word becomes a tile and a completion in the next interview" {
-  tab = open_empty_study()
-  start(tab, "Kibera")
-  type_words(tab, "Ankara")
+  tab = open_pad("Ankara")
   tab.click("Finish interview")
   tab.click("Start interview")
   expect tab.texts(css(".tile .word")) == ["ankara", "chapaa", "doh", "ganji", "mkwanja", "mullah"]
@@ -122,9 +112,7 @@ test "a typed word becomes a tile and a completion in the next interview" {
 }
 
 test "a word that was caught late can be moved to its place" {
-  tab = open_empty_study()
-  start(tab, "Kibera")
-  type_words(tab, "doh ganji mullah")
+  tab = open_pad("doh ganji mullah")
   tab.press_in("Move mullah", "space")
   for key in ["up", "up", "space"] { tab.press(key) }
   tab.reload()
@@ -144,19 +132,17 @@ test "an interview that was begun under the wrong topic keeps its words" {
 }
 
 test "a look at another screen doesn't disturb the pad" {
-  tab = open_empty_study()
-  start(tab, "Kibera")
+  tab = open_pad()
   tab.click("I suggested it")
   tab.type("Word", "mbao")
   tab.click("Words")
   expect not tab.is_visible("Finish interview")
-  for button in ["Pad", "Add"] { tab.click(button) }
+  click_each(tab, "Pad;Add")
   expect tab.texts(css(".spoken.prompted .word")) == ["mbao"]
 }
 
 test "a double click adds or removes just one word" {
-  tab = open_empty_study()
-  start(tab, "Kibera")
+  tab = open_pad()
   for tile in ["Add doh", "Add ganji"] { tab.double_click(tile) }
   tab.double_click("Remove doh")
   expect spoken(tab) == ["ganji"]
@@ -166,7 +152,7 @@ test "the page reopens on the topic of the last interview" {
   tab = open_empty_study()
   tab.click("Buses")
   start(tab, "Kibera")
-  for button in ["Add mat", "Finish interview"] { tab.click(button) }
+  click_each(tab, "Add mat;Finish interview")
   tab.reload()
   expect tab.attribute("Buses", "aria-pressed") == "true"
 }
@@ -188,15 +174,13 @@ test "the pad keeps to its own topic's merges while another topic is being looke
   tab = open_study(study, "Pad")
   start(tab, "Kibera")
   type_words(tab, "dooh ganji doh")
-  for button in ["Words", "Buses", "Pad"] { tab.click(button) }
+  click_each(tab, "Words;Buses;Pad")
   expect tab.texts(css(".position")) == ["1", "2", "–"]
   expect tab.texts(css(".tile.heard > *")) == ["doh", "1", "ganji", "2"]
 }
 
 test "a tab that still shows the last interview can't change the next one's words" {
-  tab = open_empty_study()
-  start(tab, "Kibera")
-  type_words(tab, "doh")
+  tab = open_pad("doh")
 
   // Its first entry has the same id as doh.
   var moved_on = Study()
@@ -205,8 +189,8 @@ test "a tab that still shows the last interview can't change the next one's word
   moved_on.change_open(open => open.add("mullah"))
   tab.store(:unsent, "study", json.encode(moved_on), is_heard: false)
 
-  buttons = each("Remove doh", "I suggested doh", "Discard,Discard it", "Finish interview")
-  for button in buttons.split(',') { tab.click(button) }
+  buttons = each("Remove doh", "I suggested doh", "Discard;Discard it", "Finish interview")
+  click_each(tab, buttons)
   expect saved(tab) == json.encode(moved_on)
   expect spoken(tab) == ["mullah"]
 }
@@ -231,7 +215,7 @@ test "the first interview of the morning isn't dated yesterday" {
   expect tab.value("Date") == "2027-03-01"
   wait(24h)
   start(tab, "Kibera")
-  for button in ["Add doh", "Finish interview", "Records"] { tab.click(button) }
+  click_each(tab, "Add doh;Finish interview;Records")
   expect tab.is_visible("Mar 2, 2027")
 }
 
@@ -259,8 +243,7 @@ test "an interview is dated as the form shows, which is the local day unless ano
 }
 
 test "a prompt with a slip in its question mark doesn't score when it's said back" {
-  tab = open_empty_study()
-  start(tab, "Kibera")
+  tab = open_pad()
   tab.type("Word", each("doh??", "doh?\u{a0}"))
   tab.press("enter")
   tab.click("Add doh")
@@ -269,8 +252,7 @@ test "a prompt with a slip in its question mark doesn't score when it's said bac
 
 test "any run of question marks and spaces after a word only says whether it was prompted" {
   set_time_limit(120s)
-  tab = open_empty_study()
-  start(tab, "Kibera")
+  tab = open_pad()
   pieces = ["", "?", " ", "\u{a0}"]
   first = pieces[each(0..pieces.size)]
   var expected = List<Text>()
@@ -283,7 +265,7 @@ test "any run of question marks and spaces after a word only says whether it was
     }
   }
 
-  for button in ["Finish interview", "Records"] { tab.click(button) }
+  click_each(tab, "Finish interview;Records")
   expect tab.texts(css("tbody .wrap")) == [expected.join(", ")]
 }
 
@@ -299,8 +281,7 @@ test "on a phone, a typed word can be read beside the word box, however many til
 }
 
 test "the latest entry is the last one made that's still there, and says how it counts" {
-  tab = open_empty_study()
-  start(tab, "Kibera")
+  tab = open_pad()
   expect tab.texts(css(".latest > *")) == ["No words yet."]
   type_words(tab, "doh Ganji?")
   expect tab.texts(css(".latest > *")) == ["Latest:", "Ganji", "prompted, no score"]
@@ -327,10 +308,7 @@ test "the next interview suggests the last interviewer, whom an edit of other de
   expect tab.value("Interviewer") == ""
   tab.type("Interviewer", "Amina")
   start(tab, "Kibera")
-  for button in ["Edit details", "Buses", "Save details", "Add mat", "Finish interview"] {
-    tab.click(button)
-  }
-
+  click_each(tab, "Edit details;Buses;Save details;Add mat;Finish interview")
   tab.reload()
   expect tab.value("Interviewer") == "Amina"
 }

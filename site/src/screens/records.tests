@@ -2,7 +2,8 @@ import test_tabs { css, open_tab, role }
 import ../rules/helpers { record }
 import ../rules/study { Study }
 import ../steps {
-  backup_of, open_empty_study, open_study, restore, saved, spoken, start, table_rows, type_words,
+  backup_of, click_each, open_empty_study, open_study, restore, saved, spoken, start, table_rows,
+  type_words,
 }
 
 with test_tabs
@@ -24,10 +25,7 @@ test "the records keep the original spellings, newest first" {
 
 test "a corrected interview is scored again, and only once" {
   tab = open_study(two_interviews(), "Records")
-  for button in ["Correct interview 1", "I suggested ganji", "Save changes", "Words"] {
-    tab.click(button)
-  }
-
+  click_each(tab, "Correct interview 1;I suggested ganji;Save changes;Words")
   expect table_rows(tab)[..2]
     == ["doh | 1.00 | 1 of 1 | 1 | 1.0 | 0", "ganji | 0.00 | 0 of 1 | 0 | – | 1"]
 }
@@ -36,7 +34,7 @@ test "a correction can't push an unfinished interview off the pad" {
   tab = open_study(two_interviews(), "Pad")
   start(tab, "Ngara")
   type_words(tab, "mbao")
-  for button in ["Records", "Correct interview 1"] { tab.click(button) }
+  click_each(tab, "Records;Correct interview 1")
   expect tab.is_visible("Interview 3 is on the pad. Finish or discard it first.")
   tab.click("Pad")
   expect spoken(tab) == ["mbao"]
@@ -44,10 +42,7 @@ test "a correction can't push an unfinished interview off the pad" {
 
 test "a deletion is asked about, and can be undone" {
   tab = open_study(two_interviews(), "Records")
-  for button in ["Delete interview 2", "Cancel", "Delete interview 1", "Delete"] {
-    tab.click(button)
-  }
-
+  click_each(tab, "Delete interview 2;Cancel;Delete interview 1;Delete")
   expect tab.texts(css("tbody .wrap")) == ["nganya"]
   tab.click("Undo")
   expect tab.is_visible("All topics · 2 interviews")
@@ -56,7 +51,7 @@ test "a deletion is asked about, and can be undone" {
 test "an interview that another tab has changed unheard isn't deleted" {
   tab = open_study(two_interviews(), "Records")
   tab.store(:unsent, "study", saved(tab).replace("nganya", "mathree"), is_heard: false)
-  for button in ["Delete interview 2", "Delete"] { tab.click(button) }
+  click_each(tab, "Delete interview 2;Delete")
   expect tab.texts(css("tbody .wrap")) == ["mathree", "Dooh, ganji, doh, [soo]"]
 }
 
@@ -81,7 +76,7 @@ test "a study is replaced only by a real backup, after asking" {
 
 test "each export downloads its own sheet" {
   tab = open_study(two_interviews(), "Records")
-  for button in ["Export", "Interviews, as CSV", "Export", "Scores, as CSV"] { tab.click(button) }
+  click_each(tab, "Export;Interviews, as CSV;Export;Scores, as CSV")
   expect tab.downloads().map(file => "{file.name} {file.text().lines().size}")
     == ["sheng-interviews.csv 6", "sheng-scores.csv 5"]
 }
@@ -103,10 +98,7 @@ test "a backup goes back into the study that it came from, and leaves the other 
   (file, rows) = (backup_of(tab), table_rows(tab))
 
   // The newest goes, so that the restore has something to bring back.
-  for button in ["Delete interview {if is_of_sample { 68 } else { 2 }}", "Delete"] {
-    tab.click(button)
-  }
-
+  click_each(tab, "Delete interview {if is_of_sample { 68 } else { 2 }};Delete")
   if is_restored_in_sample != is_of_sample {
     tab.click(if is_of_sample { "Go to my own study" } else { "Look at the sample study" })
   }
@@ -123,10 +115,10 @@ test "the records and their sheet say who the interviewer was, and the records f
   for (interviewer, word) in [(" Amina  W ", "doh"), ("", "ganji"), ("Brian", "mullah")] {
     tab.type("Interviewer", interviewer)
     start(tab, "Kibera")
-    for button in ["Add {word}", "Finish interview"] { tab.click(button) }
+    click_each(tab, "Add {word};Finish interview")
   }
 
-  for button in ["Records", "Export", "Interviews, as CSV"] { tab.click(button) }
+  click_each(tab, "Records;Export;Interviews, as CSV")
   expect tab.downloads()[0]
       .text()
       .replace(`"`, "")

@@ -1,7 +1,7 @@
 import test_tabs { css }
 import ../rules/helpers { record }
 import ../rules/study { Study }
-import ../steps { open_study, rename, saved, table_rows }
+import ../steps { click_each, open_study, rename, saved, table_rows }
 
 with test_tabs
 
@@ -30,7 +30,7 @@ test "a merge counts a word once, and undoing it after a reload restores everyth
     "moolla | 0.00 | 0 of 3 | 0 | – | 1",
   ]
   tab.reload()
-  for button in ["Spellings", "Unmerge mula", "Words"] { tab.click(button) }
+  click_each(tab, "Spellings;Unmerge mula;Words")
   expect table_rows(tab) == rows and saved(tab) == before
 }
 
@@ -76,7 +76,7 @@ test "merges are made, listed and undone in the topic that's showing" {
   record(edit study, "Kibera", "mathree ma3", topic: :buses)
   tab = open_study(study, "Spellings")
   before = saved(tab)
-  for button in ["Buses", "Merge ma3 into mathree"] { tab.click(button) }
+  click_each(tab, "Buses;Merge ma3 into mathree")
   expect tab.texts(css(".merged .pair")) == ["ma3 → mathree"]
   tab.click("Unmerge ma3")
   expect saved(tab) == before
@@ -98,12 +98,12 @@ test "a renamed word's merges and rulings have its new name, and can still be ta
   tab = open_study(study_with_variants(), "Spellings")
   tab.type("Count this", "moolla")
   tab.type("As this", "mullah")
-  for button in ["Merge", "Keep apart mullah and mula", "Words"] { tab.click(button) }
+  click_each(tab, "Merge;Keep apart mullah and mula;Words")
   rename(tab, "mullah", "mulah")
   tab.click("Spellings")
   expect tab.texts(css(".pair")) == ["moolla → mulah", "mula ≠ mulah"]
   expect tab.count(css(".proposal")) == 0
-  for button in ["Reconsider mula and mulah", "Unmerge moolla"] { tab.click(button) }
+  click_each(tab, "Reconsider mula and mulah;Unmerge moolla")
   expect tab.count(css(".pair")) == 0 and tab.is_visible("Nothing is merged.")
   expect tab.texts(css(".spelling .word")) == ["mulah", "mula"]
   tab.click("Words")
@@ -112,7 +112,7 @@ test "a renamed word's merges and rulings have its new name, and can still be ta
 
 test "renaming a word to its merged spelling turns the merge round" {
   tab = open_study(study_with_variants(), "Spellings")
-  for button in ["Merge mula into mullah", "Words"] { tab.click(button) }
+  click_each(tab, "Merge mula into mullah;Words")
   rename(tab, "mullah", "mula")
   expect table_rows(tab)[1] == "mula | 0.50 | 2 of 3 | 1 | 1.5 | 0"
   tab.click("Spellings")

@@ -1,7 +1,7 @@
 import test_tabs { css, role }
 import ../rules/helpers { record }
 import ../rules/study { Study }
-import ../steps { open_empty_study, open_study, start, table_rows, type_words }
+import ../steps { click_each, open_pad, open_study, table_rows }
 
 with test_tabs
 
@@ -16,9 +16,7 @@ fn small_study() -> Study {
 }
 
 test "an interview is scored once it's finished, and not before" {
-  tab = open_empty_study()
-  start(tab, "Kibera")
-  type_words(tab, "doh ganji")
+  tab = open_pad("doh ganji")
   tab.click("Words")
   expect tab.is_visible("No interview about money has been finished yet.")
   tab.click("Go to the pad")
@@ -76,11 +74,9 @@ test "the chart and a word's sheet follow the chosen neighborhood" {
 }
 
 test "a word counts once, whichever apostrophe it's typed with" {
-  tab = open_empty_study()
-  start(tab, "Kibera")
-  type_words(tab, "mang'aa doh mang‘aa mangʼaa")
+  tab = open_pad("mang'aa doh mang‘aa mangʼaa")
   expect tab.texts(css(".repeat small")) == ["repeats no. 1", "repeats no. 1"]
-  for button in ["Finish interview", "Records"] { tab.click(button) }
+  click_each(tab, "Finish interview;Records")
   expect tab.texts(css("tbody .wrap")) == ["mang'aa, doh, mang‘aa, mangʼaa"]
   tab.click("Words")
   expect table_rows(tab)
