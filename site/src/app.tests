@@ -1,5 +1,5 @@
 import test_tabs { css, open_tab }
-import ./steps { click_each, open_pad, saved, spoken, start, type_words }
+import ./steps { click_each, open_empty_study, open_pad, saved, scores, spoken, start, type_words }
 
 with test_tabs
 
@@ -13,6 +13,25 @@ test "a first visit shows the sample, and none of it follows into one's own stud
   expect not tab.is_visible("A made-up sample.")
   start(tab, "Kibera")
   expect tab.is_visible("Interview 1 · Kibera") and tab.count(css(".tile")) == 5
+}
+
+test "the example in README.md runs as shown" {
+  tab = open_empty_study()
+  for (neighborhood, words) in [("Kibera", "doh ganji chapaa?"), ("Dandora", "ganji dooh mullah")] {
+    start(tab, neighborhood)
+    type_words(tab, words)
+    tab.click("Finish interview")
+  }
+
+  unmerged = "ganji 0.75; doh 0.50; dooh 0.33; mullah 0.17; chapaa 0.00"
+  expect scores(tab) == unmerged
+  tab.click("Spellings")
+  expect tab.texts(css(".proposal .word")) == ["doh", "dooh"]
+    and tab.screen().contains("Merge into doh")
+  tab.click("Merge dooh into doh")
+  expect scores(tab) == "doh 0.83; ganji 0.75; mullah 0.17; chapaa 0.00"
+  click_each(tab, "Spellings;Unmerge dooh")
+  expect scores(tab) == unmerged
 }
 
 test "Undo and Redo step through the changes, and say what they did" {

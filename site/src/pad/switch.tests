@@ -1,6 +1,9 @@
 // How long "I suggested it" lasts.
 import test_tabs { BrowserTab, css, open_tab, wait }
-import ../steps { backup_of, click_each, open_pad, open_phone, restore, scores, spoken, type_words }
+import ../rules/helpers { study_with_mbeca }
+import ../steps {
+  backup_of, click_each, open_pad, open_phone, open_study, restore, scores, spoken, type_words,
+}
 
 with test_tabs
 
@@ -89,6 +92,14 @@ test "Undo takes back the last word, and not the switch" {
   tab = open_pad("doh")
   click_each(tab, "I suggested it;Undo")
   expect tab.is_visible("Undid adding doh.") and spoken(tab).is_empty() and is_on(tab)
+}
+
+test "undoing a saved correction puts it back on the pad, with the switch as it was" {
+  tab = open_study(study_with_mbeca(), "Records")
+  click_each(tab, "Correct interview 3;I suggested it;Add doh;Save changes")
+  expect scores(tab) == "ganji 0.56; doh 0.50; mbeca 0.44"
+  click_each(tab, "Undo;Pad")
+  expect spoken(tab) == ["ganji", "mbeca", "doh"] and is_on(tab) and tab.is_visible("Save changes")
 }
 
 test "a restored pad with no words is another interview, so it starts with the switch off" {

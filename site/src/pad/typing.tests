@@ -1,6 +1,6 @@
 // Where the keys go during an interview.
 import test_tabs { BrowserTab, css, open_blank_tab }
-import ../steps { click_each, key_in, open_pad, scores, spoken, start }
+import ../steps { click_each, key_in, open_pad, scores, spoken, start, type_words }
 
 with test_tabs
 
@@ -61,6 +61,24 @@ test "whatever was clicked last, what's typed next is added as one word, and not
   (before, word) = (spoken(tab), each("Keroma", "50 bob"))
   key_in(tab, word)
   expect spoken(tab) == before + [word]
+}
+
+test "typing goes on after a word is removed with the mouse, and after Undo" {
+  tab = open_pad("doh ganji")
+  tab.click("Remove ganji")
+  key_in(tab, "soo?")
+  expect tab.texts(css(".spoken.prompted .word")) == ["soo"]
+  tab.click("Undo")
+  key_in(tab, "mbao")
+  expect spoken(tab) == ["doh", "mbao"]
+}
+
+test "a comma doesn't split what's typed into two words" {
+  tab = open_pad()
+  key_in(tab, "doh, ganji")
+  type_words(tab, "soo")
+  tab.click("Finish interview")
+  expect scores(tab) == "doh, ganji 1.00; soo 0.50"
 }
 
 test "a half-typed word goes on after a click" {

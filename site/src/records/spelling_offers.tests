@@ -142,6 +142,21 @@ test "a rename lasts through a reload and a restore, and is added only if it's t
   expect preview(third, file) == "4 already here" and third.count(css(".offer")) == 0
 }
 
+test "a merge that's ticked without the rename before it goes by their new name" {
+  var theirs = study_with_mbeca()
+  renaming.rename(edit theirs, :money, "mbeca", "mbesha")
+  theirs.merge(:money, "ganji", "mbesha")
+  colleague = open_phone("B")
+  restore(colleague, study_files.backup(theirs))
+  expect scores(colleague) == "mbesha 0.83; doh 0.50"
+
+  tab = open_study(study_with_mbeca(), "Records")
+  expect preview(tab, backup_of(colleague)) == "4 already here"
+  expect tab.texts(css(".offer")) == [their_rename, "Money: merge ganji into mbesha"]
+  click_each(tab, "Money: merge ganji into mbesha;Add to my study")
+  expect scores(tab) == "mbesha 0.56; doh 0.50; mbeca 0.44"
+}
+
 test "the preview says which renames would merge words, and which are left out" {
   var mine = study_with_mbeca(), theirs = study_with_mbeca()
   record(edit mine, "Ngara", "mbesha")

@@ -1,9 +1,9 @@
 import test_tabs { css, open_tab, role }
-import ../rules/helpers { record }
+import ../rules/helpers { record, study_with_mbeca }
 import ../rules/study { Study }
 import ../steps {
-  backup_of, click_each, open_empty_study, open_study, restore, saved, spoken, start, table_rows,
-  type_words,
+  backup_of, click_each, open_empty_study, open_study, restore, saved, scores, spoken, start,
+  table_rows, type_words,
 }
 
 with test_tabs
@@ -46,6 +46,16 @@ test "a deletion is asked about, and can be undone" {
   expect tab.texts(css("tbody .wrap")) == ["nganya"]
   tab.click("Undo")
   expect tab.is_visible("All topics · 2 interviews")
+}
+
+test "restoring a backup brings back an interview that was deleted since" {
+  tab = open_study(study_with_mbeca(), "Records")
+  file = backup_of(tab)
+  click_each(tab, "Delete interview 2;Delete")
+  expect scores(tab) == "ganji 0.50; mbeca 0.50; doh 0.25"
+  restore(tab, file)
+  tab.click("Replace it")
+  expect scores(tab) == "ganji 0.56; doh 0.50; mbeca 0.44"
 }
 
 test "an interview that another tab has changed unheard isn't deleted" {

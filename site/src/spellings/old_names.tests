@@ -56,6 +56,25 @@ test "an old name is listed and can be freed, which one Undo takes back and a ba
   expect tab.is_visible("Add chapaa")
 }
 
+test "freeing the name that the interviews have gives them that name back" {
+  tab = open_renamed("mbeca mbesha")
+  click_each(tab, "Spellings;Free mbeca")
+  expect scores(tab) == "ganji 0.56; doh 0.50; mbeca 0.44" and old_names(tab).is_empty()
+}
+
+test "freeing a word's second name leaves its first one counting as its third" {
+  set_time_limit(120s)
+  tab = open_renamed("mbeca mbesha mbesa")
+  interview_in_dandora(tab, "mbesha mbeca")
+  expect scores(tab) == "mbesa 0.58; ganji 0.42; doh 0.38"
+
+  freed = "mbesa 0.46; ganji 0.42; doh 0.38; mbesha 0.25"
+  click_each(tab, "Spellings;Free mbesha")
+  expect scores(tab) == freed and old_names(tab) == ["mbeca counts as mbesa"]
+  click_each(tab, "Undo;Redo")
+  expect scores(tab) == freed
+}
+
 test "an old name that passes to another word takes no other old name along" {
   set_time_limit(120s)
   (in_turn, name) = each(("doh mbesha dough doh", "doh"), ("doh mbesha dough", "dough"))
