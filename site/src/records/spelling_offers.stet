@@ -52,7 +52,7 @@ fn label(decision: Decision) -> Text {
   match decision {
     :rename(topic, theirs) =>
       "{topic.label}: rename {theirs.words.join(" and ")} to {theirs.rename.name}"
-    :merge(topic, merge) => "{topic.label}: merge {merge.variant} into {merge.word}"
+    :merge(topic, link) => "{topic.label}: merge {link.variant} into {link.word}"
     :keep_apart(pair) => "{pair.topic.label}: keep {pair.first} and {pair.second} apart"
   }
 }
@@ -61,7 +61,7 @@ fn label(decision: Decision) -> Text {
 pub fn name(decision: Decision) -> Text {
   match decision {
     :rename(_, theirs) => "{theirs.words.join(" and ")} → {theirs.rename.name}"
-    :merge(_, merge) => "{merge.variant} → {merge.word}"
+    :merge(_, link) => "{link.variant} → {link.word}"
     :keep_apart(pair) => "{pair.first} ≠ {pair.second}"
   }
 }

@@ -1,10 +1,10 @@
 // Taking a backup's decisions about spellings into a study, whose own decisions win.
 import ./interview { Topic }
-import ./merges { Merge, Rename, followed }
+import ./merges { Link, Rename, followed }
 import ./renaming { Refusal, spellings_decided, spellings_heard, words_of }
 import ./study { KeptApart, Study }
 
-pub type Decision = rename(Topic, TheirRename) | merge(Topic, Merge) | keep_apart(KeptApart)
+pub type Decision = rename(Topic, TheirRename) | merge(Topic, Link) | keep_apart(KeptApart)
 
 // All that they did to one word's name. `words` are those here that would take the name, and
 // `is_merge` says whether that would join words that are in this study's interviews.
@@ -20,10 +20,10 @@ pub fn offered(study: Study, backup: Study) -> List<Decision> {
   var renames = List<Decision>(), merges = List<Decision>(), pairs = List<Decision>()
   for topic in Topic.all {
     for theirs in renames_offered(study, backup, topic) { renames.push(:rename(topic, theirs)) }
-    made = study.merges_for(topic)
-    for merge in backup.merges_for(topic).made {
-      if not merge.kind.is_rename and made.word_for(merge.variant) != made.word_for(merge.word) {
-        merges.push(:merge(topic, merge))
+    mine = study.merges_for(topic)
+    for link in backup.merges_for(topic).links {
+      if not link.kind.is_rename and mine.word_for(link.variant) != mine.word_for(link.word) {
+        merges.push(:merge(topic, link))
       }
     }
 
@@ -39,7 +39,7 @@ pub fn offered(study: Study, backup: Study) -> List<Decision> {
 
 fn renames_offered(study: Study, backup: Study, topic: Topic) -> List<TheirRename> {
   (mine, theirs) = (study.merges_for(topic), backup.merges_for(topic))
-  by_name = theirs.made.filter(it => it.kind.is_rename).group_by(it => theirs.name_for(it.variant))
+  by_name = theirs.links.filter(it => it.kind.is_rename).group_by(it => theirs.name_for(it.variant))
   if by_name.is_empty() { return [] }
 
   here = spellings_heard(study, topic)
@@ -47,9 +47,9 @@ fn renames_offered(study: Study, backup: Study, topic: Topic) -> List<TheirRenam
   in_use =
     words_of(study, topic, here + spellings_heard(backup, topic) + spellings_decided(backup, topic))
   var found = List<TheirRename>()
-  for name, steps in by_name {
-    used = steps
-      .map(step => step.variant)
+  for name, links in by_name {
+    used = links
+      .map(link => link.variant)
       .filter(it => in_use.has(mine.word_for(it)) and mine.word_for(it) != name)
 
     // Either of us may have merged the word into another since.
@@ -59,8 +59,8 @@ fn renames_offered(study: Study, backup: Study, topic: Topic) -> List<TheirRenam
 
     words = words_of(study, topic, used).keys()
     is_merge = words_of(study, topic, used + [name]).keys().count(word => heard.has(word)) > 1
-    made_here = steps.map(step => if is_merge { Merge { ..step, kind: :both } } else { step })
-    found.push(TheirRename { rename: Rename { name, steps: made_here }, words, is_merge })
+    made_here = links.map(link => if is_merge { Link { ..link, kind: :both } } else { link })
+    found.push(TheirRename { rename: Rename { name, links: made_here }, words, is_merge })
   }
 
   found
@@ -106,7 +106,7 @@ pub spec fn keeps_mine(before: Study, after: Study) -> Bool {
 }
 
 spec fn is_one_word(study: Study, topic: Topic, a: Str, b: Str) -> Bool {
-  followed(study.merges_for(topic).made, a) == followed(study.merges_for(topic).made, b)
+  followed(study.merges_for(topic).links, a) == followed(study.merges_for(topic).links, b)
 }
 
 // What `adopt` would say, with nothing changed.
@@ -121,8 +121,8 @@ fn objection_to(study: Study, decision: Decision) -> Objection? {
       :joins(pair) => :joins(pair)
       other => :refused(other)
     }
-    :merge(topic, merge) => {
-      joined = as_words(study, KeptApart(topic, merge.variant, merge.word))
+    :merge(topic, link) => {
+      joined = as_words(study, KeptApart(topic, link.variant, link.word))
       if joined.first == joined.second { return none }
       :joins(
         try study.kept_apart.first_where(
@@ -143,9 +143,9 @@ fn make(edit study: Study, decision: Decision) {
 
   match decision {
     :rename(topic, theirs) => study.rename(topic, theirs.rename)
-    :merge(topic, merge) => {
-      variant = study.merges_for(topic).word_for(merge.variant)
-      word = study.merges_for(topic).word_for(merge.word)
+    :merge(topic, link) => {
+      variant = study.merges_for(topic).word_for(link.variant)
+      word = study.merges_for(topic).word_for(link.word)
       study.merge(topic, variant, word)
     }
     :keep_apart(pair) => study.kept_apart.push_unique(pair)
@@ -154,6 +154,6 @@ fn make(edit study: Study, decision: Decision) {
 
 // The words that a pair's spellings count as in this study.
 fn as_words(study: Study, pair: KeptApart) -> KeptApart {
-  made = study.merges_for(pair.topic)
-  KeptApart(pair.topic, made.word_for(pair.first), made.word_for(pair.second))
+  mine = study.merges_for(pair.topic)
+  KeptApart(pair.topic, mine.word_for(pair.first), mine.word_for(pair.second))
 }

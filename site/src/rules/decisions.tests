@@ -50,7 +50,7 @@ test "what's offered, left out and made agrees with the plain version" (seed: u3
     (backup, theirs) = drawn(edit rng, topic)
     var model = copy mine, ticked = Set<Decision>(), expected = List<(Decision, Bool)>()
     for (a, b) in theirs.merged.filter(((a, b)) => not mine.is_one(a, b)) {
-      decision = Decision.merge(topic, Merge { variant: a.name, word: b.name })
+      decision = Decision.merge(topic, Link { variant: a.name, word: b.name })
       expected.push((decision, model.keeps_apart(a, b)))
       if rng.chance(0.3) { continue }
       ticked.add(decision)
@@ -70,8 +70,8 @@ test "what's offered, left out and made agrees with the plain version" (seed: u3
     var study = copy before
     offers = adopt(edit study, offered(before, backup), ticked)
     expect offers.map(it => (it.decision, it.objection is not none)) == expected
-    expect study.merges_for(topic).made
-      == model.merged.map(((a, b)) => Merge { variant: a.name, word: b.name })
+    expect study.merges_for(topic).links
+      == model.merged.map(((a, b)) => Link { variant: a.name, word: b.name })
     expect study.kept_apart == model.apart.map(((a, b)) => KeptApart(topic, a.name, b.name))
   }
 }

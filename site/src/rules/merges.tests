@@ -54,7 +54,7 @@ test "saved merges that go round in a circle aren't read" {
 
 fn rename(edit merges: Merges, word: Str, name: Str) {
   merges =
-    merges.renamed(Rename { name, steps: [Merge { variant: word, word: name, kind: :renamed }] })
+    merges.renamed(Rename { name, links: [Link { variant: word, word: name, kind: :renamed }] })
 }
 
 test "a renamed word keeps its spellings and its old names" {
@@ -65,7 +65,7 @@ test "a renamed word keeps its spellings and its old names" {
     expect merges.name_for("doh") == name and merges.name_for("dooh") == "dooh"
   }
 
-  expect merges.made.filter(merge => merge.kind.is_merge) == chain().made
+  expect merges.merged() == chain().links
 }
 
 test "a word can take a merged spelling as its name, and each merge still comes apart where it was made" {

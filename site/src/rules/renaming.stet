@@ -1,6 +1,6 @@
 // Which names a word may be given, and what comes of it.
 import ./interview { Topic }
-import ./merges { Merge, Rename, followed }
+import ./merges { Link, Rename, followed }
 import ./spelling
 import ./study { KeptApart, Study }
 
@@ -21,7 +21,7 @@ pub type Outcome = unchanged | renamed | merged | refused(Refusal)
 
 pub fn rename(edit study: Study, topic: Topic, word: Str, typed: Str) -> ignorable Outcome {
   spec wanted_name = spelling.key(typed)
-  spec was = old study.merges_for(topic).made
+  spec was = old study.merges_for(topic).links
   claim (result == :unchanged) == (wanted_name == word)
   claim if result is :unchanged | :refused(_) { identical(study, old study) }
 
@@ -42,9 +42,9 @@ pub fn rename(edit study: Study, topic: Topic, word: Str, typed: Str) -> ignorab
 
   // The new name, the old name and all that counted as the word now count as the new name.
   claim if result is :renamed | :merged {
-    followed(study.merges_for(topic).made, wanted_name) == wanted_name and every text: Text {
+    followed(study.merges_for(topic).links, wanted_name) == wanted_name and every text: Text {
       if followed(was, text) == followed(was, word) {
-        followed(study.merges_for(topic).made, text) == wanted_name
+        followed(study.merges_for(topic).links, text) == wanted_name
       }
     }
   }
@@ -52,7 +52,7 @@ pub fn rename(edit study: Study, topic: Topic, word: Str, typed: Str) -> ignorab
   // Any other spelling counts as it did, even one that nobody has said yet.
   claim every text: Text {
     if text != wanted_name and followed(was, text) != followed(was, word) {
-      followed(study.merges_for(topic).made, text) == followed(was, text)
+      followed(study.merges_for(topic).links, text) == followed(was, text)
     }
   }
 
@@ -61,7 +61,7 @@ pub fn rename(edit study: Study, topic: Topic, word: Str, typed: Str) -> ignorab
     every entry in interview.entries {
       spec before = followed(was, spelling.key(entry.spelling))
       if interview.details.topic == topic and before != followed(was, word) {
-        followed(study.merges_for(topic).made, spelling.key(entry.spelling)) == before
+        followed(study.merges_for(topic).links, spelling.key(entry.spelling)) == before
           and (result != :renamed or before != wanted_name)
       }
     }
@@ -94,8 +94,8 @@ pub fn rename(edit study: Study, topic: Topic, word: Str, typed: Str) -> ignorab
   }
 
   is_merge = words_of(changed, topic, heard).has(name)
-  step = Merge { variant: word, word: name, kind: if is_merge { :both } else { :renamed } }
-  wanted = Rename { name, steps: [step] }
+  link = Link { variant: word, word: name, kind: if is_merge { :both } else { :renamed } }
+  wanted = Rename { name, links: [link] }
   if refusal(changed, topic, wanted) is some(found) { return :refused(found) }
   changed.rename(topic, wanted)
   study = changed
@@ -123,17 +123,17 @@ pub fn refusal(study: Study, topic: Topic, wanted: Rename) -> Refusal? {
   // Typed on the pad, such a name would be read as a prompt.
   if name.ends_with("?") { return :question }
 
-  made = study.merges_for(topic)
-  owner = made.word_for(name)
-  if owner != name and not wanted.steps.any(step => made.word_for(step.variant) == owner) {
+  merges = study.merges_for(topic)
+  owner = merges.word_for(name)
+  if owner != name and not wanted.links.any(link => merges.word_for(link.variant) == owner) {
     return :is_taken(name, owner)
   }
 
-  after = made.renamed(wanted)
+  after = merges.renamed(wanted)
   pair = try study.kept_apart.first_where(
     it => it.topic == topic
       and after.word_for(it.first) == after.word_for(it.second)
-      and made.word_for(it.first) != made.word_for(it.second)
+      and merges.word_for(it.first) != merges.word_for(it.second)
   )
   :joins(study.as_named(pair))
 }
@@ -162,8 +162,7 @@ pub fn spellings_heard(study: Study, topic: Topic) -> List<Text> {
 
 // Those in the topic's merges and kept-apart pairs.
 pub fn spellings_decided(study: Study, topic: Topic) -> List<Text> {
-  merges = study.merges_for(topic).made.filter(merge => merge.kind.is_merge)
-  merges.flat_map(it => [it.variant, it.word])
+  study.merges_for(topic).merged().flat_map(it => [it.variant, it.word])
     + study.still_apart(topic).flat_map(it => [it.first, it.second])
 }
 

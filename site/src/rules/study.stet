@@ -1,7 +1,7 @@
 // All that's saved: the interviews, and what has been decided about their spellings.
 import json { Json }
 import ./interview { Details, Interview, Origin, Topic }
-import ./merges { Merge, Merges, Rename, followed }
+import ./merges { Link, Merges, Rename, followed }
 import ./ranking { Listing }
 import ./spelling { straightened }
 import ./variants { Proposal }
@@ -382,31 +382,31 @@ pub fn Study.merges_for(self, topic: Topic) -> read Merges { @merges.about(topic
 
 pub fn Study.proposals(self, topic: Topic) -> List<Proposal> {
   // A ruling still stands after either of its words has been merged into another spelling.
-  made = @merges_for(topic)
+  merges = @merges_for(topic)
   ruled = Set.of(
     @kept_apart.map(
-      pair => KeptApart(pair.topic, made.word_for(pair.first), made.word_for(pair.second))
+      pair => KeptApart(pair.topic, merges.word_for(pair.first), merges.word_for(pair.second))
     )
   )
-  variants.propose(@listings(topic), made)
+  variants.propose(@listings(topic), merges)
     .filter(it => not ruled.has(KeptApart(topic, it.usual.word, it.other.word)))
 }
 
 // The pairs that were kept apart, less any that have been merged by hand since.
 pub fn Study.still_apart(self, topic: Topic) -> List<KeptApart> {
-  made = @merges_for(topic)
+  merges = @merges_for(topic)
   @kept_apart.filter(
-    pair => pair.topic == topic and made.word_for(pair.first) != made.word_for(pair.second)
+    pair => pair.topic == topic and merges.word_for(pair.first) != merges.word_for(pair.second)
   )
 }
 
 // Returns false if the merge was refused. No interview is touched, by this or by `unmerge`.
 pub fn Study.merge(edit self, topic: Topic, variant: Str, word: Str) -> ignorable Bool {
   claim identical(self, Study { ..old self, merges: @merges })
-  spec made = old @merges_for(topic)
-  claim result == (variant != word and not made.is_variant(variant) and not made.is_variant(word))
+  spec was = old @merges_for(topic)
+  claim result == (variant != word and not was.is_variant(variant) and not was.is_variant(word))
   claim if result {
-    @merges_for(topic).made == made.made + [Merge { variant, word }]
+    @merges_for(topic).links == was.links + [Link { variant, word }]
   } else {
     identical(self, old self)
   }
@@ -421,9 +421,9 @@ pub fn Study.merge(edit self, topic: Topic, variant: Str, word: Str) -> ignorabl
 pub fn Study.unmerge(edit self, topic: Topic, variant: Str) {
   claim identical(self, Study { ..old self, merges: @merges })
   claim if not old @merges_for(topic).is_variant(variant) { identical(self, old self) }
-  spec made = old @merges_for(topic).made
-  claim every at, merge in made {
-    if merge.variant == variant { @merges_for(topic).made == made.without(at) }
+  spec was = old @merges_for(topic).links
+  claim every at, link in was {
+    if link.variant == variant { @merges_for(topic).links == was.without(at) }
   }
 
   claim every other: Topic {
@@ -444,7 +444,7 @@ pub fn Study.free(edit self, topic: Topic, name: Str) {
   }
 
   claim every text: Text {
-    text == name or followed(@merges_for(topic).made, text) == followed(was.made, text)
+    text == name or followed(@merges_for(topic).links, text) == followed(was.links, text)
   }
 
   claim every other: Topic {
@@ -469,14 +469,14 @@ pub fn Study.rename(edit self, topic: Topic, rename: Rename) {
     other == topic or @merges_for(other) == old @merges_for(other)
   }
 
-  edit made = @merges.about(topic)
-  made = made.renamed(rename)
+  edit merges = @merges.about(topic)
+  merges = merges.renamed(rename)
 }
 
 // A pair that's kept apart, under its words' latest names.
 pub fn Study.as_named(self, pair: KeptApart) -> KeptApart {
-  made = @merges_for(pair.topic)
-  KeptApart(pair.topic, made.name_for(pair.first), made.name_for(pair.second))
+  merges = @merges_for(pair.topic)
+  KeptApart(pair.topic, merges.name_for(pair.first), merges.name_for(pair.second))
 }
 
 // This is done to every study as it's read.
@@ -513,8 +513,8 @@ spec fn is_only_stamped(was: Interview, now: Interview) -> Bool {
 fn Study.with_straight_decisions(take self) -> Study {
   claim identical(result, Study { ..self, merges: result.merges, kept_apart: result.kept_apart })
   claim every topic: Topic {
-    spec was = @merges_for(topic).made
-    spec now = result.merges_for(topic).made
+    spec was = @merges_for(topic).links
+    spec now = result.merges_for(topic).links
     every a: Text {
       every b: Text {
         if followed(was, a) == followed(was, b) {

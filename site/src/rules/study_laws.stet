@@ -137,10 +137,10 @@ pub fn renamed(study: Study, topic: Topic, word: Str, typed: Str, place: Str) ->
 }
 
 pub spec fn was_said_unprompted(study: Study, topic: Topic, word: Str) -> Bool {
-  made = study.merges_for(topic).made
+  links = study.merges_for(topic).links
   any interview in study.interviews {
     interview.details.topic == topic and any entry in interview.entries {
-      not entry.is_prompted and followed(made, spelling.key(entry.spelling)) == word
+      not entry.is_prompted and followed(links, spelling.key(entry.spelling)) == word
     }
   }
 }
@@ -150,9 +150,9 @@ pub fn on_pad(study: Study) -> List<Entry> { copy (study.open?.entries else []) 
 // Whether one of the entries counts as the same word as `written`, in the topic that's on the pad.
 pub spec fn is_among(study: Study, entries: [Entry], written: Str) -> Bool {
   open = study.open else return false
-  made = study.merges_for(open.details.topic).made
+  links = study.merges_for(open.details.topic).links
   any entry in entries {
-    followed(made, spelling.key(entry.spelling)) == followed(made, spelling.key(written))
+    followed(links, spelling.key(entry.spelling)) == followed(links, spelling.key(written))
   }
 }
 

@@ -79,7 +79,7 @@ const names = ["mbeca", "mbesha", "mbesa", "mbeka", "doh", "dough", "ganji"]
 fn act(edit rng: random.Rng, edit study: Study) {
   known = words(study)
   (word, other) = (known[rng.below(known.size)], known[rng.below(known.size)])
-  merges = study.merges_for(:money).made.filter(merge => merge.kind.is_merge)
+  merges = study.merges_for(:money).merged()
   match rng.below(8) {
     0 => record(edit study, "Ngara", names[rng.below(names.size)])
     1 => study.merge(:money, word, other)

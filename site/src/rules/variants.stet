@@ -78,10 +78,10 @@ fn are_different_amounts(a: Spelled, b: Spelled) -> Bool {
 
 // Each word's own spelling, and then any that have been merged into it.
 fn spellings_of(words: [Candidate], merges: Merges) -> List<List<Spelled>> {
-  merged = merges.made.group_by(merge => merges.word_for(merge.variant))
+  merged = merges.links.group_by(link => merges.word_for(link.variant))
   words.map(candidate => {
     var texts: List<Text> = [candidate.word]
-    for merge in merged.get(candidate.word) else [] { texts.push(merge.variant) }
+    for link in merged.get(candidate.word) else [] { texts.push(link.variant) }
     texts.map(text => Spelled { text, sound: sound_of(text), digits: digits_of(text) })
   })
 }

@@ -10,7 +10,7 @@ pub view SpellingsScreen() {
   <Analysis
     title="One word, or two?"
     warns_of_variants={false}
-    needs_interviews={notebook.merges.made.is_empty()}
+    needs_interviews={notebook.merges.links.is_empty()}
   >
     <div class="desk">
       <Part
@@ -43,22 +43,22 @@ view Proposals() {
 }
 
 view MergesMade() {
-  live merges = notebook.merges.made.filter(merge => merge.kind.is_merge)
+  live merges = notebook.merges.merged()
 
   <ul class="list merged" tabindex="-1">
     if @merges.is_empty() { <li class="muted">"Nothing is merged."</li> }
-    for merge in @merges {
-      word = notebook.merges.name_for(merge.word)
+    for link in @merges {
+      word = notebook.merges.name_for(link.word)
       <li>
         <div>
           <span class="pair">
-            <span class="word">{merge.variant}</span> " → " <span class="word">{word}</span>
+            <span class="word">{link.variant}</span> " → " <span class="word">{word}</span>
           </span>
         </div>
         <button
           class="ghost small"
-          aria-label="Unmerge {merge.variant}"
-          on.click={notebook.unmerge(merge.variant)}
+          aria-label="Unmerge {link.variant}"
+          on.click={notebook.unmerge(link.variant)}
         >
           <Icon name={icons.split}/>"Unmerge"
         </button>
@@ -68,7 +68,7 @@ view MergesMade() {
 }
 
 view OldNames() {
-  live names = notebook.merges.made.filter(link => not link.kind.is_merge).map(link => link.variant)
+  live names = notebook.merges.old_names()
 
   if not @names.is_empty() {
     <Part title="Old names" hint="Free one, and it stands by itself in old and new interviews.">
