@@ -38,7 +38,7 @@ pub view SpellingOffers(offers: [Offer], edit ticked: Set<Decision>) {
         </label>
         if offer.objection is some(objection) {
           <small class="warning">{reason(objection)}</small>
-        } else if offer.decision is :rename(_, theirs) and theirs.is_merge {
+        } else if offer.decision is :rename(_, theirs) and theirs.joins_my_words {
           <small class="warning">
             "This merges words that are separate here. You can unmerge them on Spellings."
           </small>

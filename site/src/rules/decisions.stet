@@ -7,8 +7,8 @@ import ./study { KeptApart, Study }
 pub type Decision = rename(Topic, TheirRename) | merge(Topic, Link) | keep_apart(KeptApart)
 
 // All that they did to one word's name. `words` are those here that would take the name, and
-// `is_merge` says whether that would join words that are in this study's interviews.
-pub data TheirRename { rename: Rename, words: List<Text>, is_merge: Bool }
+// `joins_my_words` says whether that would merge words that are in this study's interviews.
+pub data TheirRename { rename: Rename, words: List<Text>, joins_my_words: Bool }
 
 // Why a decision is left out.
 pub type Objection = joins(KeptApart) | is_one_word | refused(Refusal)
@@ -42,25 +42,30 @@ fn renames_offered(study: Study, backup: Study, topic: Topic) -> List<TheirRenam
   by_name = theirs.links.filter(it => it.kind.is_rename).group_by(it => theirs.name_for(it.variant))
   if by_name.is_empty() { return [] }
 
-  here = spellings_heard(study, topic)
-  heard = words_of(study, topic, here)
-  in_use =
-    words_of(study, topic, here + spellings_heard(backup, topic) + spellings_decided(backup, topic))
+  my_spellings = spellings_heard(study, topic)
+  their_spellings = spellings_heard(backup, topic) + spellings_decided(backup, topic)
+
+  // These are words as they count in this study, whoever wrote them.
+  words_i_heard = words_of(study, topic, my_spellings)
+  words_either_has = words_of(study, topic, my_spellings + their_spellings)
+
   var found = List<TheirRename>()
   for name, links in by_name {
-    used = links
+    names_to_replace = links
       .map(link => link.variant)
-      .filter(it => in_use.has(mine.word_for(it)) and mine.word_for(it) != name)
+      .filter(it => words_either_has.has(mine.word_for(it)) and mine.word_for(it) != name)
 
     // Either of us may have merged the word into another since.
-    if used.all(it => mine.name_for(it) == name or mine.word_for(it) == theirs.word_for(name)) {
-      continue
-    }
+    is_in_effect = names_to_replace.all(
+      it => mine.name_for(it) == name or mine.word_for(it) == theirs.word_for(name)
+    )
+    if is_in_effect { continue }
 
-    words = words_of(study, topic, used).keys()
-    is_merge = words_of(study, topic, used + [name]).keys().count(word => heard.has(word)) > 1
-    made_here = links.map(link => if is_merge { Link { ..link, kind: :both } } else { link })
-    found.push(TheirRename { rename: Rename { name, links: made_here }, words, is_merge })
+    words = words_of(study, topic, names_to_replace).keys()
+    joined = words_of(study, topic, names_to_replace + [name])
+    joins_my_words = joined.count(word => words_i_heard.has(word)) > 1
+    links_here = links.map(link => if joins_my_words { Link { ..link, kind: :both } } else { link })
+    found.push(TheirRename { rename: Rename { name, links: links_here }, words, joins_my_words })
   }
 
   found

@@ -93,13 +93,13 @@ pub fn rename(edit study: Study, topic: Topic, word: Str, typed: Str) -> ignorab
     changed.free(topic, name)
   }
 
-  is_merge = words_of(changed, topic, heard).has(name)
-  link = Link { variant: word, word: name, kind: if is_merge { :both } else { :renamed } }
+  is_another_word = words_of(changed, topic, heard).has(name)
+  link = Link { variant: word, word: name, kind: if is_another_word { :both } else { :renamed } }
   wanted = Rename { name, links: [link] }
   if refusal(changed, topic, wanted) is some(found) { return :refused(found) }
   changed.rename(topic, wanted)
   study = changed
-  if is_merge { :merged } else { :renamed }
+  if is_another_word { :merged } else { :renamed }
 }
 
 // Whether it's an old name that nothing uses. Another word may take such a name, or one that

@@ -127,7 +127,7 @@ test "whatever we both did, a rename that's made leaves none of its old names as
 
       // Just the words that the line names are changed, and it says if any are merged.
       now = words(mine).map(word => after.merges_for(:money).word_for(word))
-      expect (Set.of(now).size < now.size) == it.is_merge
+      expect (Set.of(now).size < now.size) == it.joins_my_words
       for at, word in words(mine) { expect (now[at] != word) == it.words.has(word) }
     }
   }
