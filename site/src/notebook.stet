@@ -218,8 +218,8 @@ pub fn start(details: Details) {
   }
 }
 
-pub fn add_word(typed: Str, is_asked: Bool = false) -> ignorable Bool {
-  change("adding {typed}", study => study.add_word(typed, is_asked))
+pub fn add_word(typed: Str, had_question_mark: Bool = false) -> ignorable Bool {
+  change("adding {typed}", study => study.add_word(typed, had_question_mark))
 }
 
 // A tab that was behind still switches, if the interview is the same, or its next prompt would

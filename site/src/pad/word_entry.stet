@@ -14,8 +14,8 @@ pub view WordEntry(open: Interview, edit typed: Text) {
   live lines = open.lines(@merges)
 
   fn add_typed(text: Str) {
-    (word, is_asked) = spelling.without_question_marks(text)
-    if not notebook.add_word(word, is_asked) { return }
+    (word, had_question_mark) = spelling.without_question_marks(text)
+    if not notebook.add_word(word, had_question_mark) { return }
     @typed = ""
     Window.focus("word")
   }

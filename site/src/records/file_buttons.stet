@@ -40,7 +40,7 @@ view AddButton() {
   action choose(file: File) {
     queue if running
 
-    backup = await read_backup(file) else return
+    backup = await load_or_refuse(file) else return
     if backup.is_sample {
       toasts.show(
         "That’s a backup of the made-up sample, so it can’t be added to your study.",
@@ -80,8 +80,8 @@ fn download(text: Str, name: Str) {
   Files.download(File([text], "{prefix}-{name}"))
 }
 
-// Says so if the file isn't a backup.
-fn read_backup(file: File) -> Backup? {
+// Returns the backup that's in a chosen file. If there's none, it tells the interviewer.
+fn load_or_refuse(file: File) -> Backup? {
   text = await Files.read_text(file)
   backup = study_files.read_backup(text else "")
   if backup is none {
@@ -94,7 +94,7 @@ fn read_backup(file: File) -> Backup? {
 action restore(file: File) {
   queue if running
 
-  backup = await read_backup(file) else return
+  backup = await load_or_refuse(file) else return
   size = backup.study.interviews.size.with_noun("interview", "interviews")
   if not backup.is_sample and notebook.has_own_work() {
     detail = "The backup has {size}. Anything that isn’t in it will be removed."

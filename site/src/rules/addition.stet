@@ -39,9 +39,9 @@ pub data Ticked { interviews: Set<Origin> = Set(), decisions: Set<Decision> = Se
 
 pub fn add_backup(edit study: Study, backup: Study, ticked: Ticked) {
   claim study.open == old study.open and study.deleted == old study.deleted
-  claim keeps_mine(old study, study, ticked.interviews)
+  claim keeps_my_interviews(old study, study, ticked.interviews)
   claim brings_theirs(old study, study, backup.interviews, ticked.interviews)
-  claim decisions.keeps_mine(old study, study)
+  claim decisions.keeps_my_decisions(old study, study)
 
   // With nothing ticked, all that happens is that interviews are put after mine.
   claim if ticked.interviews.is_empty() {
@@ -64,7 +64,7 @@ pub fn add_backup(edit study: Study, backup: Study, ticked: Ticked) {
 pub fn add_interviews(edit study: Study, backup: Study, ticked: Set<Origin>) {
   claim study.open == old study.open and study.deleted == old study.deleted
   claim study.has_same_decisions(old study)
-  claim keeps_mine(old study, study, ticked)
+  claim keeps_my_interviews(old study, study, ticked)
   claim brings_theirs(old study, study, backup.interviews, ticked)
   claim every theirs in backup.interviews {
     study.has_version_of(theirs)
@@ -75,7 +75,7 @@ pub fn add_interviews(edit study: Study, backup: Study, ticked: Set<Origin>) {
   for done, theirs in backup.interviews {
     invariant study.open == before.open and study.deleted == before.deleted
     invariant study.has_same_decisions(before)
-    invariant keeps_mine(before, study, ticked)
+    invariant keeps_my_interviews(before, study, ticked)
     invariant brings_theirs(before, study, backup.interviews[..done], ticked)
     invariant study.next_unused_number()
       == before.next_unused_number() + study.interviews.size - before.interviews.size
@@ -99,7 +99,7 @@ spec fn is_wanted(study: Study, theirs: Interview, ticked: Set<Origin>) -> Bool 
 
 // Each of my interviews keeps its place and number, and changes only if it's ticked and off the
 // pad.
-spec fn keeps_mine(before: Study, after: Study, ticked: Set<Origin>) -> Bool {
+spec fn keeps_my_interviews(before: Study, after: Study, ticked: Set<Origin>) -> Bool {
   before.interviews.size <= after.interviews.size and every at, was in before.interviews {
     spec now = after.interviews[at]
     now.number == was.number

@@ -74,7 +74,7 @@ fn renames_offered(study: Study, backup: Study, topic: Topic) -> List<TheirRenam
 // Makes the ticked ones in order. Returns them all, each with the objection that it met in its
 // turn.
 pub fn adopt(edit study: Study, decisions: [Decision], ticked: Set<Decision>) -> List<Offer> {
-  claim has_same_interviews(old study, study) and keeps_mine(old study, study)
+  claim has_same_interviews(old study, study) and keeps_my_decisions(old study, study)
   claim if ticked.is_empty() { study.has_same_decisions(old study) }
 
   var offers = List<Offer>()
@@ -95,7 +95,7 @@ spec fn has_same_interviews(before: Study, after: Study) -> Bool {
 }
 
 // What was one word still is, and a pair that was kept apart still is.
-pub spec fn keeps_mine(before: Study, after: Study) -> Bool {
+pub spec fn keeps_my_decisions(before: Study, after: Study) -> Bool {
   (every topic: Topic {
     every a: Text {
       every b: Text {
@@ -144,7 +144,7 @@ fn objection_to(study: Study, decision: Decision) -> Objection? {
 
 fn make(edit study: Study, decision: Decision) {
   proved require objection_to(study, decision) is none
-  claim has_same_interviews(old study, study) and keeps_mine(old study, study)
+  claim has_same_interviews(old study, study) and keeps_my_decisions(old study, study)
 
   match decision {
     :rename(topic, theirs) => study.rename(topic, theirs.rename)

@@ -191,17 +191,17 @@ pub fn Study.with_switch_of(take self, present: Study) -> Study {
   self
 }
 
-// `is_asked` says that it was typed with a question mark.
-pub fn Study.add_word(edit self, typed: Str, is_asked: Bool) {
+// `typed` has had any question mark taken off.
+pub fn Study.add_word(edit self, typed: Str, had_question_mark: Bool) {
   claim identical(self, Study { ..old self, open: @open })
   claim if old @open is some(was) and not spelling.tidy(typed).is_empty() {
     @open is some(now)
       and now.entries.last() is some(added)
       and now.entries == was.entries + [added]
-      and added.is_prompted == (is_asked or @is_prompting)
+      and added.is_prompted == (had_question_mark or @is_prompting)
   }
 
-  is_prompted = is_asked or @is_prompting
+  is_prompted = had_question_mark or @is_prompting
   @change_open(open => open.add(typed, is_prompted))
 }
 

@@ -46,12 +46,14 @@ pub fn interviews_csv(study: Study) -> Text {
     lines = interview.lines(study.merges_for(interview.details.topic))
     if lines.is_empty() {
       sheet.write_row(
-        interview_cells(interview, place) + ["", "", "", "", ""] + last_cells(interview)
+        interview_cells(interview, place) + ["", "", "", "", ""] + as_recorded_cells(interview)
       )
     }
 
     for line in lines {
-      sheet.write_row(interview_cells(interview, place) + line_cells(line) + last_cells(interview))
+      sheet.write_row(
+        interview_cells(interview, place) + line_cells(line) + as_recorded_cells(interview)
+      )
     }
   }
 
@@ -63,7 +65,9 @@ fn interview_cells(interview: Interview, place: Str) -> List<Text> {
   ["{interview.number}", "{about.day}", about.topic.name, place, about.volunteer]
 }
 
-fn last_cells(interview: Interview) -> List<Text> {
+// Where, by whom and under what number it was recorded. These columns are newer, and come last so
+// that the others keep their places.
+fn as_recorded_cells(interview: Interview) -> List<Text> {
   [interview.details.neighborhood, interview.details.interviewer, "{interview.original_number()}"]
 }
 
