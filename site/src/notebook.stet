@@ -312,16 +312,9 @@ pub fn rename(seen: Study, word: Str, name: Str) -> Bool {
 }
 
 pub fn keep_apart(pair: KeptApart) {
-  change(
-    "keeping {pair.first} and {pair.second} apart",
-    study => study.kept_apart.push_unique(pair),
-  )
+  change("keeping {pair.first} and {pair.second} apart", study => study.keep_apart(pair))
 }
 
-// `pair` has its words' latest names, as Spellings shows it.
 pub fn reconsider(pair: KeptApart) {
-  change(
-    "reconsidering {pair.first} and {pair.second}",
-    study => study.kept_apart = study.kept_apart.filter(other => study.as_named(other) != pair),
-  )
+  change("reconsidering {pair.first} and {pair.second}", study => study.reconsider(pair))
 }

@@ -84,7 +84,7 @@ fn busy_study() -> Study {
   var study = Study()
   record(edit study, "Kibera", "doh dooh mullah mula chapaa chapa")
   study.merge(:money, "dooh", "doh")
-  study.kept_apart.push(KeptApart(:money, "chapa", "chapaa"))
+  study.keep_apart(KeptApart(:money, "chapa", "chapaa"))
   study.start(details("Kibera"), "stamp")
   for word in ["doh", "ganji"] { study.change_open(open => open.add(word)) }
   study

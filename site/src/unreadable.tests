@@ -221,7 +221,7 @@ fn full_study() -> Study {
   record(edit theirs, "Ngara", "doh?")
   study.add(theirs.interviews[0])
   study.merge(:money, "dooh", "doh")
-  study.kept_apart.push(KeptApart(:money, "doh", "doo"))
+  study.keep_apart(KeptApart(:money, "doh", "doo"))
   study.start(details("Kibera"), "other")
   study.add_word("ganji", false)
   study

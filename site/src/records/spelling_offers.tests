@@ -57,16 +57,14 @@ test "their merge isn't listed if it was made the other way here" {
 test "ticking them all shows which are then left out, and one Undo takes back the rest" {
   var mine = Study(), theirs = Study()
   record(edit mine, "Kibera", "doh doo dooh mula mullah soo")
-  mine.kept_apart.push(KeptApart(:money, "doh", "doo"))
+  mine.keep_apart(KeptApart(:money, "doh", "doo"))
   mine.merge(:money, "mula", "mullah")
   record(edit theirs, "Ngara", "doh")
   record(edit theirs, "Ngara", "soo")
   theirs.delete(1)
   theirs.merge(:money, "doo", "dooh")
   theirs.merge(:money, "dooh", "doh")
-  for (a, b) in [("mula", "mullah"), ("doh", "soo")] {
-    theirs.kept_apart.push(KeptApart(:money, a, b))
-  }
+  for (a, b) in [("mula", "mullah"), ("doh", "soo")] { theirs.keep_apart(KeptApart(:money, a, b)) }
 
   tab = open_study(mine, "Records")
   before = saved(tab)
@@ -160,7 +158,7 @@ test "a merge that's ticked without the rename before it goes by their new name"
 test "the preview says which renames would merge words, and which are left out" {
   var mine = study_with_mbeca(), theirs = study_with_mbeca()
   record(edit mine, "Ngara", "mbesha")
-  mine.kept_apart.push(KeptApart(:money, "ganji", "ganjii"))
+  mine.keep_apart(KeptApart(:money, "ganji", "ganjii"))
   mine.merge(:money, "dough", "chapaa")
   for (word, name) in [("mbeca", "mbesha"), ("ganji", "ganjii"), ("doh", "dough")] {
     renaming.rename(edit theirs, :money, word, name)

@@ -40,9 +40,7 @@ test "an older study keeps its entries, joins just what it did or now must, and 
     if older.merge(topic, a.text, b.text) { merged.push((a, b)) }
   }
 
-  for (a, b) in ruled {
-    older.kept_apart.push_unique(KeptApart(topic, a.text, b.text))
-  }
+  for (a, b) in ruled { older.keep_apart(KeptApart(topic, a.text, b.text)) }
 
   study = study_files.read_backup(study_files.backup(older))?.study else panic("it has to open")
   expect study.interviews == older.interviews

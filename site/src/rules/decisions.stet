@@ -22,14 +22,14 @@ pub fn offered(study: Study, backup: Study) -> List<Decision> {
     for theirs in renames_offered(study, backup, topic) { renames.push(:rename(topic, theirs)) }
     mine = study.merges_for(topic)
     for link in backup.merges_for(topic).links {
-      if not link.kind.is_rename and mine.word_for(link.variant) != mine.word_for(link.word) {
+      if not link.kind.is_rename and not mine.count_as_one(link.variant, link.word) {
         merges.push(:merge(topic, link))
       }
     }
 
-    ruled = Set.of(study.still_apart(topic).map(pair => as_words(study, pair)))
+    ruled = study.pairs_counted(topic)
     for pair in backup.still_apart(topic) {
-      if not ruled.has(as_words(study, pair)) { pairs.push(:keep_apart(pair)) }
+      if not ruled.has(study.as_counted(pair)) { pairs.push(:keep_apart(pair)) }
     }
   }
 
@@ -127,18 +127,11 @@ fn objection_to(study: Study, decision: Decision) -> Objection? {
       other => :refused(other)
     }
     :merge(topic, link) => {
-      joined = as_words(study, KeptApart(topic, link.variant, link.word))
-      if joined.first == joined.second { return none }
-      :joins(
-        try study.kept_apart.first_where(
-          pair => pair.topic == topic and as_words(study, pair) == joined
-        )
-      )
+      var after = copy study.merges_for(topic)
+      after.join(link)
+      :joins(try study.pair_joined_by(topic, after))
     }
-    :keep_apart(pair) => {
-      words = as_words(study, pair)
-      if words.first == words.second { :is_one_word } else { none }
-    }
+    :keep_apart(pair) => if study.is_apart(pair) { none } else { :is_one_word }
   }
 }
 
@@ -153,12 +146,6 @@ fn make(edit study: Study, decision: Decision) {
       word = study.merges_for(topic).word_for(link.word)
       study.merge(topic, variant, word)
     }
-    :keep_apart(pair) => study.kept_apart.push_unique(pair)
+    :keep_apart(pair) => study.keep_apart(pair)
   }
-}
-
-// The words that a pair's spellings count as in this study.
-fn as_words(study: Study, pair: KeptApart) -> KeptApart {
-  mine = study.merges_for(pair.topic)
-  KeptApart(pair.topic, mine.word_for(pair.first), mine.word_for(pair.second))
 }

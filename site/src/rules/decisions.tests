@@ -35,7 +35,7 @@ fn drawn(edit rng: random.Rng, topic: Topic) -> (Study, Model) {
       study.merge(topic, a.name, b.name)
       model.join(a, b)
     } else {
-      study.kept_apart.push_unique(KeptApart(topic, a.name, b.name))
+      study.keep_apart(KeptApart(topic, a.name, b.name))
       model.apart.push_unique(if a.name < b.name { (a, b) } else { (b, a) })
     }
   }
@@ -78,7 +78,7 @@ test "what's offered, left out and made agrees with the plain version" (seed: u3
 
 test "a pair that's kept apart in one topic doesn't stop a merge in another" {
   var study = Study(), backup = Study()
-  study.kept_apart.push(KeptApart(:money, "doh", "dooh"))
+  study.keep_apart(KeptApart(:money, "doh", "dooh"))
   for topic in [Topic.money, :buses] { backup.merge(topic, "dooh", "doh") }
   decisions = offered(study, backup)
   expect rehearse(study, decisions, Set.of(decisions)).map(it => it.objection)

@@ -59,6 +59,8 @@ pub fn Merges.word_for(self, spelling: Str) -> Text {
   word
 }
 
+pub fn Merges.count_as_one(self, a: Str, b: Str) -> Bool { @word_for(a) == @word_for(b) }
+
 // The latest name that a spelling has been given, though it may have been merged away since.
 pub fn Merges.name_for(self, spelling: Str) -> Text {
   var name: Text = spelling

@@ -88,8 +88,7 @@ pub fn rename(edit study: Study, topic: Topic, word: Str, typed: Str) -> ignorab
 
   heard = spellings_heard(study, topic)
   var changed = copy study
-  if is_spare(study, topic, name, heard)
-      and study.merges_for(topic).word_for(name) != study.merges_for(topic).word_for(word) {
+  if is_spare(study, topic, name, heard) and not study.merges_for(topic).count_as_one(name, word) {
     changed.free(topic, name)
   }
 
@@ -129,13 +128,8 @@ pub fn refusal(study: Study, topic: Topic, wanted: Rename) -> Refusal? {
     return :is_taken(name, owner)
   }
 
-  after = merges.renamed(wanted)
-  pair = try study.kept_apart.first_where(
-    it => it.topic == topic
-      and after.word_for(it.first) == after.word_for(it.second)
-      and merges.word_for(it.first) != merges.word_for(it.second)
-  )
-  :joins(study.as_named(pair))
+  pair = try study.pair_joined_by(topic, merges.renamed(wanted))
+  :joins(study.as_shown(pair))
 }
 
 // Those in the topic's interviews, and on the pad.

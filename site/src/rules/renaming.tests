@@ -32,7 +32,7 @@ test "a name is tidied as a typed word is" {
 test "a name that's refused changes nothing" {
   var study = study_with_mbeca()
   study.merge(:money, "dooh", "doh")
-  study.kept_apart.push(KeptApart(:money, "doh", "mbeca"))
+  study.keep_apart(KeptApart(:money, "doh", "mbeca"))
   rename(edit study, :money, "ganji", "ganjii")
   before = copy study
   (typed, reason) = each(
@@ -76,7 +76,7 @@ test "a name that was in use for a while stays with its word" {
 test "a pair that's kept apart isn't proposed again under a new name" {
   var study = Study()
   record(edit study, "Kibera", "mula mullah")
-  if each(false, true) { study.kept_apart.push(KeptApart(:money, "mula", "mullah")) }
+  if each(false, true) { study.keep_apart(KeptApart(:money, "mula", "mullah")) }
   rename(edit study, :money, "mula", "mulla")
   expect study.proposals(:money).size == 1 - study.kept_apart.size
 }
@@ -88,7 +88,7 @@ test "a name that went to the wrong word can go to the right one, unless it has 
   match use {
     "tapped" => record(edit study, "Ngara", "mbesha")
     "merged into" => study.merge(:money, "ganji", "mbesha")
-    "kept apart" => study.kept_apart.push(KeptApart(:money, "ganji", "mbesha"))
+    "kept apart" => study.keep_apart(KeptApart(:money, "ganji", "mbesha"))
     else => {}
   }
 
@@ -114,7 +114,7 @@ test "a name passes on though its word's other old names are in use" {
 test "a pair that has been merged since doesn't pass to another word with its name" {
   var study = study_with_mbeca()
   rename(edit study, :money, "doh", "mbesha")
-  study.kept_apart.push(KeptApart(:money, "ganji", "mbesha"))
+  study.keep_apart(KeptApart(:money, "ganji", "mbesha"))
   rename(edit study, :money, "mbesha", "doh")
   study.merge(:money, "ganji", "doh")
   expect rename(edit study, :money, "mbeca", "mbesha") == :renamed

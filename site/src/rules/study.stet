@@ -15,7 +15,7 @@ pub type Study {
   // The one on the pad. While a finished one is being corrected, this is a copy of it.
   pub readonly open: Interview? = none,
   merges: TopicMerges = TopicMerges {},
-  pub kept_apart: List<KeptApart> = [],
+  pub readonly kept_apart: List<KeptApart> = [],
   last_number: Int = 0,
   // The interviews that have ever been deleted here, so that no backup brings one back unasked.
   pub readonly deleted: List<Origin> = [],

@@ -65,7 +65,7 @@ test "a merge applies to one topic, and keeps the spellings" {
 test "words that were kept apart aren't proposed again, even under a new spelling" {
   var study = Study()
   for topic in [Topic.money, :buses] { record(edit study, "Kibera", "chapaa chapa chapua", topic) }
-  study.kept_apart.push(KeptApart(:money, "chapua", "chapa"))
+  study.keep_apart(KeptApart(:money, "chapua", "chapa"))
   study.merge(:money, "chapa", "chapaa")
   expect study.proposals(:money).is_empty()
   expect study.proposals(:buses).size == 3

@@ -52,7 +52,7 @@ test "a ticked rename leaves the study as my own would, whatever the name" {
   record(edit mine, "Ngara", "mbeka mbesa dooh")
   mine.merge(:money, "mbeka", "mbeca")
   mine.merge(:money, "dooh", "doh")
-  mine.kept_apart.push(KeptApart(:money, "ganji", "mbeca"))
+  mine.keep_apart(KeptApart(:money, "ganji", "mbeca"))
   name = each("mbesha", "mbeka", "mbesa", "dooh", "doh", "ganji")
   var by_hand = copy mine
   rename(edit by_hand, :money, "mbeca", name)
@@ -83,7 +83,7 @@ fn act(edit rng: random.Rng, edit study: Study) {
   match rng.below(8) {
     0 => record(edit study, "Ngara", names[rng.below(names.size)])
     1 => study.merge(:money, word, other)
-    2 => if word != other { study.kept_apart.push_unique(KeptApart(:money, word, other)) }
+    2 => if word != other { study.keep_apart(KeptApart(:money, word, other)) }
     3 => if not merges.is_empty() {
       study.unmerge(:money, merges[rng.below(merges.size)].variant)
     }
@@ -143,8 +143,8 @@ test "freeing a name gives a colleague nothing to tick, and each pair keeps its 
       var theirs = copy mine
       theirs.free(:money, name)
       expect offered(mine, theirs).is_empty()
-      expect theirs.still_apart(:money).map(pair => theirs.as_named(pair))
-        == mine.still_apart(:money).map(pair => mine.as_named(pair))
+      expect theirs.still_apart(:money).map(pair => theirs.as_shown(pair))
+        == mine.still_apart(:money).map(pair => mine.as_shown(pair))
     }
   }
 }

@@ -93,9 +93,7 @@ view OldNames() {
 }
 
 view PairsKeptApart() {
-  live pairs = Set.of(
-    notebook.current.still_apart(notebook.topic).map(pair => notebook.current.as_named(pair))
-  ).keys()
+  live pairs = notebook.current.pairs_shown(notebook.topic)
 
   if not @pairs.is_empty() {
     <Part title="Kept apart" hint="These won’t be proposed again.">

@@ -121,7 +121,7 @@ test "after any renames and merges, Spellings lets each spelling stand by itself
 test "a merge and a kept-apart pair that used a freed name stay with the word" {
   var study = study_with_mbeca()
   study.merge(:money, "ganji", "mbeca")
-  study.kept_apart.push(KeptApart(:money, "doh", "mbeca"))
+  study.keep_apart(KeptApart(:money, "doh", "mbeca"))
   renaming.rename(edit study, :money, "mbeca", "mbesha")
   tab = open_study(study, "Spellings")
   click_each(tab, "Money;Free mbeca")

@@ -20,14 +20,8 @@ pub spec fn Study.has_same_decisions(self, other: Study) -> Bool {
 pub fn Study.merges_for(self, topic: Topic) -> read Merges { @merges.about(topic) }
 
 pub fn Study.proposals(self, topic: Topic) -> List<Proposal> {
-  // A ruling still stands after either of its words has been merged into another spelling.
-  merges = @merges_for(topic)
-  ruled = Set.of(
-    @kept_apart.map(
-      pair => KeptApart(pair.topic, merges.word_for(pair.first), merges.word_for(pair.second))
-    )
-  )
-  variants.propose(@listings(topic), merges)
+  ruled = @pairs_counted(topic)
+  variants.propose(@listings(topic), @merges_for(topic))
     .filter(it => not ruled.has(KeptApart(topic, it.usual.word, it.other.word)))
 }
 
