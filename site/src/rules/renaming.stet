@@ -22,8 +22,42 @@ pub type Outcome = unchanged | renamed | merged | refused(Refusal)
 pub fn rename(edit study: Study, topic: Topic, word: Str, typed: Str) -> ignorable Outcome {
   spec wanted_name = spelling.key(typed)
   spec was = old study.merges_for(topic).links
+  spec own_word = followed(was, word)
+  spec is_malformed = wanted_name.is_empty() or wanted_name.ends_with("?")
+  spec is_taken =
+    followed(was, wanted_name) != wanted_name and followed(was, wanted_name) != own_word
+
   claim (result == :unchanged) == (wanted_name == word)
   claim if result is :unchanged | :refused(_) { identical(study, old study) }
+  claim if is_malformed { result is :unchanged | :refused(_) }
+  claim if result is :refused(_) {
+    is_malformed or is_taken or has_pair_of(study, topic, own_word, wanted_name)
+  }
+
+  // The new name, the old name and all that counted as the word now count as the new name.
+  claim if result is :renamed | :merged {
+    followed(study.merges_for(topic).links, wanted_name) == wanted_name and every text: Text {
+      if followed(was, text) == own_word {
+        followed(study.merges_for(topic).links, text) == wanted_name
+      }
+    }
+  }
+
+  // Any other spelling counts as it did, even one that nobody has said yet.
+  claim every text: Text {
+    text == wanted_name
+      or followed(was, text) == own_word
+      or followed(study.merges_for(topic).links, text) == followed(was, text)
+  }
+
+  // A name that's in an interview never passes from another word, and a word that's in one is
+  // joined only if that's reported as a merge.
+  claim if is_taken and is_written(study, topic, wanted_name) { result is :refused(_) }
+  claim every text: Text {
+    if result == :renamed and is_written(study, topic, text) and followed(was, text) != own_word {
+      followed(was, text) != wanted_name
+    }
+  }
 
   // No interview is touched, and no other topic.
   claim study.interviews == old study.interviews and study.open == old study.open
@@ -38,49 +72,6 @@ pub fn rename(edit study: Study, topic: Topic, word: Str, typed: Str) -> ignorab
       or (pair.topic == topic
         and (pair.first == wanted_name or pair.second == wanted_name)
         and followed(was, wanted_name) != wanted_name)
-  }
-
-  // The new name, the old name and all that counted as the word now count as the new name.
-  claim if result is :renamed | :merged {
-    followed(study.merges_for(topic).links, wanted_name) == wanted_name and every text: Text {
-      if followed(was, text) == followed(was, word) {
-        followed(study.merges_for(topic).links, text) == wanted_name
-      }
-    }
-  }
-
-  // Any other spelling counts as it did, even one that nobody has said yet.
-  claim every text: Text {
-    if text != wanted_name and followed(was, text) != followed(was, word) {
-      followed(study.merges_for(topic).links, text) == followed(was, text)
-    }
-  }
-
-  // No other word that's in an interview changes its name, or is joined unless that's said.
-  claim every interview in study.interviews {
-    every entry in interview.entries {
-      spec before = followed(was, spelling.key(entry.spelling))
-      if interview.details.topic == topic and before != followed(was, word) {
-        followed(study.merges_for(topic).links, spelling.key(entry.spelling)) == before
-          and (result != :renamed or before != wanted_name)
-      }
-    }
-  }
-
-  claim if wanted_name.is_empty() or wanted_name.ends_with("?") {
-    result is :unchanged | :refused(_)
-  }
-
-  // Any other name is allowed, if it's free or the word's own, and isn't kept apart from the word.
-  claim if result is :refused(_) {
-    wanted_name.is_empty()
-      or wanted_name.ends_with("?")
-      or (followed(was, wanted_name) != wanted_name
-        and followed(was, wanted_name) != followed(was, word))
-      or any pair in study.kept_apart {
-        spec words = [followed(was, pair.first), followed(was, pair.second)]
-        pair.topic == topic and words.has(followed(was, word)) and words.has(wanted_name)
-      }
   }
 
   name = spelling.key(typed)
@@ -99,6 +90,23 @@ pub fn rename(edit study: Study, topic: Topic, word: Str, typed: Str) -> ignorab
   changed.rename(topic, wanted)
   study = changed
   if is_another_word { :merged } else { :renamed }
+}
+
+// Whether a finished interview on the topic has this spelling.
+spec fn is_written(study: Study, topic: Topic, text: Str) -> Bool {
+  any interview in study.interviews {
+    interview.details.topic == topic
+      and any entry in interview.entries { spelling.key(entry.spelling) == text }
+  }
+}
+
+// Whether a kept-apart pair's spellings count as these words.
+spec fn has_pair_of(study: Study, topic: Topic, a: Str, b: Str) -> Bool {
+  links = study.merges_for(topic).links
+  any pair in study.kept_apart {
+    spec words = [followed(links, pair.first), followed(links, pair.second)]
+    pair.topic == topic and words.has(a) and words.has(b)
+  }
 }
 
 // Whether it's an old name that nothing uses. Another word may take such a name, or one that
