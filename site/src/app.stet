@@ -5,7 +5,6 @@ import site
 import widgets/dialog
 import widgets/toasts
 import widgets/tooltips
-import ./notebook
 import ./pad/word_entry
 import ./parts/sample_banner { SampleBanner }
 import ./parts/undo_buttons
@@ -16,12 +15,14 @@ import ./screens/places { PlacesScreen }
 import ./screens/records { RecordsScreen }
 import ./screens/spellings { SpellingsScreen }
 import ./screens/words { WordsScreen }
+import ./state/choice
+import ./state/notebook
 
 // Interviews happen where the signal is poor, so the page opens without a network.
 const config = site.Config { base: "./", offline: site.Offline { files: ["icon.svg"] } }
 
-// Only these three save a study, and each first makes sure that its tab is up to date.
-claim never uses notebook.save except [notebook.change, notebook.step_back, notebook.step_forward]
+// Only these two save a study, and each first makes sure that its tab is up to date.
+claim never uses notebook.save except [notebook.change, notebook.step]
 
 // An unreadable study is discarded only after a question that was answered with yes.
 claim before notebook.discard_unreadable(_) { dialog.confirm returned true }
@@ -61,11 +62,11 @@ view Page() {
       </nav>
       <undo_buttons.UndoButtons/>
     </header>
-    <main class="flow" key={notebook.is_sample}>
-      if notebook.is_sample { <SampleBanner/> }
+    <main class="flow" key={choice.is_sample}>
+      if choice.is_sample { <SampleBanner/> }
       if not notebook.unreadable.is_empty() { <UnreadableWarnings/> }
       // Stet's own notice can be dismissed, and doesn't come back while saves go on failing.
-      if notebook.is_sample and notebook.is_own_unsaved {
+      if choice.is_sample and notebook.is_own_unsaved {
         <p class="alert danger" role="alert">
           "Your own study has changes that aren’t saved. Go to it and back it up before you leave the page."
         </p>

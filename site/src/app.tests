@@ -1,5 +1,5 @@
 import test_tabs { css, open_tab }
-import ./steps { click_each, open_empty_study, open_pad, saved, scores, spoken, start, type_words }
+import ./steps { click_each, open_empty_study, scores, spoken, start, type_words }
 
 with test_tabs
 
@@ -34,37 +34,6 @@ test "the example in README.md runs as shown" {
   expect scores(tab) == unmerged
 }
 
-test "Undo and Redo step through the changes, and say what they did" {
-  tab = open_pad()
-  click_each(tab, "Add doh;Add ganji;Remove doh;Undo")
-  expect tab.is_visible("Undid removing doh.") and spoken(tab) == ["doh", "ganji"]
-  tab.press("ctrl+z")
-  expect tab.is_visible("Undid adding ganji.") and spoken(tab) == ["doh"]
-  tab.click("Redo")
-  expect tab.is_visible("Redid adding ganji.") and spoken(tab) == ["doh", "ganji"]
-}
-
-test "Undo can't carry the sample into one's own study, or erase another tab's work" {
-  tab = open_tab("/")
-  tab.click("Add mbesha")
-  tab.click("Go to my own study")
-  expect tab.is_disabled("Undo")
-  start(tab, "Kibera")
-  expect tab.is_enabled("Undo")
-  type_words(open_tab("/"), "doh")
-  expect tab.is_disabled("Undo")
-}
-
-test "Undo leaves alone a change that this tab hasn't heard about yet" {
-  tab = open_pad()
-  tab.click("Add doh")
-  tab.store(:unsent, "study", saved(tab).replace("doh", "mullah"), is_heard: false)
-  if each(false, true) { tab.click("Add ganji") }
-  tab.press("ctrl+z")
-  tab.reload()
-  expect spoken(tab).has("mullah")
-}
-
 test "every screen fits a phone and a tablet, and opens at its top" {
   set_time_limit(120s)
   tab = open_tab("/")
@@ -88,18 +57,4 @@ test "no screen has a tooltip that a keyboard can't reach" {
   tab = open_tab("/#{Screen.all[each(0..Screen.all.size)].name}")
   expect tab.count(css("[data-tip]")) > 0
   expect tab.count(css("[data-tip]:not(button, a, [tabindex], .tips span)")) == 0
-}
-
-test "looking at the sample in one tab leaves another's interview alone" {
-  mine = open_pad("doh")
-  mine.type("Word", "gan")
-  other = open_tab("/#records")
-  other.click("Look at the sample study")
-  expect mine.value("Word") == "gan"
-  type_words(mine, "ganji")
-  for tab in [mine, other] { tab.reload() }
-  expect mine.is_visible("Interview 1 · Kibera") and spoken(mine) == ["doh", "ganji"]
-  other.click("Pad")
-  expect other.is_visible("A made-up sample.") and not mine.is_visible("A made-up sample.")
-  expect spoken(other) == ["chapaa", "dooh", "mavumba", "doh", "ganji"]
 }

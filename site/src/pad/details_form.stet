@@ -2,10 +2,10 @@
 import text_search
 import time
 import widgets/combobox
-import ../notebook
 import ../parts/topic_picker { TopicPicker }
 import ../rules/interview { Details }
 import ../rules/spelling
+import ../state/notebook
 
 // `children` has the form's buttons.
 pub view DetailsForm(initial: Details, on.save: Details, children: view()) {

@@ -1,8 +1,8 @@
 // The open interview's words in the order spoken, and how each one counts.
 import icons { Icon }
 import extra/sortable { Sortable }
-import ../notebook
 import ../rules/interview { Interview, Line }
+import ../state/notebook
 
 pub view SpokenList(open: Interview) {
   live lines = open.lines(notebook.current.merges_for(open.details.topic))

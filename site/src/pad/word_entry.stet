@@ -1,10 +1,10 @@
 // Where words are tapped or typed as they're spoken.
 import icons { Icon }
 import widgets/combobox
-import ../notebook
 import ../rules/familiar
 import ../rules/interview { Interview, Line }
 import ../rules/spelling
+import ../state/notebook
 import ./spoken_list { remark }
 
 pub view WordEntry(open: Interview, edit typed: Text) {

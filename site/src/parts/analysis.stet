@@ -1,6 +1,6 @@
 // The frame that the screens of results share.
 import icons { Icon }
-import ../notebook
+import ../state/notebook
 import ./topic_picker { TopicPicker }
 
 // `children` is drawn only once the topic has an interview, unless `needs_interviews` is false.

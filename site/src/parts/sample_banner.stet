@@ -1,5 +1,5 @@
 import icons { Icon }
-import ../notebook
+import ../state/choice
 
 pub view SampleBanner() {
   <aside aria-label="Sample study">
@@ -9,6 +9,6 @@ pub view SampleBanner() {
         " Its interviews never happened, so try anything."
       </span>
     </p>
-    <button class="small" on.click={notebook.show_sample(false)}>"Go to my own study"</button>
+    <button class="small" on.click={choice.show_sample(false)}>"Go to my own study"</button>
   </aside>
 }

@@ -2,9 +2,8 @@
 import icons { Icon }
 import widgets/shortcuts { Command }
 import widgets/toasts
-import ../notebook
-
-type Direction = back | forward
+import ../state/history { Direction }
+import ../state/notebook
 
 live commands = [
   Command { id: Direction.back, label: "Undo", keys: "mod+z" },
@@ -18,12 +17,8 @@ pub fn press(key: KeyEvent) {
 }
 
 fn step(direction: Direction) {
-  match direction {
-    :back => if notebook.step_back() is some(label) { toasts.show("Undid {label}.", duration: 2s) }
-    :forward => if notebook.step_forward() is some(label) {
-      toasts.show("Redid {label}.", duration: 2s)
-    }
-  }
+  label = notebook.step(direction) else return
+  toasts.show("{if direction == :back { "Undid" } else { "Redid" }} {label}.", duration: 2s)
 }
 
 pub view UndoButtons() {
@@ -32,7 +27,7 @@ pub view UndoButtons() {
       class="ghost icon"
       aria-label="Undo"
       data-tip="Undo"
-      disabled={not notebook.can_undo}
+      disabled={not history.can_undo}
       on.click={step(:back)}
     >
       <Icon name={icons.undo_2}/>
@@ -41,7 +36,7 @@ pub view UndoButtons() {
       class="ghost icon"
       aria-label="Redo"
       data-tip="Redo"
-      disabled={not notebook.can_redo}
+      disabled={not history.can_redo}
       on.click={step(:forward)}
     >
       <Icon name={icons.redo_2}/>

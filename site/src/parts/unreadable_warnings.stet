@@ -2,7 +2,7 @@
 import browser
 import icons { Icon }
 import widgets/dialog
-import ../notebook
+import ../state/notebook
 
 pub view UnreadableWarnings() {
   <div class="stack">

@@ -1,8 +1,8 @@
 // A table of words by neighborhoods, shaded by score.
 import fields
 import extra/data_table
-import ../notebook
 import ../rules/ranking { Place }
+import ../state/notebook
 
 pub data GridRow { word: Text, overall: F64 }
 pub GridRow is fields.Fields

@@ -1,8 +1,8 @@
 // Two neighborhoods' scores, as bars that grow apart from the word between them.
-import ../notebook
 import ../parts/analysis { Part }
 import ../rules/contrast { Contrast }
 import ../rules/ranking { Place, Standing }
+import ../state/notebook
 
 const rows_shown = 10
 

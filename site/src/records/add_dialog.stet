@@ -2,11 +2,11 @@
 import locale
 import widgets/dialog
 import widgets/toasts
-import ../notebook
 import ../rules/addition { Difference, Preview, Ticked }
 import ../rules/decisions { Offer }
 import ../rules/interview { Interview, Origin }
 import ../rules/study { Study }
+import ../state/notebook
 import ./spelling_offers { SpellingOffers }
 
 pub view AddDialog(backup: Study, on.close) {

@@ -4,9 +4,10 @@ import uploads
 import widgets/dialog
 import widgets/menus
 import widgets/toasts
-import ../notebook
 import ../rules/study { Study }
 import ../rules/study_files { Backup }
+import ../state/choice
+import ../state/notebook
 import ./add_dialog { AddDialog }
 
 pub view FileButtons() {
@@ -22,7 +23,7 @@ pub view FileButtons() {
         "Scores, as CSV"
       </menus.MenuItem>
     </menus.Menu>
-    if not notebook.is_sample { <AddButton/> }
+    if not choice.is_sample { <AddButton/> }
     <uploads.FileButton
       accept=".json"
       multiple={false}
@@ -65,7 +66,7 @@ view AddButton() {
 }
 
 fn back_up() {
-  download(study_files.backup(notebook.latest(), notebook.is_sample), "backup.json")
+  download(study_files.backup(notebook.latest(), choice.is_sample), "backup.json")
   if not notebook.unreadable.is_empty() {
     toasts.show(
       "This backup doesn’t have the unreadable study. Download that from its warning.",
@@ -76,7 +77,7 @@ fn back_up() {
 }
 
 fn download(text: Str, name: Str) {
-  prefix = if notebook.is_sample { "made-up-sample" } else { "sheng" }
+  prefix = if choice.is_sample { "made-up-sample" } else { "sheng" }
   Files.download(File([text], "{prefix}-{name}"))
 }
 

@@ -6,8 +6,8 @@ import time
 import extra/data_table { DataTable }
 import widgets/dialog
 import widgets/toasts
-import ../notebook
 import ../rules/interview { Interview }
+import ../state/notebook
 
 pub data InterviewRow {
   number: Int,

@@ -1,9 +1,9 @@
 // Whether it's worth doing more interviews, and where.
 import ../growth/curve { Curve, interviews_ahead }
-import ../notebook
 import ../parts/analysis { Analysis, Part }
 import ../rules/ranking { Listing }
 import ../rules/saturation { Growth, Step, Verdict, recent_interviews }
+import ../state/notebook
 
 table tone(verdict: Verdict) -> Literal {
   :too_early => "muted"

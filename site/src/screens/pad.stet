@@ -4,12 +4,12 @@ import locale
 import time
 import widgets/dialog
 import widgets/toasts
-import ../notebook
 import ../pad/details_form { DetailsForm }
 import ../pad/spoken_list { SpokenList }
 import ../pad/word_entry { WordEntry }
 import ../rules/interview { Details, Interview }
 import ../rules/spelling
+import ../state/notebook
 
 pub view PadScreen() {
   if notebook.current.open is some(open) {

@@ -1,10 +1,10 @@
 // Where neighborhoods differ.
-import ../notebook
 import ../parts/analysis { Analysis, Part }
-import ../places/side_by_side { SideBySide }
 import ../places/score_grid { ScoreGrid }
+import ../places/side_by_side { SideBySide }
 import ../rules/contrast
 import ../rules/ranking { Place }
+import ../state/notebook
 
 pub view PlacesScreen() {
   live places = ranking.by_neighborhood(notebook.listings)

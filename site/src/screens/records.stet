@@ -1,7 +1,8 @@
 // The finished interviews, as they were written down.
-import ../notebook
 import ../records/file_buttons { FileButtons }
 import ../records/interview_table { InterviewTable }
+import ../state/choice
+import ../state/notebook
 
 pub view RecordsScreen() {
   <header>
@@ -14,12 +15,12 @@ pub view RecordsScreen() {
     <FileButtons/>
   </header>
   <InterviewTable/>
-  if not notebook.is_sample {
+  if not choice.is_sample {
     <div class="row">
       <span class="muted">
         "Your study is kept only in this browser, so back it up after each day’s work."
       </span>
-      <button class="link end" on.click={notebook.show_sample(true)}>
+      <button class="link end" on.click={choice.show_sample(true)}>
         "Look at the sample study"
       </button>
     </div>

@@ -1,9 +1,9 @@
 // Where spellings are merged into words, and taken apart again.
 import icons { Icon }
-import ../notebook
 import ../parts/analysis { Analysis, Part }
 import ../spellings/merge_form { MergeForm }
 import ../spellings/proposal_card { ProposalCard }
+import ../state/notebook
 
 pub view SpellingsScreen() {
   // Merges and old names apply on the pad too, so they're listed even if nothing is finished.

@@ -1,7 +1,7 @@
 // Which words come to mind first.
-import ../notebook
 import ../parts/analysis { Analysis, Part }
 import ../rules/ranking
+import ../state/notebook
 import ../words/leaders { Leaders }
 import ../words/ranking_table { RankingTable }
 import ../words/word_sheet { WordSheet }

@@ -1,5 +1,5 @@
-import ../notebook
 import ../rules/ranking
+import ../state/notebook
 
 pub view MergeForm() {
   var variant = ""

@@ -1,7 +1,7 @@
 import icons { Icon }
-import ../notebook
 import ../rules/study { KeptApart }
 import ../rules/variants { Candidate, Proposal }
+import ../state/notebook
 
 pub view ProposalCard(proposal: Proposal) {
   (usual, other) = (proposal.usual.word, proposal.other.word)

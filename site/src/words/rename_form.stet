@@ -1,8 +1,8 @@
 import widgets/dialog
 import widgets/toasts
-import ../notebook
 import ../rules/renaming
 import ../rules/spelling
+import ../state/notebook
 
 pub view RenameForm(word: Str, on.done) {
   var typed: Text = word

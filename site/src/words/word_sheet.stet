@@ -1,11 +1,11 @@
 // The evidence behind one word's score, and the box to rename it in.
 import icons { Icon }
 import widgets/dialog
-import ../notebook
 import ../parts/score_bar { ScoreBar }
 import ../rules/familiar
 import ../rules/ranking { Listing }
 import ../rules/recall
+import ../state/notebook
 import ./rename_form { RenameForm }
 
 pub view WordSheet(word: Str, listings: [Listing], on.close) {

@@ -2,10 +2,10 @@
 import json
 import random
 import test_tabs { BrowserTab, css, open_tab }
-import ./rules/helpers { record }
-import ./rules/study { Study }
-import ./rules/study_files
-import ./steps {
+import ../rules/helpers { record }
+import ../rules/study { Study }
+import ../rules/study_files
+import ../steps {
   backup_of, click_each, open_pad, restore, saved_study, spoken, switch_study, type_words,
 }
 

@@ -3,14 +3,15 @@ import codec
 import router
 import storage
 import extra/sortable
-import extra/undo
 import widgets/toasts
-import ./rules/addition { Ticked }
-import ./rules/interview { Details, Entry, Interview, Topic, stamp_bytes }
-import ./rules/renaming
-import ./rules/sample { sample_study }
-import ./rules/study { KeptApart, Study }
-import ./rules/study_files { Backup, read_study }
+import ../rules/addition { Ticked }
+import ../rules/interview { Details, Entry, Interview, Topic, stamp_bytes }
+import ../rules/renaming
+import ../rules/sample { sample_study }
+import ../rules/study { KeptApart, Study }
+import ../rules/study_files { Backup, read_study }
+import ./choice
+import ./history { Direction }
 
 // Fieldwork can't be done again, so it's kept in the area that outlasts a crash.
 live own = storage.slot(
@@ -18,7 +19,7 @@ live own = storage.slot(
   Study(),
   from_text: read_study,
   area: :unsent,
-  on.outside_change: if not @is_sample { forget_steps() },
+  on.outside_change: if not choice.is_sample { history.forget() },
 )
 
 // The sample has a slot to itself, so that made-up interviews never mix with real ones.
@@ -27,24 +28,15 @@ live sample = storage.slot(
   sample_study(),
   from_text: read_study,
   area: :unsent,
-  on.outside_change: if @is_sample { forget_steps() },
+  on.outside_change: if choice.is_sample { history.forget() },
 )
-
-// Whether the sample was chosen last, in any tab and in this one. They're read only as a tab opens.
-live latest_choice = storage.slot("shows-sample", true, area: :unsent)
-live tab_choice = storage.slot("tab-shows-sample", true, area: :tab, shows_notice: false)
-
-pub var is_sample = @tab_choice.found else @latest_choice.value
-
-// A tab that hasn't chosen keeps the study that it opened on, through a reload too.
-task keep_opening_choice { @tab_choice.set(@is_sample) }
 
 // An older study is converted here and in `change`. If a slot's reader did it, the slot would keep
 // the old text too, which takes twice the room.
-pub live current = (if @is_sample { @sample.value } else { @own.value }).converted()
+pub live current = (if choice.is_sample { @sample.value } else { @own.value }).converted()
 
 // Whether the study that's showing has changes that the browser refused to save.
-pub live is_unsaved = if @is_sample { @sample.has_failed } else { @own.has_failed }
+pub live is_unsaved = if choice.is_sample { @sample.has_failed } else { @own.has_failed }
 pub live is_own_unsaved = @own.has_failed
 
 task guard_unsaved_work {
@@ -106,34 +98,15 @@ pub live interviews = @current.interviews_about(@topic)
 pub live listings = @current.listings(@topic)
 pub live proposals = @current.proposals(@topic)
 
-// The study as one change left it. `label` names that change, as in "adding doh".
-data Step { study: Study, label: Text }
-
-var history = undo.History<Step>.new(max_steps: 50)
-var latest_label = ""
-
-pub live can_undo = @history.can_undo()
-pub live can_redo = @history.can_redo()
-
 pub fn show_topic(chosen: Topic) { @topic = chosen }
 
-pub fn show_sample(is_wanted: Bool) {
-  @is_sample = is_wanted
-  @tab_choice.set(is_wanted)
-  @latest_choice.set(is_wanted)
-  forget_steps()
-}
-
-// A step is a whole study, so going back to one would erase another tab's work, or the other study.
-fn forget_steps() { @history.clear() }
-
 fn save(make_change: pure fn(edit Study)) {
-  if @is_sample { @sample.change(make_change) } else { @own.change(make_change) }
+  if choice.is_sample { @sample.change(make_change) } else { @own.change(make_change) }
 }
 
 // A tab that was asleep may not have heard of another's save yet, so this reads the study again.
 pub fn latest() -> Study {
-  if @is_sample { @sample.read_again() }
+  if choice.is_sample { @sample.read_again() }
   read_own_again()
   @current
 }
@@ -163,8 +136,6 @@ fn is_as_seen(is_same: Bool, label: Str) -> Bool {
   is_same
 }
 
-fn current_step() -> Step { Step { study: @current, label: @latest_label } }
-
 // Returns false if the change wasn't made, because this tab was behind.
 fn change(
   label: Str,
@@ -172,17 +143,13 @@ fn change(
   can_be_undone: Bool = true,
 ) -> ignorable Bool {
   if not is_up_to_date(label) { return false }
-  before = current_step()
+  before = copy @current
   save(study => {
     study = study.converted()
     make_change(edit study)
   })
 
-  if can_be_undone and @current != before.study {
-    @history.record(before)
-    @latest_label = label
-  }
-
+  if can_be_undone and @current != before { history.record(before, label) }
   true
 }
 
@@ -190,23 +157,12 @@ fn change_open(label: Str, make_change: pure fn(edit Interview)) -> ignorable Bo
   change(label, study => study.change_open(make_change))
 }
 
-// Returns the label of the change that was undone.
-pub fn step_back() -> Text? {
-  if not is_up_to_date("undoing") { return none }
-  var step = current_step()
-  if not @history.undo(edit step) { return none }
-  save(study => study = step.study.with_switch_of(study))
-  replace(edit @latest_label, step.label)
-}
-
-// Returns the label of the change that was made again.
-pub fn step_forward() -> Text? {
-  if not is_up_to_date("redoing") { return none }
-  var step = current_step()
-  if not @history.redo(edit step) { return none }
-  save(study => study = step.study.with_switch_of(study))
-  @latest_label = step.label
-  step.label
+// Undo or Redo. Returns the label of the change that was taken back, or made again.
+pub fn step(direction: Direction) -> Text? {
+  if not is_up_to_date(if direction == :back { "undoing" } else { "redoing" }) { return none }
+  (reached, label) = try history.step(direction, @current)
+  save(study => study = reached.with_switch_of(study))
+  label
 }
 
 fn new_stamp() -> Text { codec.base64(Random.bytes(stamp_bytes)) }
@@ -274,7 +230,7 @@ pub fn reopen(number: Int) -> Bool {
 
 // A backup goes into the study that it was made from, whichever is showing.
 pub fn restore(backup: Backup) -> Bool {
-  if @is_sample != backup.is_sample { show_sample(backup.is_sample) }
+  if choice.is_sample != backup.is_sample { choice.show_sample(backup.is_sample) }
   stamp = new_stamp()
   change(
     "restoring the backup",
