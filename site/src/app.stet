@@ -15,6 +15,7 @@ import ./screens/places { PlacesScreen }
 import ./screens/records { RecordsScreen }
 import ./screens/spellings { SpellingsScreen }
 import ./screens/words { WordsScreen }
+import ./state/changes
 import ./state/choice
 import ./state/notebook
 
@@ -22,7 +23,7 @@ import ./state/notebook
 const config = site.Config { base: "./", offline: site.Offline { files: ["icon.svg"] } }
 
 // Only these two save a study, and each first makes sure that its tab is up to date.
-claim never uses notebook.save except [notebook.change, notebook.step]
+claim never uses notebook.save except [changes.make_without_undo, changes.step]
 
 // An unreadable study is discarded only after a question that was answered with yes.
 claim before notebook.discard_unreadable(_) { dialog.confirm returned true }

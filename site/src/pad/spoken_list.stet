@@ -2,6 +2,7 @@
 import icons { Icon }
 import extra/sortable { Sortable }
 import ../rules/interview { Interview, Line }
+import ../state/edits
 import ../state/notebook
 
 pub view SpokenList(open: Interview) {
@@ -21,7 +22,7 @@ pub view SpokenList(open: Interview) {
       id={line => line.entry.id}
       name={line => line.entry.spelling}
       label="Words in the order spoken"
-      on.move={notebook.move_word(value)}
+      on.move={edits.move_word(value)}
     >
       view row(line) { <SpokenWord line={line}/> }
     </Sortable>
@@ -44,14 +45,14 @@ view SpokenWord(line: Line) {
       aria-label="I suggested {@entry.spelling}"
       data-tip="I suggested this"
       aria-pressed={@entry.is_prompted}
-      on.click={notebook.toggle_prompted(line.entry)}
+      on.click={edits.toggle_prompted(line.entry)}
     >
       <Icon name={icons.lightbulb}/>
     </button>
     <button
       class="ghost icon"
       aria-label="Remove {@entry.spelling}"
-      on.click={notebook.remove_word(line.entry)}
+      on.click={edits.remove_word(line.entry)}
     >
       <Icon name={icons.x}/>
     </button>

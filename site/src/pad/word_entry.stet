@@ -4,6 +4,7 @@ import widgets/combobox
 import ../rules/familiar
 import ../rules/interview { Interview, Line }
 import ../rules/spelling
+import ../state/edits
 import ../state/notebook
 import ./spoken_list { remark }
 
@@ -15,7 +16,7 @@ pub view WordEntry(open: Interview, edit typed: Text) {
 
   fn add_typed(text: Str) {
     (word, had_question_mark) = spelling.without_question_marks(text)
-    if not notebook.add_word(word, had_question_mark) { return }
+    if not edits.add_word(word, had_question_mark) { return }
     @typed = ""
     Window.focus("word")
   }
@@ -56,7 +57,7 @@ pub view WordEntry(open: Interview, edit typed: Text) {
         <Tile
           word={word}
           earliest={@lines.first_where(line => line.word == word)}
-          on.tap={notebook.add_word(word)}
+          on.tap={edits.add_word(word)}
         />
       }
     </div>
@@ -87,10 +88,10 @@ view LatestEntry(lines: [Line]) {
 
 view SpeakerSwitch(is_prompting: Bool) {
   <div class="segmented" role="group" aria-label="Who is naming the words">
-    <button aria-pressed={not is_prompting} on.click={notebook.set_prompting(false)}>
+    <button aria-pressed={not is_prompting} on.click={edits.set_prompting(false)}>
       <Icon name={icons.speech}/>"They said it"
     </button>
-    <button aria-pressed={is_prompting} on.click={notebook.set_prompting(true)}>
+    <button aria-pressed={is_prompting} on.click={edits.set_prompting(true)}>
       <Icon name={icons.lightbulb}/>"I suggested it"
     </button>
   </div>

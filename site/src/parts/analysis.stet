@@ -1,6 +1,6 @@
 // The frame that the screens of results share.
 import icons { Icon }
-import ../state/notebook
+import ../state/viewed
 import ./topic_picker { TopicPicker }
 
 // `children` is drawn only once the topic has an interview, unless `needs_interviews` is false.
@@ -13,31 +13,31 @@ pub view Analysis(
   <header>
     <hgroup>
       <p class="eyebrow">
-        "{notebook.topic.label} · {notebook.listings.size.with_noun("interview", "interviews")}"
+        "{viewed.topic.label} · {viewed.listings.size.with_noun("interview", "interviews")}"
       </p>
       <h1>{title}</h1>
       if warns_of_variants { <VariantsWarning/> }
     </hgroup>
-    <TopicPicker chosen={notebook.topic} on.pick={notebook.show_topic(value)}/>
+    <TopicPicker chosen={viewed.topic} on.pick={viewed.show_topic(value)}/>
   </header>
-  if needs_interviews and notebook.listings.is_empty() {
+  if needs_interviews and viewed.listings.is_empty() {
     <div class="empty">
       <Icon name={icons.speech}/>
-      <p>"No interview about {notebook.topic.name} has been finished yet."</p>
+      <p>"No interview about {viewed.topic.name} has been finished yet."</p>
       <a class="button primary" href="#pad">"Go to the pad"</a>
     </div>
   } else {
-    <div class="results" key={notebook.topic}>children()</div>
+    <div class="results" key={viewed.topic}>children()</div>
   }
 }
 
 // A spelling that isn't merged splits a score, and passes for a new word or a local one.
 view VariantsWarning() {
-  if not notebook.proposals.is_empty() {
+  if not viewed.proposals.is_empty() {
     <p>
       "These results may change once you "
       <a href="#spellings">
-        "review {notebook.proposals.size.with_noun("possible variant", "possible variants")}"
+        "review {viewed.proposals.size.with_noun("possible variant", "possible variants")}"
       </a>
       "."
     </p>

@@ -2,8 +2,8 @@
 import icons { Icon }
 import widgets/shortcuts { Command }
 import widgets/toasts
+import ../state/changes
 import ../state/history { Direction }
-import ../state/notebook
 
 live commands = [
   Command { id: Direction.back, label: "Undo", keys: "mod+z" },
@@ -17,7 +17,7 @@ pub fn press(key: KeyEvent) {
 }
 
 fn step(direction: Direction) {
-  label = notebook.step(direction) else return
+  label = changes.step(direction) else return
   toasts.show("{if direction == :back { "Undid" } else { "Redid" }} {label}.", duration: 2s)
 }
 

@@ -2,7 +2,7 @@
 import fields
 import extra/data_table
 import ../rules/ranking { Place }
-import ../state/notebook
+import ../state/viewed
 
 pub data GridRow { word: Text, overall: F64 }
 pub GridRow is fields.Fields
@@ -21,7 +21,7 @@ fn columns_for(places: [Place]) -> List<data_table.Column> {
 
 pub view ScoreGrid(places: [Place]) {
   live rows =
-    ranking.rank(notebook.listings).map(it => GridRow { word: it.word, overall: it.score() })
+    ranking.rank(viewed.listings).map(it => GridRow { word: it.word, overall: it.score() })
   live table =
     data_table.table(@rows, row => row.word, columns_for(places), default_sort: "-overall")
 

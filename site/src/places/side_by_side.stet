@@ -2,7 +2,7 @@
 import ../parts/analysis { Part }
 import ../rules/contrast { Contrast }
 import ../rules/ranking { Place, Standing }
-import ../state/notebook
+import ../state/viewed
 
 const rows_shown = 10
 
@@ -37,7 +37,7 @@ pub view SideBySide(places: [Place]) {
       <Gaps
         contrasts={contrast.compare(
           left.listings,
-          right?.listings else contrast.elsewhere(notebook.listings, left.name),
+          right?.listings else contrast.elsewhere(viewed.listings, left.name),
         )}
       />
     </div>

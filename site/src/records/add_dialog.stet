@@ -6,7 +6,9 @@ import ../rules/addition { Difference, Preview, Ticked }
 import ../rules/decisions { Offer }
 import ../rules/interview { Interview, Origin }
 import ../rules/study { Study }
+import ../state/edits
 import ../state/notebook
+import ../state/stale_tab
 import ./spelling_offers { SpellingOffers }
 
 pub view AddDialog(backup: Study, on.close) {
@@ -18,13 +20,13 @@ pub view AddDialog(backup: Study, on.close) {
   live offers = decisions.rehearse(@seen, @offered, @ticked.decisions)
 
   fn confirm() {
-    if notebook.add_backup(@seen, backup, @ticked) {
+    if edits.add_backup(@seen, backup, @ticked) {
       report(@seen)
       report_left_out(@offers)
       on.close()
     } else {
       // Another tab has changed the study, so the preview starts again.
-      @seen = notebook.latest()
+      @seen = stale_tab.catch_up()
       @ticked = Ticked {}
     }
   }

@@ -7,7 +7,9 @@ import widgets/toasts
 import ../rules/study { Study }
 import ../rules/study_files { Backup }
 import ../state/choice
+import ../state/edits
 import ../state/notebook
+import ../state/stale_tab
 import ./add_dialog { AddDialog }
 
 pub view FileButtons() {
@@ -15,11 +17,13 @@ pub view FileButtons() {
     <menus.Menu>
       view label() { <Icon name={icons.sheet}/>"Export" }
       <menus.MenuItem
-        on.click={download(study_files.interviews_csv(notebook.latest()), "interviews.csv")}
+        on.click={download(study_files.interviews_csv(stale_tab.catch_up()), "interviews.csv")}
       >
         "Interviews, as CSV"
       </menus.MenuItem>
-      <menus.MenuItem on.click={download(study_files.scores_csv(notebook.latest()), "scores.csv")}>
+      <menus.MenuItem
+        on.click={download(study_files.scores_csv(stale_tab.catch_up()), "scores.csv")}
+      >
         "Scores, as CSV"
       </menus.MenuItem>
     </menus.Menu>
@@ -48,7 +52,7 @@ view AddButton() {
         kind: :error,
       )
     } else {
-      _ = notebook.latest()  // A tab that was behind catches up before it previews.
+      stale_tab.catch_up()
       @chosen = backup.study
     }
   }
@@ -66,7 +70,7 @@ view AddButton() {
 }
 
 fn back_up() {
-  download(study_files.backup(notebook.latest(), choice.is_sample), "backup.json")
+  download(study_files.backup(stale_tab.catch_up(), choice.is_sample), "backup.json")
   if not notebook.unreadable.is_empty() {
     toasts.show(
       "This backup doesn’t have the unreadable study. Download that from its warning.",
@@ -97,7 +101,7 @@ action restore(file: File) {
 
   backup = await load_or_refuse(file) else return
   size = backup.study.interviews.size.with_noun("interview", "interviews")
-  if not backup.is_sample and notebook.has_own_work() {
+  if not backup.is_sample and stale_tab.has_own_work() {
     detail = "The backup has {size}. Anything that isn’t in it will be removed."
     if not await dialog.confirm(
       "Replace your own study?",
@@ -109,7 +113,7 @@ action restore(file: File) {
     }
   }
 
-  if not notebook.restore(backup) { return }
+  if not edits.restore(backup) { return }
   if notebook.is_unsaved {
     toasts.show("The backup is open, but couldn’t be saved here. Keep its file.", kind: :error)
   } else {

@@ -7,6 +7,7 @@ import extra/data_table { DataTable }
 import widgets/dialog
 import widgets/toasts
 import ../rules/interview { Interview }
+import ../state/edits
 import ../state/notebook
 
 pub data InterviewRow {
@@ -87,7 +88,7 @@ view Actions(number: Int) {
 }
 
 fn correct(number: Int) {
-  if not notebook.reopen(number) { return }
+  if not edits.reopen(number) { return }
   if notebook.current.open is some(open) and open.number != number {
     toasts.show(
       "Interview {open.number} is on the pad. Finish or discard it first.",
@@ -108,5 +109,5 @@ action delete(number: Int) {
     accept: "Delete",
     is_destructive: true,
   )
-  if is_sure { notebook.delete(asked_about) }
+  if is_sure { edits.delete(asked_about) }
 }

@@ -3,7 +3,7 @@ import ../growth/curve { Curve, interviews_ahead }
 import ../parts/analysis { Analysis, Part }
 import ../rules/ranking { Listing }
 import ../rules/saturation { Growth, Step, Verdict, recent_interviews }
-import ../state/notebook
+import ../state/viewed
 
 table tone(verdict: Verdict) -> Literal {
   :too_early => "muted"
@@ -13,7 +13,7 @@ table tone(verdict: Verdict) -> Literal {
 }
 
 pub view GrowthScreen() {
-  live listings = saturation.by_date(notebook.listings)
+  live listings = saturation.by_date(viewed.listings)
   live growth = saturation.growth_of(@listings)
 
   <Analysis title="Are new words still coming?">

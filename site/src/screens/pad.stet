@@ -9,7 +9,9 @@ import ../pad/spoken_list { SpokenList }
 import ../pad/word_entry { WordEntry }
 import ../rules/interview { Details, Interview }
 import ../rules/spelling
+import ../state/edits
 import ../state/notebook
+import ../state/viewed
 
 pub view PadScreen() {
   if notebook.current.open is some(open) {
@@ -41,7 +43,7 @@ view NextInterview() {
   <div class="next-interview">
     <div class="card stack">
       <h1>"Who’s next?"</h1>
-      <DetailsForm initial={@suggested} on.save={notebook.start(value)}>
+      <DetailsForm initial={@suggested} on.save={edits.start(value)}>
         <button class="primary">"Start interview" <Icon name={icons.arrow_right}/></button>
       </DetailsForm>
     </div>
@@ -66,7 +68,7 @@ view NextInterview() {
 fn suggested_details() -> Details {
   last: read Interview? = notebook.current.last_recorded_here()
   Details {
-    topic: notebook.topic,
+    topic: viewed.topic,
     neighborhood: last?.details.neighborhood else "",
     day: today(),
     interviewer: last?.details.interviewer else "",
@@ -128,7 +130,7 @@ view DetailsDialog(details: Details, on.close) {
     <DetailsForm
       initial={details}
       on.save={
-        notebook.set_details(value)
+        edits.set_details(value)
         on.close()
       }
     >
@@ -163,7 +165,7 @@ action finish(open: Interview, unadded: Text) {
     }
   }
 
-  if not notebook.finish(open) { return }
+  if not edits.finish(open) { return }
   if notebook.is_unsaved {
     toasts.show("Interview {open.number} is finished, but couldn’t be saved.", kind: :error)
   } else {
@@ -184,5 +186,5 @@ action discard(open: Interview) {
     }
   }
 
-  notebook.discard(open)
+  edits.discard(open)
 }

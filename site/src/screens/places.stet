@@ -4,10 +4,10 @@ import ../places/score_grid { ScoreGrid }
 import ../places/side_by_side { SideBySide }
 import ../rules/contrast
 import ../rules/ranking { Place }
-import ../state/notebook
+import ../state/viewed
 
 pub view PlacesScreen() {
-  live places = ranking.by_neighborhood(notebook.listings)
+  live places = ranking.by_neighborhood(viewed.listings)
 
   <Analysis title="Where do neighborhoods differ?">
     if @places is [only] {
@@ -38,7 +38,7 @@ pub view PlacesScreen() {
 }
 
 view Signature(place: Place) {
-  live words = contrast.signature(place.listings, contrast.elsewhere(notebook.listings, place.name))
+  live words = contrast.signature(place.listings, contrast.elsewhere(viewed.listings, place.name))
 
   <div class="signature card">
     <div class="route-board">

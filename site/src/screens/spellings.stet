@@ -3,14 +3,16 @@ import icons { Icon }
 import ../parts/analysis { Analysis, Part }
 import ../spellings/merge_form { MergeForm }
 import ../spellings/proposal_card { ProposalCard }
+import ../state/edits
 import ../state/notebook
+import ../state/viewed
 
 pub view SpellingsScreen() {
   // Merges and old names apply on the pad too, so they're listed even if nothing is finished.
   <Analysis
     title="One word, or two?"
     warns_of_variants={false}
-    needs_interviews={notebook.merges.links.is_empty()}
+    needs_interviews={viewed.merges.links.is_empty()}
   >
     <div class="desk">
       <Part
@@ -32,23 +34,23 @@ pub view SpellingsScreen() {
 }
 
 view Proposals() {
-  if notebook.proposals.is_empty() {
+  if viewed.proposals.is_empty() {
     <p class="empty">"No look-alike spellings are waiting for you."</p>
   }
   <ul class="proposals" tabindex="-1">
-    for proposal in notebook.proposals key (proposal.usual.word, proposal.other.word) {
+    for proposal in viewed.proposals key (proposal.usual.word, proposal.other.word) {
       <ProposalCard proposal={proposal}/>
     }
   </ul>
 }
 
 view MergesMade() {
-  live merges = notebook.merges.merged()
+  live merges = viewed.merges.merged()
 
   <ul class="list merged" tabindex="-1">
     if @merges.is_empty() { <li class="muted">"Nothing is merged."</li> }
     for link in @merges {
-      word = notebook.merges.name_for(link.word)
+      word = viewed.merges.name_for(link.word)
       <li>
         <div>
           <span class="pair">
@@ -58,7 +60,7 @@ view MergesMade() {
         <button
           class="ghost small"
           aria-label="Unmerge {link.variant}"
-          on.click={notebook.unmerge(link.variant)}
+          on.click={edits.unmerge(link.variant)}
         >
           <Icon name={icons.split}/>"Unmerge"
         </button>
@@ -68,7 +70,7 @@ view MergesMade() {
 }
 
 view OldNames() {
-  live names = notebook.merges.old_names()
+  live names = viewed.merges.old_names()
 
   if not @names.is_empty() {
     <Part title="Old names" hint="Free one, and it stands by itself in old and new interviews.">
@@ -79,10 +81,10 @@ view OldNames() {
               <span class="old-name">
                 <span class="word">{name}</span>
                 " counts as "
-                <span class="word">{notebook.merges.word_for(name)}</span>
+                <span class="word">{viewed.merges.word_for(name)}</span>
               </span>
             </div>
-            <button class="ghost small" aria-label="Free {name}" on.click={notebook.free(name)}>
+            <button class="ghost small" aria-label="Free {name}" on.click={edits.free(name)}>
               <Icon name={icons.split}/>"Free"
             </button>
           </li>
@@ -93,7 +95,7 @@ view OldNames() {
 }
 
 view PairsKeptApart() {
-  live pairs = notebook.current.pairs_shown(notebook.topic)
+  live pairs = notebook.current.pairs_shown(viewed.topic)
 
   if not @pairs.is_empty() {
     <Part title="Kept apart" hint="These won’t be proposed again.">
@@ -108,7 +110,7 @@ view PairsKeptApart() {
             <button
               class="ghost small"
               aria-label="Reconsider {pair.first} and {pair.second}"
-              on.click={notebook.reconsider(pair)}
+              on.click={edits.reconsider(pair)}
             >
               "Reconsider"
             </button>

@@ -1,7 +1,7 @@
 // Which words come to mind first.
 import ../parts/analysis { Analysis, Part }
 import ../rules/ranking
-import ../state/notebook
+import ../state/viewed
 import ../words/leaders { Leaders }
 import ../words/ranking_table { RankingTable }
 import ../words/word_sheet { WordSheet }
@@ -14,9 +14,9 @@ view Ranking() {
   var neighborhood = ""
   var opened: Text? = none
 
-  live places = ranking.by_neighborhood(notebook.listings)
+  live places = ranking.by_neighborhood(viewed.listings)
   live place = @places.first_where(place => place.name == @neighborhood)
-  live listings = ranking.narrowed_to(notebook.listings, @neighborhood)
+  live listings = ranking.narrowed_to(viewed.listings, @neighborhood)
   live standings = ranking.rank(@listings)
 
   <select
@@ -39,10 +39,6 @@ view Ranking() {
   </Part>
   if @opened is some(word) {
     // Another tab may have renamed it meanwhile.
-    <WordSheet
-      word={notebook.merges.word_for(word)}
-      listings={@listings}
-      on.close={@opened = none}
-    />
+    <WordSheet word={viewed.merges.word_for(word)} listings={@listings} on.close={@opened = none}/>
   }
 }

@@ -1,18 +1,19 @@
 import ../rules/ranking
-import ../state/notebook
+import ../state/edits
+import ../state/viewed
 
 pub view MergeForm() {
   var variant = ""
   var word = ""
 
-  live words = ranking.vocabulary(notebook.listings).sorted()
+  live words = ranking.vocabulary(viewed.listings).sorted()
 
   // A chosen word may have been merged away since, from one of the proposals.
   live is_ready = @variant != @word and @words.has(@variant) and @words.has(@word)
 
   fn submit() {
     if @is_ready {
-      notebook.merge(replace(edit @variant, ""), replace(edit @word, ""))
+      edits.merge(replace(edit @variant, ""), replace(edit @word, ""))
     }
   }
 

@@ -1,7 +1,8 @@
 import icons { Icon }
 import ../rules/study { KeptApart }
 import ../rules/variants { Candidate, Proposal }
-import ../state/notebook
+import ../state/edits
+import ../state/viewed
 
 pub view ProposalCard(proposal: Proposal) {
   (usual, other) = (proposal.usual.word, proposal.other.word)
@@ -27,21 +28,21 @@ pub view ProposalCard(proposal: Proposal) {
       <button
         class="likely"
         aria-label="Merge {other} into {usual}"
-        on.click={notebook.merge(other, usual)}
+        on.click={edits.merge(other, usual)}
       >
         <Icon name={icons.merge}/>"Merge into {usual}"
       </button>
       <button
         class="ghost"
         aria-label="Merge {usual} into {other}"
-        on.click={notebook.merge(usual, other)}
+        on.click={edits.merge(usual, other)}
       >
         "Merge into {other}"
       </button>
       <button
         class="ghost"
         aria-label="Keep apart {usual} and {other}"
-        on.click={notebook.keep_apart(KeptApart(notebook.topic, usual, other))}
+        on.click={edits.keep_apart(KeptApart(viewed.topic, usual, other))}
       >
         "Keep apart"
       </button>

@@ -2,7 +2,9 @@ import widgets/dialog
 import widgets/toasts
 import ../rules/renaming
 import ../rules/spelling
+import ../state/edits
 import ../state/notebook
+import ../state/viewed
 
 pub view RenameForm(word: Str, on.done) {
   var typed: Text = word
@@ -14,7 +16,7 @@ pub view RenameForm(word: Str, on.done) {
     seen = copy notebook.current
     was: Text = word
     name = spelling.key(@typed)
-    outcome = renaming.rehearse(seen, notebook.topic, was, name)
+    outcome = renaming.rehearse(seen, viewed.topic, was, name)
     @problem = match outcome {
       :unchanged => "That’s its name already."
       :refused(refusal) => refusal.reason()
@@ -23,7 +25,7 @@ pub view RenameForm(word: Str, on.done) {
 
     if not @problem.is_empty() { return }
     if outcome == :merged and not await confirm_merge(was, name) { return }
-    if not notebook.rename(seen, was, name) { return }
+    if not edits.rename(seen, was, name) { return }
     done = if outcome == :merged { "Merged {was} into {name}" } else { "Renamed {was} to {name}" }
     if notebook.is_unsaved {
       toasts.show("{done}, but that couldn’t be saved.", kind: :error)

@@ -6,13 +6,14 @@ import ../rules/familiar
 import ../rules/ranking { Listing }
 import ../rules/recall
 import ../state/notebook
+import ../state/viewed
 import ./rename_form { RenameForm }
 
 pub view WordSheet(word: Str, listings: [Listing], on.close) {
   live standing = ranking.standing_of(listings, word)
-  live spellings = familiar.spelling_counts(notebook.interviews)
+  live spellings = familiar.spelling_counts(viewed.interviews)
     .keys()
-    .filter(key => notebook.merges.word_for(key) == word)
+    .filter(key => viewed.merges.word_for(key) == word)
     .sorted()
 
   <dialog.Sheet side={:right} aria-label="About {word}" on.close={on.close()}>
@@ -47,7 +48,7 @@ view Evidence(word: Str, listing: Listing) {
     <div>
       <small>"Interview {listing.number} · {listing.neighborhood}"</small>
       <div class="transcript">
-        for at, line in interview.lines(notebook.merges) key line.entry.id {
+        for at, line in interview.lines(viewed.merges) key line.entry.id {
           if at > 0 { ", " }
           if line.word == word and not line.is_repeat {
             <mark>{line.entry.written()}</mark>

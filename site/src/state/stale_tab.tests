@@ -1,10 +1,10 @@
 // What a tab does when it has slept through another tab's saves.
 import json
 import test_tabs { BrowserTab, css, role }
-import ./rules/helpers { details, record }
-import ./rules/study { KeptApart, Study }
-import ./rules/study_files
-import ./steps {
+import ../rules/helpers { details, record }
+import ../rules/study { KeptApart, Study }
+import ../rules/study_files
+import ../steps {
   click_each, open_study, preview, restore, saved, saved_study, spoken, start, type_words,
 }
 
