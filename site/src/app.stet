@@ -18,6 +18,7 @@ import ./screens/words { WordsScreen }
 import ./state/changes
 import ./state/choice
 import ./state/notebook
+import ./state/unreadable
 
 // Interviews happen where the signal is poor, so the page opens without a network.
 const config = site.Config { base: "./", offline: site.Offline { files: ["icon.svg"] } }
@@ -26,7 +27,8 @@ const config = site.Config { base: "./", offline: site.Offline { files: ["icon.s
 claim never uses notebook.save except [changes.make_without_undo, changes.step]
 
 // An unreadable study is discarded only after a question that was answered with yes.
-claim before notebook.discard_unreadable(_) { dialog.confirm returned true }
+claim before unreadable.discard(_) { dialog.confirm returned true }
+claim never uses notebook.erase_own_text except [unreadable.discard]
 
 // A screen's name is the address's fragment, so the page needs nothing from its host.
 table Screen | label: Str  | icon: icons.Drawing {
@@ -65,7 +67,7 @@ view Page() {
     </header>
     <main class="flow" key={choice.is_sample}>
       if choice.is_sample { <SampleBanner/> }
-      if not notebook.unreadable.is_empty() { <UnreadableWarnings/> }
+      if not unreadable.texts.is_empty() { <UnreadableWarnings/> }
       // Stet's own notice can be dismissed, and doesn't come back while saves go on failing.
       if choice.is_sample and notebook.is_own_unsaved {
         <p class="alert danger" role="alert">

@@ -2,12 +2,12 @@
 import browser
 import icons { Icon }
 import widgets/dialog
-import ../state/notebook
+import ../state/unreadable
 
 pub view UnreadableWarnings() {
   <div class="stack">
-    for at, text in notebook.unreadable key at {
-      number = if notebook.unreadable.size == 1 { "" } else { " {at + 1}" }
+    for at, text in unreadable.texts key at {
+      number = if unreadable.texts.size == 1 { "" } else { " {at + 1}" }
       <div class="unreadable alert danger" role="alert">
         <p>
           <strong>"Your saved study can’t be read."</strong>
@@ -40,6 +40,6 @@ action discard(text: Text) {
     accept: "Discard it for good",
     is_destructive: true,
   ) {
-    notebook.discard_unreadable(text)
+    unreadable.discard(text)
   }
 }

@@ -10,6 +10,7 @@ import ../state/choice
 import ../state/edits
 import ../state/notebook
 import ../state/stale_tab
+import ../state/unreadable
 import ./add_dialog { AddDialog }
 
 pub view FileButtons() {
@@ -71,7 +72,7 @@ view AddButton() {
 
 fn back_up() {
   download(study_files.backup(stale_tab.catch_up(), choice.is_sample), "backup.json")
-  if not notebook.unreadable.is_empty() {
+  if not unreadable.texts.is_empty() {
     toasts.show(
       "This backup doesn’t have the unreadable study. Download that from its warning.",
       kind: :warning,

@@ -7,9 +7,11 @@ import ../rules/study_files { read_study }
 import ./choice
 import ./history
 
+const own_key = "study"
+
 // Fieldwork can't be done again, so it's kept in the area that outlasts a crash.
 live own = storage.slot(
-  "study",
+  own_key,
   Study(),
   from_text: read_study,
   area: :unsent,
@@ -39,52 +41,6 @@ task guard_unsaved_work {
   await router.ask_before_leaving("Leave, and lose the changes that aren’t saved?")
 }
 
-// An earlier version opened a study without the fields that it didn't know, and left the whole text
-// here as it saved over that. This slot is only read.
-live replaced = storage.slot("study.replaced", Study(), from_text: read_study, area: :unsent)
-
-// The text of each saved study that can't be read.
-pub var unreadable = unreadable_texts()
-
-live other_tabs = storage.watch("study", on.outside_change: read_own_again())
-
-// The slot saves over such a text only once it has copied it to "study.unread", "study.unread.2" or
-// the like. Until then, it's under the slot's own key.
-fn unreadable_keys() -> List<Text> {
-  Storage.keys(:unsent).filter(key => {
-    if key == "study.replaced" { return @replaced.is_unreadable }
-    if key != "study" { return key.starts_with("study.unread") }
-
-    // Decoding is slow, so the slot is asked first. With unsaved changes, it has stopped reading.
-    (@own.is_unreadable or @own.has_failed)
-      and Storage.get(:unsent, key) is some(text)
-      and read_study(text) is none
-  })
-}
-
-fn unreadable_texts() -> List<Text> {
-  Set.of(unreadable_keys().filter_map(key => Storage.get(:unsent, key))).keys().sorted()
-}
-
-internal fn read_own_again() {
-  @own.read_again()
-  @replaced.read_again()
-  @unreadable = unreadable_texts()
-}
-
-// This goes by the text that was asked about, since another tab may have saved meanwhile.
-pub fn discard_unreadable(text: Str) {
-  for key in unreadable_keys().filter(key => Storage.get(:unsent, key) == text) {
-    on_the_page = copy @own.value
-    _ = Storage.set(:unsent, key, none)
-
-    // The page may have interviews that there was no room to save beside the text.
-    if key == "study" and on_the_page != Study() { @own.set(on_the_page) }
-  }
-
-  read_own_again()
-}
-
 fn save(make_change: pure fn(edit Study)) {
   if choice.is_sample { @sample.change(make_change) } else { @own.change(make_change) }
 }
@@ -101,4 +57,21 @@ internal fn save_step(reached: Study) { save(study => study = reached.with_switc
 
 internal fn read_sample_again() { @sample.read_again() }
 
+internal fn read_own_again() { @own.read_again() }
+
 internal fn is_own_empty() -> Bool { @own.value == Study() }
+
+// What's stored as one's own study, if that can't be read.
+internal fn own_unreadable_text() -> Text? {
+  // Decoding is slow, so the slot is asked first. With unsaved changes, it has stopped reading.
+  if not @own.is_unreadable and not @own.has_failed { return none }
+  text = try Storage.get(:unsent, own_key)
+  if read_study(text) is none { text } else { none }
+}
+
+// The page may have interviews that there was no room to save beside the text, so it saves them.
+internal fn erase_own_text() {
+  on_the_page = copy @own.value
+  _ = Storage.set(:unsent, own_key, none)
+  if on_the_page != Study() { @own.set(on_the_page) }
+}

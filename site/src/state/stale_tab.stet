@@ -3,17 +3,18 @@ import widgets/toasts
 import ../rules/study { Study }
 import ./choice
 import ./notebook
+import ./unreadable
 
 // Reads the study that's showing again, and returns it.
 pub fn catch_up() -> ignorable Study {
   if choice.is_sample { notebook.read_sample_again() }
-  notebook.read_own_again()
+  unreadable.read_again()
   notebook.current
 }
 
 // It counts work that this tab hadn't seen, whichever study is showing.
 pub fn has_own_work() -> Bool {
-  notebook.read_own_again()
+  unreadable.read_again()
   not notebook.is_own_empty()
 }
 

@@ -2,10 +2,10 @@
 import json
 import random
 import test_tabs { BrowserTab, css, open_tab, role, wait }
-import ./rules/helpers { details, record, study_with_mbeca }
-import ./rules/study { KeptApart, Study }
-import ./rules/study_files { read_backup }
-import ./steps {
+import ../rules/helpers { details, record, study_with_mbeca }
+import ../rules/study { KeptApart, Study }
+import ../rules/study_files { read_backup }
+import ../steps {
   click_each, has_saved, open_empty_study, open_pad, open_study, preview, restore, saved, spoken,
   start, type_words,
 }
@@ -33,13 +33,13 @@ test "a saved study that can't be read isn't passed off as an empty one" {
   tab = open_study(study, "Records")
   expect not tab.has_text(css("main"), "Your saved study can’t be read.")
   sound = saved(tab)
-  texts: List<Text> = [
+  cases: List<Text> = [
     "damaged",
     sound.replace(`"number":2,`, `"number":1,`),
     sound.replace(`"id":2,`, `"id":1,`),
     sound.replace(`"last_number":2`, `"last_number":1`),
   ]
-  tab.store(:unsent, "study", texts[each(0..texts.size)])
+  tab.store(:unsent, "study", cases[each(0..cases.size)])
   tab.reload()
   expect tab.has_text(role(:alert), "Your saved study can’t be read.")
 }
@@ -81,7 +81,7 @@ fn offered(tab: BrowserTab) -> List<Text> {
   tab.downloads()[already..].map(file => file.text())
 }
 
-fn discard(tab: BrowserTab, at: Int, answer: Str) {
+fn answer_discard(tab: BrowserTab, at: Int, answer: Str) {
   tab.click(css(".unreadable:nth-child({at + 1}) .discard"))
   tab.click(answer)
 }
@@ -122,10 +122,10 @@ test "whatever happens, each unreadable text is on offer until it's discarded, a
       :reload => tab.reload()
       :storage_fills => tab.set_storage_full(true)
       :storage_frees => tab.set_storage_full(false)
-      :cancel => if not shown.is_empty() { discard(tab, rng.below(shown.size), "Cancel") }
+      :cancel => if not shown.is_empty() { answer_discard(tab, rng.below(shown.size), "Cancel") }
       :confirm => if not shown.is_empty() {
         at = rng.below(shown.size)
-        discard(tab, at, "Discard it for good")
+        answer_discard(tab, at, "Discard it for good")
         kept.retain(text => text != shown[at])
       }
     }
@@ -152,7 +152,7 @@ test "discarding a text keeps the words that there was no room to save beside it
   type_words(tab, "doh")
   is_still_full = each(false, true)
   tab.set_storage_full(is_still_full)
-  discard(tab, 0, "Discard it for good")
+  answer_discard(tab, 0, "Discard it for good")
   expect spoken(tab) == ["doh"] and not is_warned(tab)
   expect tab.screen().contains("Your latest changes aren’t saved.") == is_still_full
   tab.set_storage_full(false)
@@ -181,7 +181,7 @@ test "every tab warns, in the sample too, until one of them discards the text" {
   has_started = each(false, true)
   if has_started { start(tab, "Kibera") }
   expect offered(tab) == [cut_off] and offered(other) == [cut_off]
-  discard(other, 0, "Discard it for good")
+  answer_discard(other, 0, "Discard it for good")
   expect not is_warned(tab) and not is_warned(other)
   expect tab.is_visible("Interview 1 · Kibera") == has_started
 }
@@ -198,7 +198,7 @@ test "a tab keeps its unsaved words when another tab discards the text" {
   tab.set_storage_full(true)
   start(tab, "Kibera")
   type_words(tab, "doh")
-  discard(open_tab("/"), 0, "Discard it for good")
+  answer_discard(open_tab("/"), 0, "Discard it for good")
   expect spoken(tab) == ["doh"] and not is_warned(tab)
   expect tab.screen().contains("Your latest changes aren’t saved.")
 }
@@ -286,6 +286,6 @@ test "a damaged study that an earlier version saved over is offered, and a sound
   tab.reload()
   start(tab, "Kibera")
   expect offered(tab) == [text]
-  discard(tab, 0, "Discard it for good")
+  answer_discard(tab, 0, "Discard it for good")
   expect not is_warned(tab) and tab.stored(:unsent, "study.replaced") is none
 }
