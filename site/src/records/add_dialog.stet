@@ -2,6 +2,7 @@
 import locale
 import widgets/dialog
 import widgets/toasts
+import ../parts/save_toast { report_save }
 import ../rules/addition { Difference, Preview, Ticked }
 import ../rules/decisions { Offer }
 import ../rules/interview { Interview, Origin }
@@ -10,6 +11,7 @@ import ../state/edits
 import ../state/notebook
 import ../state/stale_tab
 import ./spelling_offers { SpellingOffers }
+import ./ticks { tick }
 
 pub view AddDialog(backup: Study, on.close) {
   var seen = notebook.current
@@ -31,14 +33,6 @@ pub view AddDialog(backup: Study, on.close) {
     }
   }
 
-  fn tick(origin: Origin, is_ticked: Bool) {
-    if is_ticked {
-      @ticked.interviews.add(origin)
-    } else {
-      _ = @ticked.interviews.swap_remove(origin)
-    }
-  }
-
   <dialog.Dialog aria-label="Add this backup?" on.close={on.close()}>
     <h2>"Add this backup?"</h2>
     <div class="scrolls stack">
@@ -54,7 +48,7 @@ pub view AddDialog(backup: Study, on.close) {
             <Versions
               difference={difference}
               is_ticked={@ticked.interviews.has(origin)}
-              on.tick={tick(origin, value)}
+              on.tick={tick(edit @ticked.interviews, origin, value)}
             />
           }
         </div>
@@ -69,7 +63,7 @@ pub view AddDialog(backup: Study, on.close) {
                 <input
                   type="checkbox"
                   checked={@ticked.interviews.has(theirs.origin())}
-                  on.change={tick(theirs.origin(), checked)}
+                  on.change={tick(edit @ticked.interviews, theirs.origin(), checked)}
                 />
                 "Bring back their interview {theirs.number}"
               </label>
@@ -89,16 +83,15 @@ pub view AddDialog(backup: Study, on.close) {
 }
 
 fn report(before: Study) {
+  if notebook.current == before { return toasts.show("Nothing was changed.") }
   added = notebook.current.interviews.size - before.interviews.size
-  if notebook.current == before {
-    toasts.show("Nothing was changed.")
-  } else if notebook.is_unsaved {
-    toasts.show("The backup is added, but couldn’t be saved here. Keep its file.", kind: :error)
-  } else if added == 0 {
-    toasts.show("Made the changes that you ticked.", kind: :success)
+  done = if added == 0 {
+    "Made the changes that you ticked."
   } else {
-    toasts.show("Added {added.with_noun("interview", "interviews")}.", kind: :success)
+    "Added {added.with_noun("interview", "interviews")}."
   }
+
+  report_save(done, unsaved: "The backup is added, but couldn’t be saved here. Keep its file.")
 }
 
 const left_out_named = 5

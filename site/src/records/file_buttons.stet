@@ -4,11 +4,11 @@ import uploads
 import widgets/dialog
 import widgets/menus
 import widgets/toasts
+import ../parts/save_toast { report_save }
 import ../rules/study { Study }
 import ../rules/study_files { Backup }
 import ../state/choice
 import ../state/edits
-import ../state/notebook
 import ../state/stale_tab
 import ../state/unreadable
 import ./add_dialog { AddDialog }
@@ -115,12 +115,10 @@ action restore(file: File) {
   }
 
   if not edits.restore(backup) { return }
-  if notebook.is_unsaved {
-    toasts.show("The backup is open, but couldn’t be saved here. Keep its file.", kind: :error)
-  } else {
-    toasts.show("Restored {size}.", kind: :success)
-  }
-
+  report_save(
+    "Restored {size}.",
+    unsaved: "The backup is open, but couldn’t be saved here. Keep its file.",
+  )
   if backup.study.unfinished() is not none {
     toasts.show("An unfinished interview is on the pad.", duration: 10s)
   }

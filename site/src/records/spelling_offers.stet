@@ -1,13 +1,10 @@
 // A backup's renames, merges and kept-apart pairs, to tick in its preview.
 import ../rules/decisions { Decision, Objection, Offer }
+import ./ticks { tick }
 
 // One that's left out never shows a tick, so the ticks are just what will be done.
 pub view SpellingOffers(offers: [Offer], edit ticked: Set<Decision>) {
   live allowed = offers.filter(offer => offer.objection is none)
-
-  fn tick(decision: Decision, is_ticked: Bool) {
-    if is_ticked { @ticked.add(decision) } else { _ = @ticked.swap_remove(decision) }
-  }
 
   <div class="offers stack">
     <hgroup>
@@ -32,7 +29,7 @@ pub view SpellingOffers(offers: [Offer], edit ticked: Set<Decision>) {
             type="checkbox"
             checked={offer.objection is none and @ticked.has(offer.decision)}
             disabled={offer.objection is not none}
-            on.change={tick(offer.decision, checked)}
+            on.change={tick(edit @ticked, offer.decision, checked)}
           />
           <span>{label(offer.decision)}</span>
         </label>

@@ -3,10 +3,10 @@ import icons { Icon }
 import locale
 import time
 import widgets/dialog
-import widgets/toasts
 import ../pad/details_form { DetailsForm }
 import ../pad/spoken_list { SpokenList }
 import ../pad/word_entry { WordEntry }
+import ../parts/save_toast { report_save }
 import ../rules/interview { Details, Interview }
 import ../rules/spelling
 import ../state/edits
@@ -166,11 +166,10 @@ action finish(open: Interview, unadded: Text) {
   }
 
   if not edits.finish(open) { return }
-  if notebook.is_unsaved {
-    toasts.show("Interview {open.number} is finished, but couldn’t be saved.", kind: :error)
-  } else {
-    toasts.show("Interview {open.number} is saved.", kind: :success)
-  }
+  report_save(
+    "Interview {open.number} is saved.",
+    unsaved: "Interview {open.number} is finished, but couldn’t be saved.",
+  )
 }
 
 action discard(open: Interview) {

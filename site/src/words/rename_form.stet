@@ -1,5 +1,5 @@
 import widgets/dialog
-import widgets/toasts
+import ../parts/save_toast { report_save }
 import ../rules/renaming
 import ../rules/spelling
 import ../state/edits
@@ -27,12 +27,7 @@ pub view RenameForm(word: Str, on.done) {
     if outcome == :merged and not await confirm_merge(was, name) { return }
     if not edits.rename(seen, was, name) { return }
     done = if outcome == :merged { "Merged {was} into {name}" } else { "Renamed {was} to {name}" }
-    if notebook.is_unsaved {
-      toasts.show("{done}, but that couldn’t be saved.", kind: :error)
-    } else {
-      toasts.show("{done}.", kind: :success)
-    }
-
+    report_save("{done}.", unsaved: "{done}, but that couldn’t be saved.")
     await on.done()
   }
 
