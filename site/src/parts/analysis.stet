@@ -3,32 +3,37 @@ import icons { Icon }
 import ../state/viewed
 import ./topic_picker { TopicPicker }
 
-// `children` is drawn only once the topic has an interview, unless `needs_interviews` is false.
-pub view Analysis(
-  title: Str,
-  warns_of_variants: Bool = true,
-  needs_interviews: Bool = true,
-  children: view(),
-) {
+// `children` is drawn only once the topic has an interview.
+pub view Analysis(title: Str, children: view()) {
+  <TopicHeader title={title}><VariantsWarning/></TopicHeader>
+  if viewed.listings.is_empty() { <NoInterviews/> } else { <Results>children()</Results> }
+}
+
+// `children` goes under the title.
+pub view TopicHeader(title: Str, children: view()) {
   <header>
     <hgroup>
       <p class="eyebrow">
         "{viewed.topic.label} · {viewed.listings.size.with_noun("interview", "interviews")}"
       </p>
       <h1>{title}</h1>
-      if warns_of_variants { <VariantsWarning/> }
+      children()
     </hgroup>
     <TopicPicker chosen={viewed.topic} on.pick={viewed.show_topic(value)}/>
   </header>
-  if needs_interviews and viewed.listings.is_empty() {
-    <div class="empty">
-      <Icon name={icons.speech}/>
-      <p>"No interview about {viewed.topic.name} has been finished yet."</p>
-      <a class="button primary" href="#pad">"Go to the pad"</a>
-    </div>
-  } else {
-    <div class="results" key={viewed.topic}>children()</div>
-  }
+}
+
+pub view NoInterviews() {
+  <div class="empty">
+    <Icon name={icons.speech}/>
+    <p>"No interview about {viewed.topic.name} has been finished yet."</p>
+    <a class="button primary" href="#pad">"Go to the pad"</a>
+  </div>
+}
+
+// What's in it starts over with each topic.
+pub view Results(children: view()) {
+  <div class="results" key={viewed.topic}>children()</div>
 }
 
 // A spelling that isn't merged splits a score, and passes for a new word or a local one.

@@ -1,6 +1,6 @@
 // Where spellings are merged into words, and taken apart again.
 import icons { Icon }
-import ../parts/analysis { Analysis, Part }
+import ../parts/analysis { NoInterviews, Part, Results, TopicHeader }
 import ../spellings/merge_form { MergeForm }
 import ../spellings/proposal_card { ProposalCard }
 import ../state/edits
@@ -8,29 +8,33 @@ import ../state/notebook
 import ../state/viewed
 
 pub view SpellingsScreen() {
+  <TopicHeader title="One word, or two?"/>
+
   // Merges and old names apply on the pad too, so they're listed even if nothing is finished.
-  <Analysis
-    title="One word, or two?"
-    warns_of_variants={false}
-    needs_interviews={viewed.merges.links.is_empty()}
-  >
-    <div class="desk">
-      <Part
-        title="Possible variants"
-        hint="Merged spellings count once in an interview, at the earlier one’s position."
-      >
-        <Proposals/>
+  if viewed.listings.is_empty() and viewed.merges.links.is_empty() {
+    <NoInterviews/>
+  } else {
+    <Results><Desk/></Results>
+  }
+}
+
+view Desk() {
+  <div class="desk">
+    <Part
+      title="Possible variants"
+      hint="Merged spellings count once in an interview, at the earlier one’s position."
+    >
+      <Proposals/>
+    </Part>
+    <div class="decisions">
+      <Part title="Merged" hint="Interviews keep what you wrote, so any merge can be undone.">
+        <MergesMade/>
       </Part>
-      <div class="decisions">
-        <Part title="Merged" hint="Interviews keep what you wrote, so any merge can be undone.">
-          <MergesMade/>
-        </Part>
-        <OldNames/>
-        <Part title="Merge by hand" hint="For a pair that wasn’t proposed."><MergeForm/></Part>
-        <PairsKeptApart/>
-      </div>
+      <OldNames/>
+      <Part title="Merge by hand" hint="For a pair that wasn’t proposed."><MergeForm/></Part>
+      <PairsKeptApart/>
     </div>
-  </Analysis>
+  </div>
 }
 
 view Proposals() {
@@ -50,21 +54,15 @@ view MergesMade() {
   <ul class="list merged" tabindex="-1">
     if @merges.is_empty() { <li class="muted">"Nothing is merged."</li> }
     for link in @merges {
-      word = viewed.merges.name_for(link.word)
-      <li>
-        <div>
-          <span class="pair">
-            <span class="word">{link.variant}</span> " → " <span class="word">{word}</span>
-          </span>
-        </div>
-        <button
-          class="ghost small"
-          aria-label="Unmerge {link.variant}"
-          on.click={edits.unmerge(link.variant)}
-        >
-          <Icon name={icons.split}/>"Unmerge"
-        </button>
-      </li>
+      <DecisionRow
+        left={link.variant}
+        sign="→"
+        right={viewed.merges.name_for(link.word)}
+        aria-label="Unmerge {link.variant}"
+        on.click={edits.unmerge(link.variant)}
+      >
+        <Icon name={icons.split}/>"Unmerge"
+      </DecisionRow>
     }
   </ul>
 }
@@ -76,18 +74,16 @@ view OldNames() {
     <Part title="Old names" hint="Free one, and it stands by itself in old and new interviews.">
       <ul class="list" tabindex="-1">
         for name in @names {
-          <li>
-            <div>
-              <span class="old-name">
-                <span class="word">{name}</span>
-                " counts as "
-                <span class="word">{viewed.merges.word_for(name)}</span>
-              </span>
-            </div>
-            <button class="ghost small" aria-label="Free {name}" on.click={edits.free(name)}>
-              <Icon name={icons.split}/>"Free"
-            </button>
-          </li>
+          <DecisionRow
+            kind="old-name"
+            left={name}
+            sign="counts as"
+            right={viewed.merges.word_for(name)}
+            aria-label="Free {name}"
+            on.click={edits.free(name)}
+          >
+            <Icon name={icons.split}/>"Free"
+          </DecisionRow>
         }
       </ul>
     </Part>
@@ -101,22 +97,36 @@ view PairsKeptApart() {
     <Part title="Kept apart" hint="These won’t be proposed again.">
       <ul class="list apart" tabindex="-1">
         for pair in @pairs key (pair.first, pair.second) {
-          <li>
-            <div>
-              <span class="pair">
-                <span class="word">{pair.first}</span> " ≠ " <span class="word">{pair.second}</span>
-              </span>
-            </div>
-            <button
-              class="ghost small"
-              aria-label="Reconsider {pair.first} and {pair.second}"
-              on.click={edits.reconsider(pair)}
-            >
-              "Reconsider"
-            </button>
-          </li>
+          <DecisionRow
+            left={pair.first}
+            sign="≠"
+            right={pair.second}
+            aria-label="Reconsider {pair.first} and {pair.second}"
+            on.click={edits.reconsider(pair)}
+          >
+            "Reconsider"
+          </DecisionRow>
         }
       </ul>
     </Part>
   }
+}
+
+// Two spellings, and a button that takes back what was decided about them. `children` is its label.
+view DecisionRow(
+  left: Str,
+  sign: Str,
+  right: Str,
+  kind: Literal = "pair",
+  children: view(),
+  ...button,
+) {
+  <li>
+    <div>
+      <span class={kind}>
+        <span class="word">{left}</span> " {sign} " <span class="word">{right}</span>
+      </span>
+    </div>
+    <button class="ghost small" ...>children()</button>
+  </li>
 }
