@@ -161,11 +161,20 @@ What an earlier version saved or backed up still opens. But have everyone open t
 
 ## Known limits
 
+- A comma or a stray mark is part of a typed word, so "doh, ganji", "doh." and "ganji?!" each score as a new word of the volunteer's own, which Spellings may not propose to merge.
+- A real interview that you record in the sample can't be moved to your own study, and has to be typed again.
+- Restoring an earlier backup brings back the interviews that you've deleted since, even a withdrawn volunteer's, and its question doesn't warn of that.
+- Restore refuses an unreadable study's text even once it's mended, unless you wrap it as `{"slang_listing_study": …}`.
+- Save details overwrites, with no warning, any details that another tab changed while the form was open.
+- Records' filter lists a neighborhood once for each way that it was typed, such as Kibera and kibera.
 - If you restore an unfinished interview that has words, and use it for another volunteer, the two count as versions of one interview, even if you removed those words. So discard it, and start a new one.
 - If a colleague renames a word back and then gives the dropped name to another word, their rename back isn't listed, and the one line that is listed would merge two of your words, as its warning says.
-- A merge or a pair that a colleague decided after a rename may go by the new name, so tick the rename with it.
+- A merge or a pair that a colleague decided after a rename may go by the new name, and the preview doesn't say so, so tick the rename with it.
+- A ticked rename gives no warning if it joins a word that only your colleague has to one of yours, and leaves an old name to free where you might look for a merge to undo.
+- The preview doesn't point out likely doubles, so your own interviews count as new if an earlier version has dropped their stamps.
 - On a touch screen, a tap within about 0.35 s of one on the next tile, with both close to the shared edge, is taken for a double tap and dropped with no warning.
 - With lists of 25 words, a gap of exactly 0.1 can fail to make a signature word.
+- With thousands of interviews, a rename or opening Places can take a few seconds.
 
 ## Working on it
 
